@@ -11,3 +11,39 @@ pub fn squared_distance(a: Point, b: Point) -> Int {
 pub fn Segment.middle(self) -> Point {
   Point { x: (@from.x + @to.x) / 2, y: (@from.y + @to.y) / 2 }
 }
+
+pub const street_width = 24_000
+pub const street_height = 14_000
+
+// An upright rectangle in a street, edges included.
+pub data Area { left: Int, right: Int, bottom: Int, top: Int }
+  where 0 <= left < right <= street_width and 0 <= bottom <= top <= street_height and top > 0
+
+// A segment misses an area only if it's wholly to one side of it, or if all four of the area's
+// corners are on one side of the segment's line.
+pub fn Segment.touches(self, area: Area) -> Bool {
+  if max(@from.x, @to.x) < area.left or min(@from.x, @to.x) > area.right { return false }
+  if max(@from.y, @to.y) < area.bottom or min(@from.y, @to.y) > area.top { return false }
+
+  (a, b) = (@side_of(area.left, area.bottom), @side_of(area.left, area.top))
+  (c, d) = (@side_of(area.right, area.bottom), @side_of(area.right, area.top))
+  min(min(a, b), min(c, d)) <= 0 <= max(max(a, b), max(c, d))
+}
+
+// This is positive to the left of the segment's line, and negative to its right.
+fn Segment.side_of(self, x: Int, y: Int) -> Int {
+  (@to.x - @from.x) * (y - @from.y) - (@to.y - @from.y) * (x - @from.x)
+}
+
+// If any point of a segment is in an area, then it's found to touch. The point is `part / whole` of
+// the way along.
+pub proof fn no_touch_is_missed(segment: Segment, area: Area, part: Int, whole: Int) {
+  spec x = segment.from.x * whole + (segment.to.x - segment.from.x) * part
+  spec y = segment.from.y * whole + (segment.to.y - segment.from.y) * part
+
+  require 0 <= part <= whole and whole > 0
+  require area.left * whole <= x <= area.right * whole
+  require area.bottom * whole <= y <= area.top * whole
+
+  claim segment.touches(area)
+}

@@ -1,0 +1,128 @@
+// Where the rain gets to. It falls along straight, parallel lines, which are numbered by where they
+// would land: line n meets the pavement at n times `line_gap`.
+import ./geometry { Area, Point, Segment }
+
+pub const line_gap = 20
+
+// How far the rain moves to the right while it falls ten.
+pub type Wind = Int where -5 <= it <= 5
+
+// Every line that passes through a street is between these, in any wind.
+pub const first_line = -350
+pub const last_line = 1550
+
+// For each line, from the first, the height at which it stops. That's 0 if it gets to the pavement.
+pub type Shower { pub readonly wind: Wind, stops: List<Int> }
+  claim @stops.size == last_line - first_line + 1
+
+// Where the rain that passes through a point would land, in tenths of a millimeter.
+fn landing(x: Int, y: Int, wind: Wind) -> Int { 10 * x + wind * y }
+
+const landing_gap = 10 * line_gap
+
+// Whether a segment lies across a rain line, at this height or above.
+pub spec fn blocks(segment: Segment, wind: Wind, line: Int, height: Int) -> Bool {
+  (from, to) = (segment.from, segment.to)
+
+  // These say how far each end is to the right of the line.
+  a = 10 * from.x + wind * from.y - 10 * line_gap * line
+  b = 10 * to.x + wind * to.y - 10 * line_gap * line
+  if a == 0 and b == 0 {
+    from.y >= height or to.y >= height
+  } else if a <= 0 <= b {
+    from.y * b - to.y * a >= height * (b - a)
+  } else {
+    b <= 0 <= a and to.y * a - from.y * b >= height * (a - b)
+  }
+}
+
+pub fn Shower.over(segments: [Segment], wind: Wind) -> Shower {
+  claim result.wind == wind
+  claim every line in first_line..=last_line {
+    every height in 1..=geometry.street_height {
+      (result.stop(line) >= height)
+        == (any segment in segments { blocks(segment, wind, line, height) })
+    }
+  }
+
+  var stops = List.filled(last_line - first_line + 1, 0)
+  for segment in segments { raise_stops(edit stops, segment, wind) }
+  Shower { wind, stops }
+}
+
+fn raise_stops(edit stops: List<Int>, segment: Segment, wind: Wind) {
+  require stops.size == last_line - first_line + 1
+  claim stops.size == old stops.size
+  claim every i in 0..stops.size {
+    every height in 1..=geometry.street_height {
+      (stops[i] >= height)
+        == ((old stops)[i] >= height or blocks(segment, wind, first_line + i, height))
+    }
+  }
+
+  a = landing(segment.from.x, segment.from.y, wind)
+  b = landing(segment.to.x, segment.to.y, wind)
+  (first, last) = lines_between(min(a, b), max(a, b))
+  for line in max(first, first_line)..min(last, last_line) + 1 {
+    invariant stops.size == old stops.size
+    invariant every i in 0..stops.size {
+      every height in 1..=geometry.street_height {
+        (stops[i] >= height)
+          == ((old stops)[i] >= height
+            or (first_line + i < line and blocks(segment, wind, first_line + i, height)))
+      }
+    }
+
+    stops[line - first_line] = max(stops[line - first_line], crossing(segment, wind, line))
+  }
+}
+
+// The first and the last line that land between two places.
+fn lines_between(left: Int, right: Int) -> (Int, Int) {
+  (left.ceil_div(landing_gap), right.floor_div(landing_gap))
+}
+
+// The height at which a line meets a segment that lies across it, rounded down.
+fn crossing(segment: Segment, wind: Wind, line: Int) -> Int {
+  proved require blocks(segment, wind, line, min(segment.from.y, segment.to.y))
+  claim every height: Int { (result >= height) == blocks(segment, wind, line, height) }
+
+  (from, to) = (segment.from, segment.to)
+  a = landing(from.x, from.y, wind) - line * landing_gap
+  b = landing(to.x, to.y, wind) - line * landing_gap
+  if a == b {
+    max(from.y, to.y)
+  } else {
+    (from.y * b.abs() + to.y * a.abs()).floor_div((b - a).abs())
+  }
+}
+
+pub fn Shower.stop(self, line: Int) -> Int {
+  require first_line <= line <= last_line
+
+  @stops[line - first_line]
+}
+
+// The point of a line that's at this height.
+pub fn point_on(line: Int, height: Int, wind: Wind) -> Point {
+  Point { x: line * line_gap - wind * height / 10, y: height }
+}
+
+// Whether a line would pass through an area, by its top or by its side, if nothing were in the way.
+pub spec fn aims_at(line: Int, wind: Wind, area: Area) -> Bool {
+  // These are where the line is at the area's top and at its bottom, in tenths of a millimeter.
+  enters = 10 * line_gap * line - wind * area.top
+  leaves = 10 * line_gap * line - wind * area.bottom
+  max(enters, leaves) >= 10 * area.left and min(enters, leaves) <= 10 * area.right
+}
+
+// The first and the last line that would pass through an area.
+pub fn lines_at(area: Area, wind: Wind) -> (Int, Int) {
+  claim every line: Int { (result.0 <= line <= result.1) == aims_at(line, wind, area) }
+  claim first_line <= result.0 and result.1 <= last_line
+
+  lines_between(
+    min(landing(area.left, area.bottom, wind), landing(area.left, area.top, wind)),
+    max(landing(area.right, area.bottom, wind), landing(area.right, area.top, wind)),
+  )
+}
