@@ -1,0 +1,81 @@
+// What a shower finds out about a canopy.
+import ./canopy { Canopy }
+import ./geometry { Area, Segment }
+import ./rain { Shower, Wind, aims_at, blocks }
+import ./street { Lamp, Street }
+
+// Each list is in the order of the street's own.
+pub data Verdict { is_dry: List<Bool>, is_watered: List<Bool>, is_clear: List<Bool> }
+
+spec fn is_covered(area: Area, line: Int, segments: [Segment], wind: Wind) -> Bool {
+  any segment in segments { blocks(segment, wind, line, area.top) }
+}
+
+// Every rain line that's aimed at the area is blocked above it.
+spec fn is_sheltered(area: Area, segments: [Segment], wind: Wind) -> Bool {
+  every line: Int {
+    if aims_at(line, wind, area) { is_covered(area, line, segments, wind) }
+  }
+}
+
+// No rain line that's aimed at the area is blocked above it.
+spec fn is_spared(area: Area, segments: [Segment], wind: Wind) -> Bool {
+  every line: Int {
+    if aims_at(line, wind, area) { not is_covered(area, line, segments, wind) }
+  }
+}
+
+pub fn judge(canopy: Canopy, street: Street) -> Verdict {
+  claim result.is_dry.size == street.people.size
+  claim every i, person in street.people {
+    result.is_dry[i] == is_sheltered(person.area, canopy.segments, street.wind)
+  }
+
+  claim result.is_watered.size == street.beds.size
+  claim every i, bed in street.beds {
+    result.is_watered[i] == is_spared(bed, canopy.segments, street.wind)
+  }
+
+  claim result.is_clear.size == street.lamps.size
+  claim every i, lamp in street.lamps {
+    result.is_clear[i] == (every segment in canopy.segments {
+      every part in lamp.parts { not segment.touches(part) }
+    })
+  }
+
+  shower = Shower.over(canopy.segments, street.wind)
+  Verdict {
+    is_dry: street.people.map(person => stops_all(shower, person.area)),
+    is_watered: street.beds.map(bed => stops_none(shower, bed)),
+    is_clear: street.lamps.map(lamp => not canopy.segments.any(segment => strikes(segment, lamp))),
+  }
+}
+
+fn stops_all(shower: Shower, area: Area) -> Bool {
+  (first, last) = rain.lines_at(area, shower.wind)
+  every line in first..=last { shower.stop(line) >= area.top }
+}
+
+fn stops_none(shower: Shower, area: Area) -> Bool {
+  (first, last) = rain.lines_at(area, shower.wind)
+  every line in first..=last { shower.stop(line) < area.top }
+}
+
+pub fn strikes(segment: Segment, lamp: Lamp) -> Bool {
+  lamp.parts.any(part => segment.touches(part))
+}
+
+pub fn Verdict.is_won(self) -> Bool {
+  claim result == not (@is_dry.has(false) or @is_watered.has(false) or @is_clear.has(false))
+
+  @is_dry.all(it => it) and @is_watered.all(it => it) and @is_clear.all(it => it)
+}
+
+// Whatever the wind, nobody is kept dry by a canopy that's all lower than their head.
+pub proof fn shelter_is_overhead(area: Area, segments: [Segment], wind: Wind) {
+  require area.right - area.left >= rain.line_gap
+  require every segment in segments { segment.from.y < area.top and segment.to.y < area.top }
+  claim not is_sheltered(area, segments, wind)
+
+  prove aims_at(rain.lines_at(area, wind).0, wind, area)
+}
