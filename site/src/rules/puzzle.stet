@@ -1,0 +1,26 @@
+// A street, with the words that introduce it and one way to solve it.
+import ./canopy { Design, Unfoldings }
+import ./frame { Frame }
+import ./geometry { Point, Segment }
+import ./street { Street }
+import ./verdict { judge }
+
+// The sketch is the inventor's own answer, which is shown as a hint.
+pub data Puzzle { name: Text, story: Text, street: Street, sketch: Design }
+
+// Every street begins with an ordinary umbrella.
+pub const first_design = design([(270, 230), (730, 230)], 4)
+
+pub fn design(bends: [(Int, Int)], unfoldings: Unfoldings) -> Design {
+  frame = Frame.through(bends.map(((x, y)) => Point { x, y })) else panic("that's no frame")
+  Design { frame, unfoldings }
+}
+
+pub fn span(left_x: Int, left_y: Int, right_x: Int, right_y: Int) -> Segment {
+  Segment { from: Point { x: left_x, y: left_y }, to: Point { x: right_x, y: right_y } }
+}
+
+pub fn solves(attempt: Design, street: Street) -> Bool {
+  opened = canopy.open(attempt, street.spans) catch _ { return false }
+  judge(opened, street).is_won()
+}

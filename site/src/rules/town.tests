@@ -1,0 +1,25 @@
+import ./puzzle { first_design, solves }
+
+test "the inventor's sketch solves each street, and the first design doesn't" {
+  puzzle = town[each(0..12)]
+  expect town.size == 12
+  expect solves(puzzle.sketch, puzzle.street)
+  expect not solves(first_design, puzzle.street)
+}
+
+test "a sketch still works when it's traced a little carelessly" {
+  puzzle = town[each(0..12)]
+  sketch = puzzle.sketch
+  for (dx, dy) in [(8, 0), (-8, 0), (0, 8), (0, -8)] {
+    traced = design(sketch.frame.bends().map(bend => (bend.x + dx, bend.y + dy)), sketch.unfoldings)
+    expect solves(traced, puzzle.street)
+  }
+}
+
+test "someone stands by the handle of each umbrella" {
+  puzzle = town[each(0..12)]
+  for k, umbrella in puzzle.street.spans {
+    holder = puzzle.street.people[k].area
+    expect holder.bottom == 0 and umbrella.middle().x - (holder.left + holder.right) / 2 == 600
+  }
+}
