@@ -1,0 +1,31 @@
+// The picture of the street, with everything that's in it.
+import ./game
+import ./picture/backdrop { Backdrop, pavement_depth }
+import ./picture/fixtures { Bed, Lamplight, Lamppost }
+import ./picture/people { Pedestrian }
+import ./rules/geometry { street_height, street_width }
+
+live street = game.puzzle.street
+
+pub view Stage() {
+  <svg
+    id="stage"
+    viewBox="0 {-street_height} {street_width} {street_height + pavement_depth}"
+    role="group"
+    aria-label="The street"
+  >
+    <defs><Lamplight/></defs>
+    <g transform="scale(1 -1)">
+      <Backdrop street={@street} seed={game.number}/>
+      <Residents key={game.number}/>
+    </g>
+  </svg>
+}
+
+view Residents() {
+  for i, bed in @street.beds key i { <Bed bed={bed} growth={:budding}/> }
+  for i, lamp in @street.lamps key i { <Lamppost lamp={lamp} is_struck={false}/> }
+  for i, person in @street.people key i {
+    <Pedestrian person={person} mood={:waiting} holds_umbrella={i < @street.spans.size}/>
+  }
+}
