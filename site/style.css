@@ -38,11 +38,12 @@ h1 { margin: 0 auto 0 0; font-size: 1.7rem; line-height: 1.1; }
 h1 em { color: var(--gold); font-weight: 400; }
 .street-buttons { display: flex; }
 
-main { display: grid; grid-template-columns: minmax(0, 1fr) var(--side); gap: 1.25rem; }
+main { display: grid; grid-template-columns: minmax(0, 1fr) var(--side); gap: 0.75rem; }
 .scene { position: relative; }
 #stage { display: block; width: 100%; border-radius: 14px; user-select: none; }
 
 aside {
+  grid-area: 1 / 2 / span 2;
   display: flex;
   flex-direction: column;
   gap: 1rem;
@@ -51,7 +52,8 @@ aside {
   background: var(--panel);
 }
 
-aside h2 { margin: 0.1rem 0 0.35rem; font-size: 1.5rem; line-height: 1.15; }
+h2 { font-family: var(--font-heading); font-size: 1.5rem; line-height: 1.15; }
+aside h2 { margin: 0.1rem 0 0.35rem; }
 .story { color: var(--dim); }
 
 .eyebrow {

@@ -2,6 +2,7 @@ import icons { Icon }
 import ./game
 import ./rules/town { town }
 import ./stage { Stage }
+import ./unfoldings { Budget, Steps }
 
 view Page() {
   <div class="page dark">
@@ -17,7 +18,9 @@ view Page() {
           <h2>{game.puzzle.name}</h2>
           <p class="story">{game.puzzle.story}</p>
         </hgroup>
+        <Budget/>
       </aside>
+      <Steps/>
     </main>
   </div>
 }

@@ -1,11 +1,14 @@
 // The picture of the street, with everything that's in it.
 import ./game
+import ./layers { layers_of, resting_shapes }
 import ./picture/backdrop { Backdrop, pavement_depth }
 import ./picture/fixtures { Bed, Lamplight, Lamppost }
 import ./picture/people { Pedestrian }
+import ./picture/umbrella { Cloth, Outline, Shaft, SmallHandles }
 import ./rules/geometry { street_height, street_width }
 
-live street = game.puzzle.street
+live street = game.street
+live layers = layers_of(@street.spans, resting_shapes(game.design, game.umbrellas))
 
 pub view Stage() {
   <svg
@@ -17,7 +20,11 @@ pub view Stage() {
     <defs><Lamplight/></defs>
     <g transform="scale(1 -1)">
       <Backdrop street={@street} seed={game.number}/>
+      for i, span in @street.spans key i { <Shaft span={span}/> }
+      <Cloth layers={@layers}/>
+      <SmallHandles layers={@layers}/>
       <Residents key={game.number}/>
+      <Outline layers={@layers}/>
     </g>
   </svg>
 }
