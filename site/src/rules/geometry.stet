@@ -8,6 +8,14 @@ pub fn squared_distance(a: Point, b: Point) -> Int {
   (b.x - a.x) * (b.x - a.x) + (b.y - a.y) * (b.y - a.y)
 }
 
+// The point that's a fraction of the way from here to another.
+pub fn Point.toward(self, other: Point, fraction: F64) -> Point {
+  Point {
+    x: @x + (F64(other.x - @x) * fraction).round().to_int_clamped(),
+    y: @y + (F64(other.y - @y) * fraction).round().to_int_clamped(),
+  }
+}
+
 pub fn Segment.middle(self) -> Point {
   Point { x: (@from.x + @to.x) / 2, y: (@from.y + @to.y) / 2 }
 }

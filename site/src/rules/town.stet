@@ -92,7 +92,7 @@ pub const town: List<Puzzle> = [
   },
   Puzzle {
     name: "Window Box Walk",
-    story: "Go over the balconies and under the window box. Press a + to give the frame another corner.",
+    story: "Go over the balconies and under the window box. You'll need to add a corner.",
     street: Street {
       spans: [span(6500, 5500, 17_500, 5500)],
       people: [

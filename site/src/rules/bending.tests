@@ -1,0 +1,50 @@
+import ./helpers { at, frame_of, segment, zigzag }
+
+const level = segment(8000, 5000, 18_000, 5000)
+const arch = frame_of([at(300, 200), at(700, 200)])
+
+test "a bend goes where it's put, on a tilted span too" {
+  expect moved(arch, 1, at(16_500, 8000), level).bends() == [at(300, 200), at(850, 300)]
+  tilted = segment(8000, 2000, 12_000, 5000)
+  expect moved(arch, 0, at(8000, 4500), tilted).bends() == [at(300, 400), at(700, 200)]
+}
+
+test "a bend that's pulled too far stops at full stretch" {
+  expect moved(arch, 1, at(23_500, 7000), level).bends()[1] == at(1099, 200)
+  top = moved(frame_of([at(400, 100)]), 0, at(13_000, 13_500), level).bends()[0]
+  expect (top.x - 500).abs() <= 5 and (top.y - 623).abs() <= 5
+}
+
+test "a bend that's dropped on its neighbor stops short of it" {
+  expect moved(arch, 1, at(11_000, 7000), level).bends()[1] == at(360, 200)
+}
+
+test "a bend can't be pushed under the pavement" {
+  expect moved(arch, 0, at(13_000, -9000), level).bends()[0] == at(500, -468)
+}
+
+type Pull = Int where -30_000 <= it <= 50_000
+
+test "pulling a bend leaves the others alone, and all in reach" (pulls: List<(u8, Pull, Pull)>) {
+  var shape = zigzag(5)
+  for (pick, x, y) in pulls {
+    bend = Int(pick) % 4
+    bent = moved(shape, bend, at(x, y), level)
+    expect fits(bent, level)
+    expect every i in 0..4 { i == bend or bent.bends()[i] == shape.bends()[i] }
+    shape = bent
+  }
+}
+
+test "a segment is split in the middle, unless it's too short or one too many" {
+  expect split(arch, 2)?.bends() == [at(300, 200), at(700, 200), at(850, 100)]
+  expect split(frame_of([at(450, 0), at(550, 0)]), 1) is none
+  expect split(zigzag(7), 0) is none
+  expect longest(arch) == 1
+}
+
+test "a bend is removed, unless it's the last or the gap would be too long" {
+  expect without(arch, 0)?.bends() == [at(700, 200)]
+  expect without(zigzag(2), 0) is none
+  expect without(frame_of([at(300, 200), at(900, 200)]), 0) is none
+}
