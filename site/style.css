@@ -16,6 +16,16 @@
   --rain: #a9d8ff;
 }
 
+/* The look's own surfaces take the night's colors. */
+:root, .dark {
+  --background: #11142b;
+  --card: #1b1f3f;
+  --popover: #252a52;
+  --muted: #252a52;
+  --accent: #323764;
+  --border: #3d4378;
+}
+
 html, body { background: var(--night); }
 
 /* The picture is as large as it can be while the whole page fits in the window. */
@@ -40,7 +50,8 @@ h1 em { color: var(--gold); font-weight: 400; }
 
 main { display: grid; grid-template-columns: minmax(0, 1fr) var(--side); gap: 0.75rem; }
 .scene { position: relative; }
-#stage { display: block; width: 100%; border-radius: 14px; user-select: none; }
+#stage { display: block; width: 100%; border-radius: 14px; user-select: none; touch-action: none; }
+#stage.dragging { cursor: grabbing; }
 
 aside {
   grid-area: 1 / 2 / span 2;
@@ -63,3 +74,9 @@ aside h2 { margin: 0.1rem 0 0.35rem; }
   letter-spacing: 0.12em;
   text-transform: uppercase;
 }
+
+.tools { display: grid; grid-template-columns: auto auto; gap: 0.5rem; }
+.history { position: absolute; top: 0.6rem; left: 0.6rem; display: flex; gap: 0.35rem; }
+.tools button, .history button { border-color: transparent; background: var(--line); }
+.history button { background: #11142b99; }
+.tools button:hover:enabled, .history button:hover:enabled { background: #454b85; }

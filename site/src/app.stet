@@ -1,7 +1,11 @@
 import icons { Icon }
+import widgets/toasts
+import widgets/tooltips
+import ./editor
 import ./game
 import ./rules/town { town }
 import ./stage { Stage }
+import ./tools { HistoryButtons, Tools }
 import ./unfoldings { Budget, Steps }
 
 view Page() {
@@ -11,17 +15,20 @@ view Page() {
       <StreetButtons/>
     </header>
     <main>
-      <div class="scene"><Stage/></div>
+      <div class="scene"><Stage/><HistoryButtons/></div>
       <aside>
         <hgroup>
           <p class="eyebrow">"Street {game.number}"</p>
           <h2>{game.puzzle.name}</h2>
           <p class="story">{game.puzzle.story}</p>
         </hgroup>
+        <Tools/>
         <Budget/>
       </aside>
       <Steps/>
     </main>
+    <toasts.ToastList/>
+    <tooltips.Tooltips/>
   </div>
 }
 
@@ -31,7 +38,7 @@ view StreetButtons() {
       class="ghost icon"
       aria-label="Previous street"
       disabled={game.number == 1}
-      on.click={game.go_to(game.number - 1)}
+      on.click={editor.visit(game.number - 1)}
     >
       <Icon name={icons.chevron_left}/>
     </button>
@@ -39,7 +46,7 @@ view StreetButtons() {
       class="ghost icon"
       aria-label="Next street"
       disabled={game.number == town.size}
-      on.click={game.go_to(game.number + 1)}
+      on.click={editor.visit(game.number + 1)}
     >
       <Icon name={icons.chevron_right}/>
     </button>

@@ -1,5 +1,5 @@
 // Which street is being played, and the player's design for it.
-import ./rules/canopy { Canopy, Design, Unfoldings }
+import ./rules/canopy { Canopy, Design }
 import ./rules/puzzle { first_design }
 import ./rules/town { town }
 
@@ -21,4 +21,4 @@ pub fn go_to(street_number: Int) {
   @design = first_design
 }
 
-pub fn set_unfoldings(unfoldings: Unfoldings) { @design.unfoldings = unfoldings }
+pub fn set_design(changed: Design) { @design = changed }

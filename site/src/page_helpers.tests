@@ -12,3 +12,27 @@ pub fn points_of(tab: BrowserTab, selector: Str) -> List<Point> {
 }
 
 pub fn segment_count(tab: BrowserTab) -> Text { tab.texts(css(".segment-count")).join("|") }
+
+// Where the frame's corners are in the street, without its tips.
+pub fn corners(tab: BrowserTab) -> List<Point> {
+  points_of(tab, ".rib")[1..=tab.count(css(".corner"))].list()
+}
+
+// In the picture's viewBox, y points down.
+pub fn point_to(tab: BrowserTab, point: Point) {
+  tab.point_at(css("#stage"), F64(point.x), F64(-point.y))
+}
+
+// Presses at one point and moves to another, without letting go.
+pub fn pull(tab: BrowserTab, from: Point, to: Point) {
+  point_to(tab, from)
+  tab.pointer_down()
+  point_to(tab, to)
+}
+
+// Whether these are the same points, to within a pixel or two.
+pub fn are_near(found: [Point], expected: [Point]) -> Bool {
+  found.size == expected.size and every i, point in found {
+    (point.x - expected[i].x).abs() <= 50 and (point.y - expected[i].y).abs() <= 50
+  }
+}

@@ -1,5 +1,7 @@
 // The picture of the street, with everything that's in it.
+import ./editor
 import ./game
+import ./handles { Handles }
 import ./layers { layers_of, resting_shapes }
 import ./picture/backdrop { Backdrop, pavement_depth }
 import ./picture/fixtures { Bed, Lamplight, Lamppost }
@@ -16,6 +18,12 @@ pub view Stage() {
     viewBox="0 {-street_height} {street_width} {street_height + pavement_depth}"
     role="group"
     aria-label="The street"
+    class.dragging={editor.is_dragging}
+    // With both of these, the picture follows a drag that goes outside it.
+    on.pointerdown={}
+    on.pointermove={editor.follow(event)}
+    on.pointerup={if editor.is_holding(event) { editor.let_go() }}
+    on.pointercancel={if editor.is_holding(event) { editor.cancel_drag() }}
   >
     <defs><Lamplight/></defs>
     <g transform="scale(1 -1)">
@@ -25,6 +33,7 @@ pub view Stage() {
       <SmallHandles layers={@layers}/>
       <Residents key={game.number}/>
       <Outline layers={@layers}/>
+      <Handles/>
     </g>
   </svg>
 }

@@ -1,4 +1,5 @@
 // The choice of three unfoldings or four, and what that costs in segments.
+import ./editor
 import ./game
 import ./layers { Layer, layers_of, resting_shapes }
 import ./picture/umbrella { Cloth }
@@ -50,7 +51,7 @@ pub view Budget() {
       for times in [3, 4] {
         <button
           aria-pressed={game.design.unfoldings == times}
-          on.click={game.set_unfoldings(times)}
+          on.click={editor.set_unfoldings(times)}
         >
           "Unfold {times} times"
         </button>

@@ -1,0 +1,138 @@
+// What the player does to the design. Each change is one step for Undo, and so is a whole drag.
+import extra/undo
+import widgets/toasts
+import ./game
+import ./rules/bending
+import ./rules/canopy { Design, Unfoldings }
+import ./rules/frame { Frame, place }
+import ./rules/geometry { Point, street_width }
+import ./rules/puzzle
+
+// `pressed` is where the pointer went down, in the window, and `start` is where the bend was then.
+data Drag { pointer: Int, bend: Int, pressed: (F64, F64), start: Point, before: Design }
+
+var drag: Drag? = none
+var history = undo.History<Design>.new()
+
+// The index of the bend that Remove would take away.
+pub var selected: Int? = none
+
+pub live is_dragging = @drag is not none
+pub live can_undo = @history.can_undo()
+pub live can_redo = @history.can_redo()
+
+// The frame is edited on the first umbrella, and any others follow it.
+pub live span = game.street.spans[0]
+
+fn position_of(bend: Int) -> Point { place(game.design.frame.bends()[bend], @span) }
+
+fn with_frame(shape: Frame) -> Design { Design { ..game.design, frame: shape } }
+
+fn show(design: Design) {
+  if design.frame.segment_count() != game.design.frame.segment_count() { @selected = none }
+  game.set_design(design)
+}
+
+fn change_to(design: Design) {
+  let_go()
+  if design == game.design { return }
+  @history.record(game.design)
+  show(design)
+}
+
+pub fn visit(number: Int) {
+  let_go()
+  @history.clear()
+  @selected = none
+  game.go_to(number)
+}
+
+pub fn select(bend: Int) { @selected = bend }
+
+fn can_grab(event: PointerEvent) -> Bool { event.button == 0 and @drag is none }
+
+pub fn grab(bend: Int, event: PointerEvent) {
+  if can_grab(event) { start_drag(bend, event, game.design) }
+}
+
+// Splits a segment, and picks up the new bend.
+pub fn grab_middle(segment: Int, event: PointerEvent) {
+  if not can_grab(event) { return }
+  before = copy game.design
+  show(with_frame(bending.split(before.frame, segment) else return))
+  start_drag(segment, event, before)
+}
+
+fn start_drag(bend: Int, event: PointerEvent, before: Design) {
+  pressed = (event.client_x, event.client_y)
+  @drag = Drag { pointer: event.id, bend, pressed, start: position_of(bend), before }
+  @selected = bend
+  Window.focus("corner-{bend}")
+}
+
+// The event has to be the whole picture's, since its width gives the scale.
+pub fn follow(event: PointerEvent) {
+  held = @drag else return
+  if event.id != held.pointer { return }
+  scale = F64(street_width) / event.width
+  target = Point {
+    x: held.start.x + ((event.client_x - held.pressed.0) * scale).round().to_int_clamped(),
+    y: held.start.y - ((event.client_y - held.pressed.1) * scale).round().to_int_clamped(),
+  }
+
+  show(with_frame(bending.moved(game.design.frame, held.bend, target, @span)))
+}
+
+pub fn is_holding(event: PointerEvent) -> Bool { @drag?.pointer == event.id }
+
+// Ends a drag, if there is one, and keeps what it did.
+pub fn let_go() {
+  held = @drag.take() else return
+  if held.before != game.design { @history.record(held.before) }
+}
+
+pub fn cancel_drag() {
+  held = @drag.take() else return
+  show(held.before)
+}
+
+// Moves a bend by so many millimeters.
+pub fn nudge(bend: Int, right: Int, up: Int) {
+  from = position_of(bend)
+  target = Point { x: from.x + right, y: from.y + up }
+  change_to(with_frame(bending.moved(game.design.frame, bend, target, @span)))
+}
+
+pub fn add_corner() {
+  segment = bending.longest(game.design.frame)
+  change_to(with_frame(bending.split(game.design.frame, segment) else return))
+  @selected = segment
+}
+
+pub fn remove_corner() {
+  shape = copy game.design.frame
+  bend = @selected else return toasts.show("Choose a corner first, by pressing it.")
+  if bending.without(shape, bend) is some(simpler) {
+    change_to(with_frame(simpler))
+  } else if shape.segment_count() == frame.fewest_segments {
+    toasts.show("A frame needs at least one corner.")
+  } else {
+    toasts.show("That corner's neighbors are too far apart, or too close, for one segment to join.")
+  }
+}
+
+pub fn set_unfoldings(unfoldings: Unfoldings) { change_to(Design { ..game.design, unfoldings }) }
+
+pub fn start_over() { change_to(puzzle.first_design) }
+
+pub fn step_back() {
+  let_go()
+  var design = copy game.design
+  if @history.undo(edit design) { show(design) }
+}
+
+pub fn step_forward() {
+  let_go()
+  var design = copy game.design
+  if @history.redo(edit design) { show(design) }
+}

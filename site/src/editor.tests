@@ -1,0 +1,98 @@
+import test_tabs { css, open_blank_tab, open_tab }
+import ./page_helpers { are_near, corners, point_to, pull, segment_count }
+import ./rules/helpers { at }
+
+with test_tabs
+
+const left = at(10_160, 6640)
+const right = at(13_840, 6640)
+
+test "a corner follows the pointer until it's let go, and the drag is undone in one step" {
+  tab = open_tab("/")
+  pull(tab, left, at(9500, 7000))
+  point_to(tab, at(9000, 8000))
+  tab.pointer_up()
+  point_to(tab, at(12_000, 3000))
+  expect are_near(corners(tab), [at(9000, 8000), right])
+
+  tab.click("Undo")
+  expect corners(tab) == [left, right] and tab.is_disabled("Undo")
+  tab.click("Redo")
+  expect are_near(corners(tab), [at(9000, 8000), right])
+}
+
+test "a press that doesn't move a corner only chooses it" {
+  tab = open_tab("/")
+  tab.click("Corner 2")
+  expect corners(tab) == [left, right] and tab.is_disabled("Undo")
+  tab.click("Remove corner")
+  expect corners(tab) == [left] and segment_count(tab) == "32 of 1,500 segments"
+  expect tab.is_disabled("Remove corner")
+}
+
+test "a plus is pulled out into a new corner" {
+  tab = open_tab("/")
+  pull(tab, at(12_000, 6640), at(12_500, 9000))
+  tab.pointer_up()
+  expect are_near(corners(tab), [left, at(12_500, 9000), right])
+  expect segment_count(tab) == "1,024 of 1,500 segments"
+  tab.click("Undo")
+  expect corners(tab) == [left, right]
+}
+
+test "a second finger doesn't take over a drag, and a canceled one is put back" {
+  tab = open_blank_tab()
+  tab.add_touch_screen()
+  tab.visit("/")
+  stage = css("#stage")
+  tab.finger_down(stage, 10_160.0, -6640.0)
+  tab.finger_down(stage, 13_840.0, -6640.0, finger: 2)
+  tab.finger_move(stage, 13_840.0, -9000.0, finger: 2)
+  tab.finger_up(finger: 2)
+  expect corners(tab) == [left, right]
+
+  tab.finger_move(stage, 9000.0, -8000.0)
+  expect are_near(corners(tab), [at(9000, 8000), right])
+  tab.cancel_touch()
+  expect corners(tab) == [left, right] and tab.is_disabled("Undo")
+}
+
+test "the arrow keys move a corner, farther with Shift, and Delete removes it" {
+  tab = open_tab("/")
+  tab.press_in("Corner 1", "up")
+  tab.press_in("Corner 1", "shift+left")
+  tab.press_in("Corner 2", "right")
+  tab.press_in("Corner 2", "shift+down")
+  expect corners(tab) == [at(9760, 6720), at(13_920, 6240)]
+  tab.press_in("Corner 1", "delete")
+  expect corners(tab) == [at(13_920, 6240)]
+}
+
+test "Add corner splits the longest segment, and Remove corner needs one to be chosen" {
+  tab = open_tab("/")
+  tab.click("Remove corner")
+  expect tab.is_visible("Choose a corner first, by pressing it.")
+  tab.click("Add corner")
+  expect corners(tab) == [left, at(12_000, 6640), right]
+  tab.click("Remove corner")
+  expect corners(tab) == [left, right]
+}
+
+test "a corner that holds a long frame together isn't removed" {
+  tab = open_tab("/")
+  for _ in 0..2 { tab.press_in("Corner 2", "shift+right") }
+  tab.focus("Corner 1")
+  tab.click("Remove corner")
+  expect corners(tab).size == 2 and tab.has_text(css(".toast"), "too far apart")
+}
+
+test "Start over can be undone, but Undo doesn't reach into another street" {
+  tab = open_tab("/")
+  tab.click("Add corner")
+  tab.click("Start over")
+  expect corners(tab) == [left, right]
+  tab.click("Undo")
+  expect corners(tab).size == 3
+  tab.click("Next street")
+  expect tab.is_disabled("Undo") and tab.is_disabled("Redo")
+}

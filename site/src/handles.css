@@ -1,0 +1,30 @@
+.rib {
+  fill: none;
+  stroke: #fff;
+  stroke-width: 85;
+  stroke-linecap: round;
+  stroke-linejoin: round;
+  filter: drop-shadow(0 0 60px #2a0f2e);
+}
+
+.target { fill: transparent; }
+
+.plus { cursor: copy; }
+.disc { fill: #3a1740; stroke: #fff; stroke-width: 35; transition: scale 0.12s; }
+.plus path { stroke: #fff; stroke-width: 45; stroke-linecap: round; }
+.plus:hover .disc { scale: 1.3; }
+
+/* A corner is the same size to a finger however small the picture is. */
+.corner { cursor: grab; outline: none; }
+.corner .target { stroke: transparent; stroke-width: 38px; vector-effect: non-scaling-stroke; }
+.knob { fill: #5ff0dc; stroke: #10233a; stroke-width: 70; transition: scale 0.12s; }
+.halo { fill: #5ff0dc; fill-opacity: 0.22; }
+.corner:hover .knob { scale: 1.2; }
+.corner.selected .halo { stroke: #5ff0dc; stroke-width: 50; }
+.corner:focus-visible .halo { stroke: #fff; stroke-width: 70; }
+
+@media (max-width: 40rem) {
+  .plus { display: none; }
+  .corner circle { scale: 1.7; }
+  .corner:hover .knob { scale: 1.9; }
+}

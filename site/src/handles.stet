@@ -1,0 +1,73 @@
+// The frame as it's edited: its rib, a handle at each corner, and a plus on each segment.
+import ./editor
+import ./game
+import ./picture/paths { outline }
+import ./rules/bending
+import ./rules/canopy { copy_along, unfold }
+import ./rules/geometry { Point }
+
+pub view Handles() {
+  live shape = game.design.frame
+  live segments = copy_along(editor.span, @shape.corners)
+
+  <path class="rib" d={outline(unfold(game.street.spans, @shape.corners))}/>
+  for i, segment in @segments key i {
+    if bending.split(@shape, i) is not none { <Plus segment={i} at={segment.middle()}/> }
+  }
+  for bend in 0..@segments.size - 1 { <Corner bend={bend} at={@segments[bend].to}/> }
+}
+
+// It's only for a pointer, since the Add corner button does the same job.
+view Plus(segment: Int, at: Point) {
+  <g
+    class="plus"
+    id="plus-{segment}"
+    transform="translate({at.x} {at.y})"
+    aria-hidden="true"
+    on.pointerdown={editor.grab_middle(segment, event)}
+  >
+    <circle class="target" r="330"/>
+    <circle class="disc" r="190"/>
+    <path d="M-95 0 H95 M0 -95 V95"/>
+  </g>
+}
+
+view Corner(bend: Int, at: Point) {
+  <g
+    class="corner"
+    class.selected={editor.selected == bend}
+    id="corner-{bend}"
+    transform="translate({at.x} {at.y})"
+    role="button"
+    tabindex="0"
+    aria-label="Corner {bend + 1}"
+    aria-description="{meters(at.x)} along and {meters(at.y)} up. The arrow keys move it."
+    on.pointerdown={editor.grab(bend, event)}
+    on.focus={editor.select(bend)}
+    on.keydown={steer(bend, event)}
+  >
+    <circle class="target" r="100"/>
+    <circle class="halo" r="450"/>
+    <circle class="knob" r="260"/>
+  </g>
+}
+
+fn meters(millimeters: Int) -> Text { "{(F64(millimeters) / 1000.0).to_fixed(2)} m" }
+
+fn steer(bend: Int, event: KeyEvent) {
+  if event.ctrl or event.alt or event.meta { return }
+  step = if event.shift { 400 } else { 80 }
+  match event.key {
+    "ArrowLeft" => editor.nudge(bend, -step, 0)
+    "ArrowRight" => editor.nudge(bend, step, 0)
+    "ArrowUp" => editor.nudge(bend, 0, step)
+    "ArrowDown" => editor.nudge(bend, 0, -step)
+    "Delete" | "Backspace" => {
+      editor.select(bend)
+      editor.remove_corner()
+    }
+    else => return
+  }
+
+  event.prevent_default()
+}

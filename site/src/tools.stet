@@ -1,0 +1,49 @@
+// The buttons that change the frame.
+import icons { Icon }
+import ./editor
+import ./game
+import ./rules/frame { fewest_segments, most_segments }
+
+pub view Tools() {
+  live sides = game.design.frame.segment_count()
+
+  <div class="tools">
+    <button disabled={@sides == most_segments} on.click={editor.add_corner()}>
+      <Icon name={icons.plus}/>"Add corner"
+    </button>
+    <button disabled={@sides == fewest_segments} on.click={editor.remove_corner()}>
+      <Icon name={icons.minus}/>"Remove corner"
+    </button>
+  </div>
+}
+
+pub view HistoryButtons() {
+  <div class="history">
+    <button
+      class="icon"
+      aria-label="Undo"
+      data-tip="Undo"
+      disabled={not editor.can_undo}
+      on.click={editor.step_back()}
+    >
+      <Icon name={icons.undo_2}/>
+    </button>
+    <button
+      class="icon"
+      aria-label="Redo"
+      data-tip="Redo"
+      disabled={not editor.can_redo}
+      on.click={editor.step_forward()}
+    >
+      <Icon name={icons.redo_2}/>
+    </button>
+    <button
+      class="icon"
+      aria-label="Start over"
+      data-tip="Start over"
+      on.click={editor.start_over()}
+    >
+      <Icon name={icons.rotate_ccw}/>
+    </button>
+  </div>
+}
