@@ -3,6 +3,7 @@ import widgets/toasts
 import widgets/tooltips
 import ./editor
 import ./game
+import ./report { Goals, Report }
 import ./rules/town { town }
 import ./stage { Stage }
 import ./tools { HistoryButtons, Tools }
@@ -22,8 +23,10 @@ view Page() {
           <h2>{game.puzzle.name}</h2>
           <p class="story">{game.puzzle.story}</p>
         </hgroup>
+        <Goals/>
         <Tools/>
         <Budget/>
+        <Report/>
       </aside>
       <Steps/>
     </main>

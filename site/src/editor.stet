@@ -7,6 +7,7 @@ import ./rules/canopy { Design, Unfoldings }
 import ./rules/frame { Frame, place }
 import ./rules/geometry { Point, street_width }
 import ./rules/puzzle
+import ./trial
 
 // `pressed` is where the pointer went down, in the window, and `start` is where the bend was then.
 data Drag { pointer: Int, bend: Int, pressed: (F64, F64), start: Point, before: Design }
@@ -30,6 +31,7 @@ fn with_frame(shape: Frame) -> Design { Design { ..game.design, frame: shape } }
 
 fn show(design: Design) {
   if design.frame.segment_count() != game.design.frame.segment_count() { @selected = none }
+  trial.call_off()
   game.set_design(design)
 }
 
@@ -44,6 +46,7 @@ pub fn visit(number: Int) {
   let_go()
   @history.clear()
   @selected = none
+  trial.call_off()
   game.go_to(number)
 }
 
@@ -67,6 +70,7 @@ fn start_drag(bend: Int, event: PointerEvent, before: Design) {
   pressed = (event.client_x, event.client_y)
   @drag = Drag { pointer: event.id, bend, pressed, start: position_of(bend), before }
   @selected = bend
+  trial.call_off()
   Window.focus("corner-{bend}")
 }
 

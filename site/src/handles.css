@@ -28,3 +28,9 @@
   .corner circle { scale: 1.7; }
   .corner:hover .knob { scale: 1.9; }
 }
+
+/* The handles step back during a shower, but a corner can still be picked up. */
+.resting .rib, .resting .plus { visibility: hidden; }
+.resting .corner:not(:hover, :focus-visible) { opacity: 0.6; }
+.resting .halo { opacity: 0; }
+.resting .corner:focus-visible .halo { opacity: 1; }

@@ -5,16 +5,19 @@ import ./picture/paths { outline }
 import ./rules/bending
 import ./rules/canopy { copy_along, unfold }
 import ./rules/geometry { Point }
+import ./trial
 
 pub view Handles() {
   live shape = game.design.frame
   live segments = copy_along(editor.span, @shape.corners)
 
-  <path class="rib" d={outline(unfold(game.street.spans, @shape.corners))}/>
-  for i, segment in @segments key i {
-    if bending.split(@shape, i) is not none { <Plus segment={i} at={segment.middle()}/> }
-  }
-  for bend in 0..@segments.size - 1 { <Corner bend={bend} at={@segments[bend].to}/> }
+  <g class.resting={trial.phase != :drafting}>
+    <path class="rib" d={outline(unfold(game.street.spans, @shape.corners))}/>
+    for i, segment in @segments key i {
+      if bending.split(@shape, i) is not none { <Plus segment={i} at={segment.middle()}/> }
+    }
+    for bend in 0..@segments.size - 1 { <Corner bend={bend} at={@segments[bend].to}/> }
+  </g>
 }
 
 // It's only for a pointer, since the Add corner button does the same job.

@@ -1,5 +1,5 @@
 // Steps and questions that the page's tests share.
-import test_tabs { BrowserTab, css }
+import test_tabs { BrowserTab, css, wait }
 import ./rules/geometry { Point }
 
 // The points of a path that's made of straight lines.
@@ -34,5 +34,22 @@ pub fn pull(tab: BrowserTab, from: Point, to: Point) {
 pub fn are_near(found: [Point], expected: [Point]) -> Bool {
   found.size == expected.size and every i, point in found {
     (point.x - expected[i].x).abs() <= 50 and (point.y - expected[i].y).abs() <= 50
+  }
+}
+
+pub fn status(tab: BrowserTab) -> Text { tab.texts(css(".report p")).join("|") }
+
+pub fn goals(tab: BrowserTab) -> List<Text> { tab.texts(css(".goals strong")) }
+
+pub fn open_and_wait(tab: BrowserTab) {
+  tab.click("Open the umbrella")
+  wait(5s)
+}
+
+// Pulls both of the first design's corners up and out, by 400 mm a step. Two steps solve street 1.
+pub fn widen(tab: BrowserTab, steps: Int) {
+  for _ in 0..steps {
+    for key in ["shift+up", "shift+left"] { tab.press_in("Corner 1", key) }
+    for key in ["shift+up", "shift+right"] { tab.press_in("Corner 2", key) }
   }
 }

@@ -4,13 +4,20 @@ import ./game
 import ./handles { Handles }
 import ./layers { layers_of, resting_shapes }
 import ./picture/backdrop { Backdrop, pavement_depth }
-import ./picture/fixtures { Bed, Lamplight, Lamppost }
-import ./picture/people { Pedestrian }
+import ./picture/fixtures { Bed, Growth, Lamplight, Lamppost }
+import ./picture/marks { Mark }
+import ./picture/people { Mood, Pedestrian }
 import ./picture/umbrella { Cloth, Outline, Shaft, SmallHandles }
+import ./picture/weather { Clouds, Drought, Leak, Rain, Shelter }
 import ./rules/geometry { street_height, street_width }
+import ./rules/rain { Shower }
+import ./rules/verdict { Verdict }
+import ./trial
 
 live street = game.street
 live layers = layers_of(@street.spans, resting_shapes(game.design, game.umbrellas))
+live shower = Shower.over(game.opened?.segments else [], @street.wind)
+live is_raining = trial.phase is :raining | :judged
 
 pub view Stage() {
   <svg
@@ -28,20 +35,55 @@ pub view Stage() {
     <defs><Lamplight/></defs>
     <g transform="scale(1 -1)">
       <Backdrop street={@street} seed={game.number}/>
+      <Clouds is_raining={@is_raining}/>
+      <Shelter shower={@shower}/>
       for i, span in @street.spans key i { <Shaft span={span}/> }
       <Cloth layers={@layers}/>
       <SmallHandles layers={@layers}/>
       <Residents key={game.number}/>
       <Outline layers={@layers}/>
+      if @is_raining { <Rain shower={@shower}/> }
+      if trial.outcome is some(outcome) { <Findings outcome={outcome} shower={@shower}/> }
       <Handles/>
     </g>
   </svg>
 }
 
 view Residents() {
-  for i, bed in @street.beds key i { <Bed bed={bed} growth={:budding}/> }
-  for i, lamp in @street.lamps key i { <Lamppost lamp={lamp} is_struck={false}/> }
+  for i, bed in @street.beds key i {
+    growth: Growth = match trial.outcome?.is_watered[i] {
+      none => :budding
+      some(true) => :blooming
+      some(false) => :wilting
+    }
+    <Bed bed={bed} growth={growth}/>
+  }
+  for i, lamp in @street.lamps key i {
+    <Lamppost lamp={lamp} is_struck={trial.forecast?.is_clear[i] == false}/>
+  }
   for i, person in @street.people key i {
-    <Pedestrian person={person} mood={:waiting} holds_umbrella={i < @street.spans.size}/>
+    mood: Mood = match trial.outcome?.is_dry[i] {
+      none => :waiting
+      some(true) => :dry
+      some(false) => :wet
+    }
+    <Pedestrian person={person} mood={mood} holds_umbrella={i < @street.spans.size}/>
+  }
+}
+
+view Findings(outcome: Verdict, shower: Shower) {
+  for i, person in @street.people key i {
+    area = person.area
+    if not outcome.is_dry[i] { <Leak area={area} shower={shower}/> }
+    <Mark x={(area.left + area.right) / 2} y={area.top} is_good={outcome.is_dry[i]}/>
+  }
+  for i, bed in @street.beds key i {
+    if not outcome.is_watered[i] { <Drought area={bed} shower={shower}/> }
+    <Mark x={(bed.left + bed.right) / 2} y={bed.top + 900} is_good={outcome.is_watered[i]}/>
+  }
+  for i, lamp in @street.lamps key i {
+    if not outcome.is_clear[i] {
+      <Mark x={lamp.x + lamp.reach} y={lamp.height} is_good={false}/>
+    }
   }
 }

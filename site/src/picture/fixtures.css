@@ -10,3 +10,11 @@
 .iron { fill: none; stroke: var(--iron); stroke-linejoin: round; }
 .cap { fill: var(--iron); }
 .glass { fill: #ffe7a8; }
+.lamp.struck { --iron: #ff6b6b; }
+.struck .glow { opacity: 0.2; }
+.struck .glass { fill: #6b4a5c; }
+
+.tulip, .petals { transition: 0.7s cubic-bezier(0.3, 1.6, 0.6, 1); }
+.blooming .petals { scale: 1.35 1.2; }
+.wilting .tulip { rotate: -24deg; scale: 1 0.75; filter: saturate(0.25); }
+.wilting .petals { rotate: -110deg; }

@@ -18,3 +18,13 @@ path { stroke-linecap: round; stroke-linejoin: round; }
 .face { fill: none; stroke: #2a1c26; stroke-width: 4; }
 .railing { fill: none; stroke: #14162e; stroke-width: 6; }
 .ledge { fill: #7a7bab; }
+
+.dry .body { animation: hop 0.5s 0.2s 2; }
+.wet .body { filter: saturate(0.45) brightness(0.85); animation: shiver 0.14s 10; }
+
+@keyframes hop { 50% { translate: 0 14px; } }
+@keyframes shiver { 50% { translate: 3px 0; } }
+
+@media (prefers-reduced-motion: reduce) {
+  .dry .body, .wet .body { animation: none; }
+}

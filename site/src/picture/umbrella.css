@@ -1,8 +1,8 @@
 path { stroke-linecap: round; stroke-linejoin: round; }
 
 .cloth { stroke: #fff4dc; stroke-opacity: 0.22; stroke-width: 18; }
-.cloth.depth-0 { fill: #d63864; fill-opacity: 0.62; }
-.cloth.depth-1 { fill: #f4645c; fill-opacity: 0.74; }
+.cloth.depth-0 { fill: #d63864; fill-opacity: 0.46; }
+.cloth.depth-1 { fill: #f4645c; fill-opacity: 0.68; }
 .cloth.depth-2 { fill: #fd9a50; fill-opacity: 0.8; }
 .cloth.depth-3 { fill: #ffc65c; fill-opacity: 0.85; }
 .cloth.depth-4 { fill: #ffeaa6; fill-opacity: 0.85; stroke: none; }

@@ -1,0 +1,34 @@
+.storm rect { fill: #0b1030; opacity: 0; transition: opacity 0.8s; }
+.storm.raining rect { opacity: 0.42; }
+.cloud { fill: #434a80; transition: fill 0.8s; }
+.cloud.back { fill: #2f3869; }
+.raining .cloud { fill: #333961; }
+.raining .cloud.back { fill: #222850; }
+
+.shelter { stroke: var(--gold); stroke-opacity: 0.4; stroke-width: 18; }
+
+.rain, .leak, .drought { fill: none; animation: appear 0.6s; }
+.rain { stroke: var(--rain); stroke-linecap: round; }
+.sheet-0 { --period: 0.3s; --strength: 0.8; }
+.sheet-1 { --period: 0.38s; --strength: 0.55; }
+.sheet-2 { --period: 0.47s; --strength: 0.35; }
+
+.drops {
+  stroke-width: 32;
+  stroke-opacity: var(--strength);
+  stroke-dasharray: 560 2440;
+  animation: fall var(--period) linear infinite;
+}
+
+.splashes { stroke-width: 30; animation: splash var(--period) ease-out infinite; }
+
+.leak { stroke: #6cc3ff; stroke-width: 50; opacity: 0.4; }
+.drought { stroke: #ff6b57; stroke-width: 50; opacity: 0.4; }
+
+@keyframes appear { from { opacity: 0; } }
+@keyframes fall { to { stroke-dashoffset: -3000; } }
+@keyframes splash { to { stroke-opacity: 0.1; } }
+
+@media (prefers-reduced-motion: reduce) {
+  .drops, .splashes { animation: none; }
+}

@@ -1,0 +1,27 @@
+// Opening the umbrella and putting it through a shower.
+import ./game
+import ./rules/verdict { Verdict, judge }
+
+pub type Phase = drafting | raining | judged
+
+pub var phase = Phase.drafting
+
+// This follows the design. A struck lamppost shows at once, and the rest waits for the shower.
+pub live forecast: Verdict? = game.opened.map(opened => judge(opened, game.street))
+pub live outcome: Verdict? = if @phase == :judged { @forecast } else { none }
+pub live is_won = @outcome?.is_won() == true
+
+pub action run() {
+  skip if running
+
+  if game.is_refused { return }
+  @phase = :raining
+  await sleep(1500ms)
+  @phase = :judged
+}
+
+// A shower only speaks for the design that it fell on, so any change has to call this.
+pub fn call_off() {
+  run.stop()
+  @phase = :drafting
+}

@@ -1,0 +1,89 @@
+import test_tabs { css, open_tab, wait }
+import ./page_helpers { goals, open_and_wait, points_of, segment_count, status, widen }
+
+with test_tabs
+
+test "the first design leaves the two people at the edges wet" {
+  tab = open_tab("/")
+  expect goals(tab) == ["? of 4", "? of 2"] and tab.count(css(".rain")) == 0
+  open_and_wait(tab)
+  expect goals(tab) == ["2 of 4", "2 of 2"]
+  expect status(tab)
+    == "Not quite. The rain got to the duchess and the postman. Move a corner, and try again."
+  expect [
+    ".duchess.wet", ".postman.wet", ".inventor.dry", ".child.dry", ".blooming", ".leak",
+    ".mark.good",
+  ].map(it => tab.count(css(it))) == [1, 1, 1, 1, 2, 2, 4]
+}
+
+test "a wider canopy wins, and leads on to the next street" {
+  tab = open_tab("/")
+  widen(tab, 2)
+  open_and_wait(tab)
+  expect goals(tab) == ["4 of 4", "2 of 2"] and status(tab).starts_with("Not a drop out of place!")
+  tab.click("On to the next street")
+  expect tab.texts(css("h2")) == ["Dog Leg Lane"] and goals(tab) == ["? of 4", "? of 2"]
+}
+
+test "a canopy that's too wide keeps the rain from the flowers" {
+  tab = open_tab("/")
+  widen(tab, 3)
+  for _ in 0..4 {
+    for corner in ["Corner 1", "Corner 2"] { tab.press_in(corner, "shift+up") }
+  }
+
+  open_and_wait(tab)
+  expect goals(tab) == ["4 of 4", "0 of 2"] and status(tab).contains("rain from 2 flower beds.")
+  expect tab.count(css(".wilting")) == 2 and tab.count(css(".drought")) == 2
+}
+
+test "a lamppost shows that it's struck before any shower" {
+  tab = open_tab("/")
+  for _ in 0..5 { tab.click("Next street") }
+  expect goals(tab)[2] == "2 of 2" and tab.count(css(".struck")) == 0
+  for _ in 0..3 { tab.press_in("Corner 2", "shift+down") }
+  expect goals(tab)[2] == "1 of 2" and tab.count(css(".struck")) == 1
+  open_and_wait(tab)
+  expect status(tab).contains("caught on 1 lamppost.")
+}
+
+test "the shelter is as wide as the canopy, and the rain stops above it" {
+  tab = open_tab("/")
+  open_and_wait(tab)
+  across = points_of(tab, ".outline").map(it => it.x)
+  (left, right) = (across.min() else 0, across.max() else 0)
+  feet = points_of(tab, ".shelter").filter(it => it.y == 0).map(it => it.x)
+  expect feet == [left.ceil_div(20) * 20, right / 20 * 20]
+
+  drops = points_of(tab, ".drops.sheet-0")
+  expect drops.size > 100
+  for ends in drops.chunks(2) {
+    expect if left <= ends[1].x <= right { 4800 <= ends[1].y < 8500 } else { ends[1].y == 0 }
+  }
+}
+
+test "a frame over the limit is refused, with a way out" {
+  tab = open_tab("/")
+  for _ in 0..2 { tab.click("Add corner") }
+  expect status(tab)
+    == "It won't open. That would make 3,125 segments, and the limit is 1,500. "
+      + "Unfold it 3 times, or remove a corner."
+  expect tab.is_disabled("Open the umbrella") and points_of(tab, ".outline").size == 6
+
+  tab.click("Unfold 3 times")
+  expect tab.is_enabled("Open the umbrella") and segment_count(tab) == "625 of 1,500 segments"
+  for _ in 0..2 { tab.click("Add corner") }
+  expect status(tab).ends_with("2,401 segments, and the limit is 1,500. Remove a corner.")
+  expect tab.is_disabled("Add corner") and tab.count(css(".plus")) == 0
+}
+
+test "a change calls off the shower, whenever it comes" {
+  tab = open_tab("/")
+  widen(tab, 2)
+  tab.click("Open the umbrella")
+  wait(each(200ms, 2500ms, 5s))
+  tab.click(each("Undo", "Unfold 3 times", "Next street"))
+  wait(5s)
+  expect goals(tab) == ["? of 4", "? of 2"] and tab.count(css(".rain")) == 0
+  expect tab.is_enabled("Open the umbrella")
+}
