@@ -1,5 +1,6 @@
 // A canopy as it's drawn: the frame, then its copies, then theirs, and so on.
 import ./rules/canopy { Design, unfold }
+import ./rules/frame
 import ./rules/geometry { Point, Segment }
 
 // The corners of a frame, or of one that's on its way to being a frame.
@@ -28,4 +29,47 @@ pub fn layers_of(spans: [Segment], shapes: [Shape]) -> List<Layer> {
 pub fn resting_shapes(design: Design, umbrellas: Int) -> List<Shape> {
   is_refused = design.segment_count(umbrellas) > canopy.segment_limit
   List.filled(if is_refused { 1 } else { design.unfoldings + 1 }, design.frame.corners)
+}
+
+// Whether there are as many shapes in each list, with as many corners.
+pub fn are_alike(a: [Shape], b: [Shape]) -> Bool { a.map(it => it.size) == b.map(it => it.size) }
+
+// One moment of a ripple. The first shape is the frame, and each of the others moves a fraction of
+// the way toward the one before it.
+pub fn rippled(shapes: [Shape], resting: [Shape], fraction: F64) -> List<Shape> {
+  if not are_alike(shapes, resting) { return resting.list() }
+
+  var next: List<Shape> = [resting[0]]
+  for shape in shapes[1..] {
+    leader = next[next.size - 1]
+    next.push(List.filled_by(shape.size, i => {
+      Point { x: approach(shape[i].x, leader[i].x, fraction), y: approach(shape[i].y, leader[i].y, fraction) }
+    }))
+  }
+
+  next
+}
+
+// The step is rounded up, so that a corner arrives in the end.
+fn approach(from: Int, to: Int, fraction: F64) -> Int {
+  step = (F64((to - from).abs()) * fraction).ceil().to_int_clamped()
+  if from < to { from + step } else { from - step }
+}
+
+// The shapes partway through an opening. Each layer springs out of the one before, and takes one
+// unit of `progress` to do so.
+pub fn opening(resting: [Shape], progress: F64) -> List<Shape> {
+  depth = progress.to_int_clamped(0, resting.size - 1)
+  bent = resting[depth]
+  fraction = spring(min(progress - F64(depth), 1.0))
+  springing = List.filled_by(bent.size, i => {
+    Point { x: frame.width * i / (bent.size - 1), y: 0 }.toward(bent[i], fraction)
+  })
+  resting[..depth].list() + [springing]
+}
+
+// Goes from 0 to 1, and overshoots a little on the way.
+fn spring(time: F64) -> F64 {
+  left = time - 1.0
+  1.0 + 2.7 * left * left * left + 1.7 * left * left
 }

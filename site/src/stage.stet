@@ -2,7 +2,8 @@
 import ./editor
 import ./game
 import ./handles { Handles }
-import ./layers { layers_of, resting_shapes }
+import ./layers { layers_of }
+import ./motion
 import ./picture/backdrop { Backdrop, pavement_depth }
 import ./picture/fixtures { Bed, Growth, Lamplight, Lamppost }
 import ./picture/marks { Mark }
@@ -15,7 +16,7 @@ import ./rules/verdict { Verdict }
 import ./trial
 
 live street = game.street
-live layers = layers_of(@street.spans, resting_shapes(game.design, game.umbrellas))
+live layers = layers_of(@street.spans, motion.shapes)
 live shower = Shower.over(game.opened?.segments else [], @street.wind)
 live is_raining = trial.phase is :raining | :judged
 
@@ -35,8 +36,8 @@ pub view Stage() {
     <defs><Lamplight/></defs>
     <g transform="scale(1 -1)">
       <Backdrop street={@street} seed={game.number}/>
-      <Clouds is_raining={@is_raining}/>
-      <Shelter shower={@shower}/>
+      <Clouds is_dark={trial.phase != :drafting}/>
+      if trial.phase != :opening { <Shelter shower={@shower}/> }
       for i, span in @street.spans key i { <Shaft span={span}/> }
       <Cloth layers={@layers}/>
       <SmallHandles layers={@layers}/>

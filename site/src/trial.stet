@@ -1,8 +1,9 @@
 // Opening the umbrella and putting it through a shower.
 import ./game
+import ./motion
 import ./rules/verdict { Verdict, judge }
 
-pub type Phase = drafting | raining | judged
+pub type Phase = drafting | opening | raining | judged
 
 pub var phase = Phase.drafting
 
@@ -15,13 +16,16 @@ pub action run() {
   skip if running
 
   if game.is_refused { return }
+  @phase = :opening
+  await motion.play_opening()
   @phase = :raining
-  await sleep(1500ms)
+  await sleep(1300ms)
   @phase = :judged
 }
 
 // A shower only speaks for the design that it fell on, so any change has to call this.
 pub fn call_off() {
   run.stop()
+  motion.stop_opening()
   @phase = :drafting
 }

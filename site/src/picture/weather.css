@@ -1,11 +1,11 @@
 .storm rect { fill: #0b1030; opacity: 0; transition: opacity 0.8s; }
-.storm.raining rect { opacity: 0.42; }
+.storm.gathered rect { opacity: 0.42; }
 .cloud { fill: #434a80; transition: fill 0.8s; }
 .cloud.back { fill: #2f3869; }
-.raining .cloud { fill: #333961; }
-.raining .cloud.back { fill: #222850; }
+.gathered .cloud { fill: #333961; }
+.gathered .cloud.back { fill: #222850; }
 
-.shelter { stroke: var(--gold); stroke-opacity: 0.4; stroke-width: 18; }
+.shelter { animation: appear 0.6s; stroke: var(--gold); stroke-opacity: 0.4; stroke-width: 18; }
 
 .rain, .leak, .drought { fill: none; animation: appear 0.6s; }
 .rain { stroke: var(--rain); stroke-linecap: round; }

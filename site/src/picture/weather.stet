@@ -4,8 +4,8 @@ import ../rules/rain { Shower, first_line, last_line, lines_at, point_on }
 import ./backdrop { scatter }
 import ./paths { polyline }
 
-pub view Clouds(is_raining: Bool) {
-  <g class="storm" class.raining={is_raining}>
+pub view Clouds(is_dark: Bool) {
+  <g class="storm" class.gathered={is_dark}>
     <rect width={street_width} height={street_height}/>
     <path class="cloud back" d={cloud_bank(7, street_height - 500)}/>
     <path class="cloud" d={cloud_bank(3, street_height - 50)}/>
@@ -77,7 +77,8 @@ fn drops(shower: Shower, sheet: Int) -> Text {
 }
 
 fn splashes(shower: Shower, sheet: Int) -> Text {
-  lines_of(sheet).filter(line => scatter(line, 3) == 0)
+  lines_of(sheet)
+    .filter(line => scatter(line, 3) == 0)
     .map(line => {
       end = end_of(line, shower)
       "M{end.x - 40} {end.y + 70}l-70 110M{end.x + 40} {end.y + 70}l70 {60 + scatter(line, 90)}"
