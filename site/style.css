@@ -75,8 +75,6 @@ aside h2 { margin: 0.1rem 0 0.35rem; }
   text-transform: uppercase;
 }
 
-.tools { display: grid; grid-template-columns: auto auto; gap: 0.5rem; }
-.history { position: absolute; top: 0.6rem; left: 0.6rem; display: flex; gap: 0.35rem; }
-.tools button, .history button { border-color: transparent; background: var(--line); }
-.history button { background: #11142b99; }
-.tools button:hover:enabled, .history button:hover:enabled { background: #454b85; }
+dialog { color: var(--cream); }
+dialog ul { display: grid; gap: 0.35rem; padding-left: 1.1rem; }
+dialog li strong { color: var(--gold); }

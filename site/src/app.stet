@@ -3,20 +3,29 @@ import widgets/toasts
 import widgets/tooltips
 import ./editor
 import ./game
+import ./help { Help }
 import ./report { Goals, Report }
 import ./rules/town { town }
 import ./stage { Stage }
-import ./tools { HistoryButtons, Tools }
+import ./tools { Hint, HistoryButtons, Tools }
 import ./unfoldings { Budget, Steps }
 
 view Page() {
-  <div class="page dark">
+  <div class="page dark" on.keydown={help.press(event)}>
     <header>
       <h1>"Umbrellas " <em>"All the Way Down"</em></h1>
       <StreetButtons/>
+      <button
+        class="ghost icon"
+        aria-label="How to play"
+        data-tip="How to play"
+        on.click={help.show()}
+      >
+        <Icon name={icons.circle_help}/>
+      </button>
     </header>
     <main>
-      <div class="scene"><Stage/><HistoryButtons/></div>
+      <div class="scene"><Stage/><HistoryButtons/><Hint/></div>
       <aside>
         <hgroup>
           <p class="eyebrow">"Street {game.number}"</p>
@@ -30,6 +39,7 @@ view Page() {
       </aside>
       <Steps/>
     </main>
+    <Help/>
     <toasts.ToastList/>
     <tooltips.Tooltips/>
   </div>

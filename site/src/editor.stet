@@ -18,6 +18,8 @@ var history = undo.History<Design>.new()
 // The index of the bend that Remove would take away.
 pub var selected: Int? = none
 
+pub var shows_sketch = false
+
 pub live is_dragging = @drag is not none
 pub live can_undo = @history.can_undo()
 pub live can_redo = @history.can_redo()
@@ -46,8 +48,21 @@ pub fn visit(number: Int) {
   let_go()
   @history.clear()
   @selected = none
+  @shows_sketch = false
   trial.call_off()
   game.go_to(number)
+}
+
+pub fn open_umbrella() {
+  let_go()
+  trial.run()
+}
+
+pub fn toggle_sketch() {
+  @shows_sketch = not @shows_sketch
+
+  // The sketch is hidden during a shower.
+  if @shows_sketch { trial.call_off() }
 }
 
 pub fn select(bend: Int) { @selected = bend }

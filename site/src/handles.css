@@ -7,6 +7,9 @@
   filter: drop-shadow(0 0 60px #2a0f2e);
 }
 
+.sketch { fill: none; stroke: #9ff7ea; stroke-width: 60; filter: drop-shadow(0 0 50px #0b1030); }
+.sketch path { stroke-dasharray: 200 160; }
+
 .target { fill: transparent; }
 
 .plus { cursor: copy; }
@@ -30,7 +33,7 @@
 }
 
 /* The handles step back during a shower, but a corner can still be picked up. */
-.resting .rib, .resting .plus { visibility: hidden; }
+.resting .sketch, .resting .rib, .resting .plus { visibility: hidden; }
 .resting .corner:not(:hover, :focus-visible) { opacity: 0.6; }
 .resting .halo { opacity: 0; }
 .resting .corner:focus-visible .halo { opacity: 1; }

@@ -12,11 +12,24 @@ pub view Handles() {
   live segments = copy_along(editor.span, @shape.corners)
 
   <g class.resting={trial.phase != :drafting}>
+    if editor.shows_sketch { <Sketch/> }
     <path class="rib" d={outline(unfold(game.street.spans, @shape.corners))}/>
     for i, segment in @segments key i {
       if bending.split(@shape, i) is not none { <Plus segment={i} at={segment.middle()}/> }
     }
     for bend in 0..@segments.size - 1 { <Corner bend={bend} at={@segments[bend].to}/> }
+  </g>
+}
+
+// The inventor's own frame, for the player to trace.
+view Sketch() {
+  live segments = copy_along(editor.span, game.puzzle.sketch.frame.corners)
+
+  <g class="sketch">
+    <path d={outline(@segments)}/>
+    for i, segment in @segments[1..] key i {
+      <circle cx={segment.from.x} cy={segment.from.y} r="380"/>
+    }
   </g>
 }
 

@@ -43,7 +43,10 @@ pub fn rippled(shapes: [Shape], resting: [Shape], fraction: F64) -> List<Shape> 
   for shape in shapes[1..] {
     leader = next[next.size - 1]
     next.push(List.filled_by(shape.size, i => {
-      Point { x: approach(shape[i].x, leader[i].x, fraction), y: approach(shape[i].y, leader[i].y, fraction) }
+      Point {
+        x: approach(shape[i].x, leader[i].x, fraction),
+        y: approach(shape[i].y, leader[i].y, fraction),
+      }
     }))
   }
 
@@ -65,6 +68,7 @@ pub fn opening(resting: [Shape], progress: F64) -> List<Shape> {
   springing = List.filled_by(bent.size, i => {
     Point { x: frame.width * i / (bent.size - 1), y: 0 }.toward(bent[i], fraction)
   })
+
   resting[..depth].list() + [springing]
 }
 

@@ -78,6 +78,5 @@ pub view Report() {
 }
 
 fn proceed() {
-  editor.let_go()
-  if trial.is_won { editor.visit(game.number + 1) } else { trial.run() }
+  if trial.is_won { editor.visit(game.number + 1) } else { editor.open_umbrella() }
 }

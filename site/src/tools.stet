@@ -47,3 +47,19 @@ pub view HistoryButtons() {
     </button>
   </div>
 }
+
+pub view Hint() {
+  live sketch = game.puzzle.sketch
+
+  <div class="hint">
+    if editor.shows_sketch {
+      <p>
+        "The inventor's sketch has {@sketch.frame.bends().size.with_noun("corner", "corners")}, "
+        "and unfolds {@sketch.unfoldings} times."
+      </p>
+    }
+    <button aria-pressed={editor.shows_sketch} on.click={editor.toggle_sketch()}>
+      <Icon name={icons.pencil_ruler}/>"Hint"
+    </button>
+  </div>
+}

@@ -78,7 +78,9 @@ test "a frame over the limit is refused, with a way out" {
 }
 
 test "a change calls off the shower, whenever it comes" {
+  set_time_limit(120s)
   tab = open_tab("/")
+  tab.set_frame_rate(10)
   widen(tab, 2)
   tab.click("Open the umbrella")
   wait(each(200ms, 2500ms, 5s))

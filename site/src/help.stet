@@ -1,0 +1,67 @@
+// The keyboard's shortcuts, and the page's instructions.
+import widgets/dialog
+import widgets/shortcuts { Command }
+import ./editor
+import ./rules/canopy { segment_limit }
+
+pub type Action = open | add_corner | step_back | step_forward | sketch | cancel_drag | help
+
+const commands: List<Command<Action>> = [
+  Command { id: :open, label: "Open the umbrella", keys: "o" },
+  Command { id: :add_corner, label: "Add a corner", keys: "a" },
+  Command { id: :step_back, label: "Undo", keys: "mod+z" },
+  Command { id: :step_forward, label: "Redo", keys: "mod+shift+z" },
+  Command { id: :sketch, label: "Show or hide the hint", keys: "h" },
+  Command { id: :cancel_drag, label: "Put back a corner that's being dragged", keys: "escape" },
+  Command { id: :help, label: "How to play", keys: "?" },
+]
+
+var listener = shortcuts.Listener()
+var is_open = false
+
+pub fn show() { @is_open = true }
+
+pub fn press(event: KeyEvent) {
+  match @listener.press(event, commands) else return {
+    :open => editor.open_umbrella()
+    :add_corner => editor.add_corner()
+    :step_back => editor.step_back()
+    :step_forward => editor.step_forward()
+    :sketch => editor.toggle_sketch()
+    :cancel_drag => editor.cancel_drag()
+    :help => show()
+  }
+}
+
+pub view Help() {
+  if @is_open {
+    <dialog.Dialog aria-label="How to play" on.close={@is_open = false}>
+      <h2>"How to play"</h2>
+      <p>
+        "You draw one bent rib. Each time it unfolds, every straight segment turns into a small "
+        "copy of the whole frame. Only the final, bright outline counts. The colored cloth is for show."
+      </p>
+      <ul>
+        <li>
+          <strong>"Keep everyone dry. "</strong>
+          "Every line of rain that's aimed at them has to be stopped above their head."
+        </li>
+        <li><strong>"Spare the flowers. "</strong>"All of a bed's rain has to get to it."</li>
+        <li>
+          <strong>"Miss the lampposts. "</strong>
+          "The outline may go around one, but can't touch it. Houses are never in the way."
+        </li>
+        <li>
+          <strong>"Stay within {segment_limit.with_commas()} segments. "</strong>
+          "A frame that needs more won't open."
+        </li>
+      </ul>
+      <p>
+        "Drag a corner, or Tab to it and use the arrow keys, with Shift for bigger steps. "
+        "Delete removes it."
+      </p>
+      <shortcuts.Sheet commands={commands}/>
+      <footer><button class="primary" on.click={@is_open = false}>"Got it"</button></footer>
+    </dialog.Dialog>
+  }
+}

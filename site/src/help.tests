@@ -1,0 +1,69 @@
+import test_tabs { css, open_tab, role, wait }
+import ./page_helpers { are_near, corners, goals, open_and_wait, point_to, points_of, pull, status }
+import ./rules/helpers { at }
+
+with test_tabs
+
+test "the instructions open by button or by key, and close again" {
+  tab = open_tab("/")
+  tab.click("How to play")
+  expect tab.has_text(role(:dialog), "1,500 segments")
+  tab.click("Got it")
+  expect tab.count(role(:dialog)) == 0
+  tab.press("?")
+  expect tab.count(role(:dialog)) == 1
+}
+
+test "the keys add a corner, undo, redo and open the umbrella" {
+  tab = open_tab("/")
+  tab.press("a")
+  tab.press("ctrl+z")
+  expect corners(tab).size == 2
+  tab.press("ctrl+shift+z")
+  expect corners(tab).size == 3
+  tab.press("o")
+  wait(5s)
+  expect goals(tab)[1] == "2 of 2"
+}
+
+test "the key doesn't open a frame that's refused" {
+  tab = open_tab("/")
+  for key in ["a", "a", "o"] { tab.press(key) }
+  wait(5s)
+  expect status(tab).starts_with("It won't open.") and tab.count(css(".rain")) == 0
+}
+
+test "Escape or Undo in the middle of a drag puts the corner back, and ends the drag" {
+  tab = open_tab("/")
+  before = corners(tab)
+  pull(tab, at(12_000, 6640), at(12_000, 9000))
+  expect corners(tab).size == 3
+  tab.press(each("escape", "ctrl+z"))
+  point_to(tab, at(11_000, 8000))
+  tab.pointer_up()
+  expect corners(tab) == before and tab.is_disabled("Undo")
+}
+
+test "tracing the hint solves the street, and the next street's hint starts hidden" {
+  tab = open_tab("/")
+  tab.click("Hint")
+  expect tab.is_visible("The inventor's sketch has 2 corners, and unfolds 4 times.")
+  traced = points_of(tab, ".sketch path")[1..3].list()
+  expect traced == [at(9280, 7520), at(14_560, 7680)]
+  for i, corner in corners(tab) {
+    pull(tab, corner, traced[i])
+    tab.pointer_up()
+  }
+
+  expect are_near(corners(tab), traced)
+  open_and_wait(tab)
+  tab.click("On to the next street")
+  expect tab.count(css(".sketch")) == 0
+}
+
+test "the hint can be seen after a shower that went badly" {
+  tab = open_tab("/")
+  open_and_wait(tab)
+  tab.press("h")
+  expect tab.is_visible(css(".sketch")) and tab.count(css(".rain")) == 0
+}
