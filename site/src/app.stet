@@ -5,7 +5,7 @@ import ./editor
 import ./game
 import ./help { Help }
 import ./report { Goals, Report }
-import ./rules/town { town }
+import ./rules/atlas
 import ./stage { Stage }
 import ./tools { Hint, HistoryButtons, Tools }
 import ./unfoldings { Budget, Steps }
@@ -58,8 +58,7 @@ view StreetButtons() {
     <button
       class="ghost icon"
       aria-label="Next street"
-      disabled={game.number == town.size}
-      on.click={editor.visit(game.number + 1)}
+      on.click={editor.visit(atlas.after(game.number))}
     >
       <Icon name={icons.chevron_right}/>
     </button>

@@ -12,3 +12,10 @@ test "each street has its own name, people, beds and lamps" {
   expect [".person", ".bed", ".lamp", ".house"].map(it => tab.count(css(it))) == [4, 2, 1, 1]
   expect tab.attribute(css(".duchess"), "transform") == "translate(9900 7000) scale(10)"
 }
+
+test "there are more streets past the twelfth" {
+  tab = open_tab("/")
+  for _ in 0..12 { tab.click("Next street") }
+  expect tab.texts(css(".eyebrow")) == ["Street 13"] and tab.texts(css("h2")) == ["Brolly Close"]
+  expect [".person", ".bed", ".lamp"].map(it => tab.count(css(it))) == [4, 3, 1]
+}

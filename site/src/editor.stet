@@ -2,6 +2,7 @@
 import extra/undo
 import widgets/toasts
 import ./game
+import ./rules/atlas { StreetNumber }
 import ./rules/bending
 import ./rules/canopy { Design, Unfoldings }
 import ./rules/frame { Frame, place }
@@ -44,7 +45,7 @@ fn change_to(design: Design) {
   show(design)
 }
 
-pub fn visit(number: Int) {
+pub fn visit(number: StreetNumber) {
   let_go()
   @history.clear()
   @selected = none

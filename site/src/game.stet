@@ -1,13 +1,12 @@
 // Which street is being played, and the player's design for it.
+import ./rules/atlas { StreetNumber }
 import ./rules/canopy { Canopy, Design }
 import ./rules/puzzle { first_design }
-import ./rules/town { town }
 
-// Streets are numbered from 1.
-pub var number = 1
+pub var number: StreetNumber = 1
 pub var design: Design = first_design
 
-pub live puzzle = town[@number - 1]
+pub live puzzle = atlas.puzzle_at(@number)
 pub live street = @puzzle.street
 pub live umbrellas = @street.spans.size
 pub live segment_count = @design.segment_count(@umbrellas)
@@ -16,8 +15,8 @@ pub live segment_count = @design.segment_count(@umbrellas)
 pub live opened: Canopy? = some(canopy.open(@design, @street.spans)) catch _ { none }
 pub live is_refused = @opened is none
 
-pub fn go_to(street_number: Int) {
-  @number = street_number.clamp(1, town.size)
+pub fn go_to(street_number: StreetNumber) {
+  @number = street_number
   @design = first_design
 }
 

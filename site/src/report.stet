@@ -2,6 +2,7 @@
 import icons { Drawing, Icon }
 import ./editor
 import ./game
+import ./rules/atlas
 import ./trial
 import ./wording
 
@@ -78,5 +79,5 @@ pub view Report() {
 }
 
 fn proceed() {
-  if trial.is_won { editor.visit(game.number + 1) } else { editor.open_umbrella() }
+  if trial.is_won { editor.visit(atlas.after(game.number)) } else { editor.open_umbrella() }
 }

@@ -51,19 +51,17 @@ pub fn judge(canopy: Canopy, street: Street) -> Verdict {
   }
 }
 
-fn stops_all(shower: Shower, area: Area) -> Bool {
+pub fn stops_all(shower: Shower, area: Area) -> Bool {
   (first, last) = rain.lines_at(area, shower.wind)
   every line in first..=last { shower.stop(line) >= area.top }
 }
 
-fn stops_none(shower: Shower, area: Area) -> Bool {
+pub fn stops_none(shower: Shower, area: Area) -> Bool {
   (first, last) = rain.lines_at(area, shower.wind)
   every line in first..=last { shower.stop(line) < area.top }
 }
 
-pub fn strikes(segment: Segment, lamp: Lamp) -> Bool {
-  lamp.parts.any(part => segment.touches(part))
-}
+fn strikes(segment: Segment, lamp: Lamp) -> Bool { lamp.parts.any(part => segment.touches(part)) }
 
 pub fn Verdict.is_won(self) -> Bool {
   claim result == not (@is_dry.has(false) or @is_watered.has(false) or @is_clear.has(false))
