@@ -7,6 +7,7 @@ import ./help { Help }
 import ./report { Goals, Report }
 import ./rules/atlas
 import ./stage { Stage }
+import ./street_map { StreetMap }
 import ./tools { Hint, HistoryButtons, Tools }
 import ./unfoldings { Budget, Steps }
 
@@ -55,6 +56,7 @@ view StreetButtons() {
     >
       <Icon name={icons.chevron_left}/>
     </button>
+    <StreetMap/>
     <button
       class="ghost icon"
       aria-label="Next street"

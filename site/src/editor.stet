@@ -38,11 +38,16 @@ fn show(design: Design) {
   game.set_design(design)
 }
 
+fn keep(design: Design) {
+  show(design)
+  game.save_draft()
+}
+
 fn change_to(design: Design) {
   let_go()
   if design == game.design { return }
   @history.record(game.design)
-  show(design)
+  keep(design)
 }
 
 pub fn visit(number: StreetNumber) {
@@ -108,7 +113,9 @@ pub fn is_holding(event: PointerEvent) -> Bool { @drag?.pointer == event.id }
 // Ends a drag, if there is one, and keeps what it did.
 pub fn let_go() {
   held = @drag.take() else return
-  if held.before != game.design { @history.record(held.before) }
+  if held.before == game.design { return }
+  @history.record(held.before)
+  game.save_draft()
 }
 
 pub fn cancel_drag() {
@@ -148,11 +155,11 @@ pub fn start_over() { change_to(puzzle.first_design) }
 pub fn step_back() {
   let_go()
   var design = copy game.design
-  if @history.undo(edit design) { show(design) }
+  if @history.undo(edit design) { keep(design) }
 }
 
 pub fn step_forward() {
   let_go()
   var design = copy game.design
-  if @history.redo(edit design) { show(design) }
+  if @history.redo(edit design) { keep(design) }
 }

@@ -1,13 +1,13 @@
 // Which street is being played, and the player's design for it.
+import ./progress
 import ./rules/atlas { StreetNumber }
 import ./rules/canopy { Canopy, Design }
-import ./rules/puzzle { first_design }
 
-pub var number: StreetNumber = 1
-pub var design: Design = first_design
-
+pub var number: StreetNumber = progress.last_visited()
 pub live puzzle = atlas.puzzle_at(@number)
 pub live street = @puzzle.street
+
+pub var design: Design = progress.draft(@number, @street)
 pub live umbrellas = @street.spans.size
 pub live segment_count = @design.segment_count(@umbrellas)
 
@@ -17,7 +17,10 @@ pub live is_refused = @opened is none
 
 pub fn go_to(street_number: StreetNumber) {
   @number = street_number
-  @design = first_design
+  @design = progress.draft(@number, @street)
+  progress.save_visit(@number)
 }
 
 pub fn set_design(changed: Design) { @design = changed }
+
+pub fn save_draft() { progress.save_draft(@number, @design) }

@@ -1,6 +1,7 @@
 // Opening the umbrella and putting it through a shower.
 import ./game
 import ./motion
+import ./progress
 import ./rules/verdict { Verdict, judge }
 
 pub type Phase = drafting | opening | raining | judged
@@ -21,6 +22,7 @@ pub action run() {
   @phase = :raining
   await sleep(1300ms)
   @phase = :judged
+  if @is_won { progress.save_win(game.number, game.design) }
 }
 
 // A shower only speaks for the design that it fell on, so any change has to call this.

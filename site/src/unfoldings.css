@@ -20,7 +20,7 @@
 }
 
 .steps small { display: block; color: var(--dim); font-size: 0.72rem; }
-.miniature { display: block; width: 100%; height: 3rem; }
+.miniature { display: block; width: 100%; height: var(--miniature-height, 3rem); }
 .steps .miniature { flex: none; width: 38%; }
 
 .budget { display: grid; gap: 0.45rem; }

@@ -1,0 +1,72 @@
+import test_tabs { css, open_tab, wait }
+import ./page_helpers { corners, open_and_wait, pull, segment_count, widen }
+import ./rules/helpers { at }
+
+with test_tabs
+
+test "each street keeps its own draft, through a reload too" {
+  tab = open_tab("/")
+  tab.click("Add corner")
+  tab.click("Next street")
+  expect segment_count(tab) == "243 of 1,500 segments"
+  tab.click("Unfold 3 times")
+  tab.reload()
+  expect tab.texts(css("h2")) == ["Dog Leg Lane"] and segment_count(tab) == "81 of 1,500 segments"
+  tab.click("Previous street")
+  expect segment_count(tab) == "1,024 of 1,500 segments"
+}
+
+test "a drag is saved when it ends, and so is undoing it" {
+  tab = open_tab("/")
+  before = corners(tab)
+  pull(tab, before[0], at(9000, 8000))
+  tab.pointer_up()
+  dragged = corners(tab)
+  is_undone = each(false, true)
+  if is_undone { tab.click("Undo") }
+  tab.reload()
+  expect dragged != before and corners(tab) == (if is_undone { before } else { dragged })
+}
+
+test "only a win counts, it counts once, and it stays when the frame changes" {
+  tab = open_tab("/")
+  tab.set_frame_rate(10)
+  open_and_wait(tab)
+  expect tab.is_visible("0 solved")
+  widen(tab, 2)
+  open_and_wait(tab)
+  tab.press("o")
+  wait(5s)
+  tab.click("Start over")
+  tab.reload()
+  expect tab.is_visible("1 solved")
+
+  tab.click("All streets")
+  expect tab.count(css(".street")) == 13 and tab.count(css(".street .miniature")) == 1
+  expect tab.attribute("1. First Drops, solved", "aria-current") == "true"
+  tab.click("7. Window Box Walk")
+  expect tab.texts(css("h2")) == ["Window Box Walk"]
+}
+
+test "two tabs keep each other's work" {
+  (first, second) = (open_tab("/"), open_tab("/"))
+  second.click("Next street")
+  widen(first, 2)
+  first.click("Open the umbrella")
+  second.click("Add corner")
+  wait(5s)
+  second.reload()
+  expect second.is_visible("1 solved") and corners(second).size == 3
+}
+
+test "saved text that makes no sense gives a fresh start" {
+  tab = open_tab("/")
+  tab.store(
+    :local,
+    "umbrellas",
+    each("nonsense", `{"street":0,"drafts":{"1":"9_1.1"},"wins":{"-4":""}}`),
+  )
+  tab.reload()
+  expect tab.is_visible("0 solved") and tab.texts(css("h2")) == ["First Drops"]
+  expect segment_count(tab) == "243 of 1,500 segments"
+}
