@@ -6,6 +6,7 @@ import ./game
 import ./help { Help }
 import ./report { Goals, Report }
 import ./rules/atlas
+import ./sharing { ShareButton }
 import ./stage { Stage }
 import ./street_map { StreetMap }
 import ./tools { Hint, HistoryButtons, Tools }
@@ -16,6 +17,7 @@ view Page() {
     <header>
       <h1>"Umbrellas " <em>"All the Way Down"</em></h1>
       <StreetButtons/>
+      <ShareButton/>
       <button
         class="ghost icon"
         aria-label="How to play"

@@ -59,6 +59,12 @@ pub fn visit(number: StreetNumber) {
   game.go_to(number)
 }
 
+// Shows someone else's design. It only replaces the saved draft once the player changes it.
+pub fn borrow(design: Design) {
+  @history.record(game.design)
+  show(design)
+}
+
 pub fn open_umbrella() {
   let_go()
   trial.run()

@@ -1,0 +1,39 @@
+import test_tabs { css, open_tab }
+import ./page_helpers { corners, segment_count }
+
+with test_tabs
+
+test "a friend who follows a link sees the same street and frame" {
+  tab = open_tab("/")
+  tab.click("Next street")
+  tab.click("Add corner")
+  tab.click("Unfold 3 times")
+  tab.click("Copy a link to this umbrella")
+  link = tab.copied() else panic("nothing was copied")
+  query = "/?street=2&frame=3_270.230_500.230_730.230"
+  expect link.starts_with("http") and link.ends_with(query)
+
+  friend = open_tab(query, browser: "friend")
+  expect friend.texts(css("h2")) == ["Dog Leg Lane"] and corners(friend) == corners(tab)
+  expect segment_count(friend) == "256 of 1,500 segments" and friend.address() == "/"
+}
+
+test "looking at a link doesn't lose one's own draft" {
+  tab = open_tab("/")
+  tab.click("Add corner")
+  tab.visit("/?street=1&frame=3_500.300")
+  expect corners(tab).size == 1
+  if each(true, false) { tab.click("Undo") } else { tab.reload() }
+  expect corners(tab).size == 3
+}
+
+test "a link can't get a frame past the limit" {
+  tab = open_tab("/?street=1&frame=4_200.100_400.200_600.200_800.100")
+  expect segment_count(tab) == "3,125 of 1,500 segments" and tab.is_disabled("Open the umbrella")
+}
+
+test "a broken link says so, and changes nothing" {
+  tab = open_tab(each("/?street=2", "/?street=1000&frame=3_500.300", "/?street=2&frame=3_500"))
+  expect tab.has_text(css(".toast"), "doesn't hold an umbrella")
+  expect tab.texts(css("h2")) == ["First Drops"] and corners(tab).size == 2
+}
