@@ -48,7 +48,7 @@ h1 { margin: 0 auto 0 0; font-size: 1.7rem; line-height: 1.1; }
 h1 em { color: var(--gold); font-weight: 400; }
 .street-buttons { display: flex; }
 
-main { display: grid; grid-template-columns: minmax(0, 1fr) var(--side); gap: 0.75rem; }
+main { display: grid; grid-template: auto 1fr / minmax(0, 1fr) var(--side); gap: 0.75rem; }
 .scene { position: relative; }
 #stage { display: block; width: 100%; border-radius: 14px; user-select: none; touch-action: none; }
 #stage.dragging { cursor: grabbing; }
@@ -78,3 +78,18 @@ aside h2 { margin: 0.1rem 0 0.35rem; }
 dialog { color: var(--cream); }
 dialog ul { display: grid; gap: 0.35rem; padding-left: 1.1rem; }
 dialog li strong { color: var(--gold); }
+
+/* On a narrow screen the panel goes under the picture, with the shower's button first. */
+@media (max-width: 56rem) {
+  .page { align-content: start; padding-inline: 0.5rem; }
+  main { grid-template: none / minmax(0, 1fr); }
+  aside { grid-area: auto; gap: 0.75rem; padding: 0.9rem; }
+}
+
+@media (max-width: 40rem) {
+  h1 { font-size: 1.1rem; }
+  h1 em { display: block; font-size: 0.9rem; }
+  .page > header { gap: 0; }
+  .scene { margin-inline: -0.5rem; }
+  #stage { border-radius: 0; }
+}

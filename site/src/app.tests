@@ -19,3 +19,20 @@ test "there are more streets past the twelfth" {
   expect tab.texts(css(".eyebrow")) == ["Street 13"] and tab.texts(css("h2")) == ["Brolly Close"]
   expect [".person", ".bed", ".lamp"].map(it => tab.count(css(it))) == [4, 3, 1]
 }
+
+test "the page fits a phone, a tablet and a laptop, with the picture and its button in view" {
+  tab = open_tab("/")
+  (width, height) = each((360, 700), (820, 1100), (1366, 660))
+  tab.resize(width, height)
+  tab.click("Hint")
+  button = tab.bounding_box("Open the umbrella")
+  expect not tab.overflows_horizontally(css("html")) and button.y + button.height <= F64(height)
+}
+
+test "nothing breaks when someone presses things at random" {
+  set_time_limit(120s)
+  tab = open_tab("/")
+  tab.set_frame_rate(5)
+  tab.run_random_steps(150)
+  expect tab.count(css("#stage")) == 1
+}

@@ -21,3 +21,8 @@
 .won strong { color: var(--good); }
 .lost strong { color: var(--bad); }
 .report button { height: 3rem; font-size: 1.05rem; font-weight: 600; }
+
+@media (max-width: 56rem) {
+  .report { order: -1; margin: 0; }
+  .report button { order: -1; }
+}

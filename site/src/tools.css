@@ -17,3 +17,11 @@ button:hover:enabled, button[aria-pressed="true"] { background: #454b85; }
   color: #9ff7ea;
   pointer-events: none;
 }
+
+/* A small picture has no room to spare, so they go in a row under it. */
+@media (max-width: 40rem) {
+  .history { position: static; padding: 0.5rem 0.5rem 0; }
+  .hint { top: auto; right: 0.5rem; bottom: 0; left: 9.5rem; justify-content: end; }
+  .hint p { padding: 0; background: none; font-size: 0.7rem; line-height: 1.15; }
+  button { background: var(--panel); }
+}

@@ -1,6 +1,8 @@
 .steps {
   display: grid;
-  grid-template-columns: repeat(5, minmax(0, 1fr));
+  container-type: inline-size;
+  grid-auto-columns: minmax(0, 1fr);
+  grid-auto-flow: column;
   gap: 0.5rem;
   margin: 0;
   padding: 0;
@@ -21,7 +23,8 @@
 
 .steps small { display: block; color: var(--dim); font-size: 0.72rem; }
 .miniature { display: block; width: 100%; height: var(--miniature-height, 3rem); }
-.steps .miniature { flex: none; width: 38%; }
+.steps .miniature, .unopened { flex: none; width: 38%; }
+.unopened { display: grid; place-items: center; height: 2.2rem; color: #575e9f; font-size: 1.4rem; }
 
 .budget { display: grid; gap: 0.45rem; }
 .segmented { display: grid; grid-template-columns: 1fr 1fr; background: var(--night); }
@@ -32,3 +35,14 @@
 .segment-count strong { color: var(--cream); }
 .over .gauge div { background: var(--bad); }
 .over strong { color: var(--bad); }
+
+@container (max-width: 54rem) {
+  .steps li { flex-direction: column; gap: 0.2rem; padding-inline: 0.3rem; text-align: center; }
+  .steps .miniature { width: 90%; height: 2.2rem; }
+}
+
+@media (max-width: 40rem) {
+  .steps { gap: 0.25rem; }
+  .steps li { padding-inline: 0.1rem; font-size: 0.68rem; }
+  .steps small { font-size: 0.62rem; }
+}

@@ -1,4 +1,5 @@
 // The choice of three unfoldings or four, and what that costs in segments.
+import icons { Icon }
 import ./editor
 import ./game
 import ./layers { Layer, layers_of, resting_shapes }
@@ -15,10 +16,11 @@ pub view Steps() {
   <ol class="steps" aria-label="How one umbrella unfolds">
     for step in 0..=game.design.unfoldings {
       <li>
-        <Miniature
-          layers={if step < @layers.size { @layers[..step + 1] } else { [] }}
-          fitting={@layers}
-        />
+        if step < @layers.size {
+          <Miniature layers={@layers[..step + 1]} fitting={@layers}/>
+        } else {
+          <div class="unopened"><Icon name={icons.umbrella_off}/></div>
+        }
         <span>
           {captions[step]}
           <small>
