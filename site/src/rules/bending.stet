@@ -3,15 +3,17 @@
 import ./frame { Frame, longest_segment, place }
 import ./geometry { Point, Segment, squared_distance, street_height, street_width }
 
-// A corner stays this far inside the picture, so that it can always be picked up again.
+// A corner is kept this far inside the picture, so that it can always be picked up again.
 const margin = 300
 
-fn is_in_reach(point: Point) -> Bool {
-  margin <= point.x <= street_width - margin and margin <= point.y <= street_height - margin
+fn is_inside(point: Point, inset: Int) -> Bool {
+  inset <= point.x <= street_width - inset and inset <= point.y <= street_height - inset
 }
 
+// This asks for less than the margin, since a new bend's place is rounded and may be just inside
+// it.
 pub fn fits(shape: Frame, span: Segment) -> Bool {
-  shape.bends().all(bend => is_in_reach(place(bend, span)))
+  shape.bends().all(bend => is_inside(place(bend, span), margin / 2))
 }
 
 // The corner that `place` would put at this point.
@@ -36,7 +38,8 @@ pub fn moved(shape: Frame, bend: Int, toward: Point, span: Segment) -> Frame {
   for percent in reverse 1..101 {
     var bends = shape.bends().list()
     bends[bend] = bends[bend].toward(target, F64(percent) / 100.0)
-    if Frame.through(bends) is some(bent) and fits(bent, span) { return bent }
+    if not is_inside(place(bends[bend], span), margin) { continue }
+    if Frame.through(bends) is some(bent) { return bent }
   }
 
   shape

@@ -48,3 +48,8 @@ test "a bend is removed, unless it's the last or the gap would be too long" {
   expect without(zigzag(2), 0) is none
   expect without(frame_of([at(300, 200), at(900, 200)]), 0) is none
 }
+
+test "a new bend that's rounded into the margin doesn't jam the frame" {
+  low = frame_of([at(300, -471), at(700, -200)])
+  expect fits(low, level) and moved(low, 1, at(15_000, 4000), level).bends()[1] == at(700, -100)
+}
