@@ -17,7 +17,8 @@
 }
 
 /* The look's own surfaces take the night's colors. */
-:root, .dark {
+.page {
+  --foreground: #fff4dc;
   --background: #11142b;
   --card: #1b1f3f;
   --popover: #252a52;
@@ -26,7 +27,7 @@
   --border: #3d4378;
 }
 
-html, body { background: var(--night); }
+html, body { background: var(--night); color-scheme: dark; }
 
 /* The picture is as large as it can be while the whole page fits in the window. */
 .page {

@@ -1,5 +1,6 @@
 import test_tabs { css, open_tab, wait }
 import ./page_helpers { goals, open_and_wait, points_of, segment_count, status, widen }
+import ./rules/helpers { at }
 
 with test_tabs
 
@@ -88,4 +89,25 @@ test "a change calls off the shower, whenever it comes" {
   wait(5s)
   expect goals(tab) == ["? of 4", "? of 2"] and tab.count(css(".rain")) == 0
   expect tab.is_enabled("Open the umbrella")
+}
+
+// A straight frame unfolds into a flat roof. On street 4, that runs from 7000 to 14,000 at a height
+// of 5500, and the rain moves 4 to the right for each 10 that it falls.
+test "in a wind, the shelter, the rain and the leaks all slant the same way" {
+  tab = open_tab("/?street=4&frame=3_500.0")
+  open_and_wait(tab)
+  expect points_of(tab, ".shelter").filter(it => it.y == 0) == [at(9200, 0), at(16_200, 0)]
+  for ends in points_of(tab, ".drops.sheet-1").chunks(2) {
+    expect ((ends[1].x - ends[0].x) * 10 - (ends[0].y - ends[1].y) * 4).abs() < 10
+  }
+
+  expect status(tab).contains("The rain got to the child and the postman.")
+}
+
+// On street 2, the flat roof ends at 14,000, and the dog stands from 14,925 to 15,875.
+test "a leak is drawn along each line that gets through" {
+  tab = open_tab("/?street=2&frame=3_500.0")
+  open_and_wait(tab)
+  leak = points_of(tab, ".leak")
+  expect leak[..2] == [at(14_940, 14_000), at(14_940, 0)] and leak.last() == at(15_860, 0)
 }
