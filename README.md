@@ -37,7 +37,8 @@ It's written in Stet, whose pages are experimental. It has only been tried in Ch
 The rules are in site/src/rules, in whole millimeters. The proofs are about calls that return, and
 say nothing of numbers so large that they overflow.
 
-- Every frame keeps to the counts and lengths above (frame.stet).
+- No frame can be made or changed without passing the check on its counts and lengths, and none of
+  its segments is over 80% of the whole (frame.stet). The check's other limits are only tested.
 - An unfolding gives one copy of the frame for each segment, in order, and nothing else. Each copy
   runs unbroken between its segment's ends, and its corners are those of a true turned and scaled
   copy, rounded to the nearest millimeter (frame.stet, canopy.stet).
@@ -57,6 +58,7 @@ doesn't.
 
 - That all 999 streets can be made and solved, with corners that can be reached.
 - That rounding leaves a canopy within 5 mm of the true curve, for frames of three segments.
+- The areas that people, beds and lampposts take up.
 - Where a dragged corner ends up, and reading a design from a link or from storage.
 - Everything that the page shows and does: that the outline, the shelter and the rain that it draws
   are the ones that are judged, that a refused frame isn't drawn unfolded, the counts and messages,

@@ -76,6 +76,9 @@ aside h2 { margin: 0.1rem 0 0.35rem; }
   text-transform: uppercase;
 }
 
+/* In their usual corner, the toasts would cover the main button. */
+.toasts { --toasts-inset: auto auto 1rem 1rem; }
+
 dialog { color: var(--cream); }
 dialog ul { display: grid; gap: 0.35rem; padding-left: 1.1rem; }
 dialog li strong { color: var(--gold); }

@@ -25,6 +25,7 @@ pub view Steps() {
           {captions[step]}
           <small>
             {game.design.frame.segment_count().pow(step + 1).with_noun("segment", "segments")}
+            if game.umbrellas > 1 { " each" }
           </small>
         </span>
       </li>

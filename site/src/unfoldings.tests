@@ -25,4 +25,5 @@ test "two umbrellas take twice the segments" {
   tab = open_tab("/")
   for _ in 0..4 { tab.click("Next street") }
   expect segment_count(tab) == "486 of 1,500 segments" and points_of(tab, ".outline").size == 488
+  expect tab.texts(css(".steps small")).last() == "243 segments each"
 }
