@@ -1,5 +1,5 @@
 import test_tabs { css, open_tab, wait }
-import ./page_helpers { corners, open_and_wait, pull, segment_count, widen }
+import ./page_helpers { corners, open_and_wait, points_of, pull, segment_count, widen }
 import ./rules/helpers { at }
 
 with test_tabs
@@ -44,6 +44,7 @@ test "only a win counts, it counts once, and it stays when the frame changes" {
   tab.click("All streets")
   expect tab.count(css(".street")) == 13 and tab.count(css(".street .miniature")) == 1
   expect tab.attribute("1. First Drops, solved", "aria-current") == "true"
+  expect points_of(tab, ".street .cloth.depth-0")[1] == at(9360, 7440)
   tab.click("7. Window Box Walk")
   expect tab.texts(css("h2")) == ["Window Box Walk"]
 }

@@ -111,3 +111,14 @@ test "a leak is drawn along each line that gets through" {
   leak = points_of(tab, ".leak")
   expect leak[..2] == [at(14_940, 14_000), at(14_940, 0)] and leak.last() == at(15_860, 0)
 }
+
+// On street 7, this tent's peak is at 12,000 and 8800, above the window box from 11,300 to 12,700.
+test "a thirsty bed is marked, with the rain that's kept from it" {
+  tab = open_tab("/?street=7&frame=3_500.300")
+  open_and_wait(tab)
+  expect goals(tab)[1] == "2 of 3"
+  expect tab.count(css(`.mark:not(.good)[transform="translate(12000 8980)"]`)) == 1
+  drought = points_of(tab, ".drought")
+  expect drought[1] == at(11_300, 7600) and drought.last() == at(12_700, 7600)
+  expect drought.chunks(2).list().all(ends => ends[0].y >= 8800)
+}

@@ -1,0 +1,21 @@
+import ./rules/helpers { zigzag }
+import ./rules/town { town }
+
+test "a refusal's advice depends on what would help" {
+  expect refusal(Design { frame: zigzag(4), unfoldings: 4 }, 2)
+    == "That would make 2,048 segments, and the limit is 1,500. Unfold it 3 times, or remove a corner."
+  expect refusal(Design { frame: zigzag(6), unfoldings: 3 }, 2).ends_with("1,500. Remove a corner.")
+  expect refusal(Design { frame: zigzag(6), unfoldings: 4 }, 2)
+    .ends_with("Remove a corner, and unfold it 3 times.")
+}
+
+test "the complaints name everyone who got wet, and count the rest" {
+  verdict = Verdict {
+    is_dry: [false, true, false, false],
+    is_watered: [true, false],
+    is_clear: [false, false],
+  }
+
+  expect complaints(verdict, town[5].street)
+    == "The rain got to the inventor, the postman and the dog. The canopy kept rain from 1 flower bed. The umbrella is caught on 2 lampposts."
+}
