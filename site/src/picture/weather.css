@@ -8,7 +8,14 @@
 .shelter { animation: appear 0.6s; stroke: var(--gold); stroke-opacity: 0.4; stroke-width: 18; }
 
 .rain, .leak, .drought { fill: none; animation: appear 0.6s; }
-.rain { stroke: var(--rain); stroke-linecap: round; }
+
+/* The shower passes in the end, so that a page that's left open isn't forever repainting. */
+.rain {
+  stroke: var(--rain);
+  stroke-linecap: round;
+  animation: appear 0.6s, pass 3s 27s forwards;
+}
+
 .sheet-0 { --period: 0.3s; --strength: 0.8; }
 .sheet-1 { --period: 0.38s; --strength: 0.55; }
 .sheet-2 { --period: 0.47s; --strength: 0.35; }
@@ -17,15 +24,16 @@
   stroke-width: 32;
   stroke-opacity: var(--strength);
   stroke-dasharray: 560 2440;
-  animation: fall var(--period) linear infinite;
+  animation: fall var(--period) linear 100;
 }
 
-.splashes { stroke-width: 30; animation: splash var(--period) ease-out infinite; }
+.splashes { stroke-width: 30; animation: splash var(--period) ease-out 100; }
 
 .leak { stroke: #6cc3ff; stroke-width: 50; opacity: 0.4; }
 .drought { stroke: #ff6b57; stroke-width: 50; opacity: 0.4; }
 
 @keyframes appear { from { opacity: 0; } }
+@keyframes pass { to { opacity: 0; } }
 @keyframes fall { to { stroke-dashoffset: -3000; } }
 @keyframes splash { to { stroke-opacity: 0.1; } }
 
