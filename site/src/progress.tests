@@ -1,5 +1,5 @@
 import test_tabs { css, open_tab, wait }
-import ./page_helpers { corners, open_and_wait, points_of, pull, segment_count, widen }
+import ./page_helpers { corners, goals, open_and_wait, points_of, pull, segment_count, widen }
 import ./rules/helpers { at }
 
 with test_tabs
@@ -70,4 +70,17 @@ test "saved text that makes no sense gives a fresh start" {
   tab.reload()
   expect tab.is_visible("0 solved") and tab.texts(css("h2")) == ["First Drops"]
   expect segment_count(tab) == "243 of 1,500 segments"
+}
+
+// This runs the page's own JavaScript, which has to make up the same street as the rules' tests do.
+test "a win that the first release saved still wins on its made-up street" {
+  tab = open_tab("/")
+  tab.set_frame_rate(10)
+  spelled = "3_148.368_548.94_720.307"
+  stored = `{"street":13,"drafts":[[13,"FRAME"]],"wins":[[13,"FRAME"]]}`
+  tab.store(:local, "umbrellas", stored.replace("FRAME", spelled))
+  tab.reload()
+  expect tab.is_visible("1 solved") and points_of(tab, ".rib")[0] == at(6532, 5482)
+  open_and_wait(tab)
+  expect goals(tab) == ["4 of 4", "3 of 3", "1 of 1"]
 }

@@ -1,5 +1,9 @@
+import codec
+import sha256 { sha256 }
 import ./bending { fits }
+import ./geometry { Area }
 import ./puzzle { first_design, solves }
+import ./street { Street }
 
 test "every street can be solved, with corners that can be reached" {
   set_time_limit(300s)
@@ -13,4 +17,45 @@ test "every street can be solved, with corners that can be reached" {
 test "a number always gives the same street, and the next one gives another" {
   expect puzzle_at(13) == puzzle_at(13) and puzzle_at(13).street != puzzle_at(14).street
   expect after(12) == 13 and after(999) == 1
+}
+
+fn edges(areas: [Area]) -> Text {
+  areas.map(it => "{it.left}-{it.right} x {it.bottom}-{it.top}").join(", ")
+}
+
+// All that a verdict depends on. It names no field, so that renaming one doesn't change it.
+fn survey(street: Street) -> List<Text> {
+  spans = street.spans.map(it => "{it.from.x} {it.from.y} to {it.to.x} {it.to.y}")
+  [
+    "wind {street.wind}",
+    "spans {spans.join(", ")}",
+    "people {edges(street.people.map(it => it.area))}",
+    "beds {edges(street.beds)}",
+    "lamps {edges(street.lamps.flat_map(it => it.parts))}",
+  ]
+}
+
+fn fingerprint(first: StreetNumber, last: StreetNumber) -> Text {
+  var lines = List<Text>()
+  for number in first..=last { lines.append(survey(puzzle_at(number).street)) }
+  codec.hex(sha256(lines.join("\n"))[..8])
+}
+
+// Saved wins and shared links name a street only by its number. So if one of the next two tests
+// fails, players' winning umbrellas have stopped winning. Put the streets back, and don't copy in
+// the new values. New streets can go after the last.
+test "the first made-up street stays as it was released" {
+  expect survey(puzzle_at(13).street) == [
+    "wind -3",
+    "spans 6532 5482 to 17108 4307",
+    "people 10870-11570 x 0-2100, 3925-4475 x 0-1250, 15425-16175 x 0-2050, 11470-12170 x 5600-7450",
+    "beds 525-2525 x 400-400, 14604-15804 x 9400-9400, 17175-19175 x 400-400",
+    "lamps 8826-8946 x 0-8600, 8826-8946 x 8480-8600, 8606-9166 x 7800-8600",
+  ]
+}
+
+test "every street stays as it was released" {
+  set_time_limit(300s)
+  expect fingerprint(1, 12) == "94e0cba73900f6e9"
+  expect fingerprint(13, 999) == "72cdfafbd6edd86e"
 }

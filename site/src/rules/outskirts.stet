@@ -1,5 +1,8 @@
 // The streets beyond the town. Each is made up from its number, by drawing an umbrella at random
 // and then crowding people, flowers and a lamppost around it.
+//
+// Saved wins and links name a street only by its number, so no change here may move anything in
+// one. atlas.tests holds them still.
 import random { Rng }
 import ./canopy { Canopy, Design }
 import ./frame { Frame }
