@@ -65,7 +65,11 @@ test "saved text that makes no sense gives a fresh start" {
   tab.store(
     :local,
     "umbrellas",
-    each("nonsense", `{"street":0,"drafts":{"1":"9_1.1"},"wins":{"-4":""}}`),
+    each(
+      "nonsense",
+      `{"street":0,"drafts":{"1":"9_1.1"},"wins":{"-4":""}}`,
+      `{"street":0,"drafts":[[1,"9_1.1"]],"wins":[[-4,""],[1000,"3_500.300"]]}`,
+    ),
   )
   tab.reload()
   expect tab.is_visible("0 solved") and tab.texts(css("h2")) == ["First Drops"]
