@@ -11,6 +11,7 @@ pub data Street {
   lamps: List<Lamp> = [],
 }
 
+// These are the sizes of the drawings in picture/people.stet.
 pub table Figure | width: Int | height: Int {
   inventor       | 700        | 2100
   postman        | 700        | 1850
@@ -20,10 +21,15 @@ pub table Figure | width: Int | height: Int {
   dog            | 950        | 600
 }
 
-pub data Person { figure: Figure, area: Area }
+// Nobody is judged by an area that's smaller or larger than their figure.
+pub type Person { pub readonly figure: Figure, pub readonly area: Area }
+  claim @area.right - @area.left == @figure.width and @area.top - @area.bottom == @figure.height
 
 // Someone who stands on the pavement, or on a balcony that's `floor` above it.
 pub fn person(figure: Figure, x: Int, floor: Int = 0) -> Person {
+  claim result.figure == figure
+  claim result.area.left + result.area.right == 2 * x and result.area.bottom == floor
+
   (left, right) = (x - figure.width / 2, x + figure.width / 2)
   Person { figure, area: Area { left, right, bottom: floor, top: floor + figure.height } }
 }

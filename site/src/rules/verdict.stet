@@ -2,7 +2,7 @@
 import ./canopy { Canopy }
 import ./geometry { Area, Segment }
 import ./rain { Shower, Wind, aims_at, blocks }
-import ./street { Lamp, Street }
+import ./street { Lamp, Person, Street }
 
 // Each list is in the order of the street's own.
 pub data Verdict { is_dry: List<Bool>, is_watered: List<Bool>, is_clear: List<Bool> }
@@ -70,8 +70,9 @@ pub fn Verdict.is_won(self) -> Bool {
 }
 
 // Whatever the wind, nobody is kept dry by a canopy that's all lower than their head.
-pub proof fn shelter_is_overhead(area: Area, segments: [Segment], wind: Wind) {
-  require area.right - area.left >= rain.line_gap
+pub proof fn shelter_is_overhead(person: Person, segments: [Segment], wind: Wind) {
+  spec area = person.area
+
   require every segment in segments { segment.from.y < area.top and segment.to.y < area.top }
   claim not is_sheltered(area, segments, wind)
 

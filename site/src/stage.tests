@@ -1,0 +1,62 @@
+// What's drawn in a street is measured in the browser, and set beside what's judged.
+import test_tabs { BrowserTab, css, open_tab }
+import ./rules/atlas { StreetNumber, puzzle_at }
+import ./rules/geometry { Area }
+import ./rules/street { Figure }
+
+with test_tabs
+
+// Street 12 has every figure, and a window box. The made-up ones show that the page makes up the
+// same streets as the rules' tests do.
+const sampled: List<StreetNumber> = [9, 12, 13, 999]
+
+expect Figure.all.all(figure => puzzle_at(12).street.people.any(it => it.figure == figure))
+
+fn open_street(number: StreetNumber) -> BrowserTab { open_tab("/?street={number}&frame=3_500.0") }
+
+// An upright rectangle in the street's millimeters. Unlike an Area, it can be anywhere.
+data Extent { left: Int, right: Int, bottom: Int, top: Int }
+
+fn extent_of(area: Area) -> Extent {
+  Extent { left: area.left, right: area.right, bottom: area.bottom, top: area.top }
+}
+
+// Where each match is drawn, without the width of its strokes.
+fn measure(tab: BrowserTab, selector: Str) -> List<Extent> {
+  picture = tab.bounding_box(css("#stage"))
+  tab.bounding_boxes(css(selector)).map(box => {
+    (x, y) = (box.x - picture.x, box.y - picture.y)
+    Extent {
+      left: millimeters(x, picture.width),
+      right: millimeters(x + box.width, picture.width),
+      bottom: street_height - millimeters(y + box.height, picture.width),
+      top: street_height - millimeters(y, picture.width),
+    }
+  })
+}
+
+fn millimeters(pixels: F64, picture_width: F64) -> Int {
+  (pixels * F64(street_width) / picture_width).round().to_int_clamped()
+}
+
+test "each person is drawn to fill the area that has to be kept dry" {
+  number = sampled[each(0..sampled.size)]
+  people = puzzle_at(number).street.people
+  tab = open_street(number)
+  bodies = measure(tab, ".person .body")
+  expect bodies.size == people.size
+  for i, person in people {
+    (drawn, judged) = (bodies[i], person.area)
+
+    // The top of the head is what a canopy has to clear, so that's held closest.
+    expect (drawn.top - judged.top).abs() <= 10
+    expect 0 <= drawn.left - judged.left <= 70 and 0 <= judged.right - drawn.right <= 70
+    expect 0 <= drawn.bottom - judged.bottom <= 40
+  }
+}
+
+test "each bed's soil is drawn just where the rain has to get to" {
+  number = sampled[each(0..sampled.size)]
+  soil = measure(open_street(number), ".planter").map(it => { Extent { ..it, bottom: it.top } })
+  expect soil == puzzle_at(number).street.beds.map(extent_of)
+}
