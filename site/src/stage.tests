@@ -60,3 +60,34 @@ test "each bed's soil is drawn just where the rain has to get to" {
   soil = measure(open_street(number), ".planter").map(it => { Extent { ..it, bottom: it.top } })
   expect soil == puzzle_at(number).street.beds.map(extent_of)
 }
+
+fn Extent.holds(self, other: Extent, margin: Int = 0) -> Bool {
+  @left - margin <= other.left
+    and other.right <= @right + margin
+    and @bottom - margin <= other.bottom
+    and other.top <= @top + margin
+}
+
+// Spots 20 mm apart, all over a part.
+fn spots_in(part: Extent) -> List<Extent> {
+  var spots = List<Extent>()
+  for x in part.left..=part.right by 20 {
+    for y in part.bottom..=part.top by 20 {
+      spots.push(Extent { left: x, right: x, bottom: y, top: y })
+    }
+  }
+
+  spots
+}
+
+// Street 9's lantern hangs to the left. On street 12, one hangs to the right and two sit on top.
+test "a lamppost is drawn wherever it can be struck, and nowhere else" {
+  number = sampled[each(0..sampled.size)]
+  parts = puzzle_at(number).street.lamps.flat_map(it => it.parts).map(extent_of)
+  shapes = measure(open_street(number), ".lamp :not(g, .glow)")
+  expect shapes.filter(shape => not parts.any(part => part.holds(shape))) == []
+
+  // A lantern narrows toward its base, so it doesn't quite fill its box.
+  bare = parts.flat_map(spots_in).filter(spot => not shapes.any(it => it.holds(spot, margin: 50)))
+  expect bare.first() is none
+}

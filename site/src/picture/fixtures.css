@@ -7,8 +7,7 @@
 .variety-2 { fill: #fdf1f5; }
 
 .lamp { --iron: #0f1126; }
-.iron { fill: none; stroke: var(--iron); stroke-linejoin: round; }
-.cap { fill: var(--iron); }
+.iron, .cap { fill: var(--iron); }
 .glass { fill: #ffe7a8; }
 .lamp.struck { --iron: #ff6b6b; }
 .struck .glow { opacity: 0.2; }

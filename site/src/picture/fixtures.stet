@@ -34,17 +34,21 @@ view Tulip(height: Int, variety: Int) {
   </g>
 }
 
-// It's drawn to fill the parts that the canopy has to miss.
+// It's drawn to fill the parts that the canopy has to miss, and only its glow goes outside them.
 pub view Lamppost(lamp: Lamp, is_struck: Bool) {
   live post_top = if lamp.reach == 0 { lamp.height - lantern_height } else { lamp.height }
 
   <g class="lamp" class.struck={is_struck} transform="translate({lamp.x} 0)">
-    <path
-      class="iron"
-      stroke-width={2 * post_radius}
-      d="M0 0 V{@post_top - post_radius} H{lamp.reach}"
-    />
-    <path class="cap" d="M-190 0 H190 L110 260 V800 H-110 V260 Z"/>
+    <rect class="iron" x={-post_radius} width={2 * post_radius} height={@post_top}/>
+    if lamp.reach != 0 {
+      <rect
+        class="iron"
+        x={min(lamp.reach, 0) - post_radius}
+        y={lamp.height - 2 * post_radius}
+        width={lamp.reach.abs() + 2 * post_radius}
+        height={2 * post_radius}
+      />
+    }
     <g transform="translate({lamp.reach} {lamp.height - lantern_height})">
       <circle class="glow" cy="330" r="1300" fill="url(#lamplight)"/>
       <path class="glass" d="M-190 40 H190 L250 560 H-250 Z"/>
