@@ -18,9 +18,26 @@ pub const shortest_segment = 60
 
 // The corners include both tips.
 pub type Frame { pub readonly corners: List<Point> }
-  claim is_frame(@corners)
+  claim keeps_the_rules(@corners)
+
+// The rules for a frame, in their own numbers. They share nothing with `is_frame`, so that a slip
+// there can't change them too.
+spec fn keeps_the_rules(corners: [Point]) -> Bool {
+  segments = corners.size - 1
+  2 <= segments <= 7
+    and corners[0] == Point { x: 0, y: 0 }
+    and corners[segments] == Point { x: 1000, y: 0 }
+    and every i in 0..segments { is_from_6_to_80_percent(corners[i], corners[i + 1]) }
+}
+
+spec fn is_from_6_to_80_percent(a: Point, b: Point) -> Bool {
+  60 * 60 <= (b.x - a.x) * (b.x - a.x) + (b.y - a.y) * (b.y - a.y) <= 800 * 800
+}
 
 fn is_frame(corners: [Point]) -> Bool {
+  claim result == keeps_the_rules(corners)
+
+  proof if keeps_the_rules(corners) { stays_in_reach(corners, corners.size - 1) }
   fewest_segments < corners.size <= most_segments + 1
     and corners[0] == left_tip
     and corners[corners.size - 1] == right_tip
@@ -41,8 +58,28 @@ fn is_near_tips(point: Point) -> Bool {
   -reach <= point.x <= reach and -reach <= point.y <= reach
 }
 
+// So `is_near_tips` turns away no frame that keeps the rules.
+proof fn stays_in_reach(corners: [Point], last: Int) {
+  require keeps_the_rules(corners) and 0 <= last < corners.size
+  claim every i in 0..=last {
+    corners[i].x.abs() <= 800 * i and corners[i].y.abs() <= 800 * i
+  }
+
+  if last > 0 {
+    stays_in_reach(corners, last - 1)
+    (a, b) = (corners[last - 1], corners[last])
+    prove is_from_6_to_80_percent(a, b)
+    prove (b.x - a.x).abs() <= 800 and (b.y - a.y).abs() <= 800
+  }
+}
+
 // The frame that has these corners between its tips, if there is one.
 pub fn Frame.through(bends: [Point]) -> Frame? {
+  spec given = [left_tip] + bends + [right_tip]
+  claim (result is not none) == keeps_the_rules(given)
+  claim if result is some(frame) { frame.corners == given and frame.bends() == bends }
+  claim never panics
+
   var corners: List<Point> = [left_tip]
   corners.extend(bends)
   corners.push(right_tip)
