@@ -55,3 +55,61 @@ pub proof fn no_touch_is_missed(segment: Segment, area: Area, part: Int, whole: 
 
   claim segment.touches(area)
 }
+
+// The point that's `part / whole` of the way along a segment.
+pub spec data Fraction { part: Int, whole: Int }
+
+// Whether a coordinate that runs from one value to another is from `low` to `high` at that point.
+spec fn is_between(from: Int, to: Int, along: Fraction, low: Int, high: Int) -> Bool {
+  low * along.whole <= from * along.whole + (to - from) * along.part <= high * along.whole
+}
+
+spec fn is_in_area(segment: Segment, along: Fraction, area: Area) -> Bool {
+  0 <= along.part <= along.whole
+    and along.whole > 0
+    and is_between(segment.from.x, segment.to.x, along, area.left, area.right)
+    and is_between(segment.from.y, segment.to.y, along, area.bottom, area.top)
+}
+
+// A near miss never counts. If a segment is found to touch an area, one of its points is in it.
+pub proof fn every_touch_is_real(segment: Segment, area: Area) {
+  require segment.touches(area)
+  claim any along: Fraction { is_in_area(segment, along, area) }
+
+  // This mirrors the segment so that it runs up and to the right, from the origin.
+  (from, to) = (segment.from, segment.to)
+  (run, rise) = ((to.x - from.x).abs(), (to.y - from.y).abs())
+  (left, right) = if from.x <= to.x {
+    (area.left - from.x, area.right - from.x)
+  } else {
+    (from.x - area.right, from.x - area.left)
+  }
+
+  (bottom, top) = if from.y <= to.y {
+    (area.bottom - from.y, area.top - from.y)
+  } else {
+    (from.y - area.top, from.y - area.bottom)
+  }
+
+  prove left * rise <= top * run and bottom * run <= right * rise
+  along = entry(run, rise, left, right, bottom, top)
+  prove is_in_area(segment, along, area)
+}
+
+// Where a segment from the origin gets into a rectangle.
+spec fn entry(run: Int, rise: Int, left: Int, right: Int, bottom: Int, top: Int) -> Fraction {
+  require 0 <= run and left <= run and left <= right and 0 <= right
+  require 0 <= rise and bottom <= rise and bottom <= top and 0 <= top
+  require left * rise <= top * run and bottom * run <= right * rise
+  claim 0 <= result.part <= result.whole and result.whole > 0
+  claim left * result.whole <= run * result.part <= right * result.whole
+  claim bottom * result.whole <= rise * result.part <= top * result.whole
+
+  if left > 0 and bottom * run <= left * rise {
+    Fraction { part: left, whole: run }
+  } else if bottom > 0 {
+    Fraction { part: bottom, whole: rise }
+  } else {
+    Fraction { part: 0, whole: 1 }
+  }
+}

@@ -1,6 +1,6 @@
 // Where the rain gets to. It falls along straight, parallel lines, which are numbered by where they
 // would land: line n meets the pavement at n times `line_gap`.
-import ./geometry { Area, Point, Segment }
+import ./geometry { Area, Fraction, Point, Segment }
 
 pub const line_gap = 20
 
@@ -34,6 +34,67 @@ pub spec fn blocks(segment: Segment, wind: Wind, line: Int, height: Int) -> Bool
   } else {
     b <= 0 <= a and to.y * a - from.y * b >= height * (a - b)
   }
+}
+
+// Whether a point of a segment is on a rain line, at this height or above. The lines are 20 mm
+// apart.
+spec fn is_in_the_way(
+  segment: Segment,
+  along: Fraction,
+  wind: Wind,
+  line: Int,
+  height: Int,
+) -> Bool {
+  (part, whole) = (along.part, along.whole)
+  x = segment.from.x * whole + (segment.to.x - segment.from.x) * part
+  y = segment.from.y * whole + (segment.to.y - segment.from.y) * part
+  0 <= part <= whole
+    and whole > 0
+    and 10 * x + wind * y == 10 * 20 * line * whole
+    and y >= height * whole
+}
+
+// The next two say that `blocks` means what it should. No rain gets through any point of a segment.
+pub proof fn no_block_is_missed(
+  segment: Segment,
+  along: Fraction,
+  wind: Wind,
+  line: Int,
+  height: Int,
+) {
+  require is_in_the_way(segment, along, wind, line, height)
+  claim blocks(segment, wind, line, height)
+
+  (from, to) = (segment.from, segment.to)
+  a = 10 * from.x + wind * from.y - 200 * line
+  b = 10 * to.x + wind * to.y - 200 * line
+  crosses_high_enough(a, b, from.y - height, to.y - height, along.part, along.whole)
+}
+
+// The ends are `a` and `b` to the right of the line, and `p` and `q` above the height.
+proof fn crosses_high_enough(a: Int, b: Int, p: Int, q: Int, part: Int, whole: Int) {
+  require 0 <= part <= whole and whole > 0
+  require a * whole + (b - a) * part == 0 and p * whole + (q - p) * part >= 0
+  claim (a <= 0 <= b or b <= 0 <= a) and (p >= 0 or q >= 0)
+  claim if a <= b { p * b - q * a >= 0 } else { p * b - q * a <= 0 }
+
+  prove (p * b - q * a) * whole == (p * whole + (q - p) * part) * (b - a)
+}
+
+// And no rain is stopped by thin air.
+pub proof fn every_block_is_real(segment: Segment, wind: Wind, line: Int, height: Int) {
+  require blocks(segment, wind, line, height)
+  claim any along: Fraction { is_in_the_way(segment, along, wind, line, height) }
+
+  a = (10 * segment.from.x + wind * segment.from.y - 200 * line).abs()
+  b = (10 * segment.to.x + wind * segment.to.y - 200 * line).abs()
+  along = if a + b > 0 {
+    Fraction { part: a, whole: a + b }
+  } else {
+    Fraction { part: if segment.from.y >= height { 0 } else { 1 }, whole: 1 }
+  }
+
+  prove is_in_the_way(segment, along, wind, line, height)
 }
 
 pub fn Shower.over(segments: [Segment], wind: Wind) -> Shower {

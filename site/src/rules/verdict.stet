@@ -74,6 +74,7 @@ pub proof fn shelter_is_overhead(person: Person, segments: [Segment], wind: Wind
   spec area = person.area
 
   require every segment in segments { segment.from.y < area.top and segment.to.y < area.top }
+
   claim not is_sheltered(area, segments, wind)
 
   prove aims_at(rain.lines_at(area, wind).0, wind, area)
