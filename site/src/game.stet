@@ -1,7 +1,8 @@
 // Which street is being played, and the player's design for it.
 import ./progress
 import ./rules/atlas { StreetNumber }
-import ./rules/canopy { Canopy, Design }
+import ./rules/canopy { Design }
+import ./rules/verdict { Verdict }
 
 pub var number: StreetNumber = progress.last_visited()
 pub live puzzle = atlas.puzzle_at(@number)
@@ -11,9 +12,9 @@ pub var design: Design = progress.draft(@number, @street)
 pub live umbrellas = @street.spans.size
 pub live segment_count = @design.segment_count(@umbrellas)
 
-// This is none if the design is refused.
-pub live opened: Canopy? = some(canopy.open(@design, @street.spans)) catch _ { none }
-pub live is_refused = @opened is none
+// A struck lamppost and the shelter show at once, and the rest of this waits for the shower.
+pub live forecast: Verdict? = verdict.forecast(@design, @street)
+pub live is_refused = @forecast is none
 
 pub fn go_to(street_number: StreetNumber) {
   @number = street_number

@@ -24,7 +24,7 @@ pub view Goals() {
       icon={icons.lightbulb}
       label="Lampposts missed"
       total={game.street.lamps.size}
-      results={trial.forecast?.is_clear}
+      results={game.forecast?.is_clear}
     />
   </ul>
 }

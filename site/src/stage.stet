@@ -11,13 +11,11 @@ import ./picture/people { Mood, Pedestrian }
 import ./picture/umbrella { Cloth, Outline, Shaft, SmallHandles }
 import ./picture/weather { Clouds, Drought, Leak, Rain, Shelter }
 import ./rules/geometry { street_height, street_width }
-import ./rules/rain { Shower }
 import ./rules/verdict { Verdict }
 import ./trial
 
 live street = game.street
 live layers = layers_of(@street.spans, motion.shapes)
-live shower = Shower.over(game.opened?.segments else [], @street.wind)
 live is_raining = trial.phase is :raining | :judged
 
 pub view Stage() {
@@ -37,14 +35,16 @@ pub view Stage() {
     <g transform="scale(1 -1)">
       <Backdrop street={@street} seed={game.number}/>
       <Clouds is_dark={trial.phase != :drafting}/>
-      if trial.phase != :opening { <Shelter shower={@shower}/> }
+      if trial.phase != :opening and game.forecast is some(forecast) {
+        <Shelter shower={forecast.shower}/>
+      }
       for i, span in @street.spans key i { <Shaft span={span}/> }
       <Cloth layers={@layers}/>
       <SmallHandles layers={@layers}/>
       <Residents key={game.number}/>
       <Outline layers={@layers}/>
-      if @is_raining { <Rain shower={@shower}/> }
-      if trial.outcome is some(outcome) { <Findings outcome={outcome} shower={@shower}/> }
+      if @is_raining and game.forecast is some(forecast) { <Rain shower={forecast.shower}/> }
+      if trial.outcome is some(outcome) { <Findings outcome={outcome}/> }
       <Handles/>
     </g>
   </svg>
@@ -60,7 +60,7 @@ view Residents() {
     <Bed bed={bed} growth={growth}/>
   }
   for i, lamp in @street.lamps key i {
-    <Lamppost lamp={lamp} is_struck={trial.forecast?.is_clear[i] == false}/>
+    <Lamppost lamp={lamp} is_struck={game.forecast?.is_clear[i] == false}/>
   }
   for i, person in @street.people key i {
     mood: Mood = match trial.outcome?.is_dry[i] {
@@ -72,14 +72,14 @@ view Residents() {
   }
 }
 
-view Findings(outcome: Verdict, shower: Shower) {
+view Findings(outcome: Verdict) {
   for i, person in @street.people key i {
     area = person.area
-    if not outcome.is_dry[i] { <Leak area={area} shower={shower}/> }
+    if not outcome.is_dry[i] { <Leak area={area} shower={outcome.shower}/> }
     <Mark x={(area.left + area.right) / 2} y={area.top} is_good={outcome.is_dry[i]}/>
   }
   for i, bed in @street.beds key i {
-    if not outcome.is_watered[i] { <Drought area={bed} shower={shower}/> }
+    if not outcome.is_watered[i] { <Drought area={bed} shower={outcome.shower}/> }
     <Mark x={(bed.left + bed.right) / 2} y={bed.top + 900} is_good={outcome.is_watered[i]}/>
   }
   for i, lamp in @street.lamps key i {

@@ -2,15 +2,13 @@
 import ./game
 import ./motion
 import ./progress
-import ./rules/verdict { Verdict, judge }
+import ./rules/verdict { Verdict }
 
 pub type Phase = drafting | opening | raining | judged
 
 pub var phase = Phase.drafting
 
-// This follows the design. A struck lamppost shows at once, and the rest waits for the shower.
-pub live forecast: Verdict? = game.opened.map(opened => judge(opened, game.street))
-pub live outcome: Verdict? = if @phase == :judged { @forecast } else { none }
+pub live outcome: Verdict? = if @phase == :judged { game.forecast } else { none }
 pub live is_won = @outcome?.is_won() == true
 
 pub action run() {

@@ -70,8 +70,10 @@ test "a frame over the limit is refused, with a way out" {
     == "It won't open. That would make 3,125 segments, and the limit is 1,500. "
       + "Unfold it 3 times, or remove a corner."
   expect tab.is_disabled("Open the umbrella") and points_of(tab, ".outline").size == 6
+  expect tab.count(css(".shelter")) == 0
 
   tab.click("Unfold 3 times")
+  expect tab.count(css(".shelter")) == 1
   expect tab.is_enabled("Open the umbrella") and segment_count(tab) == "625 of 1,500 segments"
   for _ in 0..2 { tab.click("Add corner") }
   expect status(tab).ends_with("2,401 segments, and the limit is 1,500. Remove a corner.")

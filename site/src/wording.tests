@@ -1,4 +1,5 @@
 import ./rules/helpers { zigzag }
+import ./rules/rain { Shower }
 import ./rules/town { town }
 
 test "a refusal's advice depends on what would help" {
@@ -11,6 +12,7 @@ test "a refusal's advice depends on what would help" {
 
 test "the complaints name everyone who got wet, and count the rest" {
   verdict = Verdict {
+    shower: Shower.over([], 0),
     is_dry: [false, true, false, false],
     is_watered: [true, false],
     is_clear: [false, false],

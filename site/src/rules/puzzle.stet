@@ -3,7 +3,7 @@ import ./canopy { Design, Unfoldings }
 import ./frame { Frame }
 import ./geometry { Point, Segment }
 import ./street { Street }
-import ./verdict { judge }
+import ./verdict { forecast }
 
 // The sketch is the inventor's own answer, which is shown as a hint.
 pub data Puzzle { name: Text, story: Text, street: Street, sketch: Design }
@@ -21,6 +21,7 @@ pub fn span(left_x: Int, left_y: Int, right_x: Int, right_y: Int) -> Segment {
 }
 
 pub fn solves(attempt: Design, street: Street) -> Bool {
-  opened = canopy.open(attempt, street.spans) catch _ { return false }
-  judge(opened, street).is_won()
+  claim result == (forecast(attempt, street) is some(verdict) and verdict.is_won())
+
+  forecast(attempt, street)?.is_won() == true
 }

@@ -1,11 +1,16 @@
 // What a shower finds out about a canopy.
-import ./canopy { Canopy }
+import ./canopy { Canopy, Design }
 import ./geometry { Area, Segment }
 import ./rain { Shower, Wind, aims_at, blocks }
 import ./street { Lamp, Person, Street }
 
-// Each list is in the order of the street's own.
-pub data Verdict { is_dry: List<Bool>, is_watered: List<Bool>, is_clear: List<Bool> }
+// Each list is in the order of the street's own. The picture draws the shower that they came from.
+pub data Verdict {
+  shower: Shower,
+  is_dry: List<Bool>,
+  is_watered: List<Bool>,
+  is_clear: List<Bool>,
+}
 
 spec fn is_covered(area: Area, line: Int, segments: [Segment], wind: Wind) -> Bool {
   any segment in segments { blocks(segment, wind, line, area.top) }
@@ -25,7 +30,19 @@ spec fn is_spared(area: Area, segments: [Segment], wind: Wind) -> Bool {
   }
 }
 
+// How a design would fare in a street. It's none if the design is refused.
+pub fn forecast(design: Design, street: Street) -> Verdict? {
+  spec needed = street.spans.size * design.frame.segment_count().power(design.unfoldings + 1)
+  claim (result is none) == (needed > 1500)
+  claim if result is some(verdict) { verdict == judge(canopy.open(design, street.spans), street) }
+
+  opened = canopy.open(design, street.spans) catch _ { return none }
+  judge(opened, street)
+}
+
 pub fn judge(canopy: Canopy, street: Street) -> Verdict {
+  claim result.shower == Shower.over(canopy.segments, street.wind)
+
   claim result.is_dry.size == street.people.size
   claim every i, person in street.people {
     result.is_dry[i] == is_sheltered(person.area, canopy.segments, street.wind)
@@ -48,6 +65,7 @@ pub fn judge(canopy: Canopy, street: Street) -> Verdict {
     is_dry: street.people.map(person => stops_all(shower, person.area)),
     is_watered: street.beds.map(bed => stops_none(shower, bed)),
     is_clear: street.lamps.map(lamp => not canopy.segments.any(segment => strikes(segment, lamp))),
+    shower,
   }
 }
 
