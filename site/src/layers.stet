@@ -9,8 +9,44 @@ pub type Shape = List<Point>
 // Every `sides` segments in a row are one copy.
 pub data Layer { segments: List<Segment>, sides: Int }
 
+// How far the picture is from being at rest. `trailing` is where a ripple has got to, and
+// `progress` is how many layers have sprung out, while the umbrella is opening.
+pub data Motion { trailing: List<Shape> = [], progress: F64? = none }
+
+// The layers that show a design at one moment.
+pub fn picture_of(design: Design, spans: [Segment], motion: Motion = Motion {}) -> List<Layer> {
+  spec is_refused = spans.size * design.frame.segment_count().power(design.unfoldings + 1) > 1500
+  spec has_settled = motion.progress is none
+    and every shape in motion.trailing { shape == design.frame.corners }
+
+  // Whatever is moving, a frame that's refused is never drawn unfolded.
+  claim if is_refused { result.size == 1 }
+
+  // Once nothing moves, the outline is the very canopy that's judged.
+  claim if has_settled and not is_refused {
+    result.size == design.unfoldings + 1
+      and result[design.unfoldings].segments == canopy.open(design, spans).segments
+  }
+
+  resting = resting_shapes(design, spans.size)
+  shapes = if motion.progress is some(progress) {
+    opening(resting, progress)
+  } else if are_alike(motion.trailing, resting) {
+    resting[..1].list() + motion.trailing[1..]
+  } else {
+    resting
+  }
+
+  layers_of(spans, shapes)
+}
+
 // Each layer unfolds the one before it into copies of its own shape.
 pub fn layers_of(spans: [Segment], shapes: [Shape]) -> List<Layer> {
+  claim result.size == shapes.size
+  claim every i, layer in result {
+    layer.segments == unfold(if i == 0 { spans } else { result[i - 1].segments }, shapes[i])
+  }
+
   var layers = List<Layer>()
   for shape in shapes {
     segments = if layers.last() is some(last) {
@@ -32,7 +68,7 @@ pub fn resting_shapes(design: Design, umbrellas: Int) -> List<Shape> {
 }
 
 // Whether there are as many shapes in each list, with as many corners.
-pub fn are_alike(a: [Shape], b: [Shape]) -> Bool { a.map(it => it.size) == b.map(it => it.size) }
+fn are_alike(a: [Shape], b: [Shape]) -> Bool { a.map(it => it.size) == b.map(it => it.size) }
 
 // One moment of a ripple. The first shape is the frame, and each of the others moves a fraction of
 // the way toward the one before it.
@@ -61,7 +97,7 @@ fn approach(from: Int, to: Int, fraction: F64) -> Int {
 
 // The shapes partway through an opening. Each layer springs out of the one before, and takes one
 // unit of `progress` to do so.
-pub fn opening(resting: [Shape], progress: F64) -> List<Shape> {
+fn opening(resting: [Shape], progress: F64) -> List<Shape> {
   depth = progress.to_int_clamped(0, resting.size - 1)
   bent = resting[depth]
   fraction = spring(min(progress - F64(depth), 1.0))

@@ -1,7 +1,7 @@
 // The two ways that the canopy moves: a ripple after each change, and the opening before a shower.
 // They only affect what's drawn.
 import ./game
-import ./layers { Shape, are_alike, opening, resting_shapes, rippled }
+import ./layers { Layer, Motion, Shape, picture_of, resting_shapes, rippled }
 
 // These are in milliseconds.
 const ripple_lag = 60.0
@@ -13,13 +13,10 @@ var trailing: List<Shape> = []
 // How many layers have sprung out, while the umbrella is opening.
 var progress: F64? = none
 
-pub live shapes: List<Shape> = if @progress is some(progress) {
-  opening(@resting, progress)
-} else if are_alike(@trailing, @resting) {
-  @resting[..1].list() + @trailing[1..]
-} else {
-  @resting
-}
+pub live picture: List<Layer> = picture_of(game.design, game.street.spans, motion: Motion {
+  trailing: @trailing,
+  progress: @progress,
+})
 
 fn prefers_stillness() -> Bool { Window.matches_media("(prefers-reduced-motion: reduce)") }
 

@@ -2,7 +2,6 @@
 import ./editor
 import ./game
 import ./handles { Handles }
-import ./layers { layers_of }
 import ./motion
 import ./picture/backdrop { Backdrop, pavement_depth }
 import ./picture/fixtures { Bed, Growth, Lamplight, Lamppost }
@@ -15,7 +14,7 @@ import ./rules/verdict { Verdict }
 import ./trial
 
 live street = game.street
-live layers = layers_of(@street.spans, motion.shapes)
+live layers = motion.picture
 live is_raining = trial.phase is :raining | :judged
 
 pub view Stage() {

@@ -3,7 +3,7 @@ import icons { Icon }
 import widgets/dialog
 import ./editor
 import ./game
-import ./layers { layers_of, resting_shapes }
+import ./layers { picture_of }
 import ./progress
 import ./rules/atlas { StreetNumber }
 import ./rules/town { town }
@@ -58,7 +58,7 @@ view Card(number: StreetNumber, on.choose) {
   >
     <span class="picture">
       if @winner is some(winner) {
-        layers = layers_of(@puzzle.street.spans, resting_shapes(winner, @puzzle.street.spans.size))
+        layers = picture_of(winner, @puzzle.street.spans)
         <Miniature layers={layers} fitting={layers}/>
       } else {
         <Icon name={icons.cloud_rain}/>

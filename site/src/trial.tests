@@ -71,6 +71,7 @@ test "a frame over the limit is refused, with a way out" {
       + "Unfold it 3 times, or remove a corner."
   expect tab.is_disabled("Open the umbrella") and points_of(tab, ".outline").size == 6
   expect tab.count(css(".shelter")) == 0
+  expect tab.count(css(".steps .miniature")) == 1 and tab.count(css(".steps .unopened")) == 4
 
   tab.click("Unfold 3 times")
   expect tab.count(css(".shelter")) == 1
