@@ -8,7 +8,6 @@ import ./rules/canopy { Design, Unfoldings }
 import ./rules/frame { Frame, place }
 import ./rules/geometry { Point, street_width }
 import ./rules/puzzle
-import ./trial
 
 // `pressed` is where the pointer went down, in the window, and `start` is where the bend was then.
 data Drag { pointer: Int, bend: Int, pressed: (F64, F64), start: Point, before: Design }
@@ -34,7 +33,6 @@ fn with_frame(shape: Frame) -> Design { Design { ..game.design, frame: shape } }
 
 fn show(design: Design) {
   if design.frame.segment_count() != game.design.frame.segment_count() { @selected = none }
-  trial.call_off()
   game.set_design(design)
 }
 
@@ -55,7 +53,6 @@ pub fn visit(number: StreetNumber) {
   @history.clear()
   @selected = none
   @shows_sketch = false
-  trial.call_off()
   game.go_to(number)
 }
 
@@ -67,14 +64,14 @@ pub fn borrow(design: Design) {
 
 pub fn open_umbrella() {
   let_go()
-  trial.run()
+  game.open_umbrella()
 }
 
 pub fn toggle_sketch() {
   @shows_sketch = not @shows_sketch
 
   // The sketch is hidden during a shower.
-  if @shows_sketch { trial.call_off() }
+  if @shows_sketch { game.call_off_shower() }
 }
 
 pub fn select(bend: Int) { @selected = bend }
@@ -97,7 +94,7 @@ fn start_drag(bend: Int, event: PointerEvent, before: Design) {
   pressed = (event.client_x, event.client_y)
   @drag = Drag { pointer: event.id, bend, pressed, start: position_of(bend), before }
   @selected = bend
-  trial.call_off()
+  game.call_off_shower()
   Window.focus("corner-{bend}")
 }
 

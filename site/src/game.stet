@@ -1,27 +1,43 @@
-// Which street is being played, and the player's design for it.
+// Which street is being played, the player's design for it, and its shower.
 import ./progress
 import ./rules/atlas { StreetNumber }
 import ./rules/canopy { Design }
-import ./rules/verdict { Verdict }
+import ./rules/round { Round }
 
-pub var number: StreetNumber = progress.last_visited()
-pub live puzzle = atlas.puzzle_at(@number)
+pub var round = resume(progress.last_visited())
+
+pub live number = @round.number
+pub live puzzle = @round.puzzle
 pub live street = @puzzle.street
 
-pub var design: Design = progress.draft(@number, @street)
+pub live design = @round.design
 pub live umbrellas = @street.spans.size
 pub live segment_count = @design.segment_count(@umbrellas)
 
 // A struck lamppost and the shelter show at once, and the rest of this waits for the shower.
-pub live forecast: Verdict? = verdict.forecast(@design, @street)
+pub live forecast = @round.forecast
 pub live is_refused = @forecast is none
 
+fn resume(street_number: StreetNumber) -> Round {
+  Round(street_number, progress.draft(street_number))
+}
+
 pub fn go_to(street_number: StreetNumber) {
-  @number = street_number
-  @design = progress.draft(@number, @street)
+  @round = resume(street_number)
   progress.save_visit(@number)
 }
 
-pub fn set_design(changed: Design) { @design = changed }
+pub fn set_design(changed: Design) { @round.redesign(changed) }
 
 pub fn save_draft() { progress.save_draft(@number, @design) }
+
+pub fn open_umbrella() { @round.open() }
+
+pub fn start_rain() { @round.start_rain() }
+
+pub fn finish_shower() {
+  @round.finish()
+  if @round.win() is some(win) { progress.save_win(win) }
+}
+
+pub fn call_off_shower() { @round.call_off() }

@@ -35,13 +35,10 @@ task ripple {
 pub fn play_opening() {
   if prefers_stillness() { return }
   @progress = 0.0
+  on_exit(() => @progress = none)
   start = await Window.next_frame()
   while (@progress else 0.0) < F64(@resting.size) {
     now = await Window.next_frame()
     @progress = (now - start) / unfolding_time
   }
-
-  stop_opening()
 }
-
-pub fn stop_opening() { @progress = none }

@@ -3,7 +3,7 @@ import json { Json }
 import storage
 import ./rules/atlas { StreetNumber }
 import ./rules/canopy { Design }
-import ./rules/puzzle { first_design }
+import ./rules/round { Win }
 import ./rules/spelling { design_from, spell }
 import ./rules/street { Street }
 
@@ -17,9 +17,7 @@ pub live solved: List<StreetNumber> = @saved.value.wins.keys().filter_map(it => 
 
 pub fn last_visited() -> StreetNumber { StreetNumber.of(@saved.value.street) else 1 }
 
-pub fn draft(number: StreetNumber, street: Street) -> Design {
-  design_from(@saved.value.drafts.get(number) else "", street) else first_design
-}
+pub fn draft(number: StreetNumber) -> Text { @saved.value.drafts.get(number) else "" }
 
 pub fn winner(number: StreetNumber, street: Street) -> Design? {
   design_from(try @saved.value.wins.get(number), street)
@@ -31,6 +29,4 @@ pub fn save_draft(number: StreetNumber, design: Design) {
   @saved.change(it => it.drafts[number] = spell(design))
 }
 
-pub fn save_win(number: StreetNumber, design: Design) {
-  @saved.change(it => it.wins[number] = spell(design))
-}
+pub fn save_win(win: Win) { @saved.change(it => it.wins[win.number] = spell(win.design)) }

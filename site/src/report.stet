@@ -67,7 +67,7 @@ pub view Report() {
       if trial.is_won {
         "On to the next street"
         <Icon name={icons.arrow_right}/>
-      } else if trial.run.running {
+      } else if trial.is_under_way {
         <Icon name={icons.cloud_rain}/>
         "Here it comes…"
       } else {

@@ -1,31 +1,22 @@
-// Opening the umbrella and putting it through a shower.
+// Times the opening and the shower. Each task stops by itself if the shower is called off.
 import ./game
 import ./motion
-import ./progress
-import ./rules/verdict { Verdict }
 
-pub type Phase = drafting | opening | raining | judged
+pub live phase = game.round.phase
+pub live is_under_way = game.round.is_under_way()
+pub live outcome = game.round.outcome()
+pub live is_won = game.round.win() is not none
 
-pub var phase = Phase.drafting
+task open_up {
+  run while @phase == :opening
 
-pub live outcome: Verdict? = if @phase == :judged { game.forecast } else { none }
-pub live is_won = @outcome?.is_won() == true
-
-pub action run() {
-  skip if running
-
-  if game.is_refused { return }
-  @phase = :opening
   await motion.play_opening()
-  @phase = :raining
-  await sleep(1300ms)
-  @phase = :judged
-  if @is_won { progress.save_win(game.number, game.design) }
+  game.start_rain()
 }
 
-// A shower only speaks for the design that it fell on, so any change has to call this.
-pub fn call_off() {
-  run.stop()
-  motion.stop_opening()
-  @phase = :drafting
+task let_it_rain {
+  run while @phase == :raining
+
+  await sleep(1300ms)
+  game.finish_shower()
 }

@@ -125,3 +125,21 @@ test "a thirsty bed is marked, with the rain that's kept from it" {
   expect drought[1] == at(11_300, 7600) and drought.last() == at(12_700, 7600)
   expect drought.chunks(2).list().all(ends => ends[0].y >= 8800)
 }
+
+// The opening takes 1.9 s, and the rain 1.3 s more.
+test "a shower that was called off doesn't hurry the next, or save a win" {
+  tab = open_tab("/")
+  tab.set_frame_rate(20)
+  widen(tab, 2)
+  tab.click("Open the umbrella")
+  wait(each(1500ms, 3s))
+  tab.click("Start over")
+  tab.click("Open the umbrella")
+  wait(3s)
+  expect goals(tab) == ["? of 4", "? of 2"] and tab.is_visible("Here it comes…")
+
+  // Nor does another press start it over.
+  tab.press("o")
+  wait(500ms)
+  expect goals(tab) == ["2 of 4", "2 of 2"] and tab.is_visible("0 solved")
+}
