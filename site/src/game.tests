@@ -1,0 +1,151 @@
+// No claim says what a view draws, so these read the page back and set it beside the proved rules.
+import json { Json }
+import test_tabs { BrowserTab, css, open_tab, role, wait }
+import ./page_helpers { goals, points_of }
+import ./picture/paths { outline }
+import ./rules/atlas { puzzle_at }
+import ./rules/canopy { Unfoldings, unfold }
+import ./rules/frame { Frame }
+import ./rules/geometry { Point }
+import ./rules/puzzle { solves }
+import ./rules/rain { Shower, first_line, last_line, point_on }
+import ./rules/spelling { design_from, spell }
+import ./rules/verdict { Verdict }
+
+with test_tabs
+
+// For each match, in the page's order, whether it has this class.
+fn flags(tab: BrowserTab, kind: Str, class: Str, count: Int) -> List<Bool> {
+  List.filled_by(count, i => tab.count(css(":nth-child({i + 1} of {kind}).{class}")) == 1)
+}
+
+fn tallies(found: Verdict) -> List<Text> {
+  [found.is_dry, found.is_watered, found.is_clear]
+    .filter(all => not all.is_empty())
+    .map(all => "{all.count(it => it)} of {all.size}")
+}
+
+type Sampled = Int where 1 <= it <= 20
+type Slip = Int where -120 <= it <= 120
+
+// These are slips in tracing the hint, so that some designs win and the rest lose in many ways.
+test "the page shows what the rules find, for any design" (
+  street_number: Sampled,
+  slips: [(Slip, Slip); 3],
+  unfoldings: Unfoldings,
+) {
+  set_time_limit(120s)
+  given = puzzle_at(street_number)
+  traced = given.sketch.frame.bends()
+  bends = List.filled_by(traced.size, i => {
+    Point { x: traced[i].x + slips[i % 3].0, y: traced[i].y + slips[i % 3].1 }
+  })
+
+  tried = Design { frame: Frame.through(bends) else return, unfoldings }
+  tab = open_tab("/?street={street_number}&frame={spell(tried)}")
+  tab.set_frame_rate(4)
+  tab.press("o")
+  wait(5s)
+
+  found = verdict.forecast(tried, given.street) else {
+    expect tab.attribute(css(".outline"), "d")
+      == outline(unfold(given.street.spans, tried.frame.corners))
+    expect tab.is_disabled("Open the umbrella") and tab.count(css(".rain")) == 0
+    return
+  }
+
+  expect tab.attribute(css(".outline"), "d")
+    == outline(canopy.open(tried, given.street.spans).segments)
+  ends = List.filled_by(last_line - first_line + 1, i => {
+    point_on(first_line + i, found.shower.stop(first_line + i), given.street.wind)
+  })
+
+  expect points_of(tab, ".shelter").filter(it => it.y > 0) == ends.filter(it => it.y > 0)
+  expect points_of(tab, ".drops.sheet-2").chunks(2).list().all(drop => ends.has(drop[1]))
+
+  expect flags(tab, ".person", "dry", found.is_dry.size) == found.is_dry
+  expect flags(tab, ".bed", "blooming", found.is_watered.size) == found.is_watered
+  expect flags(tab, ".lamp", "struck", found.is_clear.size) == found.is_clear.map(it => not it)
+  expect goals(tab) == tallies(found)
+  expect tab.is_visible(if found.is_won() { "1 solved" } else { "0 solved" })
+}
+
+type Step =
+  | open
+  | open_and_finish
+  | pause
+  | nudge
+  | add_corner
+  | refold
+  | undo
+  | redo
+  | start_over
+  | hint
+  | change_street
+  | reload
+
+type Steps = List<Step> where it.size <= 12
+
+data Saved { street: Int, drafts: Map<Int, Text>, wins: Map<Int, Text> = Map() }
+Saved is Json
+
+fn read_saved(tab: BrowserTab) -> Saved {
+  json.try_decode<Saved>(tab.stored(:local, "umbrellas") else "") else panic("it can't be read")
+}
+
+// The street that the player is in, and the draft that's saved for it.
+fn saved_attempt(tab: BrowserTab) -> (Int, Text) {
+  stored = read_saved(tab)
+  (stored.street, stored.drafts.get(stored.street) else panic("the draft has gone"))
+}
+
+fn take_step(tab: BrowserTab, step: Step) {
+  match step {
+    :open | :open_and_finish => tab.press("o")
+    :pause => wait(2s)
+    :nudge => tab.press_in("Corner 2", "shift+down")
+    :add_corner => tab.press("a")
+    :refold => tab.click(css(`.segmented [aria-pressed="false"]`))
+    :undo => tab.press("ctrl+z")
+    :redo => tab.press("ctrl+shift+z")
+    :start_over => tab.click(role(:button, "Start over"))
+    :hint => tab.press("h")
+    :change_street =>
+      tab.click(if tab.is_visible("Street 1") { "Next street" } else { "Previous street" })
+    :reload => tab.reload()
+  }
+
+  if step == :open_and_finish { wait(5s) }
+}
+
+// Both streets begin with a draft that wins, so there's usually a win to give to the wrong one.
+test "whatever the player does, a verdict or a win is for what was opened" (steps: Steps) {
+  set_time_limit(120s)
+  tab = open_tab("/")
+  drafts = Map.of([1, 2], n => (n, spell(puzzle_at(n).sketch)))
+  tab.store(:local, "umbrellas", json.encode(Saved { street: 1, drafts }))
+  tab.reload()
+  tab.set_frame_rate(4)
+
+  var under_test: (Int, Text)? = none, wins = Map<Int, Text>()
+  for step in steps {
+    take_step(tab, step)
+    (at, spelled) = saved_attempt(tab)
+    setting = puzzle_at(at).street
+    tried = design_from(spelled, setting) else panic("the draft can't be read back")
+    expect tab.attribute(css(".rib"), "d") == outline(unfold(setting.spans, tried.frame.corners))
+
+    found = verdict.forecast(tried, setting)
+    if step is :open | :open_and_finish and found is not none { under_test = (at, spelled) }
+    if under_test != (at, spelled) { under_test = none }
+
+    is_judged = not goals(tab)[0].starts_with("?")
+    if step == :open_and_finish { expect is_judged == (found is not none) }
+    if is_judged {
+      expect under_test is not none and goals(tab) == found.map(tallies)
+      if solves(tried, setting) { wins[at] = spelled }
+    }
+
+    expect read_saved(tab).wins == wins
+  }
+}
