@@ -86,7 +86,7 @@ pub fn grab(bend: Int, event: PointerEvent) {
 pub fn grab_middle(segment: Int, event: PointerEvent) {
   if not can_grab(event) { return }
   before = copy game.design
-  show(with_frame(bending.split(before.frame, segment) else return))
+  show(with_frame(bending.split(before.frame, segment, @span) else return))
   start_drag(segment, event, before)
 }
 
@@ -135,7 +135,7 @@ pub fn nudge(bend: Int, right: Int, up: Int) {
 
 pub fn add_corner() {
   segment = bending.longest(game.design.frame)
-  change_to(with_frame(bending.split(game.design.frame, segment) else return))
+  change_to(with_frame(bending.split(game.design.frame, segment, @span) else return))
   @selected = segment
 }
 

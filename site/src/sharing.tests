@@ -37,3 +37,13 @@ test "a broken link says so, and changes nothing" {
   expect tab.has_text(css(".toast"), "doesn't hold an umbrella")
   expect tab.texts(css("h2")) == ["First Drops"] and corners(tab).size == 2
 }
+
+// Both corners are as low as a link may put them, and the point between them rounds to lower still.
+test "a linked frame at the picture's edge can't be changed into one that a reload loses" {
+  tab = open_tab("/?street=9&frame=3_300.-490_520.-567")
+  expect [0, 1, 2].map(i => tab.count(css("#plus-{i}"))) == [1, 0, 1]
+  tab.click(css("#plus-{each(0, 2)}"))
+  before = corners(tab)
+  tab.reload()
+  expect before.size == 3 and corners(tab) == before
+}

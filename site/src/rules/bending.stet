@@ -10,8 +10,8 @@ fn is_inside(point: Point, inset: Int) -> Bool {
   inset <= point.x <= street_width - inset and inset <= point.y <= street_height - inset
 }
 
-// This asks for less than the margin, since a new bend's place is rounded and may be just inside
-// it.
+// A design is only read back from storage if it fits, so no change here may take that away. This
+// asks for less than the margin, since a new bend's place is rounded and may be just inside it.
 pub fn fits(shape: Frame, span: Segment) -> Bool {
   shape.bends().all(bend => is_inside(place(bend, span), margin / 2))
 }
@@ -30,6 +30,9 @@ pub fn locate(point: Point, span: Segment) -> Point {
 // Moves a bend as near to a point in the street as it can go.
 pub fn moved(shape: Frame, bend: Int, toward: Point, span: Segment) -> Frame {
   require 0 <= bend < shape.bends().size
+  claim result.corners.size == shape.corners.size
+  claim every i, other in shape.bends() { i == bend or result.bends()[i] == other }
+  claim if fits(shape, span) { fits(result, span) }
 
   wanted = locate(within_reach(toward), span)
   target = nearest_between(wanted, shape.corners[bend], shape.corners[bend + 2])
@@ -89,16 +92,24 @@ fn apex(from: Point, to: Point) -> Point {
 }
 
 // Adds a bend in the middle of a segment. The new bend has that segment's index.
-pub fn split(shape: Frame, segment: Int) -> Frame? {
+pub fn split(shape: Frame, segment: Int, span: Segment) -> Frame? {
   require 0 <= segment < shape.segment_count()
+  claim if result is some(longer) {
+    longer.bends()[..segment] + longer.bends()[segment + 1..] == shape.bends()
+      and fits(longer, span)
+  }
 
   var bends = shape.bends().list()
   bends.insert(segment, shape.corners[segment].toward(shape.corners[segment + 1], 0.5))
-  Frame.through(bends)
+  longer = try Frame.through(bends)
+  if fits(longer, span) { longer } else { none }
 }
 
 pub fn without(shape: Frame, bend: Int) -> Frame? {
   require 0 <= bend < shape.bends().size
+  claim if result is some(shorter) {
+    shorter.bends() == shape.bends()[..bend] + shape.bends()[bend + 1..]
+  }
 
   var bends = shape.bends().list()
   _ = bends.remove(bend)

@@ -37,9 +37,9 @@ test "pulling a bend leaves the others alone, and all in reach" (pulls: List<(u8
 }
 
 test "a segment is split in the middle, unless it's too short or one too many" {
-  expect split(arch, 2)?.bends() == [at(300, 200), at(700, 200), at(850, 100)]
-  expect split(frame_of([at(450, 0), at(550, 0)]), 1) is none
-  expect split(zigzag(7), 0) is none
+  expect split(arch, 2, level)?.bends() == [at(300, 200), at(700, 200), at(850, 100)]
+  expect split(frame_of([at(450, 0), at(550, 0)]), 1, level) is none
+  expect split(zigzag(7), 0, level) is none
   expect longest(arch) == 1
 }
 

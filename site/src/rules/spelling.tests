@@ -1,3 +1,5 @@
+import ./atlas { StreetNumber, puzzle_at }
+import ./helpers { at }
 import ./puzzle { first_design }
 import ./town { town }
 
@@ -24,4 +26,28 @@ test "text that isn't a design is turned away" {
     "4_9223372036854775807.0",
   )
   expect design_from(text, town[0].street) is none
+}
+
+type Pull = Int where -10_000 <= it <= 34_000
+type Edit = pull(u8, Pull, Pull) | split(u8) | remove(u8)
+
+// A design that didn't read back would be lost at the next reload, and so would a win.
+test "whatever a player draws reads back as it was" (
+  number: StreetNumber,
+  edits: List<Edit>,
+  unfoldings: Unfoldings,
+) {
+  street = puzzle_at(number).street
+  var shape = first_design.frame
+  for change in edits {
+    bends = shape.bends().size
+    shape = match change {
+      :pull(pick, x, y) => bending.moved(shape, Int(pick) % bends, at(x, y), street.spans[0])
+      :split(pick) => bending.split(shape, Int(pick) % (bends + 1), street.spans[0]) else continue
+      :remove(pick) => bending.without(shape, Int(pick) % bends) else continue
+    }
+
+    design = Design { frame: shape, unfoldings }
+    expect design_from(spell(design), street) == design
+  }
 }
