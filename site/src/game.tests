@@ -19,6 +19,12 @@ fn flags(tab: BrowserTab, kind: Str, class: Str, count: Int) -> List<Bool> {
   List.filled_by(count, i => tab.count(css(":nth-child({i + 1} of {kind}).{class}")) == 1)
 }
 
+// Whether there's a badge that points at this place, with a tick or with a cross.
+fn has_mark(tab: BrowserTab, x: Int, y: Int, is_good: Bool) -> Bool {
+  kind = if is_good { ".good" } else { ":not(.good)" }
+  tab.count(css(".mark{kind}[transform='translate({x} {y + 480})']")) == 1
+}
+
 fn tallies(found: Verdict) -> List<Text> {
   [found.is_dry, found.is_watered, found.is_clear]
     .filter(all => not all.is_empty())
@@ -66,6 +72,17 @@ test "the page shows what the rules find, for any design" (
   expect flags(tab, ".person", "dry", found.is_dry.size) == found.is_dry
   expect flags(tab, ".bed", "blooming", found.is_watered.size) == found.is_watered
   expect flags(tab, ".lamp", "struck", found.is_clear.size) == found.is_clear.map(it => not it)
+  for i, person in given.street.people {
+    area = person.area
+    expect has_mark(tab, (area.left + area.right) / 2, area.top, found.is_dry[i])
+  }
+
+  for i, lamp in given.street.lamps {
+    lantern = lamp.parts[2]
+    expect has_mark(tab, (lantern.left + lantern.right) / 2, lantern.top, false)
+      != found.is_clear[i]
+  }
+
   expect goals(tab) == tallies(found)
   expect tab.is_visible(if found.is_won() { "1 solved" } else { "0 solved" })
 }

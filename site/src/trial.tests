@@ -143,3 +143,12 @@ test "a shower that was called off doesn't hurry the next, or save a win" {
   wait(500ms)
   expect goals(tab) == ["2 of 4", "2 of 2"] and tab.is_visible("0 solved")
 }
+
+test "picking up a corner ends the shower, even before it moves" {
+  tab = open_tab("/")
+  tab.click("Open the umbrella")
+  wait(2500ms)
+  expect tab.count(css(".rain")) == 1
+  tab.click("Corner 1")
+  expect tab.count(css(".rain")) == 0
+}
