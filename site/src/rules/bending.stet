@@ -108,7 +108,9 @@ pub fn split(shape: Frame, segment: Int, span: Segment) -> Frame? {
 pub fn without(shape: Frame, bend: Int) -> Frame? {
   require 0 <= bend < shape.bends().size
   claim if result is some(shorter) {
-    shorter.bends() == shape.bends()[..bend] + shape.bends()[bend + 1..]
+    shorter.bends() == shape.bends()[..bend] + shape.bends()[bend + 1..] and every span: Segment {
+      if fits(shape, span) { fits(shorter, span) }
+    }
   }
 
   var bends = shape.bends().list()
