@@ -15,7 +15,9 @@ pub view Handles() {
     if editor.shows_sketch { <Sketch/> }
     <path class="rib" d={outline(unfold(game.street.spans, @shape.corners))}/>
     for i, segment in @segments key i {
-      if bending.split(@shape, i, editor.span) is not none { <Plus segment={i} at={segment.middle()}/> }
+      if bending.split(@shape, i, editor.span) is not none {
+        <Plus segment={i} at={segment.middle()}/>
+      }
     }
     for bend in 0..@segments.size - 1 { <Corner bend={bend} at={@segments[bend].to}/> }
   </g>

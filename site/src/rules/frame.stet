@@ -68,7 +68,6 @@ proof fn stays_in_reach(corners: [Point], last: Int) {
   if last > 0 {
     stays_in_reach(corners, last - 1)
     (a, b) = (corners[last - 1], corners[last])
-    prove is_from_6_to_80_percent(a, b)
     prove (b.x - a.x).abs() <= 800 and (b.y - a.y).abs() <= 800
   }
 }

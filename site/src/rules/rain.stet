@@ -78,6 +78,7 @@ proof fn crosses_high_enough(a: Int, b: Int, p: Int, q: Int, part: Int, whole: I
   claim (a <= 0 <= b or b <= 0 <= a) and (p >= 0 or q >= 0)
   claim if a <= b { p * b - q * a >= 0 } else { p * b - q * a <= 0 }
 
+  // Both sides are the point's height above `height`, scaled by `whole` and by `b - a`.
   prove (p * b - q * a) * whole == (p * whole + (q - p) * part) * (b - a)
 }
 
@@ -125,6 +126,7 @@ fn raise_stops(edit stops: List<Int>, segment: Segment, wind: Wind) {
   b = landing(segment.to.x, segment.to.y, wind)
   (first, last) = lines_between(min(a, b), max(a, b))
   for line in max(first, first_line)..min(last, last_line) + 1 {
+    // The lines before this one have been raised, and the rest are as they were.
     invariant stops.size == old stops.size
     invariant every i in 0..stops.size {
       every height in 1..=geometry.street_height {
