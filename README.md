@@ -31,46 +31,78 @@ It's written in Stet, whose pages are experimental. It has only been tried in Ch
 - **A flower bed is watered** only if no line that's aimed at it is blocked on the way.
 - **A lamppost is missed** if no segment touches its post, arm or lantern. The canopy may pass in
   front of anything else.
+- **What's judged is what's drawn.** A person is judged by the upright box around their figure, a bed
+  by the surface of its soil, and a lantern by the box around it. An arm that reaches for a handle,
+  the balconies, the tulips and a lantern's glow are only for show.
+- **A verdict or a win** belongs to the street and the design that the shower fell on. Any change
+  calls the shower off.
+- **A street never changes,** since saved wins and links name it only by its number.
 
 ## What's proved
 
 The rules are in site/src/rules, in whole millimeters. The proofs are about calls that return, and
 say nothing of numbers so large that they overflow.
 
-- No frame can be made or changed without passing the check on its counts and lengths, and none of
-  its segments is over 80% of the whole (frame.stet). The check's other limits are only tested.
+- Corners make a frame exactly when there are 2 to 7 segments, each from 6% to 80% of the whole. The
+  frame has just the corners that were given, and no corners can make that check panic. There's no
+  other way to make a frame (frame.stet).
 - An unfolding gives one copy of the frame for each segment, in order, and nothing else. Each copy
   runs unbroken between its segment's ends, and its corners are those of a true turned and scaled
   copy, rounded to the nearest millimeter (frame.stet, canopy.stet).
-- Opening is refused exactly when the canopy would be over the limit, and then it unfolds nothing.
-  Otherwise it gives the frame unfolded the chosen number of times (canopy.stet).
+- Opening is refused exactly when the canopy would have over 1,500 segments, and then it unfolds
+  nothing. Otherwise it gives the frame unfolded the chosen number of times (canopy.stet,
+  verdict.stet).
+- A segment blocks a rain line at a height exactly when it has a point on that line, at that height
+  or above (rain.stet).
 - The verdict calls a person dry, or a bed watered, exactly when the rules above say so, in any wind.
   A street is won exactly when nobody is wet, no bed is thirsty and no lamppost is struck (rain.stet,
   verdict.stet).
-- Nobody is kept dry by a canopy that's all lower than their head (verdict.stet).
-- A segment with any point in a part of a lamppost counts as striking it (geometry.stet,
-  verdict.stet). That a near miss never counts is only tested.
+- A person's box is the size that's listed for their figure, and nobody is kept dry by a canopy that's
+  all lower than its top (street.stet, verdict.stet).
+- A lamppost is struck exactly when a segment has a point in one of its parts (geometry.stet,
+  verdict.stet).
+- The outline that's handed to the picture is the very canopy that's judged, once the ripple and the
+  opening are over. A refused frame is never handed to it unfolded, even during those
+  (site/src/layers.stet). The shower that's handed to it is the one that the verdict came from
+  (verdict.stet).
+- A verdict is given only after the opening and the rain, and is for the street and the design that
+  were opened. A refused design never opens. What's handed over to be saved as a win is that street
+  and design, and it does solve the street (round.stet).
+- Moving, adding or removing a corner leaves the others where they were. It never turns a frame that
+  passes the check on its corners being in reach into one that doesn't (bending.stet).
 
-A made-up street is checked each time that it's made: its hint solves it, and the starting frame
-doesn't.
+The proofs stop at those values. No claim covers the views that draw them, the handlers and timers
+that ask for changes, or the browser's storage.
+
+## What's checked as it runs
+
+- Each time that a made-up street is made: its hint solves it, and the starting frame doesn't.
+- Each time that a design is read from a link or from storage: it's a frame, and its corners are in
+  reach. A saved win isn't judged again, so one that's written into storage by hand counts.
 
 ## What's only tested
 
-- That all 999 streets can be made and solved, with corners that can be reached.
+- That all 999 streets can be made and solved, with corners that can be reached, and that nothing in
+  them has moved since the first release.
 - That rounding leaves a canopy within 5 mm of the true curve, for frames of three segments.
-- The areas that people, beds and lampposts take up.
-- Where a dragged corner ends up, and reading a design from a link or from storage.
-- Everything that the page shows and does: that the outline, the shelter and the rain that it draws
-  are the ones that are judged, that a refused frame isn't drawn unfolded, the counts and messages,
-  interrupted drags and showers, Undo, saving in two tabs, and the layout on a phone.
-
-That the people and lampposts are drawn to fill the areas that are judged was checked by eye.
+- That people, beds and lampposts are drawn where they're judged. On four streets, which have every
+  kind, Chromium measures a head's top to within 10 mm, a figure's sides to within 70 mm, a bed's soil
+  exactly, and the boxes around a lamppost's shapes to within 50 mm (stage.tests).
+- That the page draws the outline, the shelter, the rain and the verdict that it's handed, for
+  generated designs on the first 20 streets. And that over generated play, it shows a verdict and
+  saves a win only for what was opened (game.tests).
+- That a ripple comes to rest, that a shower runs to its end, and that the small pictures of each
+  step don't unfold a refused frame.
+- Where a dragged corner ends up, and that a design reads back from a link or from storage.
+- The rest of what the page shows and does: the counts and messages, interrupted drags and showers,
+  Undo, saving in two tabs, and the layout on a phone.
 
 ## The code
 
 In site/src, rules/ has no state and no views, and picture/ has the drawings. game.stet holds the
-street and the design, editor.stet changes them, trial.stet runs the shower, motion.stet animates
-the canopy, and progress.stet saves. The other files are views and their helpers.
+street, the design and the shower's phase as one `Round`, editor.stet changes it, trial.stet times
+the shower, motion.stet animates the canopy, and progress.stet saves. The other files are views and
+their helpers.
 
 It uses Stet's look, icons, dialog, toasts, tooltips, shortcuts and extra/undo. It leaves out
 extra/zoomable and extra/gestures, since the whole street has to stay in view and a drag moves a
