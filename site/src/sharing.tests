@@ -27,6 +27,16 @@ test "looking at a link doesn't lose one's own draft" {
   expect corners(tab).size == 3
 }
 
+test "Undo and Redo don't put a linked frame in place of one's own draft" {
+  tab = open_tab("/")
+  tab.click("Add corner")
+  tab.visit("/?street=1&frame=3_500.300")
+  for key in each(["ctrl+z", "ctrl+shift+z"], ["a", "ctrl+z"]) { tab.press(key) }
+  expect corners(tab).size == 1
+  tab.reload()
+  expect corners(tab).size == 3
+}
+
 test "a link can't get a frame past the limit" {
   tab = open_tab("/?street=1&frame=4_200.100_400.200_600.200_800.100")
   expect segment_count(tab) == "3,125 of 1,500 segments" and tab.is_disabled("Open the umbrella")
