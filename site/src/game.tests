@@ -1,7 +1,7 @@
 // No claim says what a view draws, so these read the page back and set it beside the proved rules.
-import json { Json }
+import json
 import test_tabs { BrowserTab, css, open_tab, role, wait }
-import ./page_helpers { goals, points_of }
+import ./page_helpers { Saved, goals, points_of, read_saved }
 import ./picture/paths { outline }
 import ./rules/atlas { puzzle_at }
 import ./rules/canopy { Unfoldings, unfold }
@@ -102,13 +102,6 @@ type Step =
   | reload
 
 type Steps = List<Step> where it.size <= 12
-
-data Saved { street: Int, drafts: Map<Int, Text>, wins: Map<Int, Text> = Map() }
-Saved is Json
-
-fn read_saved(tab: BrowserTab) -> Saved {
-  json.try_decode<Saved>(tab.stored(:local, "umbrellas") else "") else panic("it can't be read")
-}
 
 // The street that the player is in, and the draft that's saved for it.
 fn saved_attempt(tab: BrowserTab) -> (Int, Text) {

@@ -1,4 +1,5 @@
 // Steps and questions that the page's tests share.
+import json { Json }
 import test_tabs { BrowserTab, css, wait }
 import ./rules/geometry { Point }
 
@@ -52,4 +53,11 @@ pub fn widen(tab: BrowserTab, steps: Int) {
     for key in ["shift+up", "shift+left"] { tab.press_in("Corner 1", key) }
     for key in ["shift+up", "shift+right"] { tab.press_in("Corner 2", key) }
   }
+}
+
+pub data Saved { street: Int, drafts: Map<Int, Text>, wins: Map<Int, Text> = Map() }
+pub Saved is Json
+
+pub fn read_saved(tab: BrowserTab) -> Saved {
+  json.try_decode<Saved>(tab.stored(:local, "umbrellas") else "") else panic("it can't be read")
 }

@@ -1,6 +1,12 @@
-import test_tabs { css, open_tab, wait }
-import ./page_helpers { corners, goals, open_and_wait, points_of, pull, segment_count, widen }
+import json
+import test_tabs { BrowserTab, css, open_tab, wait }
+import ./page_helpers {
+  Saved, corners, goals, open_and_wait, points_of, pull, read_saved, segment_count, widen,
+}
+import ./rules/frame { place }
 import ./rules/helpers { at }
+import ./rules/spelling { design_from }
+import ./rules/town { town }
 
 with test_tabs
 
@@ -87,4 +93,55 @@ test "a win that the first release saved still wins on its made-up street" {
   expect tab.is_visible("1 solved") and points_of(tab, ".rib")[0] == at(6532, 5482)
   open_and_wait(tab)
   expect goals(tab) == ["4 of 4", "3 of 3", "1 of 1"]
+}
+
+type Step = follow_link | nudge | press_corner | undo | redo | reload
+type Steps = List<Step> where it.size <= 12
+
+// A nudge moves the first corner, so it never turns one of these into the other.
+const own_frame = "3_130.380_870.380"
+const friends_frame = "3_130.380_870.390"
+
+fn take_step(tab: BrowserTab, step: Step) {
+  match step {
+    :follow_link => tab.visit("/?street=1&frame={friends_frame}")
+    :nudge => tab.press_in("Corner 1", "up")
+    :press_corner => tab.click("Corner 1")
+    :undo => tab.press("ctrl+z")
+    :redo => tab.press("ctrl+shift+z")
+    :reload => tab.reload()
+  }
+}
+
+fn shows(tab: BrowserTab, spelled: Str) -> Bool {
+  street = town[0].street
+  design = design_from(spelled, street) else panic("that's no design")
+  corners(tab) == design.frame.bends().map(bend => place(bend, street.spans[0]))
+}
+
+fn saved_draft(tab: BrowserTab) -> Text {
+  read_saved(tab).drafts.get(1) else panic("the draft has gone")
+}
+
+test "whatever the player does, their own work is kept" (steps: Steps) {
+  set_time_limit(120s)
+  tab = open_tab("/")
+  tab.store(:local, "umbrellas", json.encode(Saved {
+    street: 1,
+    drafts: Map.of([1], n => (n, own_frame)),
+  }))
+
+  take_step(tab, :follow_link)
+
+  var behind_link: Text = own_frame
+  for step in steps {
+    before = saved_draft(tab)
+    take_step(tab, step)
+    draft = saved_draft(tab)
+    if step is not :nudge | :undo | :redo { expect draft == before }
+    if step == :follow_link { behind_link = before }
+
+    // What's shown is what's saved, apart from a friend's frame, which only hides the draft.
+    expect if shows(tab, friends_frame) { draft == behind_link } else { shows(tab, draft) }
+  }
 }
