@@ -12,8 +12,11 @@ import ./rules/puzzle
 // `pressed` is where the pointer went down, in the window, and `start` is where the bend was then.
 data Drag { pointer: Int, bend: Int, pressed: (F64, F64), start: Point, before: Design }
 
+// What Undo brings back. The two differ where a linked design was shown in front of the draft.
+data Version { shown: Design, draft: Design }
+
 var drag: Drag? = none
-var history = undo.History<Design>.new()
+var history = undo.History<Version>.new()
 
 // The index of the bend that Remove would take away.
 pub var selected: Int? = none
@@ -36,16 +39,18 @@ fn show(design: Design) {
   game.set_design(design)
 }
 
-fn keep(design: Design) {
-  show(design)
-  game.save_draft()
+fn current() -> Version { Version { shown: game.design, draft: game.draft } }
+
+fn keep(version: Version) {
+  show(version.shown)
+  game.save_draft(version.draft)
 }
 
 fn change_to(design: Design) {
   let_go()
   if design == game.design { return }
-  @history.record(game.design)
-  keep(design)
+  @history.record(current())
+  keep(Version { shown: design, draft: design })
 }
 
 pub fn visit(number: StreetNumber) {
@@ -58,7 +63,8 @@ pub fn visit(number: StreetNumber) {
 
 // Shows someone else's design. It only replaces the saved draft once the player changes it.
 pub fn borrow(design: Design) {
-  @history.record(game.design)
+  if design == game.design { return }
+  @history.record(current())
   show(design)
 }
 
@@ -117,8 +123,8 @@ pub fn is_holding(event: PointerEvent) -> Bool { @drag?.pointer == event.id }
 pub fn let_go() {
   held = @drag.take() else return
   if held.before == game.design { return }
-  @history.record(held.before)
-  game.save_draft()
+  @history.record(Version { shown: held.before, draft: game.draft })
+  game.save_draft(game.design)
 }
 
 pub fn cancel_drag() {
@@ -157,12 +163,12 @@ pub fn start_over() { change_to(puzzle.first_design) }
 
 pub fn step_back() {
   let_go()
-  var design = copy game.design
-  if @history.undo(edit design) { keep(design) }
+  var version = current()
+  if @history.undo(edit version) { keep(version) }
 }
 
 pub fn step_forward() {
   let_go()
-  var design = copy game.design
-  if @history.redo(edit design) { keep(design) }
+  var version = current()
+  if @history.redo(edit version) { keep(version) }
 }

@@ -6,6 +6,9 @@ import ./rules/round { Round }
 
 pub var round = resume(progress.last_visited())
 
+// The player's own design, as it's saved. Another is shown during a drag, or after following a link.
+pub var draft = copy @round.design
+
 pub live number = @round.number
 pub live puzzle = @round.puzzle
 pub live street = @puzzle.street
@@ -24,12 +27,16 @@ fn resume(street_number: StreetNumber) -> Round {
 
 pub fn go_to(street_number: StreetNumber) {
   @round = resume(street_number)
+  @draft = @design
   progress.save_visit(@number)
 }
 
 pub fn set_design(changed: Design) { @round.redesign(changed) }
 
-pub fn save_draft() { progress.save_draft(@number, @design) }
+pub fn save_draft(changed: Design) {
+  @draft = changed
+  progress.save_draft(@number, changed)
+}
 
 pub fn open_umbrella() { @round.open() }
 

@@ -1,5 +1,6 @@
 import test_tabs { css, open_tab }
-import ./page_helpers { corners, segment_count }
+import ./page_helpers { corners, pull, segment_count }
+import ./rules/helpers { at }
 
 with test_tabs
 
@@ -35,6 +36,22 @@ test "Undo and Redo don't put a linked frame in place of one's own draft" {
   expect corners(tab).size == 1
   tab.reload()
   expect corners(tab).size == 3
+}
+
+test "dragging a linked frame makes it the draft, until that's undone" {
+  tab = open_tab("/")
+  tab.click("Add corner")
+  tab.visit("/?street=1&frame=3_500.300")
+  pull(tab, corners(tab)[0], at(11_000, 8000))
+  tab.pointer_up()
+  is_undone = each(false, true)
+  if is_undone { tab.click("Undo") }
+  tab.reload()
+  expect corners(tab).size == (if is_undone { 3 } else { 1 })
+}
+
+test "a link to one's own draft leaves nothing to undo" {
+  expect open_tab("/?street=1&frame=4_270.230_730.230").is_disabled("Undo")
 }
 
 test "a link can't get a frame past the limit" {
