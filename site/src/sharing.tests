@@ -1,5 +1,5 @@
 import test_tabs { css, open_tab }
-import ./page_helpers { corners, pull, segment_count }
+import ./page_helpers { corners, open_and_wait, points_of, pull, segment_count, status, widen }
 import ./rules/helpers { at }
 
 with test_tabs
@@ -52,6 +52,18 @@ test "dragging a linked frame makes it the draft, until that's undone" {
 
 test "a link to one's own draft leaves nothing to undo" {
   expect open_tab("/?street=1&frame=4_270.230_730.230").is_disabled("Undo")
+}
+
+test "watching a friend's umbrella win doesn't lose one's own winning umbrella" {
+  tab = open_tab("/")
+  widen(tab, 2)
+  open_and_wait(tab)
+  tab.click("Start over")
+  tab.visit("/?street=1&frame=4_160.340_820.360")
+  open_and_wait(tab)
+  expect status(tab).starts_with("Not a drop out of place!")
+  tab.click("All streets")
+  expect points_of(tab, ".street .cloth.depth-0")[1] == at(9360, 7440)
 }
 
 test "a link can't get a frame past the limit" {
