@@ -5,6 +5,7 @@ import ./page_helpers {
 }
 import ./rules/frame { place }
 import ./rules/helpers { at }
+import ./rules/puzzle { solves }
 import ./rules/spelling { design_from }
 import ./rules/town { town }
 
@@ -95,12 +96,18 @@ test "a win that the first release saved still wins on its made-up street" {
   expect goals(tab) == ["4 of 4", "3 of 3", "1 of 1"]
 }
 
-type Step = follow_link | nudge | press_corner | undo | redo | reload
+type Step = follow_link | nudge | press_corner | undo | redo | reload | open_and_finish
 type Steps = List<Step> where it.size <= 12
 
-// A nudge moves the first corner, so it never turns one of these into the other.
+// Both win. A nudge moves the first corner, so it never turns one of them into the other.
 const own_frame = "3_130.380_870.380"
 const friends_frame = "3_130.380_870.390"
+
+expect [own_frame, friends_frame].all(it => solves(design_of(it), town[0].street))
+
+fn design_of(spelled: Str) -> Design {
+  design_from(spelled, town[0].street) else panic("that's no design")
+}
 
 fn take_step(tab: BrowserTab, step: Step) {
   match step {
@@ -110,13 +117,16 @@ fn take_step(tab: BrowserTab, step: Step) {
     :undo => tab.press("ctrl+z")
     :redo => tab.press("ctrl+shift+z")
     :reload => tab.reload()
+    :open_and_finish => {
+      tab.set_frame_rate(2)
+      tab.press("o")
+      wait(5s)
+    }
   }
 }
 
 fn shows(tab: BrowserTab, spelled: Str) -> Bool {
-  street = town[0].street
-  design = design_from(spelled, street) else panic("that's no design")
-  corners(tab) == design.frame.bends().map(bend => place(bend, street.spans[0]))
+  corners(tab) == design_of(spelled).frame.bends().map(bend => place(bend, town[0].street.spans[0]))
 }
 
 fn saved_draft(tab: BrowserTab) -> Text {
@@ -133,7 +143,7 @@ test "whatever the player does, their own work is kept" (steps: Steps) {
 
   take_step(tab, :follow_link)
 
-  var behind_link: Text = own_frame
+  var behind_link: Text = own_frame, win: Text? = none
   for step in steps {
     before = saved_draft(tab)
     take_step(tab, step)
@@ -143,5 +153,12 @@ test "whatever the player does, their own work is kept" (steps: Steps) {
 
     // What's shown is what's saved, apart from a friend's frame, which only hides the draft.
     expect if shows(tab, friends_frame) { draft == behind_link } else { shows(tab, draft) }
+
+    // The win that's kept is the player's latest, and a friend's only until there's one.
+    if step == :open_and_finish and tab.is_visible("On to the next street") {
+      win = if shows(tab, draft) { draft } else { win else friends_frame }
+    }
+
+    expect read_saved(tab).wins.get(1) == win
   }
 }
