@@ -44,7 +44,7 @@ pub fn start_rain() { @round.start_rain() }
 
 pub fn finish_shower() {
   @round.finish()
-  if @round.win() is some(win) { progress.save_win(win) }
+  if @round.win() is some(win) { progress.save_win(win, win.design == @draft) }
 }
 
 pub fn call_off_shower() { @round.call_off() }

@@ -29,4 +29,9 @@ pub fn save_draft(number: StreetNumber, design: Design) {
   @saved.change(it => it.drafts[number] = spell(design))
 }
 
-pub fn save_win(win: Win) { @saved.change(it => it.wins[win.number] = spell(win.design)) }
+// Someone else's design solves a street, but never takes the place of a win that's already saved.
+pub fn save_win(win: Win, is_own: Bool) {
+  @saved.change(it => {
+    if is_own or not it.wins.has(win.number) { it.wins[win.number] = spell(win.design) }
+  })
+}
