@@ -67,6 +67,17 @@ test "two tabs keep each other's work" {
   expect second.is_visible("1 solved") and corners(second).size == 3
 }
 
+test "a tab that was left open on a street doesn't save over what was done there since" {
+  (stale, busy) = (open_tab("/"), open_tab("/"))
+  stale.click("Unfold 3 times")
+  busy.click("Add corner")
+  widen(busy, 2)
+  made = corners(busy)
+  stale.press_in("Corner 1", "up")
+  busy.reload()
+  expect corners(busy)[1..] == made[1..]
+}
+
 test "saved text that makes no sense gives a fresh start" {
   tab = open_tab("/")
   tab.store(
