@@ -107,7 +107,7 @@ test "a win that the first release saved still wins on its made-up street" {
   expect goals(tab) == ["4 of 4", "3 of 3", "1 of 1"]
 }
 
-type Step = follow_link | nudge | press_corner | undo | redo | reload | open_and_finish
+type Step = follow_link | nudge | press_corner | undo | redo | reload | open_and_finish | switch_tab
 type Steps = List<Step> where it.size <= 12
 
 // Both win. A nudge moves the first corner, so it never turns one of them into the other.
@@ -121,6 +121,7 @@ fn design_of(spelled: Str) -> Design {
 }
 
 fn take_step(tab: BrowserTab, step: Step) {
+  tab.set_frame_rate(2)
   match step {
     :follow_link => tab.visit("/?street=1&frame={friends_frame}")
     :nudge => tab.press_in("Corner 1", "up")
@@ -128,8 +129,8 @@ fn take_step(tab: BrowserTab, step: Step) {
     :undo => tab.press("ctrl+z")
     :redo => tab.press("ctrl+shift+z")
     :reload => tab.reload()
+    :switch_tab => {}
     :open_and_finish => {
-      tab.set_frame_rate(2)
       tab.press("o")
       wait(5s)
     }
@@ -144,26 +145,32 @@ fn saved_draft(tab: BrowserTab) -> Text {
   read_saved(tab).drafts.get(1) else panic("the draft has gone")
 }
 
-test "whatever the player does, their own work is kept" (steps: Steps) {
+test "whatever the player does in two tabs, their own work is kept" (steps: Steps) {
   set_time_limit(120s)
-  tab = open_tab("/")
-  tab.store(:local, "umbrellas", json.encode(Saved {
-    street: 1,
-    drafts: Map.of([1], n => (n, own_frame)),
-  }))
+  first = open_tab("/")
+  drafts: Map<Int, Text> = Map.of([1], n => (n, own_frame))
+  first.store(:local, "umbrellas", json.encode(Saved { street: 1, drafts }))
+  take_step(first, :follow_link)
+  tabs = [first, open_tab("/")]
 
-  take_step(tab, :follow_link)
-
-  var behind_link: Text = own_frame, win: Text? = none
+  // For each tab, this is the draft that its link last hid.
+  var behind_link: List<Text> = [own_frame, own_frame]
+  var active = 0, win: Text? = none
   for step in steps {
+    if step == :switch_tab { active = 1 - active }
+    (tab, other) = (tabs[active], tabs[1 - active])
     before = saved_draft(tab)
+    (had_link, other_had_link) = (shows(tab, friends_frame), shows(other, friends_frame))
     take_step(tab, step)
+
     draft = saved_draft(tab)
-    if step is not :nudge | :undo | :redo { expect draft == before }
-    if step == :follow_link { behind_link = before }
+    if step is not :nudge | :undo | :redo or (step == :undo and had_link) { expect draft == before }
+    if step == :follow_link { behind_link[active] = before }
+    if other_had_link { behind_link[1 - active] = draft }
 
     // What's shown is what's saved, apart from a friend's frame, which only hides the draft.
-    expect if shows(tab, friends_frame) { draft == behind_link } else { shows(tab, draft) }
+    expect if shows(tab, friends_frame) { draft == behind_link[active] } else { shows(tab, draft) }
+    expect if other_had_link { shows(other, friends_frame) } else { shows(other, draft) }
 
     // The win that's kept is the player's latest, and a friend's only until there's one.
     if step == :open_and_finish and tab.is_visible("On to the next street") {
