@@ -2,6 +2,7 @@
 import extra/undo
 import widgets/toasts
 import ./game
+import ./progress
 import ./rules/atlas { StreetNumber }
 import ./rules/bending
 import ./rules/canopy { Design, Unfoldings }
@@ -66,6 +67,24 @@ pub fn borrow(design: Design) {
   if design == game.design { return }
   @history.record(current())
   show(design)
+}
+
+// Without this, the next change here would be saved over the other tab's work.
+task follow_other_tabs {
+  restart on progress.draft(game.number)
+
+  old_draft = copy game.draft
+  if not game.take_newer_draft() { return }
+  cancel_drag()
+  if game.design == old_draft {
+    // It's a step like any other, so that Undo brings back what was here.
+    @history.record(Version { shown: old_draft, draft: old_draft })
+    show(game.draft)
+  } else {
+    // A linked design stays in view, as if the link had just been followed.
+    @history.clear()
+    @history.record(Version { shown: game.draft, draft: game.draft })
+  }
 }
 
 pub fn open_umbrella() {

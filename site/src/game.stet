@@ -3,6 +3,7 @@ import ./progress
 import ./rules/atlas { StreetNumber }
 import ./rules/canopy { Design }
 import ./rules/round { Round }
+import ./rules/spelling { design_from }
 
 pub var round = resume(progress.last_visited())
 
@@ -36,6 +37,14 @@ pub fn set_design(changed: Design) { @round.redesign(changed) }
 pub fn save_draft(changed: Design) {
   @draft = changed
   progress.save_draft(@number, changed)
+}
+
+// Takes up the draft that another tab has saved for this street. Returns false if there's no news.
+pub fn take_newer_draft() -> Bool {
+  newer = design_from(progress.draft(@number), @street) else return false
+  if newer == @draft { return false }
+  @draft = newer
+  true
 }
 
 pub fn open_umbrella() { @round.open() }

@@ -78,6 +78,36 @@ test "a tab that was left open on a street doesn't save over what was done there
   expect corners(busy)[1..] == made[1..]
 }
 
+test "another tab's change can be undone, and one in another street disturbs nothing" {
+  (first, second) = (open_tab("/"), open_tab("/"))
+  first.click("Add corner")
+  second.click("Start over")
+  expect corners(first).size == 2
+  first.click("Undo")
+  expect corners(first).size == 3 and corners(second).size == 3
+
+  first.click("Open the umbrella")
+  second.click("Next street")
+  second.click("Unfold 3 times")
+  wait(5s)
+  expect goals(first) == ["2 of 4", "2 of 2"] and first.is_enabled("Redo")
+}
+
+test "another tab's change ends a drag, which would otherwise be saved over it" {
+  (first, second) = (open_tab("/"), open_tab("/"))
+  pull(first, corners(first)[1], at(15_000, 8000))
+  second.press_in("Corner 1", "delete")
+  first.pointer_up()
+  expect corners(first) == [at(13_840, 6640)] and corners(second) == corners(first)
+}
+
+test "work goes on, with a warning, when it can't be saved" {
+  tab = open_tab("/")
+  tab.set_storage_full(true)
+  for button in ["Add corner", "Next street", "Previous street"] { tab.click(button) }
+  expect corners(tab).size == 3 and tab.has_text(css("body"), "couldn't be saved")
+}
+
 test "saved text that makes no sense gives a fresh start" {
   tab = open_tab("/")
   tab.store(
