@@ -1,5 +1,5 @@
 import json
-import test_tabs { BrowserTab, css, open_tab, wait }
+import test_tabs { BrowserTab, css, open_blank_tab, open_tab, wait }
 import ./page_helpers {
   Saved, corners, goals, open_and_wait, points_of, pull, read_saved, segment_count, widen,
 }
@@ -177,7 +177,7 @@ fn saved_draft(tab: BrowserTab) -> Text {
 
 test "whatever the player does in two tabs, their own work is kept" (steps: Steps) {
   set_time_limit(120s)
-  first = open_tab("/")
+  first = open_blank_tab()
   drafts: Map<Int, Text> = Map.of([1], n => (n, own_frame))
   first.store(:local, "umbrellas", json.encode(Saved { street: 1, drafts }))
   take_step(first, :follow_link)
