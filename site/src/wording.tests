@@ -10,6 +10,12 @@ test "a refusal's advice depends on what would help" {
     .ends_with("Remove a corner, and unfold it 3 times.")
 }
 
+test "a refusal doesn't ask for one corner to go when that isn't enough" {
+  expect refusal(Design { frame: zigzag(6), unfoldings: 4 }, 1)
+    .ends_with("Unfold it 3 times, or remove 2 corners.")
+  expect refusal(Design { frame: zigzag(7), unfoldings: 3 }, 3).ends_with("Remove 3 corners.")
+}
+
 test "the complaints name everyone who got wet, and count the rest" {
   verdict = Verdict {
     shower: Shower.over([], 0),
