@@ -31,14 +31,27 @@ fn listed(names: [Text]) -> Text {
 
 // Says why a design is refused, and what would bring it under the limit.
 pub fn refusal(design: Design, umbrellas: Int) -> Text {
-  advice = if Design { ..design, unfoldings: 3 }.segment_count(umbrellas) <= segment_limit {
-    "Unfold it 3 times, or remove a corner."
+  as_it_is = corners_over(design, umbrellas)
+  at_three = corners_over(Design { ..design, unfoldings: 3 }, umbrellas)
+  advice = if at_three == 0 {
+    "Unfold it 3 times, or remove {corners(as_it_is)}."
   } else if design.unfoldings == 3 {
-    "Remove a corner."
+    "Remove {corners(as_it_is)}."
   } else {
-    "Remove a corner, and unfold it 3 times."
+    "Remove {corners(at_three)}, and unfold it 3 times."
   }
 
   count = design.segment_count(umbrellas).with_commas()
   "That would make {count} segments, and the limit is {segment_limit.with_commas()}. {advice}"
+}
+
+// How many corners have to go before a design is within the limit.
+fn corners_over(design: Design, umbrellas: Int) -> Int {
+  var sides = design.frame.segment_count()
+  while umbrellas * sides.pow(design.unfoldings + 1) > segment_limit { sides -= 1 }
+  design.frame.segment_count() - sides
+}
+
+fn corners(count: Int) -> Text {
+  if count == 1 { "a corner" } else { "{count} corners" }
 }
