@@ -86,3 +86,10 @@ test "a linked frame at the picture's edge can't be changed into one that a relo
   tab.reload()
   expect before.size == 3 and corners(tab) == before
 }
+
+test "Add corner passes over a longest segment that can't be split" {
+  tab = open_tab("/?street=9&frame=3_-300.-280_440.-539")
+  expect [0, 1, 2].map(i => tab.count(css("#plus-{i}"))) == [1, 0, 1]
+  tab.click("Add corner")
+  expect corners(tab).size == 3
+}
