@@ -159,8 +159,9 @@ pub fn nudge(bend: Int, right: Int, up: Int) {
 }
 
 pub fn add_corner() {
-  segment = bending.longest(game.design.frame)
-  change_to(with_frame(bending.split(game.design.frame, segment, @span) else return))
+  segment = bending.segment_to_split(game.design.frame, @span) else return
+  longer = bending.split(game.design.frame, segment, @span) else panic("that segment has room")
+  change_to(with_frame(longer))
   @selected = segment
 }
 

@@ -7,7 +7,8 @@ import ./rules/spelling { design_from }
 
 pub var round = resume(progress.last_visited())
 
-// The player's own design, as it's saved. Another is shown during a drag, or after following a link.
+// The player's own design, as it's saved. Another is shown during a drag, or after following a
+// link.
 pub var draft = copy @round.design
 
 pub live number = @round.number

@@ -118,9 +118,14 @@ pub fn without(shape: Frame, bend: Int) -> Frame? {
   Frame.through(bends)
 }
 
-// The index of the longest segment.
-pub fn longest(shape: Frame) -> Int {
+// The segment that gets a new bend when the player doesn't choose one.
+pub fn segment_to_split(shape: Frame, span: Segment) -> Int? {
+  claim (result is none) == (every i in 0..shape.segment_count() { split(shape, i, span) is none })
+  claim if result is some(i) {
+    0 <= i < shape.segment_count() and split(shape, i, span) is not none
+  }
+
   indexes = List.filled_by(shape.segment_count(), i => i)
-  indexes.max_by(i => squared_distance(shape.corners[i], shape.corners[i + 1]))
-    else panic("a frame has segments")
+  longest = try indexes.max_by(i => squared_distance(shape.corners[i], shape.corners[i + 1]))
+  if split(shape, longest, span) is none { none } else { longest }
 }

@@ -40,7 +40,7 @@ test "a segment is split in the middle, unless it's too short or one too many" {
   expect split(arch, 2, level)?.bends() == [at(300, 200), at(700, 200), at(850, 100)]
   expect split(frame_of([at(450, 0), at(550, 0)]), 1, level) is none
   expect split(zigzag(7), 0, level) is none
-  expect longest(arch) == 1
+  expect segment_to_split(arch, level) == 1
 }
 
 test "a bend is removed, unless it's the last or the gap would be too long" {
