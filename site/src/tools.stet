@@ -2,13 +2,15 @@
 import icons { Icon }
 import ./editor
 import ./game
-import ./rules/frame { fewest_segments, most_segments }
+import ./rules/bending
+import ./rules/frame { fewest_segments }
 
 pub view Tools() {
   live sides = game.design.frame.segment_count()
+  live is_full = bending.segment_to_split(game.design.frame, editor.span) is none
 
   <div class="tools">
-    <button disabled={@sides == most_segments} on.click={editor.add_corner()}>
+    <button disabled={@is_full} on.click={editor.add_corner()}>
       <Icon name={icons.plus}/>"Add corner"
     </button>
     <button disabled={@sides == fewest_segments} on.click={editor.remove_corner()}>

@@ -118,14 +118,15 @@ pub fn without(shape: Frame, bend: Int) -> Frame? {
   Frame.through(bends)
 }
 
-// The segment that gets a new bend when the player doesn't choose one.
+// The longest segment that has room for a new bend.
 pub fn segment_to_split(shape: Frame, span: Segment) -> Int? {
   claim (result is none) == (every i in 0..shape.segment_count() { split(shape, i, span) is none })
   claim if result is some(i) {
     0 <= i < shape.segment_count() and split(shape, i, span) is not none
   }
 
-  indexes = List.filled_by(shape.segment_count(), i => i)
-  longest = try indexes.max_by(i => squared_distance(shape.corners[i], shape.corners[i + 1]))
-  if split(shape, longest, span) is none { none } else { longest }
+  List
+    .filled_by(shape.segment_count(), i => i)
+    .filter(i => split(shape, i, span) is not none)
+    .max_by(i => squared_distance(shape.corners[i], shape.corners[i + 1]))
 }
