@@ -21,6 +21,15 @@ test "a corner follows the pointer until it's let go, and the drag is undone in 
   expect are_near(corners(tab), [at(9000, 8000), right])
 }
 
+test "a corner that's left at the top of the picture can be picked up again" {
+  tab = open_tab("/?street=10&frame=3_0.500_500.400")
+  pull(tab, corners(tab)[0], at(1500, 13_300))
+  tab.pointer_up()
+  pull(tab, corners(tab)[0], at(5000, 9000))
+  tab.pointer_up()
+  expect are_near(corners(tab)[..1], [at(5000, 9000)])
+}
+
 test "a press that doesn't move a corner only chooses it" {
   tab = open_tab("/")
   tab.click("Corner 2")
