@@ -1,4 +1,5 @@
-import test_tabs { css, open_tab }
+import test_tabs { BoundingBox, css, open_tab }
+import ./rules/geometry { street_height, street_width }
 
 with test_tabs
 
@@ -27,6 +28,26 @@ test "the page fits a phone, a tablet and a laptop, with the picture and its but
   tab.click("Hint")
   button = tab.bounding_box("Open the umbrella")
   expect not tab.overflows_horizontally(css("html")) and button.y + button.height <= F64(height)
+}
+
+// A corner can go anywhere above the pavement.
+test "nothing lies over the street, at any size of window" {
+  tab = open_tab("/")
+  tab.click("Hint")
+  for width in [360, 640, 641, 780, 896, 897, 1100, 1366, 1920] {
+    for height in [500, 660, 1100] {
+      tab.resize(width, height)
+      picture = tab.bounding_box(css("#stage"))
+      street = BoundingBox {
+        ..picture,
+        height: picture.width * F64(street_height) / F64(street_width),
+      }
+
+      others =
+        tab.bounding_boxes(css(":is(header, main) :not(#stage, #stage *, :has(#stage), svg *)"))
+      expect others.filter(it => it.overlaps(street)) == []
+    }
+  }
 }
 
 test "nothing breaks when someone presses things at random" {
