@@ -50,7 +50,7 @@ h1 em { color: var(--gold); font-weight: 400; }
 .street-buttons { display: flex; }
 
 main { display: grid; grid-template: auto 1fr / minmax(0, 1fr) var(--side); gap: 0.75rem; }
-.scene { position: relative; }
+.scene { position: relative; container-type: inline-size; }
 #stage { display: block; width: 100%; border-radius: 14px; user-select: none; touch-action: none; }
 #stage.dragging { cursor: grabbing; }
 

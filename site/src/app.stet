@@ -9,7 +9,7 @@ import ./rules/atlas
 import ./sharing { ShareButton }
 import ./stage { Stage }
 import ./street_map { StreetMap }
-import ./tools { Hint, HistoryButtons, Tools }
+import ./tools { PictureButtons, Tools }
 import ./unfoldings { Budget, Steps }
 
 view Page() {
@@ -28,7 +28,7 @@ view Page() {
       </button>
     </header>
     <main>
-      <div class="scene"><Stage/><HistoryButtons/><Hint/></div>
+      <div class="scene"><Stage/><PictureButtons/></div>
       <aside>
         <hgroup>
           <p class="eyebrow">"Street {game.number}"</p>

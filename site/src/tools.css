@@ -1,27 +1,34 @@
 .tools { display: grid; grid-template-columns: auto auto; gap: 0.5rem; }
 .tools button { background: var(--line); }
 
-button { border-color: transparent; background: #11142bb3; }
+button { border-color: transparent; background: var(--surface); }
 button:hover:enabled, button[aria-pressed="true"] { background: #454b85; }
 
-/* These two float in the picture's top corners. */
-.history, .hint { position: absolute; top: 0.6rem; display: flex; gap: 0.35rem; }
-.history { left: 0.6rem; }
-.hint { right: 0.6rem; align-items: center; }
-
-.hint p {
-  margin: 0;
-  padding: 0.35rem 0.7rem;
-  border-radius: var(--radius);
-  background: #11142bb3;
-  color: #9ff7ea;
-  pointer-events: none;
+/* These stay off the street, where they could cover a corner. */
+.picture-buttons {
+  --surface: var(--panel);
+  display: flex;
+  justify-content: space-between;
+  gap: 0.5rem;
+  padding: 0.5rem 0.5rem 0;
 }
 
-/* A small picture has no room to spare, so they go in a row under it. */
+.history, .hint { display: flex; align-items: center; gap: 0.35rem; }
+.hint p { margin: 0 0.35rem 0 0; color: #9ff7ea; }
+
+/* The pavement is 4.6% as deep as the picture is wide, so a large one can hold them. */
+@container (min-width: 46rem) {
+  .picture-buttons {
+    --surface: var(--night);
+    position: absolute;
+    inset: auto 0 0;
+    height: 4.5cqw;
+    padding-top: 0;
+  }
+
+  .hint p { padding: 0.2rem 0.7rem; border-radius: var(--radius); background: var(--surface); }
+}
+
 @media (max-width: 40rem) {
-  .history { position: static; padding: 0.5rem 0.5rem 0; }
-  .hint { top: auto; right: 0.5rem; bottom: 0; left: 9.5rem; justify-content: end; }
-  .hint p { padding: 0; background: none; font-size: 0.7rem; line-height: 1.15; }
-  button { background: var(--panel); }
+  .hint p { font-size: 0.7rem; line-height: 1.15; }
 }

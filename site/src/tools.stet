@@ -19,7 +19,11 @@ pub view Tools() {
   </div>
 }
 
-pub view HistoryButtons() {
+pub view PictureButtons() {
+  <div class="picture-buttons"><HistoryButtons/><Hint/></div>
+}
+
+view HistoryButtons() {
   <div class="history">
     <button
       class="icon"
@@ -50,7 +54,7 @@ pub view HistoryButtons() {
   </div>
 }
 
-pub view Hint() {
+view Hint() {
   live sketch = game.puzzle.sketch
 
   <div class="hint">
