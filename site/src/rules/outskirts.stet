@@ -33,28 +33,31 @@ pub fn invent(number: Int) -> Puzzle {
   }
 }
 
+// Stet promises that `below` and `shuffle` stay the same between releases, but not `Rng.between`.
+fn between(edit rng: Rng, low: Int, high: Int) -> Int { low + rng.below(high - low + 1) }
+
 // The outer bends are high and wide, which makes a canopy spill past its tips.
 fn random_design(edit rng: Rng) -> Design? {
-  inner_count = rng.between(0, 2)
-  var bends: List<Point> = [Point { x: rng.between(0, 280), y: rng.between(200, 400) }]
+  inner_count = between(edit rng, 0, 2)
+  var bends: List<Point> = [Point { x: between(edit rng, 0, 280), y: between(edit rng, 200, 400) }]
   for i in 1..=inner_count {
-    x = 1000 * (i + 1) / (inner_count + 3) + rng.between(-80, 80)
-    bends.push(Point { x, y: rng.between(-80, 380) })
+    x = 1000 * (i + 1) / (inner_count + 3) + between(edit rng, -80, 80)
+    bends.push(Point { x, y: between(edit rng, -80, 380) })
   }
 
-  bends.push(Point { x: rng.between(720, 1000), y: rng.between(200, 400) })
+  bends.push(Point { x: between(edit rng, 720, 1000), y: between(edit rng, 200, 400) })
   Design { frame: try Frame.through(bends), unfoldings: if inner_count == 0 { 4 } else { 3 } }
 }
 
 fn random_span(edit rng: Rng) -> Segment {
-  (middle, half) = (rng.between(11_000, 13_000), rng.between(4000, 5500))
-  span(middle - half, rng.between(4000, 6000), middle + half, rng.between(4000, 6000))
+  (middle, half) = (between(edit rng, 11_000, 13_000), between(edit rng, 4000, 5500))
+  span(middle - half, between(edit rng, 4000, 6000), middle + half, between(edit rng, 4000, 6000))
 }
 
 fn street_around(sketch: Design, edit rng: Rng) -> Street? {
   umbrella = random_span(edit rng)
   opened = canopy.open(sketch, [umbrella]) catch _ { return none }
-  shower = Shower.over(opened.segments, try rain.Wind.of(rng.between(-3, 3)))
+  shower = Shower.over(opened.segments, try rain.Wind.of(between(edit rng, -3, 3)))
 
   // A balcony, a window box and a lamppost each get their own third of the span.
   var spots = [18, 50, 82].map(percent => umbrella.from.toward(umbrella.to, F64(percent) / 100.0).x)
