@@ -16,6 +16,20 @@ It's written in Stet, whose pages are experimental. It has only been tried in Ch
     stet prove
     stet release        # writes site/dist, which has to be served at the top of its site
 
+## Questions for the owner
+
+1. **Should shelter from the side count?** In a wind, a line that the canopy stops beside someone, but
+   lower than their head, makes them wet, since the spec asks for a block "above them". The page then
+   says that the rain got to them, though they stand wholly in the golden light. To see it, open
+   `/?street=12&frame=3_-3.172_292.318_515.60_964.333`. The alternative is to call them dry if each
+   line is stopped before it gets to them. No saved win would stop winning.
+2. **Is rain a set of lines, or a sheet?** A sliver between two lines doesn't leak, as at
+   `/?street=2&frame=4_516.245_1057.340`, which wins with 15 mm of someone's box uncovered. Judging
+   every point would undo some saved wins.
+3. **Should a linked frame count as the player's?** Today it can solve a street, and one change makes
+   it their draft, with no warning. Undo brings their own back, until they reload or leave the
+   street. The alternatives are to ask first, or to keep linked frames apart.
+
 ## The rules
 
 - **A frame** has 2 to 7 segments between two fixed tips. Each is from 6% to 80% as long as the
@@ -36,6 +50,10 @@ It's written in Stet, whose pages are experimental. It has only been tried in Ch
   the balconies, the tulips and a lantern's glow are only for show.
 - **A verdict or a win** belongs to the street and the design that the shower fell on. Any change
   calls the shower off.
+- **A linked frame** is shown in front of the player's draft, and replaces it only when they change
+  it. Until then, it never replaces a saved winning umbrella either.
+- **Tabs share a street's draft.** A change in one shows in the others, as a step that Undo can take
+  back. A tab that shows a linked frame goes on showing it.
 - **A street never changes,** since saved wins and links name it only by its number.
 
 ## What's proved
@@ -69,7 +87,9 @@ say nothing of numbers so large that they overflow.
   were opened. A refused design never opens. What's handed over to be saved as a win is that street
   and design, and it does solve the street (round.stet).
 - Moving, adding or removing a corner leaves the others where they were. It never turns a frame that
-  passes the check on its corners being in reach into one that doesn't (bending.stet).
+  passes the check on its corners being in reach into one that doesn't. Add corner finds a segment
+  whenever one has a **+** (bending.stet). The claims would allow every such change to be refused,
+  so it's only tested that they're carried out.
 
 The proofs stop at those values. No claim covers the views that draw them, the handlers and timers
 that ask for changes, or the browser's storage.
@@ -93,16 +113,21 @@ that ask for changes, or the browser's storage.
   saves a win only for what was opened (game.tests).
 - That a ripple comes to rest, that a shower runs to its end, and that the small pictures of each
   step don't unfold a refused frame.
+- That the player's draft and winning umbrella are kept, over generated play in two tabs with links,
+  Undo and reloads (progress.tests). A browser has no lock on its storage, so two tabs that save within
+  a few milliseconds may lose one change, and a browser that's killed may lose its last minute.
+- That following a refusal's advice brings a frame within the limit, for every size of frame.
+- That no button lies over the street, in 27 sizes of window.
 - Where a dragged corner ends up, and that a design reads back from a link or from storage.
 - The rest of what the page shows and does: the counts and messages, interrupted drags and showers,
-  Undo, saving in two tabs, and the layout on a phone.
+  Undo, and the layout on a phone.
 
 ## The code
 
 In site/src, rules/ has no state and no views, and picture/ has the drawings. game.stet holds the
-street, the design and the shower's phase as one `Round`, editor.stet changes it, trial.stet times
-the shower, motion.stet animates the canopy, and progress.stet saves. The other files are views and
-their helpers.
+street, the design and the shower's phase as one `Round`, with the player's draft beside it.
+editor.stet changes them, trial.stet times the shower, motion.stet animates the canopy, and
+progress.stet saves. The other files are views and their helpers.
 
 It uses Stet's look, icons, dialog, toasts, tooltips, shortcuts and extra/undo. It leaves out
 extra/zoomable and extra/gestures, since the whole street has to stay in view and a drag moves a
