@@ -3,6 +3,7 @@ import sha256 { sha256 }
 import ./bending { fits }
 import ./geometry { Area }
 import ./puzzle { first_design, solves }
+import ./spelling { spell }
 import ./street { Street }
 
 test "every street can be solved, with corners that can be reached" {
@@ -35,10 +36,18 @@ fn survey(street: Street) -> List<Text> {
   ]
 }
 
-fn fingerprint(first: StreetNumber, last: StreetNumber) -> Text {
-  var lines = List<Text>()
-  for number in first..=last { lines.append(survey(puzzle_at(number).street)) }
-  codec.hex(sha256(lines.join("\n"))[..8])
+fn digest(lines: [Text]) -> Text { codec.hex(sha256(lines.join("\n"))[..8]) }
+
+// The first is of the streets, and the second is of their names and hints.
+fn fingerprints(first: StreetNumber, last: StreetNumber) -> (Text, Text) {
+  var streets = List<Text>(), hints = List<Text>()
+  for number in first..=last {
+    found = puzzle_at(number)
+    streets.append(survey(found.street))
+    hints.push("{found.name} {spell(found.sketch)}")
+  }
+
+  (digest(streets), digest(hints))
 }
 
 // Saved wins and shared links name a street only by its number. So if one of the next two tests
@@ -54,8 +63,8 @@ test "the first made-up street stays as it was released" {
   ]
 }
 
-test "every street stays as it was released" {
+test "every street and its hint stay as they were released" {
   set_time_limit(300s)
-  expect fingerprint(1, 12) == "94e0cba73900f6e9"
-  expect fingerprint(13, 999) == "72cdfafbd6edd86e"
+  expect fingerprints(1, 12) == ("94e0cba73900f6e9", "65e4476819b985b3")
+  expect fingerprints(13, 999) == ("72cdfafbd6edd86e", "3c6b917444dad483")
 }
