@@ -115,6 +115,42 @@ test "a leak is drawn along each line that gets through" {
   expect leak[..2] == [at(14_940, 14_000), at(14_940, 0)] and leak.last() == at(15_860, 0)
 }
 
+test "someone whom every line stops short of is dry, though some stop below their head" {
+  tab = open_tab(
+    each(
+      "/?street=12&frame=3_-3.172_292.318_515.60_964.333",
+      "/?street=11&frame=3_30.380_275.197_561.52_863.212",
+    )
+  )
+  open_and_wait(tab)
+  expect goals(tab)[0] == "6 of 6" and status(tab).starts_with("Not a drop out of place!")
+  expect tab.count(css(".leak")) == 0
+}
+
+test "rain that reaches someone's side wets them, though their head is covered" {
+  tab = open_tab("/?street=4&frame=4_30.320_540.400")
+  open_and_wait(tab)
+  expect goals(tab)[0] == "3 of 4" and status(tab).contains("The rain got to the child.")
+  expect points_of(tab, ".leak").size == 2 * 11
+}
+
+// The baker stands from 8925 to 9675, and is 2050 tall on a balcony at 6200. Another 12 lines are
+// stopped beside him, below his head's height.
+test "a line that's stopped inside someone's box wets them, and one beside it isn't a leak" {
+  tab = open_tab("/?street=9&frame=4_100.300_490.-10_890.220")
+  open_and_wait(tab)
+  expect goals(tab)[0] == "4 of 5" and status(tab).contains("The rain got to the baker.")
+  ends = points_of(tab, ".leak").chunks(2).list().map(stroke => stroke[1])
+  expect ends.size == 7 and ends.all(it => 8925 <= it.x <= 9675 and 6200 < it.y < 8250)
+}
+
+test "street 287 is won by the starting frame" {
+  tab = open_tab("/?street=287&frame=4_270.230_730.230")
+  open_and_wait(tab)
+  expect tab.texts(css("h2")) == ["Drizzle Wharf"]
+  expect status(tab).starts_with("Not a drop out of place!")
+}
+
 // On street 7, this tent's peak is at 12,000 and 8800, above the window box from 11,300 to 12,700.
 test "a thirsty bed is marked, with the rain that's kept from it" {
   tab = open_tab("/?street=7&frame=3_500.300")
