@@ -2,11 +2,11 @@
 import json
 import test_tabs { BrowserTab, css, open_tab, role, wait }
 import ./page_helpers { Saved, goals, points_of, read_saved }
-import ./picture/paths { outline }
+import ./picture/paths { outline, polyline }
 import ./rules/atlas { puzzle_at }
 import ./rules/canopy { Unfoldings, unfold }
 import ./rules/frame { Frame }
-import ./rules/geometry { Point }
+import ./rules/geometry { Area, Point, street_height }
 import ./rules/puzzle { solves }
 import ./rules/rain { Shower, first_line, last_line, point_on }
 import ./rules/spelling { design_from, spell }
@@ -29,6 +29,34 @@ fn tallies(found: Verdict) -> List<Text> {
   [found.is_dry, found.is_watered, found.is_clear]
     .filter(all => not all.is_empty())
     .map(all => "{all.count(it => it)} of {all.size}")
+}
+
+// A model of the rule. A line has reached someone if it's been in their box before it stops. It can
+// only get in by the top or a side, so it's enough to try those, in sixtieths of a millimeter.
+fn has_reached(area: Area, line: Int, shower: Shower) -> Bool {
+  (wind, stop) = (shower.wind, shower.stop(line))
+  var heights: List<Int> = [60 * area.top]
+  if wind != 0 {
+    heights += [area.left, area.right].map(x => 600 * (20 * line - x) / wind)
+  }
+
+  heights.any(y => {
+    (stop == 0 or y > 60 * stop)
+      and 60 * area.bottom <= y <= 60 * area.top
+      and 600 * area.left <= 600 * 20 * line - wind * y <= 600 * area.right
+  })
+}
+
+// The path of each line that reaches someone, from the sky to where it stops or passes their feet.
+fn leak_onto(area: Area, shower: Shower) -> Text {
+  var path = ""
+  for line in first_line..=last_line {
+    if not has_reached(area, line, shower) { continue }
+    heights = [street_height, max(shower.stop(line), area.bottom)]
+    path.add(polyline(heights.map(y => point_on(line, y, shower.wind))))
+  }
+
+  path
 }
 
 type Sampled = Int where 1 <= it <= 20
@@ -76,6 +104,14 @@ test "the page shows what the rules find, for any design" (
     area = person.area
     expect has_mark(tab, (area.left + area.right) / 2, area.top, found.is_dry[i])
   }
+
+  leaks = given.street.people.map(it => leak_onto(it.area, found.shower))
+  expect leaks.map(it => it.is_empty()) == found.is_dry
+  drawn = List.filled_by(tab.count(css(".leak")), i => {
+    tab.attribute(css(":nth-child({i + 1} of .leak)"), "d") else panic("a leak isn't a path")
+  })
+
+  expect drawn == leaks.filter(it => not it.is_empty())
 
   for i, lamp in given.street.lamps {
     lantern = lamp.parts[2]

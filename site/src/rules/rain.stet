@@ -189,3 +189,42 @@ pub fn lines_at(area: Area, wind: Wind) -> (Int, Int) {
     max(landing(area.right, area.bottom, wind), landing(area.right, area.top, wind)),
   )
 }
+
+// Whether a line that's aimed at an area has yet to get into it at this height, or only just
+// touches it. It's still overhead, or still to windward.
+pub spec fn is_short_of(line: Int, wind: Wind, area: Area, height: Int) -> Bool {
+  x = 10 * line_gap * line - wind * height
+  height >= area.top or (wind > 0 and x <= 10 * area.left) or (wind < 0 and x >= 10 * area.right)
+}
+
+// Whether a line's point at `part / whole` millimeters up is in an area, and is above a height.
+spec fn is_in_above(line: Int, wind: Wind, area: Area, up: Fraction, height: Int) -> Bool {
+  (part, whole) = (up.part, up.whole)
+  whole > 0
+    and part > height * whole
+    and area.bottom * whole <= part <= area.top * whole
+    and 10 * area.left * whole <= 10 * 20 * line * whole - wind * part <= 10 * area.right * whole
+}
+
+// The next two say that `is_short_of` means what it should. Such a line hasn't been in the area.
+pub proof fn no_wetting_is_missed(line: Int, wind: Wind, area: Area, up: Fraction, height: Int) {
+  require is_short_of(line, wind, area, height)
+  claim not is_in_above(line, wind, area, up, height)
+}
+
+// And any other has.
+pub proof fn every_wetting_is_real(line: Int, wind: Wind, area: Area, height: Int) {
+  require aims_at(line, wind, area) and not is_short_of(line, wind, area, height)
+  claim any up: Fraction { is_in_above(line, wind, area, up, height) }
+
+  x = 200 * line - wind * area.top
+  up = if x < 10 * area.left {
+    Fraction { part: 200 * line - 10 * area.left, whole: wind }
+  } else if x > 10 * area.right {
+    Fraction { part: 10 * area.right - 200 * line, whole: -wind }
+  } else {
+    Fraction { part: area.top, whole: 1 }
+  }
+
+  prove is_in_above(line, wind, area, up, height)
+}

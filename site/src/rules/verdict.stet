@@ -1,7 +1,7 @@
 // What a shower finds out about a canopy.
 import ./canopy { Canopy, Design }
 import ./geometry { Area, Segment }
-import ./rain { Shower, Wind, aims_at, blocks }
+import ./rain { Shower, Wind, aims_at, blocks, is_short_of }
 import ./street { Lamp, Person, Street }
 
 // Each list is in the order of the street's own. The picture draws the shower that they came from.
@@ -16,8 +16,25 @@ spec fn is_covered(area: Area, line: Int, segments: [Segment], wind: Wind) -> Bo
   any segment in segments { blocks(segment, wind, line, area.top) }
 }
 
-// Every rain line that's aimed at the area is blocked above it.
+// A line is blocked at or before the point where it would first touch the area. Heights are whole
+// millimeters above the pavement, so a line that's blocked less than one in time may still count as
+// a leak.
+spec fn is_kept_off(area: Area, line: Int, segments: [Segment], wind: Wind) -> Bool {
+  any height in 1..=area.top {
+    is_short_of(line, wind, area, height)
+      and any segment in segments { blocks(segment, wind, line, height) }
+  }
+}
+
+// No rain line reaches the area.
 spec fn is_sheltered(area: Area, segments: [Segment], wind: Wind) -> Bool {
+  every line: Int {
+    if aims_at(line, wind, area) { is_kept_off(area, line, segments, wind) }
+  }
+}
+
+// Every rain line that's aimed at the area is blocked above it, even one that's aimed at its side.
+spec fn is_roofed(area: Area, segments: [Segment], wind: Wind) -> Bool {
   every line: Int {
     if aims_at(line, wind, area) { is_covered(area, line, segments, wind) }
   }
@@ -87,6 +104,20 @@ pub fn Verdict.is_won(self) -> Bool {
   @is_dry.all(it => it) and @is_watered.all(it => it) and @is_clear.all(it => it)
 }
 
+// Whoever is dry has every line that comes down on their head blocked above it.
+pub proof fn heads_are_covered(area: Area, line: Int, segments: [Segment], wind: Wind) {
+  require is_sheltered(area, segments, wind)
+  require 10 * area.left <= 10 * 20 * line - wind * area.top <= 10 * area.right
+  claim is_covered(area, line, segments, wind)
+}
+
+// Saved wins rely on this. Stopping all of someone's rain above their head keeps them dry, and
+// without a wind, nothing else does.
+pub proof fn a_roof_is_enough(area: Area, segments: [Segment], wind: Wind) {
+  claim if is_roofed(area, segments, wind) { is_sheltered(area, segments, wind) }
+  claim if wind == 0 and is_sheltered(area, segments, wind) { is_roofed(area, segments, wind) }
+}
+
 // Whatever the wind, nobody is kept dry by a canopy that's all lower than their head.
 pub proof fn shelter_is_overhead(person: Person, segments: [Segment], wind: Wind) {
   spec area = person.area
@@ -95,5 +126,7 @@ pub proof fn shelter_is_overhead(person: Person, segments: [Segment], wind: Wind
 
   claim not is_sheltered(area, segments, wind)
 
-  prove aims_at(rain.lines_at(area, wind).0, wind, area)
+  // This is the first line that comes down on their head.
+  line = (10 * area.left + wind * area.top).ceil_div(200)
+  prove aims_at(line, wind, area) and not is_kept_off(area, line, segments, wind)
 }
