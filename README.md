@@ -18,15 +18,10 @@ It's written in Stet, whose pages are experimental. It has only been tried in Ch
 
 ## Questions for the owner
 
-1. **Should shelter from the side count?** In a wind, a line that the canopy stops beside someone, but
-   lower than their head, makes them wet, since the spec asks for a block "above them". The page then
-   says that the rain got to them, though they stand wholly in the golden light. To see it, open
-   `/?street=12&frame=3_-3.172_292.318_515.60_964.333`. The alternative is to call them dry if each
-   line is stopped before it gets to them. No saved win would stop winning.
-2. **Is rain a set of lines, or a sheet?** A sliver between two lines doesn't leak, as at
+1. **Is rain a set of lines, or a sheet?** A sliver between two lines doesn't leak, as at
    `/?street=2&frame=4_516.245_1057.340`, which wins with 15 mm of someone's box uncovered. Judging
    every point would undo some saved wins.
-3. **Should a linked frame count as the player's?** Today it can solve a street, and one change makes
+2. **Should a linked frame count as the player's?** Today it can solve a street, and one change makes
    it their draft, with no warning. Undo brings their own back, until they reload or leave the
    street. The alternatives are to ask first, or to keep linked frames apart.
 
@@ -40,8 +35,11 @@ It's written in Stet, whose pages are experimental. It has only been tried in Ch
   more can be drawn, but it's refused before it opens.
 - **Rain** falls along parallel lines that are 20 mm apart, in a street that's 24 m long. That's
   about one line to a pixel. Only the final outline stops it.
-- **A person is dry** only if every line that's aimed at them, from above or from the side, is
-  blocked at or above the top of their head.
+- **A person is dry** exactly when no line reaches them. Every line that's aimed at their box has to
+  be blocked at or before the point where it would first touch it. That's the top of their head for
+  a line that comes down on it, and for any other, the height at which it would meet their side. A
+  line that's stopped inside the box has reached them. Rounding is by a millimeter at most, and never
+  makes a wet person dry. A leak shows just the lines that reach them.
 - **A flower bed is watered** only if no line that's aimed at it is blocked on the way.
 - **A lamppost is missed** if no segment touches its post, arm or lantern. The canopy may pass in
   front of anything else.
@@ -55,6 +53,8 @@ It's written in Stet, whose pages are experimental. It has only been tried in Ch
 - **Tabs share a street's draft.** A change in one shows in the others, as a step that Undo can take
   back. A tab that shows a linked frame goes on showing it.
 - **A street never changes,** since saved wins and links name it only by its number.
+- **The starting frame** solves streets 235, 287, 315, 796 and 797, by shelter from the side. It
+  solves no other.
 
 ## What's proved
 
@@ -75,6 +75,9 @@ say nothing of numbers so large that they overflow.
 - The verdict calls a person dry, or a bed watered, exactly when the rules above say so, in any wind.
   A street is won exactly when nobody is wet, no bed is thirsty and no lamppost is struck (rain.stet,
   verdict.stet).
+- Whoever is dry has every line that comes down on their head blocked above it. Blocking all of
+  someone's lines above their head keeps them dry, and without a wind nothing else does
+  (verdict.stet).
 - A person's box is the size that's listed for their figure, and nobody is kept dry by a canopy that's
   all lower than its top (street.stet, verdict.stet).
 - A lamppost is struck exactly when a segment has a point in one of its parts (geometry.stet,
@@ -96,20 +99,21 @@ that ask for changes, or the browser's storage.
 
 ## What's checked as it runs
 
-- Each time that a made-up street is made: its hint solves it, and the starting frame doesn't.
+- Each time that a made-up street is made: its hint solves it, and the starting frame doesn't do so
+  by shelter from above alone.
 - Each time that a design is read from a link or from storage: it's a frame, and its corners are in
   reach. A saved win isn't judged again, so one that's written into storage by hand counts.
 
 ## What's only tested
 
-- That all 999 streets can be made and solved, with corners that can be reached, and that nothing in
-  them has moved since the first release.
+- That all 999 streets can be made and solved, with corners that can be reached, that the starting
+  frame solves just those five, and that no street or hint has changed since the first release.
 - That rounding leaves a canopy within 5 mm of the true curve, for frames of three segments.
 - That people, beds and lampposts are drawn where they're judged. On four streets, which have every
   kind, Chromium measures a head's top to within 10 mm, a figure's sides to within 70 mm, a bed's soil
   exactly, and the boxes around a lamppost's shapes to within 50 mm (stage.tests).
-- That the page draws the outline, the shelter, the rain and the verdict that it's handed, for
-  generated designs on the first 20 streets. And that over generated play, it shows a verdict and
+- That the page draws the outline, the shelter, the rain, the leaks and the verdict that it's handed,
+  for generated designs on the first 20 streets. And that over generated play, it shows a verdict and
   saves a win only for what was opened (game.tests).
 - That a ripple comes to rest, that a shower runs to its end, and that the small pictures of each
   step don't unfold a refused frame.

@@ -44,7 +44,7 @@ pub view Help() {
       <ul>
         <li>
           <strong>"Keep everyone dry. "</strong>
-          "Every line of rain that's aimed at them has to be stopped above their head."
+          "Every line of rain that's aimed at them has to be stopped before it gets to them."
         </li>
         <li><strong>"Spare the flowers. "</strong>"All of a bed's rain has to get to it."</li>
         <li>

@@ -100,7 +100,8 @@ fn strokes(area: Area, shower: Shower, are_blocked: Bool = false) -> Text {
   (first, last) = lines_at(area, shower.wind)
   var path = ""
   for line in first..=last {
-    if (shower.stop(line) >= area.top) != are_blocked { continue }
+    // A bed's area has no height, so a line reaches it unless it's stopped above.
+    if shower.reaches(line, area) == are_blocked { continue }
     top = if are_blocked { shower.stop(line) } else { street_height }
     bottom = if are_blocked { area.top } else { max(area.bottom, shower.stop(line)) }
     path.add(polyline([point_on(line, top, shower.wind), point_on(line, bottom, shower.wind)]))

@@ -6,11 +6,12 @@ import ./puzzle { first_design, solves }
 import ./spelling { spell }
 import ./street { Street }
 
-test "every street can be solved, with corners that can be reached" {
+test "every street can be solved, with corners in reach, and five by the starting frame" {
   set_time_limit(300s)
   for number in 1..=last_street {
     found = puzzle_at(number)
-    expect solves(found.sketch, found.street) and not solves(first_design, found.street)
+    expect solves(found.sketch, found.street)
+    expect solves(first_design, found.street) == (number is 235 | 287 | 315 | 796 | 797)
     expect [found.sketch, first_design].all(it => fits(it.frame, found.street.spans[0]))
   }
 }

@@ -10,7 +10,7 @@ import ./geometry { Area, Point, Segment, street_width }
 import ./puzzle { Puzzle, first_design, solves, span }
 import ./rain { Shower }
 import ./street { Figure, Lamp, Person, Street, bed, lamp, person }
-import ./verdict { stops_all, stops_none }
+import ./verdict { forecast, stops_all, stops_none }
 
 const first_names = ["Drizzle", "Puddle", "Mizzle", "Gutter", "Galosh", "Squall", "Brolly"]
 const last_names = ["Lane", "Row", "Mews", "Terrace", "Close", "Parade", "Yard", "Gardens", "Wharf"]
@@ -20,17 +20,24 @@ pub fn name_of(number: Int) -> Text {
 }
 
 pub fn invent(number: Int) -> Puzzle {
-  claim solves(result.sketch, result.street) and not solves(first_design, result.street)
+  claim solves(result.sketch, result.street) and not solves_from_above(first_design, result.street)
 
   var rng = random.new(number)
   loop {
     sketch = random_design(edit rng) else continue
     street = street_around(sketch, edit rng) else continue
-    if solves(sketch, street) and not solves(first_design, street) {
+    if solves_from_above(sketch, street) and not solves_from_above(first_design, street) {
       story = "Nobody planned this street, but the inventor has an umbrella that fits it."
       return Puzzle { name: name_of(number), story, street, sketch }
     }
   }
+}
+
+// This asks more than a shower does, since shelter from the side doesn't count. It's what chose the
+// streets, so `solves` in its place would change some of them.
+fn solves_from_above(attempt: Design, street: Street) -> Bool {
+  found = forecast(attempt, street) else return false
+  found.is_won() and street.people.all(it => stops_all(found.shower, it.area))
 }
 
 // Stet promises that `below` and `shuffle` stay the same between releases, but not `Rng.between`.

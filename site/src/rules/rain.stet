@@ -228,3 +228,23 @@ pub proof fn every_wetting_is_real(line: Int, wind: Wind, area: Area, height: In
 
   prove is_in_above(line, wind, area, up, height)
 }
+
+// The lowest that a line can be stopped without getting into an area. It's never 0, since that's
+// the stop of a line that nothing blocks.
+fn first_touch(line: Int, wind: Wind, area: Area) -> Int {
+  claim 1 <= result <= area.top
+  claim every height in 1..=area.top { (height >= result) == is_short_of(line, wind, area, height) }
+
+  if wind == 0 { return area.top }
+  side = if wind > 0 { area.left } else { area.right }
+  (10 * (line * line_gap - side) * wind.sign()).ceil_div(wind.abs()).clamp(1, area.top)
+}
+
+// Whether a line that's aimed at an area gets into it.
+pub fn Shower.reaches(self, line: Int, area: Area) -> Bool {
+  claim result == not any height in 1..=area.top {
+    is_short_of(line, @wind, area, height) and @stop(line) >= height
+  }
+
+  @stop(line) < first_touch(line, @wind, area)
+}

@@ -22,6 +22,14 @@ test "a segment under the pavement or far from the street stops nothing" {
   expect every line in first_line..=last_line { shower.stop(line) == 0 }
 }
 
+// Line 60 meets a side of the area at a height of 666 and two thirds, in either wind.
+test "rounding never stops a line that has got into an area" {
+  wind = each(3, -3)
+  area = Area { left: 1000, right: 1400, bottom: 0, top: 2000 }
+  reached = [666, 667].map(y => Shower.over([segment(0, y, 3000, y)], wind).reaches(60, area))
+  expect reached == [true, false]
+}
+
 test "slanting rain aims at an area's side as well as its top" {
   area = Area { left: 1000, right: 1400, bottom: 0, top: 2000 }
   expect lines_at(area, 0) == (50, 70)

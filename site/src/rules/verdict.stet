@@ -79,13 +79,19 @@ pub fn judge(canopy: Canopy, street: Street) -> Verdict {
 
   shower = Shower.over(canopy.segments, street.wind)
   Verdict {
-    is_dry: street.people.map(person => stops_all(shower, person.area)),
+    is_dry: street.people.map(person => keeps_dry(shower, person.area)),
     is_watered: street.beds.map(bed => stops_none(shower, bed)),
     is_clear: street.lamps.map(lamp => not canopy.segments.any(segment => strikes(segment, lamp))),
     shower,
   }
 }
 
+fn keeps_dry(shower: Shower, area: Area) -> Bool {
+  (first, last) = rain.lines_at(area, shower.wind)
+  every line in first..=last { not shower.reaches(line, area) }
+}
+
+// The next two ask which of an area's lines are stopped above it.
 pub fn stops_all(shower: Shower, area: Area) -> Bool {
   (first, last) = rain.lines_at(area, shower.wind)
   every line in first..=last { shower.stop(line) >= area.top }

@@ -32,6 +32,28 @@ test "slanting rain gets at the feet of someone whose head is dry" {
   expect under_roofs(Street { wind: 5, spans: [roof], people }).is_dry == [false, true]
 }
 
+// The postman's box is from 5650 to 6350. Each wall is 2000 tall, and a roof runs from its top over
+// his head. The wind blows from the wall's side.
+test "a wall keeps slanting rain off someone, unless it's inside their box" {
+  (wind, edge) = each((5, 5650), (-5, 6350), (3, 5650), (-3, 6350))
+  inward = wind.sign()
+  dry = [-300, -2, 20].map(offset => {
+    x = edge + inward * offset
+    spans = [segment(x, -100, x, 2000), segment(x, 2000, x + inward * 2000, 2000)]
+    under_roofs(Street { wind, spans, people: [person(:postman, 6000)] }).is_won()
+  })
+
+  expect dry == [true, true, false]
+}
+
+// The shelter starts at 5680 on the pavement. The line before that lands at 5660, which is the very
+// corner of the first postman's box.
+test "a line that only touches someone's toes wets them" {
+  spans = [segment(5180, 1000, 5600, 1000), segment(5000, 2000, 7000, 2000)]
+  people = [6010, 6011].map(x => person(:postman, x))
+  expect under_roofs(Street { wind: 5, spans, people }).is_dry == [false, true]
+}
+
 test "a bed is watered only if all of its rain gets to it" {
   beds = [bed(3000, 3990), bed(3000, 4000), bed(5000, 6000), bed(5000, 6000, floor: 3000)]
   expect under_roofs(Street { spans: [roof], beds }).is_watered == [true, false, false, true]
