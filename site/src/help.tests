@@ -67,3 +67,19 @@ test "the hint can be seen after a shower that went badly" {
   tab.press("h")
   expect tab.is_visible(css(".sketch")) and tab.count(css(".rain")) == 0
 }
+
+test "the sketch hides for a shower and comes back with the verdict, which Hint leaves standing" {
+  tab = open_tab("/")
+  for _ in 0..2 { tab.click("Next street") }
+  tab.click("Hint")
+  tab.click("Open the umbrella")
+  wait(2500ms)
+  expect tab.count(css(".rain")) == 1 and not tab.is_visible(css(".sketch"))
+  wait(2500ms)
+  verdict = "Not quite. The rain got to the duchess and the child. Move a corner, and try again."
+  expect status(tab) == verdict and tab.is_visible(css(".sketch"))
+  for is_shown in [false, true] {
+    tab.click("Hint")
+    expect status(tab) == verdict and tab.is_visible(css(".sketch")) == is_shown
+  }
+}
