@@ -165,7 +165,9 @@ fn take_step(tab: BrowserTab, step: Step) {
 }
 
 // Both streets begin with a draft that wins, so there's usually a win to give to the wrong one.
-test "whatever the player does, a verdict or a win is for what was opened" (steps: Steps) {
+test "whatever the player does, a verdict or a win is for what was opened, and Hint works" (
+  steps: Steps,
+) {
   set_time_limit(120s)
   tab = open_tab("/")
   drafts = Map.of([1, 2], n => (n, spell(puzzle_at(n).sketch)))
@@ -173,7 +175,7 @@ test "whatever the player does, a verdict or a win is for what was opened" (step
   tab.reload()
   tab.set_frame_rate(4)
 
-  var under_test: (Int, Text)? = none, wins = Map<Int, Text>()
+  var under_test: (Int, Text)? = none, wins = Map<Int, Text>(), was_judged = false
   for step in steps {
     take_step(tab, step)
     (at, spelled) = saved_attempt(tab)
@@ -193,5 +195,11 @@ test "whatever the player does, a verdict or a win is for what was opened" (step
     }
 
     expect read_saved(tab).wins == wins
+
+    // Only the opening and the rain hide the hint's sketch, and Hint never takes a verdict away.
+    is_hinting = tab.attribute("Hint", "aria-pressed") == "true"
+    expect tab.is_visible(css(".sketch")) == (is_hinting and not tab.is_visible("Here it comes…"))
+    if step == :hint { expect is_judged == was_judged }
+    was_judged = is_judged
   }
 }
