@@ -48,6 +48,8 @@ It's written in Stet, whose pages are experimental. It has only been tried in Ch
   the balconies, the tulips and a lantern's glow are only for show.
 - **A verdict or a win** belongs to the street and the design that the shower fell on. Any change
   calls the shower off.
+- **The hint's sketch** hides during the opening and the rain, and comes back with the verdict.
+  Turning Hint on calls off a shower that's under way, but leaves a verdict standing.
 - **A linked frame** is shown in front of the player's draft, and replaces it only when they change
   it. Until then, it never replaces a saved winning umbrella either.
 - **Tabs share a street's draft.** A change in one shows in the others, as a step that Undo can take
@@ -114,7 +116,7 @@ that ask for changes, or the browser's storage.
   exactly, and the boxes around a lamppost's shapes to within 50 mm (stage.tests).
 - That the page draws the outline, the shelter, the rain, the leaks and the verdict that it's handed,
   for generated designs on the first 20 streets. And that over generated play, it shows a verdict and
-  saves a win only for what was opened (game.tests).
+  saves a win only for what was opened, and shows the sketch when it should (game.tests).
 - That a ripple comes to rest, that a shower runs to its end, and that the small pictures of each
   step don't unfold a refused frame.
 - That the player's draft and winning umbrella are kept, over generated play in two tabs with links,

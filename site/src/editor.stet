@@ -95,8 +95,8 @@ pub fn open_umbrella() {
 pub fn toggle_sketch() {
   @shows_sketch = not @shows_sketch
 
-  // The sketch is hidden during a shower.
-  if @shows_sketch { game.call_off_shower() }
+  // The sketch is hidden during the opening and the rain.
+  if @shows_sketch and game.round.is_under_way() { game.call_off_shower() }
 }
 
 pub fn select(bend: Int) { @selected = bend }

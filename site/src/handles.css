@@ -33,7 +33,7 @@
 }
 
 /* The handles step back during a shower, but a corner can still be picked up. */
-.resting .sketch, .resting .rib, .resting .plus { visibility: hidden; }
+.resting .rib, .resting .plus { visibility: hidden; }
 .resting .corner:not(:hover, :focus-visible) { opacity: 0.6; }
 .resting .halo { opacity: 0; }
 .resting .corner:focus-visible .halo { opacity: 1; }

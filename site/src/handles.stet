@@ -12,7 +12,7 @@ pub view Handles() {
   live segments = copy_along(editor.span, @shape.corners)
 
   <g class.resting={trial.phase != :drafting}>
-    if editor.shows_sketch { <Sketch/> }
+    if editor.shows_sketch and not trial.is_under_way { <Sketch/> }
     <path class="rib" d={outline(unfold(game.street.spans, @shape.corners))}/>
     for i, segment in @segments key i {
       if bending.split(@shape, i, editor.span) is not none {

@@ -65,7 +65,15 @@ test "the hint can be seen after a shower that went badly" {
   tab = open_tab("/")
   open_and_wait(tab)
   tab.press("h")
-  expect tab.is_visible(css(".sketch")) and tab.count(css(".rain")) == 0
+  expect tab.is_visible(css(".sketch")) and tab.count(css(".rain")) == 1
+}
+
+test "asking for the hint during the opening or the rain calls the shower off" {
+  tab = open_tab("/")
+  tab.press("o")
+  wait(each(500ms, 2500ms))
+  tab.press("h")
+  expect tab.is_visible(css(".sketch")) and tab.is_visible("Open the umbrella")
 }
 
 test "the sketch hides for a shower and comes back with the verdict, which Hint leaves standing" {
