@@ -40,6 +40,10 @@ pub fn are_near(found: [Point], expected: [Point]) -> Bool {
 
 pub fn status(tab: BrowserTab) -> Text { tab.texts(css(".report p")).join("|") }
 
+pub const draft_notice = "This is now your draft for this street. Undo takes you back to your own."
+
+pub fn notices(tab: BrowserTab) -> List<Text> { tab.texts(css(".toast")) }
+
 pub fn goals(tab: BrowserTab) -> List<Text> { tab.texts(css(".goals strong")) }
 
 pub fn open_and_wait(tab: BrowserTab) {

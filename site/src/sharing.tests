@@ -1,5 +1,7 @@
-import test_tabs { css, open_tab }
-import ./page_helpers { corners, open_and_wait, points_of, pull, segment_count, status, widen }
+import test_tabs { css, open_tab, wait }
+import ./page_helpers {
+  corners, draft_notice, notices, open_and_wait, points_of, pull, segment_count, status, widen,
+}
 import ./rules/helpers { at }
 
 with test_tabs
@@ -48,6 +50,19 @@ test "dragging a linked frame makes it the draft, until that's undone" {
   if is_undone { tab.click("Undo") }
   tab.reload()
   expect corners(tab).size == (if is_undone { 3 } else { 1 })
+}
+
+test "the first change to a linked frame says so, if it replaces a draft of one's own" {
+  tab = open_tab("/")
+  has_draft = each(true, false)
+  if has_draft { tab.press_in("Corner 1", "up") }
+  tab.visit("/?street=1&frame=3_160.340_820.360")
+  expect notices(tab) == []
+  tab.press_in("Corner 1", "up")
+  expect notices(tab) == (if has_draft { [draft_notice] } else { [] })
+  wait(6s)
+  tab.press_in("Corner 1", "up")
+  expect notices(tab) == []
 }
 
 test "a link to one's own draft leaves nothing to undo" {
