@@ -1,7 +1,8 @@
 import json
 import test_tabs { BrowserTab, css, open_blank_tab, open_tab, wait }
 import ./page_helpers {
-  Saved, corners, goals, open_and_wait, points_of, pull, read_saved, segment_count, widen,
+  Saved, corners, draft_notice, goals, notices, open_and_wait, points_of, pull, read_saved,
+  segment_count, widen,
 }
 import ./rules/frame { place }
 import ./rules/helpers { at }
@@ -201,6 +202,11 @@ test "whatever the player does in two tabs, their own work is kept" (steps: Step
     // What's shown is what's saved, apart from a friend's frame, which only hides the draft.
     expect if shows(tab, friends_frame) { draft == behind_link[active] } else { shows(tab, draft) }
     expect if other_had_link { shows(other, friends_frame) } else { shows(other, draft) }
+
+    // The player is told exactly when a change to a friend's frame takes their draft's place.
+    is_replaced = step == :nudge and had_link and draft != before
+    expect notices(tab) == (if is_replaced { [draft_notice] } else { [] }) and notices(other) == []
+    if is_replaced { wait(6s) }
 
     // The win that's kept is the player's latest, and a friend's only until there's one.
     if step == :open_and_finish and tab.is_visible("On to the next street") {
