@@ -16,15 +16,6 @@ It's written in Stet, whose pages are experimental. It has only been tried in Ch
     stet prove
     stet release        # writes site/dist, which has to be served at the top of its site
 
-## Questions for the owner
-
-1. **Is rain a set of lines, or a sheet?** A sliver between two lines doesn't leak, as at
-   `/?street=2&frame=4_516.245_1057.340`, which wins with 15 mm of someone's box uncovered. Judging
-   every point would undo some saved wins.
-2. **Should a linked frame count as the player's?** Today it can solve a street, and one change makes
-   it their draft, with no warning. Undo brings their own back, until they reload or leave the
-   street. The alternatives are to ask first, or to keep linked frames apart.
-
 ## The rules
 
 - **A frame** has 2 to 7 segments between two fixed tips. Each is from 6% to 80% as long as the
@@ -34,7 +25,8 @@ It's written in Stet, whose pages are experimental. It has only been tried in Ch
 - **The limit** is 1,500 segments, counting every umbrella in the street. A frame that would need
   more can be drawn, but it's refused before it opens.
 - **Rain** falls along parallel lines that are 20 mm apart, in a street that's 24 m long. That's
-  about one line to a pixel. Only the final outline stops it.
+  about one line to a pixel. Only the final outline stops it. It isn't a sheet, so a sliver between
+  two lines doesn't leak.
 - **A person is dry** exactly when no line reaches them. Every line that's aimed at their box has to
   be blocked at or before the point where it would first touch it. That's the top of their head for
   a line that comes down on it, and for any other, the height at which it would meet their side. A
@@ -48,10 +40,15 @@ It's written in Stet, whose pages are experimental. It has only been tried in Ch
   the balconies, the tulips and a lantern's glow are only for show.
 - **A verdict or a win** belongs to the street and the design that the shower fell on. Any change
   calls the shower off.
+- **A saved win isn't judged again,** so one that's written into storage by hand counts.
 - **The hint's sketch** hides during the opening and the rain, and comes back with the verdict.
   Turning Hint on calls off a shower that's under way, but leaves a verdict standing.
 - **A linked frame** is shown in front of the player's draft, and replaces it only when they change
-  it. Until then, it never replaces a saved winning umbrella either.
+  it. Until then, it never replaces a saved winning umbrella either, though it can solve a street.
+- **A change that takes the player's draft says so,** and a drag says it when the corner is let go.
+  Nothing is said if the draft was the starting frame, or is just what the change makes, nor for a
+  canceled drag, Undo or Redo. One Undo puts the draft back behind the linked frame, and a second
+  shows it.
 - **Tabs share a street's draft.** A change in one shows in the others, as a step that Undo can take
   back. A tab that shows a linked frame goes on showing it.
 - **A street never changes,** since saved wins and links name it only by its number.
@@ -104,7 +101,7 @@ that ask for changes, or the browser's storage.
 - Each time that a made-up street is made: its hint solves it, and the starting frame doesn't do so
   by shelter from above alone.
 - Each time that a design is read from a link or from storage: it's a frame, and its corners are in
-  reach. A saved win isn't judged again, so one that's written into storage by hand counts.
+  reach.
 
 ## What's only tested
 
@@ -122,6 +119,7 @@ that ask for changes, or the browser's storage.
 - That the player's draft and winning umbrella are kept, over generated play in two tabs with links,
   Undo and reloads (progress.tests). A browser has no lock on its storage, so two tabs that save within
   a few milliseconds may lose one change, and a browser that's killed may lose its last minute.
+- That every kind of change to a linked frame says when it takes the draft (sharing.tests).
 - That following a refusal's advice brings a frame within the limit, for every size of frame.
 - That no button lies over the street, in 27 sizes of window.
 - Where a dragged corner ends up, and that a design reads back from a link or from storage.

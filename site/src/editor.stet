@@ -47,11 +47,24 @@ fn keep(version: Version) {
   game.save_draft(version.draft)
 }
 
+// Makes what's shown the draft, as one step for Undo. `before` is what it was changed from, which
+// is the draft unless it was a linked design.
+fn adopt(before: Design, is_quiet: Bool = false) {
+  is_draft_lost = not [before, game.design, puzzle.first_design].has(game.draft)
+  if is_draft_lost and not is_quiet {
+    toasts.show("This is now your draft for this street. Undo takes you back to your own.")
+  }
+
+  @history.record(Version { shown: before, draft: game.draft })
+  game.save_draft(game.design)
+}
+
 fn change_to(design: Design) {
   let_go()
   if design == game.design { return }
-  @history.record(current())
-  keep(Version { shown: design, draft: design })
+  before = copy game.design
+  show(design)
+  adopt(before)
 }
 
 pub fn visit(number: StreetNumber) {
@@ -139,11 +152,9 @@ pub fn follow(event: PointerEvent) {
 pub fn is_holding(event: PointerEvent) -> Bool { @drag?.pointer == event.id }
 
 // Ends a drag, if there is one, and keeps what it did.
-pub fn let_go() {
+pub fn let_go(is_quiet: Bool = false) {
   held = @drag.take() else return
-  if held.before == game.design { return }
-  @history.record(Version { shown: held.before, draft: game.draft })
-  game.save_draft(game.design)
+  if held.before != game.design { adopt(held.before, is_quiet: is_quiet) }
 }
 
 pub fn cancel_drag() {
@@ -182,7 +193,8 @@ pub fn set_unfoldings(unfoldings: Unfoldings) { change_to(Design { ..game.design
 pub fn start_over() { change_to(puzzle.first_design) }
 
 pub fn step_back() {
-  let_go()
+  // A drag that this ends is undone at once, so there's nothing to say about it.
+  let_go(is_quiet: true)
   var version = current()
   if @history.undo(edit version) { keep(version) }
 }
