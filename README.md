@@ -90,8 +90,12 @@ say nothing of numbers so large that they overflow.
   and design, and it does solve the street (round.stet).
 - Moving, adding or removing a corner leaves the others where they were. It never turns a frame that
   passes the check on its corners being in reach into one that doesn't. Add corner finds a segment
-  whenever one has a **+** (bending.stet). The claims would allow every such change to be refused,
-  so it's only tested that they're carried out.
+  whenever one has a **+** (bending.stet).
+- None of those changes is refused if the rules allow it (bending.stet). A corner goes to the place
+  that's asked for, to the nearest thousandth of the span, if that leaves a frame and is in reach:
+  320 mm inside the picture, and still 300 mm once it's rounded. A corner is removed exactly when
+  what's left is a frame. A segment is split in the middle exactly when that gives a frame whose
+  corners are all 150 mm inside the picture.
 
 The proofs stop at those values. No claim covers the views that draw them, the handlers and timers
 that ask for changes, or the browser's storage.

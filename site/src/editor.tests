@@ -77,6 +77,26 @@ test "the arrow keys move a corner, farther with Shift, and Delete removes it" {
   expect corners(tab) == [at(13_920, 6240)]
 }
 
+const six_corners = "/?street=1&frame=3_100.200_250.300_400.330_600.330_750.300_900.200"
+
+test "the fifth of six corners can be moved" {
+  tab = open_tab(six_corners)
+  before = corners(tab)
+  tab.press_in("Corner 5", "up")
+  expect before[4] == at(14_000, 7200)
+  expect corners(tab) == before[..4] + [at(14_000, 7280)] + before[5..]
+}
+
+test "the fourth of six corners can be removed, and then the umbrella opens" {
+  tab = open_tab(six_corners)
+  before = corners(tab)
+  expect tab.is_disabled("Open the umbrella")
+  tab.focus("Corner 4")
+  tab.click("Remove corner")
+  expect corners(tab) == before[..3] + before[4..]
+  expect segment_count(tab) == "1,296 of 1,500 segments" and tab.is_enabled("Open the umbrella")
+}
+
 test "Add corner splits the longest segment, and Remove corner needs one to be chosen" {
   tab = open_tab("/")
   tab.click("Remove corner")

@@ -43,7 +43,9 @@ pub fn status(tab: BrowserTab) -> Text { tab.texts(css(".report p")).join("|") }
 pub const draft_notice = "This is now your draft for this street. Undo takes you back to your own."
 
 // What each toast says, without its button.
-pub fn notices(tab: BrowserTab) -> List<Text> { tab.texts(css(".toast")).map(it => it.replace(" ×", "")) }
+pub fn notices(tab: BrowserTab) -> List<Text> {
+  tab.texts(css(".toast")).map(it => it.replace(" ×", ""))
+}
 
 pub fn goals(tab: BrowserTab) -> List<Text> { tab.texts(css(".goals strong")) }
 

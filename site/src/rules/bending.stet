@@ -1,6 +1,6 @@
 // The changes that a player can make to a frame. They only propose corners, and `Frame.through`
 // decides whether those make a frame.
-import ./frame { Frame, longest_segment, place }
+import ./frame { Frame, longest_segment, make_a_frame, place }
 import ./geometry { Point, Segment, squared_distance, street_height, street_width }
 
 // A corner is kept this far inside the picture, so that it can always be picked up again.
@@ -10,14 +10,23 @@ fn is_inside(point: Point, inset: Int) -> Bool {
   inset <= point.x <= street_width - inset and inset <= point.y <= street_height - inset
 }
 
+// The claims say this in their own numbers, so that a slip in the code can't change them too.
+spec fn is_in_picture(point: Point, inset: Int) -> Bool {
+  min(point.x, 24_000 - point.x) >= inset and min(point.y, 14_000 - point.y) >= inset
+}
+
 // A design is only read back from storage if it fits, so no change here may take that away. This
 // asks for less than the margin, since a new bend's place is rounded and may be just inside it.
 pub fn fits(shape: Frame, span: Segment) -> Bool {
+  claim result == (every bend in shape.bends() { is_in_picture(place(bend, span), 150) })
+
   shape.bends().all(bend => is_inside(place(bend, span), margin / 2))
 }
 
 // The corner that `place` would put at this point.
 pub fn locate(point: Point, span: Segment) -> Point {
+  claim is_located(result, point, span)
+
   (run, rise) = (span.to.x - span.from.x, span.to.y - span.from.y)
   (x, y) = (point.x - span.from.x, point.y - span.from.y)
   squared = squared_distance(span.from, span.to)
@@ -27,6 +36,16 @@ pub fn locate(point: Point, span: Segment) -> Point {
   }
 }
 
+// Whether a corner is the nearest to a point, to half a thousandth along the span and across it.
+spec fn is_located(corner: Point, point: Point, span: Segment) -> Bool {
+  (run, rise) = (span.to.x - span.from.x, span.to.y - span.from.y)
+
+  // These say how far the point is from the corner's exact place, in thousandths of a millimeter.
+  x = 1000 * (point.x - span.from.x) - (corner.x * run - corner.y * rise)
+  y = 1000 * (point.y - span.from.y) - (corner.x * rise + corner.y * run)
+  2 * max((x * run + y * rise).abs(), (y * run - x * rise).abs()) <= run * run + rise * rise
+}
+
 // Moves a bend as near to a point in the street as it can go.
 pub fn moved(shape: Frame, bend: Int, toward: Point, span: Segment) -> Frame {
   require 0 <= bend < shape.bends().size
@@ -34,13 +53,37 @@ pub fn moved(shape: Frame, bend: Int, toward: Point, span: Segment) -> Frame {
   claim every i, other in shape.bends() { i == bend or result.bends()[i] == other }
   claim if fits(shape, span) { fits(result, span) }
 
+  // It goes just where it's asked to, if that's in reach and leaves a frame.
+  spec asked = locate(toward, span)
+  spec asked_bends = shape.bends()[..bend] + [asked] + shape.bends()[bend + 1..]
+  spec is_allowed = is_in_picture(toward, 320)
+    and is_in_picture(place(asked, span), 300)
+    and make_a_frame(asked_bends)
+  claim if is_allowed { result.bends()[bend] == asked }
+
   wanted = locate(within_reach(toward), span)
   target = nearest_between(wanted, shape.corners[bend], shape.corners[bend + 2])
+  proof if is_allowed {
+    corners = [frame.left_tip] + asked_bends + [frame.right_tip]
+    frame.neighbors_are_near(shape.corners, bend)
+    frame.neighbors_are_near(corners, bend)
+    frame.neighbors_are_near(corners, bend + 1)
+    prove wanted == asked
+    prove corners[bend] == shape.corners[bend]
+      and corners[bend + 1] == asked
+      and corners[bend + 2] == shape.corners[bend + 2]
+    prove target == asked
+  }
 
   // If that place still won't do, this backs off toward where the bend was.
   for percent in reverse 1..101 {
+    invariant percent == 101 or not is_allowed
+
     var bends = shape.bends().list()
     bends[bend] = bends[bend].toward(target, F64(percent) / 100.0)
+    prove if is_allowed { F64(percent) / 100.0 == 1.0 }
+    prove if is_allowed { bends[bend] == asked }
+    prove if is_allowed { bends == asked_bends }
     if not is_inside(place(bends[bend], span), margin) { continue }
     if Frame.through(bends) is some(bent) { return bent }
   }
@@ -59,6 +102,8 @@ fn within_reach(point: Point) -> Point {
 
 // The nearest place that's in range of both neighbors, so that a bend slides along its limit.
 fn nearest_between(wanted: Point, before: Point, after: Point) -> Point {
+  claim if is_in_range(wanted, before) and is_in_range(wanted, after) { result == wanted }
+
   places = [
     tethered(wanted, before),
     tethered(wanted, after),
@@ -94,6 +139,12 @@ fn apex(from: Point, to: Point) -> Point {
 // Adds a bend in the middle of a segment. The new bend has that segment's index.
 pub fn split(shape: Frame, segment: Int, span: Segment) -> Frame? {
   require 0 <= segment < shape.segment_count()
+
+  spec middle = shape.corners[segment].toward(shape.corners[segment + 1], 0.5)
+  spec asked = shape.bends()[..segment] + [middle] + shape.bends()[segment..]
+  claim (result is not none)
+    == (make_a_frame(asked) and every bend in asked { is_in_picture(place(bend, span), 150) })
+  claim if result is some(longer) { longer.bends()[segment] == middle }
   claim if result is some(longer) {
     longer.bends()[..segment] + longer.bends()[segment + 1..] == shape.bends()
       and fits(longer, span)
@@ -107,6 +158,7 @@ pub fn split(shape: Frame, segment: Int, span: Segment) -> Frame? {
 
 pub fn without(shape: Frame, bend: Int) -> Frame? {
   require 0 <= bend < shape.bends().size
+  claim (result is not none) == make_a_frame(shape.bends()[..bend] + shape.bends()[bend + 1..])
   claim if result is some(shorter) {
     shorter.bends() == shape.bends()[..bend] + shape.bends()[bend + 1..] and every span: Segment {
       if fits(shape, span) { fits(shorter, span) }

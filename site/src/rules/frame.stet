@@ -30,6 +30,11 @@ spec fn keeps_the_rules(corners: [Point]) -> Bool {
     and every i in 0..segments { is_from_6_to_80_percent(corners[i], corners[i + 1]) }
 }
 
+// Whether these bends keep the rules, once they're put between the tips.
+pub spec fn make_a_frame(bends: [Point]) -> Bool {
+  keeps_the_rules([left_tip] + bends + [right_tip])
+}
+
 spec fn is_from_6_to_80_percent(a: Point, b: Point) -> Bool {
   60 * 60 <= (b.x - a.x) * (b.x - a.x) + (b.y - a.y) * (b.y - a.y) <= 800 * 800
 }
@@ -56,6 +61,14 @@ pub fn can_join(a: Point, b: Point) -> Bool {
 fn is_near_tips(point: Point) -> Bool {
   reach = most_segments * longest_segment
   -reach <= point.x <= reach and -reach <= point.y <= reach
+}
+
+pub proof fn neighbors_are_near(corners: [Point], i: Int) {
+  require keeps_the_rules(corners) and 0 <= i < corners.size - 1
+
+  spec x = corners[i + 1].x - corners[i].x
+  spec y = corners[i + 1].y - corners[i].y
+  claim x * x + y * y <= 800 * 800 and x.abs() <= 800 and y.abs() <= 800
 }
 
 // So `is_near_tips` turns away no frame that keeps the rules.

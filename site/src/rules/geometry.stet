@@ -10,10 +10,15 @@ pub fn squared_distance(a: Point, b: Point) -> Int {
 
 // The point that's a fraction of the way from here to another.
 pub fn Point.toward(self, other: Point, fraction: F64) -> Point {
-  Point {
-    x: @x + (F64(other.x - @x) * fraction).round().to_int_clamped(),
-    y: @y + (F64(other.y - @y) * fraction).round().to_int_clamped(),
-  }
+  Point { x: @x + part_of(other.x - @x, fraction), y: @y + part_of(other.y - @y, fraction) }
+}
+
+// No distance in a street or a frame is too long for these claims.
+fn part_of(distance: Int, fraction: F64) -> Int {
+  claim if distance.abs() <= 100_000 and fraction == 1.0 { result == distance }
+  claim if distance.abs() <= 100_000 and fraction == 0.5 { (2 * result - distance).abs() <= 1 }
+
+  (F64(distance) * fraction).round().to_int_clamped()
 }
 
 pub fn Segment.middle(self) -> Point {
