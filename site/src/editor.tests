@@ -97,6 +97,18 @@ test "the fourth of six corners can be removed, and then the umbrella opens" {
   expect segment_count(tab) == "1,296 of 1,500 segments" and tab.is_enabled("Open the umbrella")
 }
 
+test "the page carries out a move and a removal for every corner" {
+  bend = each(0..6)
+  tab = open_tab(six_corners)
+  var expected = corners(tab)
+  tab.press_in("Corner {bend + 1}", "right")
+  expected[bend].x += 80
+  expect corners(tab) == expected
+  tab.press_in("Corner {bend + 1}", "delete")
+  _ = expected.remove(bend)
+  expect corners(tab) == expected
+}
+
 test "Add corner splits the longest segment, and Remove corner needs one to be chosen" {
   tab = open_tab("/")
   tab.click("Remove corner")

@@ -23,6 +23,30 @@ test "a bend can't be pushed under the pavement" {
   expect moved(arch, 0, at(13_000, -9000), level).bends()[0] == at(500, -468)
 }
 
+// The claim on `moved` covers the places that a bend may go. These are the ways to ask for more.
+test "any bend of any frame goes as far as it can, when it's pulled past a limit" {
+  shape = zigzag(each(2..8))
+  for bend, start in shape.bends() {
+    (before, after) = (shape.corners[bend], shape.corners[bend + 2])
+    for far in [at(-9000, 13_500), at(33_000, 13_500)] {
+      stretched = moved(shape, bend, far, level).bends()[bend]
+      expect max(squared_distance(stretched, before), squared_distance(stretched, after))
+        >= 795 * 795
+    }
+
+    under = at(place(start, level).x, -9000)
+    expect moved(shape, bend, under, level).bends()[bend] == at(start.x, -468)
+
+    for neighbor in [before, after] {
+      dropped = moved(shape, bend, place(neighbor, level), level).bends()[bend]
+
+      // A lone bend is at full stretch from one tip before it gets near the other.
+      gap = if shape.bends().size == 1 { 201 } else { 66 }
+      expect squared_distance(dropped, neighbor) <= gap * gap
+    }
+  }
+}
+
 type Pull = Int where -30_000 <= it <= 50_000
 
 test "pulling a bend leaves the others alone, and all in reach" (pulls: List<(u8, Pull, Pull)>) {
