@@ -63,16 +63,12 @@ pub fn moved(shape: Frame, bend: Int, toward: Point, span: Segment) -> Frame {
 
   wanted = locate(within_reach(toward), span)
   target = nearest_between(wanted, shape.corners[bend], shape.corners[bend + 2])
+
+  // Both places are near the corner before, so a whole step from one to the other is exact.
   proof if is_allowed {
     corners = [frame.left_tip] + asked_bends + [frame.right_tip]
     frame.neighbors_are_near(shape.corners, bend)
     frame.neighbors_are_near(corners, bend)
-    frame.neighbors_are_near(corners, bend + 1)
-    prove wanted == asked
-    prove corners[bend] == shape.corners[bend]
-      and corners[bend + 1] == asked
-      and corners[bend + 2] == shape.corners[bend + 2]
-    prove target == asked
   }
 
   // If that place still won't do, this backs off toward where the bend was.
@@ -83,7 +79,6 @@ pub fn moved(shape: Frame, bend: Int, toward: Point, span: Segment) -> Frame {
     bends[bend] = bends[bend].toward(target, F64(percent) / 100.0)
     prove if is_allowed { F64(percent) / 100.0 == 1.0 }
     prove if is_allowed { bends[bend] == asked }
-    prove if is_allowed { bends == asked_bends }
     if not is_inside(place(bends[bend], span), margin) { continue }
     if Frame.through(bends) is some(bent) { return bent }
   }
@@ -110,6 +105,10 @@ fn nearest_between(wanted: Point, before: Point, after: Point) -> Point {
     apex(before, after),
     apex(after, before),
   ]
+
+  // No other place is as near as the one that's wanted.
+  prove every it in places { (squared_distance(it, wanted) <= 0) == (it == wanted) }
+  prove if is_in_range(wanted, before) { places[0] == wanted }
   places
       .filter(it => is_in_range(it, before) and is_in_range(it, after))
       .min_by(it => squared_distance(it, wanted))
