@@ -127,7 +127,7 @@ that ask for changes, or the browser's storage.
 - That following a refusal's advice brings a frame within the limit, for every size of frame.
 - That no button lies over the street, in 27 sizes of window.
 - Where a corner ends up when it's pulled past a limit, for every corner of every size of frame, and
-  that the page asks for the change that the player made.
+  that the keys move and remove each of six corners.
 - That a design reads back from a link or from storage.
 - The rest of what the page shows and does: the counts and messages, interrupted drags and showers,
   Undo, and the layout on a phone.
