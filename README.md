@@ -54,6 +54,42 @@ It's written in Stet, whose pages are experimental. It has only been tried in Ch
 - **A street never changes,** since saved wins and links name it only by its number.
 - **The starting frame** solves streets 235, 287, 315, 796 and 797, by shelter from the side. It
   solves no other.
+- **Leaving a street during a drag** cancels the drag.
+- **A windy street shows its wind,** by an arrow and a number.
+
+### The workshop
+
+- **There's one workshop,** which starts as street 1 with the starting frame. Tabs share it like a
+  draft. **Copy to the workshop** asks first if the workshop has been changed since it was last
+  copied in, unless the copy would change nothing.
+- **A street that's built** has a name of 1 to 30 characters, a wind from -5 to 5, 1 to 8 people, up
+  to 5 beds, up to 4 lampposts and 1 to 3 umbrellas. The first umbrella has the handles, and stays.
+  A character is a Unicode code point. A name is kept letter for letter, and can't be only spaces.
+- **Pieces stay in the picture:** a person's box, a bed up to its soil, a lamppost's parts and an
+  umbrella's tips. A bed is at least 0.5 m wide. A lamppost is at least 2 m high, with an arm of at
+  most 2 m. A right tip is at least 1.5 m to the right of its left one. The first umbrella keeps the
+  corners of the frame, and of the starting frame, 150 mm inside the picture. A move stops at these
+  limits, and slides along them.
+- **An arrow key moves the chosen piece** 100 mm, or 500 mm with Shift. A corner moves as it does on
+  any street. A lamppost and a bed's end only go sideways. What's dragged along the pavement stays on
+  it until it's lifted by 250 mm.
+- **Each change is one step for Undo,** and any but a new name calls off the shower and its verdict.
+  Choosing a piece isn't a change. There's no hint in the workshop, and a win there isn't saved.
+
+### Friends' streets
+
+- **A street can be shared** only while a winning verdict stands, and only if the starting frame
+  doesn't win it. The frame that won is its hint.
+- **A street's link** is refused whole if it's cut short, or holds anything that the workshop couldn't
+  have shared. So every street that opens from a link is won by its hint.
+- **The same wind and pieces are the same street,** in whatever order they were added. Which umbrella
+  has the handles is part of the layout. The street keeps the name, the hint and the place in the list
+  that it first had, and has its own draft and winning umbrella, until it's forgotten.
+- **Forgetting a street** takes any tab that shows it back to the numbered streets.
+- **Only numbered streets count as solved.** From any other, the arrows and "On to the next street"
+  lead back to the one that was last visited.
+- **A reload stays** in the workshop, on a friend's street or among the numbered streets, wherever
+  another tab has gone. A new tab opens where the player last went.
 
 ## What's proved
 
