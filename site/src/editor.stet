@@ -68,7 +68,7 @@ fn change_to(design: Design) {
 }
 
 pub fn visit(number: StreetNumber) {
-  let_go()
+  cancel_drag()
   @history.clear()
   @selected = none
   @shows_sketch = false

@@ -1,7 +1,7 @@
 import test_tabs { BrowserTab, css, open_tab, role, wait }
 import ./page_helpers {
-  corners, draft_notice, notices, open_and_wait, points_of, pull, read_saved, segment_count, status,
-  widen,
+  corners, draft_notice, notices, open_and_wait, point_to, points_of, pull, read_saved,
+  segment_count, status, widen,
 }
 import ./rules/helpers { at }
 
@@ -133,6 +133,16 @@ test "a drag that Escape or Undo cancels says nothing, and leaves the draft" {
   tab.press(each("escape", "ctrl+z"))
   tab.pointer_up()
   expect notices(tab) == [] and read_saved(tab).drafts.get(1) == "3_500.300"
+}
+
+test "leaving the street cancels a drag, says nothing, and leaves both streets' drafts" {
+  tab = follow_link_over("3_500.300")
+  pull(tab, each(at(10_400, 7200), at(12_000, 7200)), at(11_000, 8000))
+  tab.press_in("Next street", "enter")
+  point_to(tab, at(9000, 9000))
+  tab.pointer_up()
+  expect tab.is_visible("Street 2") and corners(tab) == [at(8160, 6640), at(11_840, 6640)]
+  expect notices(tab) == [] and read_saved(tab).drafts.values() == ["3_500.300"]
 }
 
 test "a key that ends a drag and keeps it says so once" {

@@ -8,7 +8,7 @@ import ./picture/fixtures { Bed, Growth, Lamplight, Lamppost }
 import ./picture/marks { Mark }
 import ./picture/people { Mood, Pedestrian }
 import ./picture/umbrella { Cloth, Outline, Shaft, SmallHandles }
-import ./picture/weather { Clouds, Drought, Leak, Rain, Shelter }
+import ./picture/weather { Clouds, Drought, Leak, Rain, Shelter, Vane }
 import ./rules/geometry { street_height, street_width }
 import ./rules/verdict { Verdict }
 import ./trial
@@ -34,6 +34,7 @@ pub view Stage() {
     <g transform="scale(1 -1)">
       <Backdrop street={@street} seed={game.number}/>
       <Clouds is_dark={trial.phase != :drafting}/>
+      if @street.wind != 0 { <Vane wind={@street.wind}/> }
       if trial.phase != :opening and game.forecast is some(forecast) {
         <Shelter shower={forecast.shower}/>
       }

@@ -91,3 +91,12 @@ test "a lamppost is drawn wherever it can be struck, and nowhere else" {
   bare = parts.flat_map(spots_in).filter(spot => not shapes.any(it => it.holds(spot, margin: 50)))
   expect bare.first() is none
 }
+
+test "a windy street shows its wind, by an arrow and a number" {
+  expect open_street(1).count(css(".vane")) == 0
+  (number, strength, side, direction) = each((4, 4, "right", 1), (9, 2, "left", -1))
+  tab = open_street(number)
+  expect tab.texts(css(".vane text")) == ["Wind {strength}"]
+  expect tab.attribute(css(".vane"), "aria-label") == "Wind {strength}, blowing to the {side}"
+  expect tab.attribute(css(".vane path"), "transform")?.ends_with("scale({direction} 1)") == true
+}

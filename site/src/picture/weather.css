@@ -5,6 +5,14 @@
 .gathered .cloud { fill: #333961; }
 .gathered .cloud.back { fill: #222850; }
 
+.vane rect { fill: var(--night); opacity: 0.7; }
+.vane text { fill: var(--cream); font-size: 460px; font-weight: 600; }
+.vane path { fill: none; stroke: var(--rain); stroke-width: 80; stroke-linecap: round; stroke-linejoin: round; }
+
+@media (max-width: 40rem) {
+  .vane { scale: 1.8; }
+}
+
 .shelter { animation: appear 0.6s; stroke: var(--gold); stroke-opacity: 0.4; stroke-width: 18; }
 
 .rain, .leak, .drought { fill: none; animation: appear 0.6s; }

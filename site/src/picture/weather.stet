@@ -1,6 +1,6 @@
 // The rain, and the shelter from it. Both are drawn from the shower that the verdict reads.
 import ../rules/geometry { Area, Point, street_height, street_width }
-import ../rules/rain { Shower, first_line, last_line, lines_at, point_on }
+import ../rules/rain { Shower, Wind, first_line, last_line, lines_at, point_on }
 import ./backdrop { scatter }
 import ./paths { polyline }
 
@@ -21,6 +21,24 @@ fn cloud_bank(seed: Int, height: Int) -> Text {
   }
 
   "{path} V{street_height + 1000} Z"
+}
+
+// A badge in the top left corner of the sky.
+pub view Vane(wind: Wind) {
+  <g transform="translate(300 {street_height - 300}) scale(1 -1)">
+    <g
+      class="vane"
+      role="img"
+      aria-label="Wind {wind.abs()}, blowing to the {if wind > 0 { "right" } else { "left" }}"
+    >
+      <rect width="2900" height="860" rx="430"/>
+      <text x="330" y="600">"Wind {wind.abs()}"</text>
+      <path
+        transform="translate(2340 430) scale({wind.sign()} 1)"
+        d="M-260 0 H260 M70 -190 L260 0 L70 190"
+      />
+    </g>
+  </g>
 }
 
 fn end_of(line: Int, shower: Shower) -> Point { point_on(line, shower.stop(line), shower.wind) }
