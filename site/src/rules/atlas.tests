@@ -2,6 +2,7 @@ import codec
 import sha256 { sha256 }
 import ./bending { fits }
 import ./geometry { Area }
+import ./layout { Layout }
 import ./puzzle { first_design, solves }
 import ./spelling { spell }
 import ./street { Street }
@@ -13,6 +14,14 @@ test "every street can be solved, with corners in reach, and five by the startin
     expect solves(found.sketch, found.street)
     expect solves(first_design, found.street) == (number is 235 | 287 | 315 | 796 | 797)
     expect [found.sketch, first_design].all(it => fits(it.frame, found.street.spans[0]))
+  }
+}
+
+test "every street can be copied to the workshop, just as it is" {
+  set_time_limit(300s)
+  for number in 1..=last_street {
+    found = puzzle_at(number)
+    expect Layout.copied_from(found.street).street() == found.street
   }
 }
 

@@ -32,6 +32,8 @@ pub const street_height = 14_000
 pub data Area { left: Int, right: Int, bottom: Int, top: Int }
   where 0 <= left < right <= street_width and 0 <= bottom <= top <= street_height and top > 0
 
+pub fn Area.middle(self) -> Int { (@left + @right) / 2 }
+
 // A segment misses an area only if it's wholly to one side of it, or if all four of the area's
 // corners are on one side of the segment's line.
 pub fn Segment.touches(self, area: Area) -> Bool {
