@@ -8,6 +8,8 @@ pub fn squared_distance(a: Point, b: Point) -> Int {
   (b.x - a.x) * (b.x - a.x) + (b.y - a.y) * (b.y - a.y)
 }
 
+pub fn Point.plus(self, step: Point) -> Point { Point { x: @x + step.x, y: @y + step.y } }
+
 // The point that's a fraction of the way from here to another.
 pub fn Point.toward(self, other: Point, fraction: F64) -> Point {
   Point { x: @x + part_of(other.x - @x, fraction), y: @y + part_of(other.y - @y, fraction) }
