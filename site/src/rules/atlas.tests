@@ -2,6 +2,7 @@ import codec
 import sha256 { sha256 }
 import ./bending { fits }
 import ./geometry { Area }
+import ./challenge { Name }
 import ./layout { Layout }
 import ./puzzle { first_design, solves }
 import ./spelling { spell }
@@ -22,6 +23,7 @@ test "every street can be copied to the workshop, just as it is" {
   for number in 1..=last_street {
     found = puzzle_at(number)
     expect Layout.copied_from(found.street).street() == found.street
+    expect Name.of(found.name) is not none
   }
 }
 
