@@ -44,7 +44,7 @@ html, body { background: var(--night); color-scheme: dark; }
   color: var(--cream);
 }
 
-.page > header { display: flex; align-items: center; gap: 0.25rem; }
+.page > header { display: flex; flex-wrap: wrap; align-items: center; gap: 0.25rem; container-type: inline-size; }
 h1 { margin: 0 auto 0 0; font-size: 1.7rem; line-height: 1.1; }
 h1 em { color: var(--gold); font-weight: 400; }
 .street-buttons { display: flex; }

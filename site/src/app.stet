@@ -1,23 +1,25 @@
 import icons { Icon }
+import widgets/dialog
 import widgets/toasts
 import widgets/tooltips
 import ./editor
 import ./game
 import ./help { Help }
 import ./report { Goals, Report }
-import ./rules/atlas
 import ./sharing { ShareButton }
 import ./stage { Stage }
 import ./street_map { StreetMap }
 import ./tools { PictureButtons, Tools }
 import ./unfoldings { Budget, Steps }
+import ./workshop { WorkshopButtons }
 
 view Page() {
   <div class="page dark" on.keydown={help.press(event)}>
     <header>
       <h1>"Umbrellas " <em>"All the Way Down"</em></h1>
+      <WorkshopButtons/>
       <StreetButtons/>
-      <ShareButton/>
+      if game.plan is none { <ShareButton/> }
       <button
         class="ghost icon"
         aria-label="How to play"
@@ -31,9 +33,14 @@ view Page() {
       <div class="scene"><Stage/><PictureButtons/></div>
       <aside>
         <hgroup>
-          <p class="eyebrow">"Street {game.number}"</p>
-          <h2>{game.puzzle.name}</h2>
-          <p class="story">{game.puzzle.story}</p>
+          <p class="eyebrow">
+            match game.place {
+              :numbered(number) => "Street {number}"
+              :workshop(_) => "Workshop"
+            }
+          </p>
+          <h2>{game.scene.name}</h2>
+          if game.plan is none { <p class="story">{game.scene.story}</p> }
         </hgroup>
         <Goals/>
         <Tools/>
@@ -43,6 +50,7 @@ view Page() {
       <Steps/>
     </main>
     <Help/>
+    <dialog.ConfirmDialog/>
     <toasts.ToastList/>
     <tooltips.Tooltips/>
   </div>
@@ -54,7 +62,7 @@ view StreetButtons() {
       class="ghost icon"
       aria-label="Previous street"
       disabled={game.number == 1}
-      on.click={editor.visit(game.number - 1)}
+      on.click={editor.visit_previous()}
     >
       <Icon name={icons.chevron_left}/>
     </button>
@@ -62,7 +70,7 @@ view StreetButtons() {
     <button
       class="ghost icon"
       aria-label="Next street"
-      on.click={editor.visit(atlas.after(game.number))}
+      on.click={editor.visit_next()}
     >
       <Icon name={icons.chevron_right}/>
     </button>

@@ -1,20 +1,21 @@
-// What the player does to the design. Each change is one step for Undo, and so is a whole drag.
+// What the player does to the design, and to the workshop's street. Each change is one step for Undo, and so is a whole drag.
 import extra/undo
 import widgets/toasts
 import ./game
 import ./progress
-import ./rules/atlas { StreetNumber }
+import ./rules/atlas
 import ./rules/bending
 import ./rules/canopy { Design, Unfoldings }
-import ./rules/frame { Frame, place }
+import ./rules/frame { Frame }
 import ./rules/geometry { Point, street_width }
+import ./rules/place { Place, Work }
 import ./rules/puzzle
 
 // `pressed` is where the pointer went down, in the window, and `start` is where the bend was then.
-data Drag { pointer: Int, bend: Int, pressed: (F64, F64), start: Point, before: Design }
+data Drag { pointer: Int, bend: Int, pressed: (F64, F64), start: Point, before: Work }
 
 // What Undo brings back. The two differ where a linked design was shown in front of the draft.
-data Version { shown: Design, draft: Design }
+data Version { shown: Work, draft: Work }
 
 var drag: Drag? = none
 var history = undo.History<Version>.new()
@@ -31,16 +32,18 @@ pub live can_redo = @history.can_redo()
 // The frame is edited on the first umbrella, and any others follow it.
 pub live span = game.street.spans[0]
 
-fn position_of(bend: Int) -> Point { place(game.design.frame.bends()[bend], @span) }
+fn position_of(bend: Int) -> Point { frame.place(game.design.frame.bends()[bend], @span) }
 
-fn with_frame(shape: Frame) -> Design { Design { ..game.design, frame: shape } }
+fn with_design(design: Design) -> Work { Work { ..game.work, design } }
 
-fn show(design: Design) {
-  if design.frame.segment_count() != game.design.frame.segment_count() { @selected = none }
-  game.set_design(design)
+fn with_frame(shape: Frame) -> Work { with_design(Design { ..game.design, frame: shape }) }
+
+fn show(work: Work) {
+  if work.design.frame.segment_count() != game.design.frame.segment_count() { @selected = none }
+  game.set_work(work)
 }
 
-fn current() -> Version { Version { shown: game.design, draft: game.draft } }
+fn current() -> Version { Version { shown: game.work, draft: game.draft } }
 
 fn keep(version: Version) {
   show(version.shown)
@@ -49,47 +52,54 @@ fn keep(version: Version) {
 
 // Makes what's shown the draft, as one step for Undo. `before` is what it was changed from, which
 // is the draft unless it was a linked design.
-fn adopt(before: Design, is_quiet: Bool = false) {
-  is_draft_lost = not [before, game.design, puzzle.first_design].has(game.draft)
+fn adopt(before: Work, is_quiet: Bool = false) {
+  is_draft_lost = not [before, game.work, with_design(puzzle.first_design)].has(game.draft)
   if is_draft_lost and not is_quiet {
     toasts.show("This is now your draft for this street. Undo takes you back to your own.")
   }
 
   @history.record(Version { shown: before, draft: game.draft })
-  game.save_draft(game.design)
+  game.save_draft(game.work)
 }
 
-fn change_to(design: Design) {
+fn change_to(work: Work) {
   let_go()
-  if design == game.design { return }
-  before = copy game.design
-  show(design)
+  if work == game.work { return }
+  before = copy game.work
+  show(work)
   adopt(before)
 }
 
-pub fn visit(number: StreetNumber) {
+pub fn visit(destination: Place) {
   cancel_drag()
   @history.clear()
   @selected = none
   @shows_sketch = false
-  game.go_to(number)
+  game.go_to(destination)
+}
+
+// From a street that has no number, the next two both lead back to the last one that had.
+pub fn visit_next() { visit(:numbered(game.number.map(atlas.after) else progress.last_visited())) }
+
+pub fn visit_previous() {
+  visit(:numbered(game.number.map(it => it - 1) else progress.last_visited()))
 }
 
 // Shows someone else's design. It only replaces the saved draft once the player changes it.
 pub fn borrow(design: Design) {
   if design == game.design { return }
   @history.record(current())
-  show(design)
+  show(with_design(design))
 }
 
 // Without this, the next change here would be saved over the other tab's work.
 task follow_other_tabs {
-  restart on progress.draft(game.number)
+  restart on game.saved_draft
 
   old_draft = copy game.draft
   if not game.take_newer_draft() { return }
   cancel_drag()
-  if game.design == old_draft {
+  if game.work == old_draft {
     // It's a step like any other, so that Undo brings back what was here.
     @history.record(Version { shown: old_draft, draft: old_draft })
     show(game.draft)
@@ -106,6 +116,7 @@ pub fn open_umbrella() {
 }
 
 pub fn toggle_sketch() {
+  if game.scene.sketch is none { return }
   @shows_sketch = not @shows_sketch
 
   // The sketch is hidden during the opening and the rain.
@@ -117,18 +128,18 @@ pub fn select(bend: Int) { @selected = bend }
 fn can_grab(event: PointerEvent) -> Bool { event.button == 0 and @drag is none }
 
 pub fn grab(bend: Int, event: PointerEvent) {
-  if can_grab(event) { start_drag(bend, event, game.design) }
+  if can_grab(event) { start_drag(bend, event, game.work) }
 }
 
 // Splits a segment, and picks up the new bend.
 pub fn grab_middle(segment: Int, event: PointerEvent) {
   if not can_grab(event) { return }
-  before = copy game.design
-  show(with_frame(bending.split(before.frame, segment, @span) else return))
+  before = copy game.work
+  show(with_frame(bending.split(before.design.frame, segment, @span) else return))
   start_drag(segment, event, before)
 }
 
-fn start_drag(bend: Int, event: PointerEvent, before: Design) {
+fn start_drag(bend: Int, event: PointerEvent, before: Work) {
   pressed = (event.client_x, event.client_y)
   @drag = Drag { pointer: event.id, bend, pressed, start: position_of(bend), before }
   @selected = bend
@@ -154,7 +165,7 @@ pub fn is_holding(event: PointerEvent) -> Bool { @drag?.pointer == event.id }
 // Ends a drag, if there is one, and keeps what it did.
 pub fn let_go(is_quiet: Bool = false) {
   held = @drag.take() else return
-  if held.before != game.design { adopt(held.before, is_quiet: is_quiet) }
+  if held.before != game.work { adopt(held.before, is_quiet: is_quiet) }
 }
 
 pub fn cancel_drag() {
@@ -188,9 +199,9 @@ pub fn remove_corner() {
   }
 }
 
-pub fn set_unfoldings(unfoldings: Unfoldings) { change_to(Design { ..game.design, unfoldings }) }
+pub fn set_unfoldings(unfoldings: Unfoldings) { change_to(with_design(Design { ..game.design, unfoldings })) }
 
-pub fn start_over() { change_to(puzzle.first_design) }
+pub fn start_over() { change_to(with_design(puzzle.first_design)) }
 
 pub fn step_back() {
   // A drag that this ends is undone at once, so there's nothing to say about it.

@@ -1,19 +1,23 @@
 // Which street is being played, the player's design for it, and its shower.
 import ./progress
-import ./rules/atlas { StreetNumber }
-import ./rules/canopy { Design }
+import ./rules/place { Place, Work }
 import ./rules/round { Round }
 import ./rules/spelling { design_from }
 
-pub var round = resume(progress.last_visited())
+pub var round = resume(progress.last_place())
 
-// The player's own design, as it's saved. Another is shown during a drag, or after following a
+// The player's own work, as it's saved. Another is shown during a drag, or after following a
 // link.
-pub var draft = copy @round.design
+pub var draft = @round.work()
 
-pub live number = @round.number
-pub live puzzle = @round.puzzle
-pub live street = @puzzle.street
+pub live place = @round.place
+pub live scene = @round.scene
+pub live street = @scene.street
+pub live work = @round.work()
+
+// Each of these is none anywhere else.
+pub live number = if @place is :numbered(at) { some(at) } else { none }
+pub live plan = if @place is :workshop(built) { some(built) } else { none }
 
 pub live design = @round.design
 pub live umbrellas = @street.spans.size
@@ -23,26 +27,47 @@ pub live segment_count = @design.segment_count(@umbrellas)
 pub live forecast = @round.forecast
 pub live is_refused = @forecast is none
 
-fn resume(street_number: StreetNumber) -> Round {
-  Round(street_number, progress.draft(street_number))
+// Another tab may have changed this since `draft` was taken from it.
+pub live saved_draft: Work? = if @plan is none {
+  design_from(progress.draft(@place), @street).map(it => { Work { place: @place, design: it } })
+} else {
+  progress.workshop
 }
 
-pub fn go_to(street_number: StreetNumber) {
-  @round = resume(street_number)
-  @draft = @design
-  progress.save_visit(@number)
+pub live bookmark = progress.bookmark_for(@place)
+
+task stay_put {
+  restart on @bookmark
+
+  progress.keep_in_tab(@bookmark)
 }
 
-pub fn set_design(changed: Design) { @round.redesign(changed) }
+fn resume(at: Place) -> Round { Round(at, progress.draft(at)) }
 
-pub fn save_draft(changed: Design) {
+pub fn go_to(destination: Place) {
+  progress.save_visit(@place, destination)
+  @round = resume(destination)
+  @draft = @work
+}
+
+pub fn set_work(changed: Work) {
+  if changed.place != @place {
+    :workshop(rebuilt) = changed.place else panic("that's another street's work")
+    @round.rebuild(rebuilt)
+    if changed.design == @design { return }
+  }
+
+  @round.redesign(changed.design)
+}
+
+pub fn save_draft(changed: Work) {
   @draft = changed
-  progress.save_draft(@number, changed)
+  progress.save_draft(changed)
 }
 
 // Takes up the draft that another tab has saved for this street. Returns false if there's no news.
 pub fn take_newer_draft() -> Bool {
-  newer = design_from(progress.draft(@number), @street) else return false
+  newer = @saved_draft else return false
   if newer == @draft { return false }
   @draft = newer
   true
@@ -54,7 +79,7 @@ pub fn start_rain() { @round.start_rain() }
 
 pub fn finish_shower() {
   @round.finish()
-  if @round.win() is some(win) { progress.save_win(win, win.design == @draft) }
+  if @round.win() is some(win) { progress.save_win(win, win.design == @draft.design) }
 }
 
 pub fn call_off_shower() { @round.call_off() }

@@ -4,7 +4,7 @@ import test_tabs { BrowserTab, css, open_tab, role, wait }
 import ./page_helpers { Saved, goals, points_of, read_saved }
 import ./picture/paths { outline, polyline }
 import ./rules/atlas { puzzle_at }
-import ./rules/canopy { Unfoldings, unfold }
+import ./rules/canopy { Design, Unfoldings, unfold }
 import ./rules/frame { Frame }
 import ./rules/geometry { Area, Point, street_height }
 import ./rules/puzzle { solves }

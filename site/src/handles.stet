@@ -3,7 +3,7 @@ import ./editor
 import ./game
 import ./picture/paths { outline }
 import ./rules/bending
-import ./rules/canopy { copy_along, unfold }
+import ./rules/canopy { Design, copy_along, unfold }
 import ./rules/geometry { Point }
 import ./trial
 
@@ -12,7 +12,9 @@ pub view Handles() {
   live segments = copy_along(editor.span, @shape.corners)
 
   <g class.resting={trial.phase != :drafting}>
-    if editor.shows_sketch and not trial.is_under_way { <Sketch/> }
+    if editor.shows_sketch and not trial.is_under_way and game.scene.sketch is some(sketch) {
+      <Sketch sketch={sketch}/>
+    }
     <path class="rib" d={outline(unfold(game.street.spans, @shape.corners))}/>
     for i, segment in @segments key i {
       if bending.split(@shape, i, editor.span) is not none {
@@ -24,8 +26,8 @@ pub view Handles() {
 }
 
 // The inventor's own frame, for the player to trace.
-view Sketch() {
-  live segments = copy_along(editor.span, game.puzzle.sketch.frame.corners)
+view Sketch(sketch: Design) {
+  live segments = copy_along(editor.span, sketch.frame.corners)
 
   <g class="sketch">
     <path d={outline(@segments)}/>

@@ -62,6 +62,8 @@ pub fn widen(tab: BrowserTab, steps: Int) {
   }
 }
 
+pub fn heading(tab: BrowserTab) -> List<Text> { tab.texts(css("hgroup :is(.eyebrow, h2)")) }
+
 pub data Saved { street: Int, drafts: Map<Int, Text>, wins: Map<Int, Text> = Map() }
 pub Saved is Json
 

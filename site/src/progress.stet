@@ -1,8 +1,12 @@
-// What the browser remembers: where the player was, their drafts, and their winning umbrellas.
+// What the browser remembers: where the player was, their drafts, their winning umbrellas and
+// their workshop.
 import json { Json }
 import storage
 import ./rules/atlas { StreetNumber }
 import ./rules/canopy { Design }
+import ./rules/links { plan_from, spell_plan }
+import ./rules/place { Place, Work, copy_for_workshop, scene_at }
+import ./rules/puzzle { first_design }
 import ./rules/round { Win }
 import ./rules/spelling { design_from, spell }
 import ./rules/street { Street }
@@ -13,25 +17,89 @@ Progress is Json
 
 live saved = storage.slot("umbrellas", Progress {})
 
+// Each is a plan and its design, spelled out. `copied` is what was last copied in, so that any
+// difference is the maker's own work.
+data Bench { draft: Text = "", copied: Text = "" }
+Bench is Json
+
+// Which street the player is in. The number of a numbered one is in `Progress`.
+pub type Bookmark = numbered | workshop
+Bookmark is Json
+
+// These have their own slots, since a tab that's still on an older release would drop them from
+// `Progress`.
+live bench = storage.slot("umbrellas-workshop", Bench {})
+live last_bookmark = storage.slot("umbrellas-bookmark", Bookmark.numbered)
+live tab_bookmark = storage.slot<Bookmark?>("umbrellas-tab", none, area: :tab, shows_notice: false)
+
+const first_workshop = copy_for_workshop(scene_at(:numbered(1)), first_design)
+
+fn workshop_from(spelled: Str) -> Work {
+  (plan, design) = plan_from(spelled) else return first_workshop
+  Work { place: :workshop(plan), design }
+}
+
+pub live workshop = workshop_from(@bench.value.draft)
+pub live has_own_work = @workshop != workshop_from(@bench.value.copied)
+
 pub live solved: List<StreetNumber> = @saved.value.wins.keys().filter_map(it => StreetNumber.of(it))
 
 pub fn last_visited() -> StreetNumber { StreetNumber.of(@saved.value.street) else 1 }
 
-pub fn draft(number: StreetNumber) -> Text { @saved.value.drafts.get(number) else "" }
+pub fn bookmark_for(at: Place) -> Bookmark {
+  match at {
+    :numbered(_) => :numbered
+    :workshop(_) => :workshop
+  }
+}
+
+pub fn last_place() -> Place {
+  match @tab_bookmark.value else @last_bookmark.value {
+    :numbered => :numbered(last_visited())
+    :workshop => @workshop.place
+  }
+}
+
+pub fn keep_in_tab(bookmark: Bookmark) { @tab_bookmark.set(bookmark) }
+
+pub fn draft(at: Place) -> Text {
+  match at {
+    :numbered(number) => @saved.value.drafts.get(number) else ""
+    :workshop(_) => spell(@workshop.design)
+  }
+}
 
 pub fn winner(number: StreetNumber, street: Street) -> Design? {
   design_from(try @saved.value.wins.get(number), street)
 }
 
-pub fn save_visit(number: StreetNumber) { @saved.change(it => it.street = number) }
+// The street that's left counts too, since another tab may have gone elsewhere in the meantime.
+pub fn save_visit(from: Place, to: Place) {
+  if (if to is :numbered(_) { to } else { from }) is :numbered(number) {
+    @saved.change(it => it.street = number)
+  }
 
-pub fn save_draft(number: StreetNumber, design: Design) {
-  @saved.change(it => it.drafts[number] = spell(design))
+  @last_bookmark.set(bookmark_for(to))
+}
+
+pub fn save_draft(work: Work) {
+  match work.place {
+    :numbered(number) => @saved.change(it => it.drafts[number] = spell(work.design))
+    :workshop(plan) => @bench.change(it => it.draft = spell_plan(plan, work.design))
+  }
+}
+
+pub fn replace_workshop(work: Work) {
+  save_draft(work)
+  @bench.change(it => it.copied = it.draft)
 }
 
 // Someone else's design solves a street, but never takes the place of a win that's already saved.
 pub fn save_win(win: Win, is_own: Bool) {
-  @saved.change(it => {
-    if is_own or not it.wins.has(win.number) { it.wins[win.number] = spell(win.design) }
-  })
+  match win.place {
+    :numbered(number) => @saved.change(it => {
+      if is_own or not it.wins.has(number) { it.wins[number] = spell(win.design) }
+    })
+    :workshop(_) => {}
+  }
 }

@@ -2,7 +2,6 @@
 import icons { Drawing, Icon }
 import ./editor
 import ./game
-import ./rules/atlas
 import ./trial
 import ./wording
 
@@ -79,5 +78,5 @@ pub view Report() {
 }
 
 fn proceed() {
-  if trial.is_won { editor.visit(atlas.after(game.number)) } else { editor.open_umbrella() }
+  if trial.is_won { editor.visit_next() } else { editor.open_umbrella() }
 }

@@ -22,7 +22,8 @@ pub view ShareButton() {
 action copy_link() {
   skip if running
 
-  link = "{window.location.origin}/?street={game.number}&frame={spell(game.design)}"
+  number = game.number else return
+  link = "{window.location.origin}/?street={number}&frame={spell(game.design)}"
   if await Clipboard.write(link) {
     toasts.show("The link is copied.", kind: :success)
   } else {
@@ -44,7 +45,7 @@ task follow_link {
 fn show_shared(street: Str, spelled: Str) -> Bool {
   number = StreetNumber.of(street.to_int() else 0) else return false
   design = design_from(spelled, atlas.puzzle_at(number).street) else return false
-  editor.visit(number)
+  editor.visit(:numbered(number))
   editor.borrow(design)
   true
 }

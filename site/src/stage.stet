@@ -32,7 +32,7 @@ pub view Stage() {
   >
     <defs><Lamplight/></defs>
     <g transform="scale(1 -1)">
-      <Backdrop street={@street} seed={game.number}/>
+      <Backdrop street={@street} seed={game.number else 1}/>
       <Clouds is_dark={trial.phase != :drafting}/>
       if @street.wind != 0 { <Vane wind={@street.wind}/> }
       if trial.phase != :opening and game.forecast is some(forecast) {
@@ -41,7 +41,7 @@ pub view Stage() {
       for i, span in @street.spans key i { <Shaft span={span}/> }
       <Cloth layers={@layers}/>
       <SmallHandles layers={@layers}/>
-      <Residents key={game.number}/>
+      <Residents key={(game.number, game.bookmark)}/>
       <Outline layers={@layers}/>
       if @is_raining and game.forecast is some(forecast) { <Rain shower={forecast.shower}/> }
       if trial.outcome is some(outcome) { <Findings outcome={outcome}/> }

@@ -37,7 +37,7 @@ pub view StreetMap() {
             number={number}
             on.choose={
               @is_open = false
-              if number != game.number { editor.visit(number) }
+              if number != game.number { editor.visit(:numbered(number)) }
             }
           />
         }

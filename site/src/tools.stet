@@ -3,6 +3,7 @@ import icons { Icon }
 import ./editor
 import ./game
 import ./rules/bending
+import ./rules/canopy { Design }
 import ./rules/frame { fewest_segments }
 
 pub view Tools() {
@@ -20,7 +21,10 @@ pub view Tools() {
 }
 
 pub view PictureButtons() {
-  <div class="picture-buttons"><HistoryButtons/><Hint/></div>
+  <div class="picture-buttons">
+    <HistoryButtons/>
+    if game.scene.sketch is some(sketch) { <Hint sketch={sketch}/> }
+  </div>
 }
 
 view HistoryButtons() {
@@ -54,14 +58,12 @@ view HistoryButtons() {
   </div>
 }
 
-view Hint() {
-  live sketch = game.puzzle.sketch
-
+view Hint(sketch: Design) {
   <div class="hint">
     if editor.shows_sketch {
       <p>
-        "The inventor's sketch has {@sketch.frame.bends().size.with_noun("corner", "corners")}, "
-        "and unfolds {@sketch.unfoldings} times."
+        "The inventor's sketch has {sketch.frame.bends().size.with_noun("corner", "corners")}, "
+        "and unfolds {sketch.unfoldings} times."
       </p>
     }
     <button aria-pressed={editor.shows_sketch} on.click={editor.toggle_sketch()}>

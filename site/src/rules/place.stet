@@ -1,0 +1,37 @@
+// Where the player can be, and what's shown there.
+import ./atlas { StreetNumber, puzzle_at }
+import ./canopy { Design }
+import ./challenge { Name, Plan }
+import ./layout { Layout }
+import ./street { Street }
+
+pub type Place = numbered(StreetNumber) | workshop(Plan)
+
+// A design, with the place that it's for. In the workshop, the player changes both.
+pub data Work { place: Place, design: Design }
+
+// The sketch is the hint, which the workshop doesn't have.
+pub data Scene { name: Text, story: Text = "", street: Street, sketch: Design? = none }
+
+pub fn scene_at(place: Place) -> Scene {
+  claim if place is :numbered(number) { result.street == puzzle_at(number).street }
+  claim if place is :workshop(plan) { result.street == plan.layout.street() }
+
+  match place {
+    :numbered(number) => {
+      found = puzzle_at(number)
+      Scene { name: found.name, story: found.story, street: found.street, sketch: found.sketch }
+    }
+    :workshop(plan) => Scene { name: plan.name, street: plan.layout.street() }
+  }
+}
+
+// A new name doesn't make the workshop's street another street.
+pub fn are_one_street(a: Place, b: Place) -> Bool {
+  if a is :workshop(one) and b is :workshop(other) { one.layout == other.layout } else { a == b }
+}
+
+pub fn copy_for_workshop(scene: Scene, design: Design) -> Work {
+  plan = Plan { name: Name(scene.name), layout: Layout.copied_from(scene.street) }
+  Work { place: :workshop(plan), design }
+}

@@ -1,0 +1,10 @@
+.workshop-buttons { display: flex; gap: 0.25rem; }
+
+/* Where the header has no room for these, they get a row of their own. */
+@container (max-width: 56rem) {
+  .workshop-buttons { order: 1; flex-basis: 100%; justify-content: end; }
+}
+
+@media (max-width: 40rem) {
+  .workshop-buttons button { flex: auto; padding-inline: 0.4rem; }
+}

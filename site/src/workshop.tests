@@ -1,0 +1,97 @@
+import test_tabs { BrowserTab, css, open_tab, role }
+import ./page_helpers { corners, goals, heading, open_and_wait, read_saved, segment_count }
+import ./rules/helpers { at }
+
+with test_tabs
+
+fn counts(tab: BrowserTab) -> List<Int> {
+  [".person", ".bed", ".lamp", ".shaft"].map(it => tab.count(css(it)))
+}
+
+test "the workshop starts as street 1 with the starting frame, and keeps its own draft" {
+  tab = open_tab("/")
+  tab.click("Add corner")
+  tab.click("Build a street")
+  expect heading(tab) == ["Workshop", "First Drops"] and counts(tab) == [4, 2, 0, 1]
+  expect corners(tab) == [at(10_160, 6640), at(13_840, 6640)] and tab.is_disabled("Undo")
+  tab.click("Unfold 3 times")
+  tab.reload()
+  expect heading(tab)[0] == "Workshop" and segment_count(tab) == "81 of 1,500 segments"
+  tab.click("Next street")
+  expect heading(tab)[0] == "Street 1" and segment_count(tab) == "1,024 of 1,500 segments"
+}
+
+test "a street is copied with the frame that's shown, and a win there solves nothing" {
+  tab = open_tab("/?street=1&frame=4_160.340_820.360")
+  expect tab.is_visible("Hint")
+  tab.click("Copy to the workshop")
+  expect heading(tab)[0] == "Workshop" and corners(tab) == [at(9280, 7520), at(14_560, 7680)]
+  expect not tab.is_visible("Hint")
+  open_and_wait(tab)
+  expect goals(tab) == ["4 of 4", "2 of 2"] and tab.is_visible("0 solved")
+  expect read_saved(tab).drafts.is_empty() and read_saved(tab).wins.is_empty()
+}
+
+test "the arrows and the next street lead back to the street that was last visited" {
+  tab = open_tab("/?street=1&frame=4_160.340_820.360")
+  tab.click("Copy to the workshop")
+  for _ in 0..3 { tab.click("Next street") }
+  open_tab("/").click("Next street")
+  tab.click("Build a street")
+  tab.reload()
+  open_and_wait(tab)
+  tab.click(each("Previous street", "Next street", "On to the next street"))
+  expect heading(tab)[0] == "Street 3"
+}
+
+test "a copy asks first, but only if it would replace the maker's own work" {
+  tab = open_tab("/?street=5&frame=3_500.300")
+  tab.click("Copy to the workshop")
+  for button in ["Next street", "Next street", "Copy to the workshop"] { tab.click(button) }
+  expect heading(tab) == ["Workshop", "Lamplighter's Row"] and counts(tab) == [4, 2, 2, 1]
+
+  for button in ["Add corner", "Next street", "Next street"] { tab.click(button) }
+  tab.reload()
+  tab.click("Copy to the workshop")
+  expect tab.is_visible("Replace the street in your workshop?")
+  tab.click(role(:button, "Cancel"))
+  expect heading(tab)[0] == "Street 7"
+  tab.click("Build a street")
+  expect heading(tab)[1] == "Lamplighter's Row" and corners(tab).size == 3
+
+  for button in ["Next street", "Copy to the workshop", "Replace"] { tab.click(button) }
+  expect heading(tab) == ["Workshop", "Window Box Walk"] and corners(tab).size == 2
+}
+
+test "tabs share the workshop, and Undo takes back what another copied in" {
+  first = open_tab("/")
+  first.click("Build a street")
+  second = open_tab("/")
+  first.click("Add corner")
+  expect heading(second)[0] == "Workshop" and corners(second).size == 3
+  for button in ["Next street", "Next street", "Copy to the workshop", "Replace"] {
+    second.click(button)
+  }
+
+  expect heading(first) == ["Workshop", "Dog Leg Lane"] and corners(first).size == 2
+  first.click("Undo")
+  expect heading(second) == ["Workshop", "First Drops"] and corners(second).size == 3
+}
+
+test "a reload stays put, wherever another tab has gone" {
+  (maker, player) = (open_tab("/"), open_tab("/"))
+  maker.click("Build a street")
+  player.reload()
+  expect heading(player)[0] == "Street 1"
+  player.click("Next street")
+  maker.reload()
+  expect heading(maker)[0] == "Workshop"
+}
+
+test "a saved workshop that makes no sense gives a fresh one" {
+  tab = open_tab("/")
+  tab.click("Build a street")
+  tab.store(:local, "umbrellas-workshop", each("nonsense", `{"draft":"0_dog.5.5~eA~3_500.300"}`))
+  tab.reload()
+  expect heading(tab) == ["Workshop", "First Drops"] and counts(tab) == [4, 2, 0, 1]
+}
