@@ -65,7 +65,7 @@ aside {
 }
 
 h2 { font-family: var(--font-heading); font-size: 1.5rem; line-height: 1.15; }
-aside h2 { margin: 0.1rem 0 0.35rem; }
+aside h2 { margin: 0.1rem 0 0.35rem; white-space: pre-wrap; overflow-wrap: anywhere; }
 .story { color: var(--dim); }
 
 .eyebrow {

@@ -11,7 +11,7 @@ import ./stage { Stage }
 import ./street_map { StreetMap }
 import ./tools { PictureButtons, Tools }
 import ./unfoldings { Budget, Steps }
-import ./workshop { WorkshopButtons }
+import ./workshop { Settings, WorkshopButtons }
 
 view Page() {
   <div class="page dark" on.keydown={help.press(event)}>
@@ -42,6 +42,7 @@ view Page() {
           <h2>{game.scene.name}</h2>
           if game.plan is none { <p class="story">{game.scene.story}</p> }
         </hgroup>
+        if game.plan is some(plan) { <Settings plan={plan}/> }
         <Goals/>
         <Tools/>
         <Budget/>

@@ -6,10 +6,13 @@ import ./progress
 import ./rules/atlas
 import ./rules/bending
 import ./rules/canopy { Design, Unfoldings }
+import ./rules/challenge { Name, Plan, longest_name }
 import ./rules/frame { Frame }
 import ./rules/geometry { Point, street_width }
+import ./rules/layout { Layout }
 import ./rules/place { Place, Work }
 import ./rules/puzzle
+import ./rules/rain { Wind }
 
 // `pressed` is where the pointer went down, in the window, and `start` is where the bend was then.
 data Drag { pointer: Int, bend: Int, pressed: (F64, F64), start: Point, before: Work }
@@ -37,6 +40,13 @@ fn position_of(bend: Int) -> Point { frame.place(game.design.frame.bends()[bend]
 fn with_design(design: Design) -> Work { Work { ..game.work, design } }
 
 fn with_frame(shape: Frame) -> Work { with_design(Design { ..game.design, frame: shape }) }
+
+// Only the workshop has the controls that lead here.
+fn plan() -> Plan { game.plan else panic("only the workshop's street can be changed") }
+
+fn with_plan(changed: Plan) -> Work { Work { ..game.work, place: :workshop(changed) } }
+
+fn with_layout(layout: Layout) -> Work { with_plan(Plan { ..plan(), layout }) }
 
 fn show(work: Work) {
   if work.design.frame.segment_count() != game.design.frame.segment_count() { @selected = none }
@@ -202,6 +212,16 @@ pub fn remove_corner() {
 pub fn set_unfoldings(unfoldings: Unfoldings) { change_to(with_design(Design { ..game.design, unfoldings })) }
 
 pub fn start_over() { change_to(with_design(puzzle.first_design)) }
+
+pub fn rename(typed: Str) {
+  name = Name.of(typed) else {
+    return toasts.show("A name needs 1 to {longest_name} characters.", kind: :error)
+  }
+
+  change_to(with_plan(Plan { ..plan(), name }))
+}
+
+pub fn set_wind(wind: Wind) { change_to(with_layout(plan().layout.with_wind(wind))) }
 
 pub fn step_back() {
   // A drag that this ends is undone at once, so there's nothing to say about it.

@@ -1,6 +1,6 @@
 // Steps and questions that the page's tests share.
 import json { Json }
-import test_tabs { BrowserTab, css, wait }
+import test_tabs { BrowserTab, css, open_tab, wait }
 import ./rules/geometry { Point }
 
 // The points of a path that's made of straight lines.
@@ -63,6 +63,20 @@ pub fn widen(tab: BrowserTab, steps: Int) {
 }
 
 pub fn heading(tab: BrowserTab) -> List<Text> { tab.texts(css("hgroup :is(.eyebrow, h2)")) }
+
+// Copies street 1 to the workshop, with a frame that wins it.
+pub fn open_workshop() -> BrowserTab {
+  tab = open_tab("/?street=1&frame=4_160.340_820.360")
+  tab.click("Copy to the workshop")
+  tab
+}
+
+pub fn rename(tab: BrowserTab, name: Str) {
+  tab.type("Name", name)
+  tab.press("enter")
+}
+
+pub fn set_wind(tab: BrowserTab, label: Str) { tab.type("Wind", label) }
 
 pub data Saved { street: Int, drafts: Map<Int, Text>, wins: Map<Int, Text> = Map() }
 pub Saved is Json

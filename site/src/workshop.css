@@ -8,3 +8,6 @@
 @media (max-width: 40rem) {
   .workshop-buttons button { flex: auto; padding-inline: 0.4rem; }
 }
+
+.settings { display: grid; grid-template-columns: minmax(0, 1fr) 6.5rem; gap: 0.5rem; margin-top: -0.6rem; }
+.settings label { margin: 0; }

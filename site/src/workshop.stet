@@ -1,9 +1,10 @@
-// The ways into the workshop.
+// The ways into the workshop, and the name and the wind of its street.
 import icons { Icon }
 import widgets/dialog
 import ./editor
 import ./game
 import ./progress
+import ./rules/challenge { Plan }
 import ./rules/place { copy_for_workshop }
 
 pub view WorkshopButtons() {
@@ -39,4 +40,24 @@ action copy_street() {
   }
 
   editor.visit(progress.workshop.place)
+}
+
+pub view Settings(plan: Plan) {
+  <div class="settings">
+    <label>
+      "Name"
+      // As a plain text, it reaches the handler even if it isn't a name.
+      <input autocomplete="off" value="{plan.name}" on.change={editor.rename(value)}/>
+    </label>
+    <label>
+      "Wind"
+      <select value={plan.layout.wind} on.change={editor.set_wind(value)}>
+        for wind in -5..=5 {
+          <option value="{wind}">
+            if wind == 0 { "0, calm" } else if wind < 0 { "{wind}, left" } else { "{wind}, right" }
+          </option>
+        }
+      </select>
+    </label>
+  </div>
 }

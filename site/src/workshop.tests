@@ -1,5 +1,8 @@
-import test_tabs { BrowserTab, css, open_tab, role }
-import ./page_helpers { corners, goals, heading, open_and_wait, read_saved, segment_count }
+import test_tabs { BrowserTab, css, open_tab, role, wait }
+import ./page_helpers {
+  corners, goals, heading, notices, open_and_wait, open_workshop, read_saved, rename, segment_count,
+  set_wind,
+}
 import ./rules/helpers { at }
 
 with test_tabs
@@ -94,4 +97,38 @@ test "a saved workshop that makes no sense gives a fresh one" {
   tab.store(:local, "umbrellas-workshop", each("nonsense", `{"draft":"0_dog.5.5~eA~3_500.300"}`))
   tab.reload()
   expect heading(tab) == ["Workshop", "First Drops"] and counts(tab) == [4, 2, 0, 1]
+}
+
+test "a new name is a step for Undo, and leaves a shower and its verdict alone" {
+  tab = open_workshop()
+  other = open_tab("/")
+  tab.click("Open the umbrella")
+  wait(each(500ms, 5s))
+  rename(tab, "Dog & Duck <b> café?")
+  wait(5s)
+  expect heading(tab)[1] == "Dog & Duck <b> café?" and goals(tab) == ["4 of 4", "2 of 2"]
+  tab.click("Undo")
+  expect tab.value("Name") == "First Drops" and tab.is_disabled("Undo")
+  rename(other, "Elsewhere")
+  expect heading(tab)[1] == "Elsewhere" and goals(tab) == ["4 of 4", "2 of 2"]
+}
+
+test "a name that's blank or too long is refused" {
+  tab = open_workshop()
+  rename(tab, "🌂".repeat(30))
+  rename(tab, each("", " ", "x".repeat(31)))
+  expect notices(tab) == ["A name needs 1 to 30 characters."]
+  expect heading(tab)[1] == "🌂".repeat(30) and tab.value("Name") == "🌂".repeat(30)
+}
+
+test "a new wind is a step for Undo, and calls off the shower and its verdict" {
+  tab = open_workshop()
+  tab.click("Open the umbrella")
+  wait(each(500ms, 5s))
+  set_wind(tab, "-5, left")
+  wait(5s)
+  expect goals(tab) == ["? of 4", "? of 2"]
+  expect tab.attribute(css(".vane"), "aria-label") == "Wind 5, blowing to the left"
+  tab.click("Undo")
+  expect tab.value("Wind") == "0" and tab.count(css(".vane")) == 0 and tab.is_disabled("Undo")
 }
