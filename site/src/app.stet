@@ -5,6 +5,7 @@ import widgets/tooltips
 import ./editor
 import ./game
 import ./help { Help }
+import ./piece_tools { PieceTools }
 import ./report { Goals, Report }
 import ./sharing { ShareButton }
 import ./stage { Stage }
@@ -14,7 +15,7 @@ import ./unfoldings { Budget, Steps }
 import ./workshop { Settings, WorkshopButtons }
 
 view Page() {
-  <div class="page dark" on.keydown={help.press(event)}>
+  <div class="page dark" class.building={game.plan is not none} on.keydown={help.press(event)}>
     <header>
       <h1>"Umbrellas " <em>"All the Way Down"</em></h1>
       <WorkshopButtons/>
@@ -31,6 +32,7 @@ view Page() {
     </header>
     <main>
       <div class="scene"><Stage/><PictureButtons/></div>
+      if game.plan is some(plan) { <PieceTools layout={plan.layout}/> }
       <aside>
         <hgroup>
           <p class="eyebrow">

@@ -3,19 +3,22 @@ import extra/undo
 import widgets/toasts
 import ./game
 import ./progress
+import ./rules/arranging { Grip }
 import ./rules/atlas
 import ./rules/bending
 import ./rules/canopy { Design, Unfoldings }
 import ./rules/challenge { Name, Plan, longest_name }
 import ./rules/frame { Frame }
 import ./rules/geometry { Point, street_width }
-import ./rules/layout { Layout }
+import ./rules/layout { Kind, Layout }
 import ./rules/place { Place, Work }
 import ./rules/puzzle
 import ./rules/rain { Wind }
 
-// `pressed` is where the pointer went down, in the window, and `start` is where the bend was then.
-data Drag { pointer: Int, bend: Int, pressed: (F64, F64), start: Point, before: Work }
+type Handle = corner(bend: Int) | piece(Grip)
+
+// `pressed` is where the pointer went down, in the window, and `start` is where the handle was then.
+data Drag { pointer: Int, handle: Handle, pressed: (F64, F64), start: Point, before: Work }
 
 // What Undo brings back. The two differ where a linked design was shown in front of the draft.
 data Version { shown: Work, draft: Work }
@@ -23,8 +26,16 @@ data Version { shown: Work, draft: Work }
 var drag: Drag? = none
 var history = undo.History<Version>.new()
 
-// The index of the bend that Remove would take away.
-pub var selected: Int? = none
+var chosen: Handle? = none
+
+// The index of the bend that Remove corner would take away.
+pub live selected = if @chosen is some(:corner(bend)) { some(bend) } else { none }
+
+// What the arrow keys would move, in the workshop.
+pub live chosen_grip = if @chosen is some(:piece(grip)) { some(grip) } else { none }
+
+// A grip means the same piece only for as long as these stay the same.
+pub live kinds: List<Kind> = game.plan?.layout.pieces.map(it => it.kind()) else []
 
 pub var shows_sketch = false
 
@@ -35,7 +46,7 @@ pub live can_redo = @history.can_redo()
 // The frame is edited on the first umbrella, and any others follow it.
 pub live span = game.street.spans[0]
 
-fn position_of(bend: Int) -> Point { frame.place(game.design.frame.bends()[bend], @span) }
+pub fn position_of(bend: Int) -> Point { frame.place(game.design.frame.bends()[bend], @span) }
 
 fn with_design(design: Design) -> Work { Work { ..game.work, design } }
 
@@ -49,8 +60,10 @@ fn with_plan(changed: Plan) -> Work { Work { ..game.work, place: :workshop(chang
 fn with_layout(layout: Layout) -> Work { with_plan(Plan { ..plan(), layout }) }
 
 fn show(work: Work) {
-  if work.design.frame.segment_count() != game.design.frame.segment_count() { @selected = none }
+  (sides, kinds_before) = (game.design.frame.segment_count(), copy @kinds)
   game.set_work(work)
+  if @selected is not none and game.design.frame.segment_count() != sides { @chosen = none }
+  if @chosen_grip is not none and @kinds != kinds_before { @chosen = none }
 }
 
 fn current() -> Version { Version { shown: game.work, draft: game.draft } }
@@ -83,7 +96,7 @@ fn change_to(work: Work) {
 pub fn visit(destination: Place) {
   cancel_drag()
   @history.clear()
-  @selected = none
+  @chosen = none
   @shows_sketch = false
   game.go_to(destination)
 }
@@ -133,7 +146,13 @@ pub fn toggle_sketch() {
   if @shows_sketch and game.round.is_under_way() { game.call_off_shower() }
 }
 
-pub fn select(bend: Int) { @selected = bend }
+pub fn select(bend: Int) { @chosen = :corner(bend) }
+
+pub fn choose(grip: Grip) { @chosen = :piece(grip) }
+
+pub fn put_down_piece() {
+  if @chosen_grip is not none and @drag is none { @chosen = none }
+}
 
 fn can_grab(event: PointerEvent) -> Bool { event.button == 0 and @drag is none }
 
@@ -150,11 +169,24 @@ pub fn grab_middle(segment: Int, event: PointerEvent) {
 }
 
 fn start_drag(bend: Int, event: PointerEvent, before: Work) {
-  pressed = (event.client_x, event.client_y)
-  @drag = Drag { pointer: event.id, bend, pressed, start: position_of(bend), before }
-  @selected = bend
+  hold(:corner(bend), position_of(bend), event, before)
   game.call_off_shower()
   Window.focus("corner-{bend}")
+}
+
+// A verdict stands until the piece moves.
+pub fn grab_piece(grip: Grip, event: PointerEvent) {
+  if not can_grab(event) { return }
+  hold(:piece(grip), arranging.position_in(plan().layout, grip), event, game.work)
+  focus_on(grip)
+}
+
+pub fn focus_on(grip: Grip) { Window.focus("piece-{grip.piece}-{grip.part.name}") }
+
+fn hold(handle: Handle, start: Point, event: PointerEvent, before: Work) {
+  pressed = (event.client_x, event.client_y)
+  @drag = Drag { pointer: event.id, handle, pressed, start, before }
+  @chosen = handle
 }
 
 // The event has to be the whole picture's, since its width gives the scale.
@@ -162,13 +194,25 @@ pub fn follow(event: PointerEvent) {
   held = @drag else return
   if event.id != held.pointer { return }
   scale = F64(street_width) / event.width
-  target = Point {
-    x: held.start.x + ((event.client_x - held.pressed.0) * scale).round().to_int_clamped(),
-    y: held.start.y - ((event.client_y - held.pressed.1) * scale).round().to_int_clamped(),
+  pulled = Point {
+    x: ((event.client_x - held.pressed.0) * scale).round().to_int_clamped(),
+    y: -((event.client_y - held.pressed.1) * scale).round().to_int_clamped(),
   }
 
-  show(with_frame(bending.moved(game.design.frame, held.bend, target, @span)))
+  match held.handle {
+    :corner(bend) =>
+      show(with_frame(bending.moved(game.design.frame, bend, held.start.plus(pulled), @span)))
+    :piece(grip) => {
+      :workshop(before) = held.before.place else panic("only the workshop has pieces")
+      by = if held.start.y == 0 and pulled.y < least_lift { Point { ..pulled, y: 0 } } else { pulled }
+      work = with_layout(arranging.moved(before.layout, grip, by, game.design.frame))
+      if work != game.work { show(work) }
+    }
+  }
 }
+
+// Without this, an unsteady hand would put a balcony under whoever it drags along the pavement.
+const least_lift = 250
 
 pub fn is_holding(event: PointerEvent) -> Bool { @drag?.pointer == event.id }
 
@@ -180,7 +224,7 @@ pub fn let_go(is_quiet: Bool = false) {
 
 pub fn cancel_drag() {
   held = @drag.take() else return
-  show(held.before)
+  if held.before != game.work { show(held.before) }
 }
 
 // Moves a bend by so many millimeters.
@@ -190,11 +234,18 @@ pub fn nudge(bend: Int, right: Int, up: Int) {
   change_to(with_frame(bending.moved(game.design.frame, bend, target, @span)))
 }
 
+// Moves the chosen piece by so many millimeters.
+pub fn nudge_piece(right: Int, up: Int) {
+  grip = @chosen_grip else return
+  by = Point { x: right, y: up }
+  change_to(with_layout(arranging.moved(plan().layout, grip, by, game.design.frame)))
+}
+
 pub fn add_corner() {
   segment = bending.segment_to_split(game.design.frame, @span) else return
   longer = bending.split(game.design.frame, segment, @span) else panic("that segment has room")
   change_to(with_frame(longer))
-  @selected = segment
+  select(segment)
 }
 
 pub fn remove_corner() {

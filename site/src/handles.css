@@ -1,4 +1,5 @@
 .rib {
+  pointer-events: none;
   fill: none;
   stroke: #fff;
   stroke-width: 85;

@@ -6,6 +6,7 @@ import ./rules/bending
 import ./rules/canopy { Design, copy_along, unfold }
 import ./rules/geometry { Point }
 import ./trial
+import ./wording { along_and_up }
 
 pub view Handles() {
   live shape = game.design.frame
@@ -61,7 +62,7 @@ view Corner(bend: Int, at: Point) {
     role="button"
     tabindex="0"
     aria-label="Corner {bend + 1}"
-    aria-description="{meters(at.x)} along and {meters(at.y)} up. The arrow keys move it."
+    aria-description="{along_and_up(at)}. The arrow keys move it."
     on.pointerdown={editor.grab(bend, event)}
     on.focus={editor.select(bend)}
     on.keydown={steer(bend, event)}
@@ -71,8 +72,6 @@ view Corner(bend: Int, at: Point) {
     <circle class="knob" r="260"/>
   </g>
 }
-
-fn meters(millimeters: Int) -> Text { "{(F64(millimeters) / 1000.0).to_fixed(2)} m" }
 
 fn steer(bend: Int, event: KeyEvent) {
   if event.ctrl or event.alt or event.meta { return }

@@ -2,6 +2,7 @@
 import widgets/dialog
 import widgets/shortcuts { Command }
 import ./editor
+import ./grips
 import ./rules/canopy { segment_limit }
 
 pub type Action = open | add_corner | step_back | step_forward | sketch | cancel_drag | help
@@ -22,6 +23,7 @@ var is_open = false
 pub fn show() { @is_open = true }
 
 pub fn press(event: KeyEvent) {
+  grips.steer(event)
   match @listener.press(event, commands) else return {
     :open => editor.open_umbrella()
     :add_corner => editor.add_corner()

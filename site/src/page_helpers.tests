@@ -78,6 +78,12 @@ pub fn rename(tab: BrowserTab, name: Str) {
 
 pub fn set_wind(tab: BrowserTab, label: Str) { tab.type("Wind", label) }
 
+pub fn whereabouts(tab: BrowserTab) -> Text { tab.texts(css(".whereabouts")).join("|") }
+
+pub fn press_times(tab: BrowserTab, key: Str, times: Int) {
+  for _ in 0..times { tab.press(key) }
+}
+
 pub data Saved { street: Int, drafts: Map<Int, Text>, wins: Map<Int, Text> = Map() }
 pub Saved is Json
 

@@ -1,6 +1,7 @@
 // The picture of the street, with everything that's in it.
 import ./editor
 import ./game
+import ./grips { Grips }
 import ./handles { Handles }
 import ./motion
 import ./picture/backdrop { Backdrop, pavement_depth }
@@ -25,7 +26,7 @@ pub view Stage() {
     aria-label="The street"
     class.dragging={editor.is_dragging}
     // With both of these, the picture follows a drag that goes outside it.
-    on.pointerdown={}
+    on.pointerdown={editor.put_down_piece()}
     on.pointermove={editor.follow(event)}
     on.pointerup={if editor.is_holding(event) { editor.let_go() }}
     on.pointercancel={if editor.is_holding(event) { editor.cancel_drag() }}
@@ -45,6 +46,7 @@ pub view Stage() {
       <Outline layers={@layers}/>
       if @is_raining and game.forecast is some(forecast) { <Rain shower={forecast.shower}/> }
       if trial.outcome is some(outcome) { <Findings outcome={outcome}/> }
+      if game.plan is some(plan) { <Grips key={editor.kinds} layout={plan.layout}/> }
       <Handles/>
     </g>
   </svg>

@@ -1,5 +1,8 @@
 // The sentences that tell the player how things stand.
+import ./rules/arranging { Grip, position }
 import ./rules/canopy { Design, segment_limit }
+import ./rules/geometry { Point }
+import ./rules/layout { Layout, Piece }
 import ./rules/street { Street }
 import ./rules/verdict { Verdict }
 
@@ -54,4 +57,39 @@ fn corners_over(design: Design, umbrellas: Int) -> Int {
 
 fn corners(count: Int) -> Text {
   if count == 1 { "a corner" } else { "{count} corners" }
+}
+
+fn meters(millimeters: Int) -> Text { "{(F64(millimeters) / 1000.0).to_fixed(2)} m" }
+
+pub fn along_and_up(at: Point) -> Text { "{meters(at.x)} along and {meters(at.y)} up" }
+
+fn noun_for(piece: Piece) -> Text {
+  word = if piece is :person(figure, _, _) { figure.name } else { piece.kind().name }
+  word.first_bytes(1).upper_ascii() + word[1..]
+}
+
+// Pieces have numbers only where there are several of a kind.
+pub fn grip_name(layout: Layout, grip: Grip) -> Text {
+  piece = layout.pieces[grip.piece]
+  nouns = layout.pieces.map(noun_for)
+  noun = nouns[grip.piece]
+  number = nouns[..=grip.piece].count(it => it == noun)
+  whole = if nouns.count(it => it == noun) == 1 { noun } else { "{noun} {number}" }
+  end = if piece.kind() == :bed { "end" } else { "tip" }
+  match grip.part {
+    :whole => whole
+    :left_end => "{whole}, left {end}"
+    :right_end => "{whole}, right {end}"
+    :lantern => "{whole}, lantern"
+  }
+}
+
+pub fn grip_position(layout: Layout, grip: Grip) -> Text {
+  piece = layout.pieces[grip.piece]
+  match (piece, grip.part) {
+    (:bed(left, right, floor), _) =>
+      "{meters(left)} to {along_and_up(Point { x: right, y: floor })}"
+    (:lamppost(x, _, _), :whole) => "{meters(x)} along"
+    else => along_and_up(position(piece, grip.part))
+  }
 }

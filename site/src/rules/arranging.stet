@@ -20,6 +20,15 @@ pub fn parts_of(piece: Piece) -> List<Part> {
   }
 }
 
+pub fn grips_of(layout: Layout) -> List<Grip> {
+  var grips = List<Grip>()
+  for i, piece in layout.pieces {
+    for part in parts_of(piece) { grips.push(Grip { piece: i, part }) }
+  }
+
+  grips
+}
+
 // A person is where their feet are, a bed where its left end is, and a lantern where its top is.
 pub fn position(piece: Piece, part: Part) -> Point {
   match (piece, part) {
@@ -148,7 +157,7 @@ pub fn without(layout: Layout, index: Int) -> Layout? {
 
 // Where along the street a new piece is least likely to hide another. Any new piece has room there.
 pub fn emptiest_spot(layout: Layout) -> Int {
-  taken = layout.pieces.flat_map(piece => parts_of(piece).map(part => position(piece, part).x))
+  taken = grips_of(layout).map(grip => position_in(layout, grip).x)
   spots = List.filled_by(41, i => 2000 + 500 * i)
   spots.max_by(x => taken.map(it => (it - x).abs()).min() else panic("a layout has pieces"))
     else panic("there are spots")
