@@ -125,3 +125,19 @@ test "only the workshop's pieces can be moved" {
   tab.press("right")
   expect tab.count(css(".grip")) == 0 and postman(tab) == "translate(16750 0) scale(10)"
 }
+
+test "a person and a bed are drawn and marked at any height, with a balcony and a house" {
+  tab = open_workshop()
+  tab.set_frame_rate(10)
+  expect tab.count(css(".inventor .arm")) == 1
+  for piece in ["Inventor", "Bed 1"] {
+    tab.focus(piece)
+    tab.press("up")
+    press_times(tab, "shift+up", 28)
+  }
+
+  open_and_wait(tab)
+  expect [".house", ".inventor .railing", ".arm"].map(it => tab.count(css(it))) == [2, 1, 0]
+  expect tab.attribute(css(".inventor"), "transform") == "translate(11400 11900) scale(10)"
+  expect tab.count(css(`.mark[transform$=" 13700)"]`)) == 2
+}

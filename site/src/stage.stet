@@ -70,7 +70,7 @@ view Residents() {
       some(true) => :dry
       some(false) => :wet
     }
-    <Pedestrian person={person} mood={mood} holds_umbrella={i < @street.spans.size}/>
+    <Pedestrian person={person} mood={mood} holds_umbrella={@street.is_at_a_handle(person)}/>
   }
 }
 

@@ -43,19 +43,26 @@ fn skyline(seed: Int, lowest: Int) -> Text {
   "{path} V0 Z"
 }
 
+// Unlike an Area, this may run off the top of the picture.
+data Opening { left: Int, right: Int, bottom: Int, top: Int }
+
+fn opening(area: Area, height: Int) -> Opening {
+  Opening { left: area.left, right: area.right, bottom: area.bottom, top: area.bottom + height }
+}
+
 // The balconies and the window boxes, each from its floor to the top of its window.
-fn upstairs(street: Street) -> List<Area> {
+fn upstairs(street: Street) -> List<Opening> {
   balconies = street.people
     .filter(it => it.area.bottom > 0)
-    .map(it => { Area { ..it.area, top: it.area.bottom + 2200 } })
+    .map(it => opening(it.area, 2200))
   boxes = street.beds
     .filter(it => it.top > soil_height)
-    .map(it => { Area { ..it, bottom: it.top, top: it.top + 1400 } })
+    .map(it => opening(it, 1400))
   (balconies + boxes).sorted_by(it => -it.top)
 }
 
 // A house that's just tall enough to have this as its top window.
-view House(area: Area) {
+view House(area: Opening) {
   live middle = (area.left + area.right) / 2
   live half = max(area.right - area.left, 1500) / 2 + 450
 

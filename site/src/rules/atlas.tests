@@ -27,6 +27,16 @@ test "every street can be copied to the workshop, just as it is" {
   }
 }
 
+test "in every street, the first people hold the umbrellas" {
+  set_time_limit(300s)
+  for number in 1..=last_street {
+    found = puzzle_at(number).street
+    expect every i, someone in found.people {
+      found.is_at_a_handle(someone) == (i < found.spans.size)
+    }
+  }
+}
+
 test "a number always gives the same street, and the next one gives another" {
   expect puzzle_at(13) == puzzle_at(13) and puzzle_at(13).street != puzzle_at(14).street
   expect after(12) == 13 and after(999) == 1

@@ -34,6 +34,13 @@ pub fn person(figure: Figure, x: Int, floor: Int = 0) -> Person {
   Person { figure, area: Area { left, right, bottom: floor, top: floor + figure.height } }
 }
 
+// Whether someone stands just to the left of an umbrella's shaft, where their arm can reach it.
+pub fn Street.is_at_a_handle(self, someone: Person) -> Bool {
+  someone.figure != :dog
+    and someone.area.bottom == 0
+    and @spans.any(span => (span.middle().x - 600 - someone.area.middle()).abs() <= 100)
+}
+
 // How high a bed's soil is above what it stands on.
 pub const soil_height = 400
 
