@@ -32,13 +32,12 @@ html, body { background: var(--night); color-scheme: dark; }
 /* The picture is as large as it can be while the whole page fits in the window. */
 .page {
   --side: 19.5rem;
-  --above-and-below: 12rem;
   box-sizing: border-box;
   display: grid;
   gap: 0.75rem;
   align-content: center;
   min-height: 100dvh;
-  max-width: max(56rem, (100dvh - var(--above-and-below)) * 1.59 + var(--side) + 3.75rem);
+  max-width: max(56rem, (100dvh - 12rem) * 1.59 + var(--side) + 3.75rem);
   margin-inline: auto;
   padding: 0.75rem 1.25rem;
   background: none;
@@ -63,14 +62,6 @@ aside {
   padding: 1.1rem;
   border-radius: 14px;
   background: var(--panel);
-}
-
-/* The workshop has a row of tools under the picture. */
-.page.building { --above-and-below: 16rem; }
-
-@media (min-width: 56.01rem) {
-  .building main { grid-template-rows: auto auto 1fr; }
-  .building aside { grid-row-end: span 3; }
 }
 
 h2 { font-family: var(--font-heading); font-size: 1.5rem; line-height: 1.15; }

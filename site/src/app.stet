@@ -15,7 +15,7 @@ import ./unfoldings { Budget, Steps }
 import ./workshop { Settings, WorkshopButtons }
 
 view Page() {
-  <div class="page dark" class.building={game.plan is not none} on.keydown={help.press(event)}>
+  <div class="page dark" on.keydown={help.press(event)}>
     <header>
       <h1>"Umbrellas " <em>"All the Way Down"</em></h1>
       <WorkshopButtons/>

@@ -10,7 +10,7 @@ import ./rules/canopy { Design, Unfoldings }
 import ./rules/challenge { Name, Plan, longest_name }
 import ./rules/frame { Frame }
 import ./rules/geometry { Point, street_width }
-import ./rules/layout { Kind, Layout }
+import ./rules/layout { Kind, Layout, Piece }
 import ./rules/place { Place, Work }
 import ./rules/puzzle
 import ./rules/rain { Wind }
@@ -150,6 +150,12 @@ pub fn select(bend: Int) { @chosen = :corner(bend) }
 
 pub fn choose(grip: Grip) { @chosen = :piece(grip) }
 
+// Chooses a grip, and takes the focus there.
+pub fn pick(grip: Grip) {
+  choose(grip)
+  Window.focus("piece-{grip.piece}-{grip.part.name}")
+}
+
 pub fn put_down_piece() {
   if @chosen_grip is not none and @drag is none { @chosen = none }
 }
@@ -178,10 +184,8 @@ fn start_drag(bend: Int, event: PointerEvent, before: Work) {
 pub fn grab_piece(grip: Grip, event: PointerEvent) {
   if not can_grab(event) { return }
   hold(:piece(grip), arranging.position_in(plan().layout, grip), event, game.work)
-  focus_on(grip)
+  pick(grip)
 }
-
-pub fn focus_on(grip: Grip) { Window.focus("piece-{grip.piece}-{grip.part.name}") }
 
 fn hold(handle: Handle, start: Point, event: PointerEvent, before: Work) {
   pressed = (event.client_x, event.client_y)
@@ -273,6 +277,23 @@ pub fn rename(typed: Str) {
 }
 
 pub fn set_wind(wind: Wind) { change_to(with_layout(plan().layout.with_wind(wind))) }
+
+pub fn add_piece(piece: Piece) {
+  more = arranging.with_piece(plan().layout, piece) else return
+  change_to(with_layout(more))
+  pick(Grip { piece: more.pieces.size - 1 })
+}
+
+pub fn remove_piece() {
+  grip = @chosen_grip else return
+  if arranging.without(plan().layout, grip.piece) is some(fewer) {
+    change_to(with_layout(fewer))
+  } else if grip.piece == 0 {
+    toasts.show("The first umbrella has the handles, so it stays.")
+  } else {
+    toasts.show("A street needs at least one person.")
+  }
+}
 
 pub fn step_back() {
   // A drag that this ends is undone at once, so there's nothing to say about it.

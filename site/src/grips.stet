@@ -19,6 +19,7 @@ pub fn steer(event: KeyEvent) {
     "ArrowRight" => editor.nudge_piece(distance, 0)
     "ArrowUp" => editor.nudge_piece(0, distance)
     "ArrowDown" => editor.nudge_piece(0, -distance)
+    "Delete" | "Backspace" => editor.remove_piece()
     else => return
   }
 

@@ -1,6 +1,6 @@
 // Steps and questions that the page's tests share.
 import json { Json }
-import test_tabs { BrowserTab, css, open_tab, wait }
+import test_tabs { BrowserTab, css, open_tab, role, wait }
 import ./rules/geometry { Point }
 
 // The points of a path that's made of straight lines.
@@ -82,6 +82,16 @@ pub fn whereabouts(tab: BrowserTab) -> Text { tab.texts(css(".whereabouts")).joi
 
 pub fn press_times(tab: BrowserTab, key: Str, times: Int) {
   for _ in 0..times { tab.press(key) }
+}
+
+pub fn add_piece(tab: BrowserTab, noun: Str) {
+  tab.click("Add a piece")
+  tab.click(role(:menuitem, noun))
+}
+
+pub fn remove_piece(tab: BrowserTab, name: Str) {
+  tab.focus(role(:button, name))
+  tab.click("Remove piece")
 }
 
 pub data Saved { street: Int, drafts: Map<Int, Text>, wins: Map<Int, Text> = Map() }

@@ -54,7 +54,11 @@ pub view Report() {
         {wording.refusal(game.design, game.umbrellas)}
       } else if trial.is_won {
         <strong>"Not a drop out of place! "</strong>
-        "Everyone is dry, and the tulips have had their drink."
+        if game.street.beds.is_empty() {
+          "Everyone is dry."
+        } else {
+          "Everyone is dry, and the tulips have had their drink."
+        }
       } else if trial.outcome is some(outcome) {
         <strong>"Not quite. "</strong>
         "{wording.complaints(outcome, game.street)} Move a corner, and try again."

@@ -63,7 +63,7 @@ fn meters(millimeters: Int) -> Text { "{(F64(millimeters) / 1000.0).to_fixed(2)}
 
 pub fn along_and_up(at: Point) -> Text { "{meters(at.x)} along and {meters(at.y)} up" }
 
-fn noun_for(piece: Piece) -> Text {
+pub fn noun_for(piece: Piece) -> Text {
   word = if piece is :person(figure, _, _) { figure.name } else { piece.kind().name }
   word.first_bytes(1).upper_ascii() + word[1..]
 }

@@ -5,6 +5,7 @@ import ./frame { Frame }
 import ./geometry { Point, Segment }
 import ./layout { Layout, Piece, keep_the_rules }
 import ./puzzle
+import ./street { Figure }
 
 // The ends are a bed's, or else an umbrella's tips.
 pub type Part = whole | left_end | right_end | lantern
@@ -156,15 +157,20 @@ pub fn without(layout: Layout, index: Int) -> Layout? {
 }
 
 // Where along the street a new piece is least likely to hide another. Any new piece has room there.
-pub fn emptiest_spot(layout: Layout) -> Int {
+fn emptiest_spot(layout: Layout) -> Int {
   taken = grips_of(layout).map(grip => position_in(layout, grip).x)
   spots = List.filled_by(41, i => 2000 + 500 * i)
   spots.max_by(x => taken.map(it => (it - x).abs()).min() else panic("a layout has pieces"))
     else panic("there are spots")
 }
 
-pub fn new_bed(x: Int) -> Piece { :bed(x - 1000, x + 1000, 0) }
+// One of each thing that can be added, at the emptiest spot.
+pub fn new_pieces(layout: Layout) -> List<Piece> { pieces_at(emptiest_spot(layout)) }
 
-pub fn new_lamppost(x: Int) -> Piece { :lamppost(x, 5000, 0) }
-
-pub fn new_umbrella(x: Int) -> Piece { :umbrella(puzzle.span(x - 2000, 4000, x + 2000, 4000)) }
+fn pieces_at(x: Int) -> List<Piece> {
+  Figure.all.map(figure => Piece.person(figure, x, 0)) + [
+    Piece.bed(x - 1000, x + 1000, 0),
+    Piece.lamppost(x, 5000, 0),
+    Piece.umbrella(puzzle.span(x - 2000, 4000, x + 2000, 4000)),
+  ]
+}

@@ -5,6 +5,7 @@ import ./town { town }
 
 // Street 6 has an umbrella, four people, two beds and two lampposts, in that order.
 const row = Layout.copied_from(town[5].street)
+const spare_umbrella = Piece.umbrella(segment(1000, 4000, 5000, 4000))
 const sketch = town[5].sketch.frame
 
 fn after(piece: Int, part: Part, right: Int, up: Int) -> Piece {
@@ -52,7 +53,7 @@ type Pull = Int where -30_000 <= it <= 30_000
 test "whatever is pulled, it ends where it was sent or at a limit, with both frames in reach" (
   pulls: List<(u8, u8, Pull, Pull)>,
 ) {
-  var layout = with_piece(row, new_umbrella(3000)) else panic("there's room")
+  var layout = with_piece(row, spare_umbrella) else panic("there's room")
   for (piece_pick, part_pick, x, y) in pulls {
     piece = Int(piece_pick) % layout.pieces.size
     parts = parts_of(layout.pieces[piece])
@@ -74,22 +75,21 @@ test "each kind can be added until there's the most of it, at the emptiest spot"
   expect emptiest_spot(row) == 10_000
   var layout = row
   for _ in 0..9 {
-    x = emptiest_spot(layout)
-    for piece in [new_umbrella(x), Piece.person(:dog, x, 0), new_bed(x), new_lamppost(x)] {
+    for piece in new_pieces(layout) {
       layout = with_piece(layout, piece) else layout
     }
   }
 
   expect Kind.all.map(kind => layout.pieces.count(it => it.kind() == kind)) == [3, 8, 5, 4]
   for x in [2000, 22_000] {
-    for piece in [new_umbrella(x), Piece.person(:dog, x, 0), new_bed(x), new_lamppost(x)] {
+    for piece in pieces_at(x) {
       expect with_piece(row, piece) is not none
     }
   }
 }
 
 test "everything can be removed but the first umbrella and the last person" {
-  var layout = with_piece(row, new_umbrella(3000)) else panic("there's room")
+  var layout = with_piece(row, spare_umbrella) else panic("there's room")
   for index in reverse 0..layout.pieces.size { layout = without(layout, index) else layout }
   expect layout.pieces == row.pieces[..2]
 }
