@@ -39,6 +39,7 @@ view Page() {
             match game.place {
               :numbered(number) => "Street {number}"
               :workshop(_) => "Workshop"
+              :friends(_) => "A friend's street"
             }
           </p>
           <h2>{game.scene.name}</h2>

@@ -94,6 +94,18 @@ pub fn remove_piece(tab: BrowserTab, name: Str) {
   tab.click("Remove piece")
 }
 
+// The link that was last copied, without its origin.
+pub fn copied_link(tab: BrowserTab) -> Text {
+  "/?{tab.copied()?.cut('?').1 else panic("no link was copied")}"
+}
+
+// Street 1, by the name of "Dog & Duck <b> café?".
+pub const link_a = "/?b=0_u.8000.4800.16000.4800_inventor.11400.0_duchess.7300.0_child.14300.0"
+  + "_postman.16750.0_b.1800.4400.0_b.19600.22200.0~RG9nICYgRHVjayA8Yj4gY2Fmw6k_~4_160.340_820.360~~end"
+
+// The same, with the postman 600 mm to the right.
+pub const link_b = link_a.replace("16750", "17350")
+
 pub data Saved { street: Int, drafts: Map<Int, Text>, wins: Map<Int, Text> = Map() }
 pub Saved is Json
 

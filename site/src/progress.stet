@@ -1,10 +1,11 @@
-// What the browser remembers: where the player was, their drafts, their winning umbrellas and
-// their workshop.
+// What the browser remembers: where the player was, their drafts, their winning umbrellas, their
+// workshop and their friends' streets.
 import json { Json }
 import storage
 import ./rules/atlas { StreetNumber }
 import ./rules/canopy { Design }
-import ./rules/links { plan_from, spell_plan }
+import ./rules/challenge { Challenge }
+import ./rules/links { challenge_from, key_of, plan_from, spell_challenge, spell_plan }
 import ./rules/place { Place, Work, copy_for_workshop, scene_at }
 import ./rules/puzzle { first_design }
 import ./rules/round { Win }
@@ -22,13 +23,22 @@ live saved = storage.slot("umbrellas", Progress {})
 data Bench { draft: Text = "", copied: Text = "" }
 Bench is Json
 
+// A friend's street as it first arrived, and the player's designs for it. All are spelled out.
+data Gift { challenge: Text, draft: Text = "", win: Text? = none }
+Gift is Json
+
+// They're kept by their layouts' keys, oldest first.
+data Friends { gifts: Map<Text, Gift> = Map() }
+Friends is Json
+
 // Which street the player is in. The number of a numbered one is in `Progress`.
-pub type Bookmark = numbered | workshop
+pub type Bookmark = numbered | workshop | friends(key: Text)
 Bookmark is Json
 
 // These have their own slots, since a tab that's still on an older release would drop them from
 // `Progress`.
 live bench = storage.slot("umbrellas-workshop", Bench {})
+live friends = storage.slot("umbrellas-friends", Friends {})
 live last_bookmark = storage.slot("umbrellas-bookmark", Bookmark.numbered)
 live tab_bookmark = storage.slot<Bookmark?>("umbrellas-tab", none, area: :tab, shows_notice: false)
 
@@ -46,10 +56,31 @@ pub live solved: List<StreetNumber> = @saved.value.wins.keys().filter_map(it => 
 
 pub fn last_visited() -> StreetNumber { StreetNumber.of(@saved.value.street) else 1 }
 
+fn key_for(shared: Challenge) -> Text { key_of(shared.plan.layout) }
+
+fn kept(key: Str) -> Challenge? { challenge_from(try @friends.value.gifts.get(key)?.challenge) }
+
+// Keeps a street that has arrived by a link, unless it's known. Returns it as it first arrived.
+pub fn receive(shared: Challenge) -> Challenge {
+  key = key_for(shared)
+  if kept(key) is some(first) { return first }
+  @friends.change(it => it.gifts[key] = Gift { challenge: spell_challenge(shared) })
+  shared
+}
+
+// This does nothing if the street has been forgotten.
+fn change_gift(shared: Challenge, make_change: pure fn(edit Gift)) {
+  key = key_for(shared)
+  @friends.change(it => {
+    if edit it.gifts.get(key) is some(gift) { make_change(edit gift) }
+  })
+}
+
 pub fn bookmark_for(at: Place) -> Bookmark {
   match at {
     :numbered(_) => :numbered
     :workshop(_) => :workshop
+    :friends(shared) => :friends(key_for(shared))
   }
 }
 
@@ -57,6 +88,7 @@ pub fn last_place() -> Place {
   match @tab_bookmark.value else @last_bookmark.value {
     :numbered => :numbered(last_visited())
     :workshop => @workshop.place
+    :friends(key) => if kept(key) is some(shared) { :friends(shared) } else { :numbered(last_visited()) }
   }
 }
 
@@ -66,6 +98,7 @@ pub fn draft(at: Place) -> Text {
   match at {
     :numbered(number) => @saved.value.drafts.get(number) else ""
     :workshop(_) => spell(@workshop.design)
+    :friends(shared) => @friends.value.gifts.get(key_for(shared))?.draft else ""
   }
 }
 
@@ -86,6 +119,7 @@ pub fn save_draft(work: Work) {
   match work.place {
     :numbered(number) => @saved.change(it => it.drafts[number] = spell(work.design))
     :workshop(plan) => @bench.change(it => it.draft = spell_plan(plan, work.design))
+    :friends(shared) => change_gift(shared, it => it.draft = spell(work.design))
   }
 }
 
@@ -101,5 +135,8 @@ pub fn save_win(win: Win, is_own: Bool) {
       if is_own or not it.wins.has(number) { it.wins[number] = spell(win.design) }
     })
     :workshop(_) => {}
+    :friends(shared) => change_gift(shared, it => {
+      if is_own or it.win is none { it.win = spell(win.design) }
+    })
   }
 }

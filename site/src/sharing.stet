@@ -5,8 +5,12 @@ import router
 import widgets/toasts
 import ./editor
 import ./game
+import ./progress
 import ./rules/atlas { StreetNumber }
+import ./rules/challenge { Challenge, Flaw }
+import ./rules/links { Link, link_from, spell_link }
 import ./rules/spelling { design_from, spell }
+import ./trial
 
 pub view ShareButton() {
   <button
@@ -19,11 +23,29 @@ pub view ShareButton() {
   </button>
 }
 
-action copy_link() {
+// A link's query, for the street that's shown. From the workshop it carries no linked frame, since
+// the frame there is the answer.
+fn query() -> Text {
+  match game.place {
+    :numbered(number) => "street={number}&frame={spell(game.design)}"
+    :friends(shared) => "b={spell_link(Link { challenge: shared, design: game.design })}"
+    :workshop(plan) => {
+      if not trial.is_won { fail Flaw.not_won }
+      "b={spell_link(Link { challenge: Challenge(plan, game.design) })}"
+    }
+  }
+}
+
+table excuse(flaw: Flaw) -> Str {
+  :not_won => "Win your street first."
+  :too_easy => "Too easy: the starting umbrella wins this street."
+}
+
+pub action copy_link() {
   skip if running
 
-  number = game.number else return
-  link = "{window.location.origin}/?street={number}&frame={spell(game.design)}"
+  asked = query() catch flaw { return toasts.show(excuse(flaw)) }
+  link = "{window.location.origin}/?{asked}"
   if await Clipboard.write(link) {
     toasts.show("The link is copied.", kind: :success)
   } else {
@@ -48,4 +70,15 @@ fn show_shared(street: Str, spelled: Str) -> Bool {
   editor.visit(:numbered(number))
   editor.borrow(design)
   true
+}
+
+task follow_built_link {
+  spelled = router.query("b") else return
+  router.replace("/")
+  link = link_from(spelled) else {
+    return toasts.show("That link doesn't hold a street that can be played.", kind: :error)
+  }
+
+  editor.visit(:friends(progress.receive(link.challenge)))
+  if link.design is some(design) { editor.borrow(design) }
 }

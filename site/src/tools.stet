@@ -62,7 +62,8 @@ view Hint(sketch: Design) {
   <div class="hint">
     if editor.shows_sketch {
       <p>
-        "The inventor's sketch has {sketch.frame.bends().size.with_noun("corner", "corners")}, "
+        if game.number is none { "The maker's " } else { "The inventor's " }
+        "sketch has {sketch.frame.bends().size.with_noun("corner", "corners")}, "
         "and unfolds {sketch.unfoldings} times."
       </p>
     }

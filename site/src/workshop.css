@@ -1,5 +1,7 @@
 .workshop-buttons { display: flex; gap: 0.25rem; }
 
+.share { background: var(--line); }
+
 /* Where the header has no room for these, they get a row of their own. */
 @container (max-width: 56rem) {
   .workshop-buttons { order: 1; flex-basis: 100%; justify-content: end; }

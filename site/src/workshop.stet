@@ -6,6 +6,7 @@ import ./game
 import ./progress
 import ./rules/challenge { Plan }
 import ./rules/place { copy_for_workshop }
+import ./sharing
 
 pub view WorkshopButtons() {
   <div class="workshop-buttons">
@@ -15,6 +16,10 @@ pub view WorkshopButtons() {
       </button>
       <button class="ghost" on.click={copy_street()}>
         <Icon name={icons.copy_plus}/>"Copy to the workshop"
+      </button>
+    } else {
+      <button class="share" on.click={sharing.copy_link()}>
+        <Icon name={icons.link}/>"Share this street"
       </button>
     }
   </div>

@@ -1,11 +1,11 @@
 // Where the player can be, and what's shown there.
 import ./atlas { StreetNumber, puzzle_at }
 import ./canopy { Design }
-import ./challenge { Name, Plan }
+import ./challenge { Challenge, Name, Plan }
 import ./layout { Layout }
 import ./street { Street }
 
-pub type Place = numbered(StreetNumber) | workshop(Plan)
+pub type Place = numbered(StreetNumber) | workshop(Plan) | friends(Challenge)
 
 // A design, with the place that it's for. In the workshop, the player changes both.
 pub data Work { place: Place, design: Design }
@@ -16,6 +16,9 @@ pub data Scene { name: Text, story: Text = "", street: Street, sketch: Design? =
 pub fn scene_at(place: Place) -> Scene {
   claim if place is :numbered(number) { result.street == puzzle_at(number).street }
   claim if place is :workshop(plan) { result.street == plan.layout.street() }
+  claim if place is :friends(shared) {
+    result.street == shared.plan.layout.street() and result.sketch == shared.hint
+  }
 
   match place {
     :numbered(number) => {
@@ -23,6 +26,12 @@ pub fn scene_at(place: Place) -> Scene {
       Scene { name: found.name, story: found.story, street: found.street, sketch: found.sketch }
     }
     :workshop(plan) => Scene { name: plan.name, street: plan.layout.street() }
+    :friends(shared) => Scene {
+      name: shared.plan.name,
+      story: "Someone built this street, and won it before they sent it to you.",
+      street: shared.plan.layout.street(),
+      sketch: shared.hint,
+    }
   }
 }
 

@@ -1,0 +1,182 @@
+// Sharing a street from the workshop, and playing one that a friend has sent.
+import test_tabs { BrowserTab, css, open_tab, wait }
+import ./page_helpers {
+  add_piece, copied_link, corners, draft_notice, goals, heading, link_a, link_b, notices,
+  open_and_wait, open_workshop, points_of, press_times, read_saved, remove_piece, rename,
+  segment_count, set_wind, status, whereabouts, widen,
+}
+import ./rules/helpers { at }
+
+with test_tabs
+
+const name = "Dog & Duck <b> café?"
+const starting_corners = [at(10_160, 6640), at(13_840, 6640)]
+const makers_corners = [at(9280, 7520), at(14_560, 7680)]
+
+// Presses Share, and returns what the page says. It copies a link only if it says that it has.
+fn share(tab: BrowserTab) -> Text {
+  tab.set_clipboard("nothing")
+  tab.click("Share this street")
+  said = notices(tab).join("|")
+  expect (tab.copied() != "nothing") == (said == "The link is copied.")
+  wait(6s)
+  said
+}
+
+fn win_and_name() -> BrowserTab {
+  tab = open_workshop()
+  tab.set_frame_rate(5)
+  open_and_wait(tab)
+  rename(tab, name)
+  tab
+}
+
+test "a street is shared once it's won, and nothing else changes" {
+  tab = open_tab("/")
+  tab.click("Build a street")
+  expect share(tab) == "Win your street first."
+  tab.visit("/?street=1&frame=4_160.340_820.360")
+  tab.click("Copy to the workshop")
+  expect share(tab) == "Win your street first."
+  tab.click("Open the umbrella")
+  expect share(tab) == "Win your street first."
+  rename(tab, name)
+  expect goals(tab) == ["4 of 4", "2 of 2"]
+  expect share(tab) == "The link is copied." and copied_link(tab) == link_a
+  tab.click("Next street")
+  expect tab.is_visible("0 solved") and corners(tab) == starting_corners
+}
+
+test "a change takes the verdict, and the street has to be won again" {
+  tab = win_and_name()
+  tab.focus("Postman")
+  expect whereabouts(tab) == "16.75 m along and 0.00 m up"
+  tab.press("right")
+  expect goals(tab) == ["? of 4", "? of 2"] and share(tab) == "Win your street first."
+  press_times(tab, "right", 6)
+  open_and_wait(tab)
+  expect whereabouts(tab).starts_with("17.45 m")
+    and status(tab).contains("The rain got to the postman.")
+  expect share(tab) == "Win your street first."
+  tab.click("Undo")
+  open_and_wait(tab)
+  expect whereabouts(tab).starts_with("17.35 m")
+  expect share(tab) == "The link is copied." and copied_link(tab) == link_b
+
+  set_wind(tab, "3, right")
+  open_and_wait(tab)
+  expect goals(tab) == ["3 of 4", "1 of 2"]
+  expect status(tab)
+    .contains("The rain got to the duchess. The canopy kept rain from 1 flower bed.")
+  tab.reload()
+  expect heading(tab) == ["Workshop", name] and tab.value("Wind") == "3"
+  expect tab.attribute(css(".postman"), "transform") == "translate(17350 0) scale(10)"
+  expect corners(tab) == makers_corners
+  tab.click("Previous street")
+  expect heading(tab) == ["Street 1", "First Drops"] and tab.count(css(".vane")) == 0
+  expect tab.attribute(css(".postman"), "transform") == "translate(16750 0) scale(10)"
+}
+
+test "a street that the starting frame wins is too easy to share" {
+  tab = win_and_name()
+  for someone in ["Duchess", "Postman"] { remove_piece(tab, someone) }
+  expect share(tab) == "Win your street first."
+  open_and_wait(tab)
+  expect goals(tab) == ["2 of 2", "2 of 2"]
+  expect share(tab) == "Too easy: the starting umbrella wins this street."
+}
+
+test "another umbrella can take a street over the limit, and then it can't be shared" {
+  tab = open_tab("/?street=10&frame=3_100.200_440.90_440.480_600.80_920.200")
+  tab.set_frame_rate(5)
+  tab.click("Copy to the workshop")
+  open_and_wait(tab)
+  add_piece(tab, "Umbrella")
+  expect status(tab)
+    .starts_with("It won't open. That would make 2,592 segments, and the limit is 1,500.")
+  expect share(tab) == "Win your street first."
+  tab.click("Undo")
+  expect segment_count(tab) == "1,296 of 1,500 segments" and share(tab) == "Win your street first."
+  open_and_wait(tab)
+  expect share(tab) == "The link is copied."
+}
+
+test "a friend plays from the starting frame, with the maker's as the hint" {
+  tab = open_tab("/?street=2&frame=3_500.300")
+  tab.visit(link_a)
+  expect heading(tab) == ["A friend's street", name] and tab.address() == "/"
+  expect corners(tab) == starting_corners and tab.count(css(".grip, .piece-tools, input")) == 0
+  open_and_wait(tab)
+  expect status(tab).contains("The rain got to the duchess and the postman.")
+  tab.click("Hint")
+  expect tab.is_visible("The maker's sketch has 2 corners, and unfolds 4 times.")
+  expect points_of(tab, ".sketch path")[1..3] == makers_corners
+
+  widen(tab, 2)
+  drawn = corners(tab)
+  tab.reload()
+  expect heading(tab)[1] == name and corners(tab) == drawn
+  open_and_wait(tab)
+  tab.click(each("On to the next street", "Previous street", "Next street"))
+  expect heading(tab)[0] == "Street 2" and tab.is_visible("0 solved")
+  expect read_saved(tab).drafts.is_empty()
+}
+
+test "the link button passes a friend's street on, with a linked frame" {
+  tab = open_tab(link_a)
+  tab.click("Add corner")
+  tab.click("Copy a link to this umbrella")
+  friend = open_tab(link_a, browser: "friend")
+  friend.press_in("Corner 1", "up")
+  own = corners(friend)
+  friend.visit(copied_link(tab))
+  expect heading(friend)[1] == name and corners(friend) == corners(tab)
+  if each(true, false) {
+    friend.reload()
+    expect corners(friend) == own
+  } else {
+    friend.click("Unfold 3 times")
+    expect notices(friend) == [draft_notice]
+  }
+}
+
+test "the same wind and pieces open as they were left, with their first name and hint" {
+  tab = open_tab(link_a)
+  tab.click("Add corner")
+  tab.visit(
+    link_a
+      .replace("RG9nICYgRHVjayA8Yj4gY2Fmw6k_", "SGk")
+      .replace("4_160.340_820.360", "3_130.380_870.380")
+      .replace("_duchess.7300.0_child.14300.0", "_child.14300.0_duchess.7300.0")
+  )
+  tab.click("Hint")
+  expect notices(tab) == [] and heading(tab)[1] == name and corners(tab).size == 3
+  expect points_of(tab, ".sketch path")[1..3] == makers_corners
+}
+
+test "a friend's street can be copied to the workshop, and isn't changed by what's done there" {
+  tab = open_tab(link_a)
+  tab.click("Copy to the workshop")
+  remove_piece(tab, "Child")
+  tab.click("Add corner")
+  expect heading(tab) == ["Workshop", name] and tab.count(css(".person")) == 3
+  tab.visit(link_a)
+  expect tab.count(css(".person")) == 4 and corners(tab) == starting_corners
+}
+
+test "a link that's cut short, or that the workshop couldn't have shared, changes nothing" {
+  tab = open_tab("/")
+  tab.click("Next street")
+  saved = tab.stored_keys(:local).map(key => tab.stored(:local, key))
+  dogs = [9, 10, 11, 12, 13].map(x => "_dog.{x}000.0").join("")
+  for link in [1, 2, 10, link_a.size - 3].map(cut => link_a[..link_a.size - cut].text()) + [
+    link_a.replace("b=0_", "b=3_"),
+    link_a.replace("_b.1800", "{dogs}_b.1800"),
+    link_a.replace("16750", "9223372036854775807"),
+  ] {
+    tab.visit(link)
+    expect notices(tab) == ["That link doesn't hold a street that can be played."]
+    expect heading(tab)[0] == "Street 2" and tab.address() == "/"
+    expect tab.stored_keys(:local).map(key => tab.stored(:local, key)) == saved
+  }
+}
