@@ -45,7 +45,7 @@ html, body { background: var(--night); color-scheme: dark; }
 }
 
 .page > header { display: flex; flex-wrap: wrap; align-items: center; gap: 0.25rem; container-type: inline-size; }
-h1 { margin: 0 auto 0 0; font-size: 1.7rem; line-height: 1.1; }
+h1 { flex: 1 1 0; min-width: 0; margin: 0; font-size: 1.7rem; line-height: 1.1; }
 h1 em { color: var(--gold); font-weight: 400; }
 .street-buttons { display: flex; }
 
@@ -79,7 +79,7 @@ aside h2 { margin: 0.1rem 0 0.35rem; white-space: pre-wrap; overflow-wrap: anywh
 /* In their usual corner, the toasts would cover the main button. */
 .toasts { --toasts-inset: auto auto 1rem 1rem; }
 
-dialog { color: var(--cream); }
+dialog { color: var(--cream); overflow-wrap: anywhere; }
 dialog ul { display: grid; gap: 0.35rem; padding-left: 1.1rem; }
 dialog li strong { color: var(--gold); }
 

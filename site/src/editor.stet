@@ -133,6 +133,13 @@ task follow_other_tabs {
   }
 }
 
+// It may have been forgotten in another tab. Nothing that's done in it could be saved.
+task leave_forgotten_street {
+  run while game.bookmark is :friends(key) and not progress.friends_keys.has(key)
+
+  visit(:numbered(progress.last_visited()))
+}
+
 pub fn open_umbrella() {
   let_go()
   game.open_umbrella()

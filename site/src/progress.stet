@@ -58,7 +58,10 @@ pub fn last_visited() -> StreetNumber { StreetNumber.of(@saved.value.street) els
 
 fn key_for(shared: Challenge) -> Text { key_of(shared.plan.layout) }
 
-fn kept(key: Str) -> Challenge? { challenge_from(try @friends.value.gifts.get(key)?.challenge) }
+// The newest is first.
+pub live friends_keys = @friends.value.gifts.keys().reversed()
+
+pub fn kept(key: Str) -> Challenge? { challenge_from(try @friends.value.gifts.get(key)?.challenge) }
 
 // Keeps a street that has arrived by a link, unless it's known. Returns it as it first arrived.
 pub fn receive(shared: Challenge) -> Challenge {
@@ -67,6 +70,8 @@ pub fn receive(shared: Challenge) -> Challenge {
   @friends.change(it => it.gifts[key] = Gift { challenge: spell_challenge(shared) })
   shared
 }
+
+pub fn forget(key: Str) { @friends.change(it => it.gifts.retain((other, _) => other != key)) }
 
 // This does nothing if the street has been forgotten.
 fn change_gift(shared: Challenge, make_change: pure fn(edit Gift)) {
@@ -104,6 +109,10 @@ pub fn draft(at: Place) -> Text {
 
 pub fn winner(number: StreetNumber, street: Street) -> Design? {
   design_from(try @saved.value.wins.get(number), street)
+}
+
+pub fn friends_winner(key: Str, street: Street) -> Design? {
+  design_from(try @friends.value.gifts.get(key)?.win, street)
 }
 
 // The street that's left counts too, since another tab may have gone elsewhere in the meantime.

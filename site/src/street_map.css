@@ -19,3 +19,8 @@ header { display: flex; align-items: center; justify-content: space-between; }
 .street[aria-current="true"] { border-color: var(--gold); }
 .street b { color: var(--gold); }
 .picture { --miniature-height: 4.5rem; display: grid; place-items: center; height: 4.5rem; color: #575e9f; font-size: 1.8rem; }
+
+h3 { color: var(--gold); font-size: 0.75rem; letter-spacing: 0.12em; text-transform: uppercase; }
+.none { color: var(--dim); }
+.friends { display: grid; grid-template-rows: 1fr auto; gap: 0.2rem; }
+.friends .street { white-space: pre-wrap; overflow-wrap: anywhere; }

@@ -6,6 +6,9 @@ import ./game
 import ./layers { picture_of }
 import ./progress
 import ./rules/atlas { StreetNumber }
+import ./rules/canopy { Design }
+import ./rules/challenge { Challenge }
+import ./rules/street { Street }
 import ./rules/town { town }
 import ./unfoldings { Miniature }
 
@@ -31,6 +34,26 @@ pub view StreetMap() {
           <Icon name={icons.x}/>
         </button>
       </header>
+      <h3>"Friends' streets"</h3>
+      if progress.friends_keys.is_empty() {
+        <p class="none">"Follow a link to a street that a friend has built, and it's kept here."</p>
+      } else {
+        <div class="cards">
+          for key in progress.friends_keys {
+            if progress.kept(key) is some(shared) {
+              <FriendsCard
+                layout_key={key}
+                shared={shared}
+                on.choose={
+                  @is_open = false
+                  if game.bookmark != :friends(key) { editor.visit(:friends(shared)) }
+                }
+              />
+            }
+          }
+        </div>
+      }
+      <h3>"Numbered streets"</h3>
       <div class="cards">
         for number in listed_streets() {
           <Card
@@ -56,14 +79,51 @@ view Card(number: StreetNumber, on.choose) {
     aria-current={if number == game.number { "true" } else { "false" }}
     on.click={on.choose()}
   >
-    <span class="picture">
-      if @winner is some(winner) {
-        layers = picture_of(winner, @puzzle.street.spans)
-        <Miniature layers={layers} fitting={layers}/>
-      } else {
-        <Icon name={icons.cloud_rain}/>
-      }
-    </span>
+    <Picture winner={@winner} street={@puzzle.street}/>
     <span><b>"{number} "</b>{@puzzle.name}</span>
   </button>
+}
+
+view FriendsCard(layout_key: Str, shared: Challenge, on.choose) {
+  live name = shared.plan.name
+  live built = shared.plan.layout.street()
+  live winner = progress.friends_winner(layout_key, @built)
+
+  <div class="friends">
+    <button
+      class="plain street"
+      aria-label="{@name}{if @winner is none { "" } else { ", won" }}"
+      aria-current={if game.bookmark == :friends(layout_key) { "true" } else { "false" }}
+      on.click={on.choose()}
+    >
+      <Picture winner={@winner} street={@built}/>
+      <span>{@name}</span>
+    </button>
+    <button class="ghost small" aria-label="Forget {@name}" on.click={forget(layout_key, @name)}>
+      "Forget"
+    </button>
+  </div>
+}
+
+action forget(key: Text, name: Text) {
+  skip if running
+
+  is_sure = await dialog.confirm(
+    "Forget “{name}”?",
+    detail: "Your draft and your winning umbrella for it will be lost.",
+    accept: "Forget it",
+    is_destructive: true,
+  )
+  if is_sure { progress.forget(key) }
+}
+
+view Picture(winner: Design?, street: Street) {
+  <span class="picture">
+    if winner is some(design) {
+      layers = picture_of(design, street.spans)
+      <Miniature layers={layers} fitting={layers}/>
+    } else {
+      <Icon name={icons.cloud_rain}/>
+    }
+  </span>
 }
