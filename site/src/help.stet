@@ -13,7 +13,7 @@ const commands: List<Command<Action>> = [
   Command { id: :step_back, label: "Undo", keys: "mod+z" },
   Command { id: :step_forward, label: "Redo", keys: "mod+shift+z" },
   Command { id: :sketch, label: "Show or hide the hint", keys: "h" },
-  Command { id: :cancel_drag, label: "Put back a corner that's being dragged", keys: "escape" },
+  Command { id: :cancel_drag, label: "Put back what's being dragged", keys: "escape" },
   Command { id: :help, label: "How to play", keys: "?" },
 ]
 
@@ -62,8 +62,36 @@ pub view Help() {
         "Drag a corner, or Tab to it and use the arrow keys, with Shift for bigger steps. "
         "Delete removes it."
       </p>
+      <p>"A badge in the sky shows the wind's strength, and the way that it blows the rain."</p>
       <shortcuts.Sheet commands={commands}/>
+      <Building/>
       <footer><button class="primary" on.click={@is_open = false}>"Got it"</button></footer>
     </dialog.Dialog>
   }
+}
+
+view Building() {
+  <h3>"Build a street for a friend"</h3>
+  <ul>
+    <li>
+      <strong>"Build a street "</strong>"opens your workshop, and "
+      <strong>"Copy to the workshop "</strong>"brings in the street that you're on. "
+      "Give it a name and a wind, and add people, beds, lampposts and umbrellas."
+    </li>
+    <li>
+      <strong>"Drag any piece, "</strong>
+      "or a bed's end, a lantern or an umbrella's tip. Raise someone for a balcony, or a bed for a "
+      "window box. You can also Tab to a piece, or choose it under the picture. Then each arrow "
+      "moves it 0.1 m, or 0.5 m with Shift, and Delete removes it."
+    </li>
+    <li>
+      <strong>"Share this street "</strong>
+      "copies a link, once you've won it and if the starting umbrella doesn't. Your frame is your "
+      "friend's hint."
+    </li>
+    <li>
+      <strong>"Friends' streets "</strong>
+      "are kept on the map until you forget them. They don't count as solved."
+    </li>
+  </ul>
 }

@@ -14,6 +14,14 @@ test "the instructions open by button or by key, and close again" {
   expect tab.count(role(:dialog)) == 1
 }
 
+test "the instructions explain the workshop, sharing and friends' streets" {
+  tab = open_tab("/")
+  tab.click("How to play")
+  for words in ["Copy to the workshop", "0.1 m", "Share this street", "Friends' streets"] {
+    expect tab.has_text(role(:dialog), words)
+  }
+}
+
 test "the keys add a corner, undo, redo and open the umbrella" {
   tab = open_tab("/")
   tab.press("a")
