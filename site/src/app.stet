@@ -71,11 +71,7 @@ view StreetButtons() {
       <Icon name={icons.chevron_left}/>
     </button>
     <StreetMap/>
-    <button
-      class="ghost icon"
-      aria-label="Next street"
-      on.click={editor.visit_next()}
-    >
+    <button class="ghost icon" aria-label="Next street" on.click={editor.visit_next()}>
       <Icon name={icons.chevron_right}/>
     </button>
   </div>

@@ -1,4 +1,5 @@
-// What the player does to the design, and to the workshop's street. Each change is one step for Undo, and so is a whole drag.
+// What the player does to the design, and to the workshop's street. Each change is one step for
+// Undo, and so is a whole drag.
 import extra/undo
 import widgets/toasts
 import ./game
@@ -17,7 +18,8 @@ import ./rules/rain { Wind }
 
 type Handle = corner(bend: Int) | piece(Grip)
 
-// `pressed` is where the pointer went down, in the window, and `start` is where the handle was then.
+// `pressed` is where the pointer went down, in the window, and `start` is where the handle was
+// then.
 data Drag { pointer: Int, handle: Handle, pressed: (F64, F64), start: Point, before: Work }
 
 // What Undo brings back. The two differ where a linked design was shown in front of the draft.
@@ -53,7 +55,9 @@ fn with_design(design: Design) -> Work { Work { ..game.work, design } }
 fn with_frame(shape: Frame) -> Work { with_design(Design { ..game.design, frame: shape }) }
 
 // Only the workshop has the controls that lead here.
-fn plan() -> Plan { game.plan else panic("only the workshop's street can be changed") }
+fn plan() -> Plan {
+  game.plan else panic("only the workshop's street can be changed")
+}
 
 fn with_plan(changed: Plan) -> Work { Work { ..game.work, place: :workshop(changed) } }
 
@@ -102,7 +106,9 @@ pub fn visit(destination: Place) {
 }
 
 // From a street that has no number, the next two both lead back to the last one that had.
-pub fn visit_next() { visit(:numbered(game.number.map(atlas.after) else progress.last_visited())) }
+pub fn visit_next() {
+  visit(:numbered(game.number.map(atlas.after) else progress.last_visited()))
+}
 
 pub fn visit_previous() {
   visit(:numbered(game.number.map(it => it - 1) else progress.last_visited()))
@@ -215,7 +221,12 @@ pub fn follow(event: PointerEvent) {
       show(with_frame(bending.moved(game.design.frame, bend, held.start.plus(pulled), @span)))
     :piece(grip) => {
       :workshop(before) = held.before.place else panic("only the workshop has pieces")
-      by = if held.start.y == 0 and pulled.y < least_lift { Point { ..pulled, y: 0 } } else { pulled }
+      by = if held.start.y == 0 and pulled.y < least_lift {
+        Point { ..pulled, y: 0 }
+      } else {
+        pulled
+      }
+
       work = with_layout(arranging.moved(before.layout, grip, by, game.design.frame))
       if work != game.work { show(work) }
     }
@@ -271,14 +282,15 @@ pub fn remove_corner() {
   }
 }
 
-pub fn set_unfoldings(unfoldings: Unfoldings) { change_to(with_design(Design { ..game.design, unfoldings })) }
+pub fn set_unfoldings(unfoldings: Unfoldings) {
+  change_to(with_design(Design { ..game.design, unfoldings }))
+}
 
 pub fn start_over() { change_to(with_design(puzzle.first_design)) }
 
 pub fn rename(typed: Str) {
-  name = Name.of(typed) else {
-    return toasts.show("A name needs 1 to {longest_name} characters.", kind: :error)
-  }
+  name = Name.of(typed)
+    else return toasts.show("A name needs 1 to {longest_name} characters.", kind: :error)
 
   change_to(with_plan(Plan { ..plan(), name }))
 }

@@ -71,7 +71,9 @@ pub fn receive(shared: Challenge) -> Challenge {
   shared
 }
 
-pub fn forget(key: Str) { @friends.change(it => it.gifts.retain((other, _) => other != key)) }
+pub fn forget(key: Str) {
+  @friends.change(it => it.gifts.retain((other, _) => other != key))
+}
 
 // This does nothing if the street has been forgotten.
 fn change_gift(shared: Challenge, make_change: pure fn(edit Gift)) {
@@ -93,7 +95,11 @@ pub fn last_place() -> Place {
   match @tab_bookmark.value else @last_bookmark.value {
     :numbered => :numbered(last_visited())
     :workshop => @workshop.place
-    :friends(key) => if kept(key) is some(shared) { :friends(shared) } else { :numbered(last_visited()) }
+    :friends(key) => if kept(key) is some(shared) {
+      :friends(shared)
+    } else {
+      :numbered(last_visited())
+    }
   }
 }
 

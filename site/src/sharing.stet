@@ -37,7 +37,7 @@ fn query() -> Text {
 }
 
 table excuse(flaw: Flaw) -> Str {
-  :not_won => "Win your street first."
+  :not_won  => "Win your street first."
   :too_easy => "Too easy: the starting umbrella wins this street."
 }
 
@@ -75,9 +75,8 @@ fn show_shared(street: Str, spelled: Str) -> Bool {
 task follow_built_link {
   spelled = router.query("b") else return
   router.replace("/")
-  link = link_from(spelled) else {
-    return toasts.show("That link doesn't hold a street that can be played.", kind: :error)
-  }
+  link = link_from(spelled)
+    else return toasts.show("That link doesn't hold a street that can be played.", kind: :error)
 
   editor.visit(:friends(progress.receive(link.challenge)))
   if link.design is some(design) { editor.borrow(design) }

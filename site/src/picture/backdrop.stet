@@ -52,12 +52,8 @@ fn opening(area: Area, height: Int) -> Opening {
 
 // The balconies and the window boxes, each from its floor to the top of its window.
 fn upstairs(street: Street) -> List<Opening> {
-  balconies = street.people
-    .filter(it => it.area.bottom > 0)
-    .map(it => opening(it.area, 2200))
-  boxes = street.beds
-    .filter(it => it.top > soil_height)
-    .map(it => opening(it, 1400))
+  balconies = street.people.filter(it => it.area.bottom > 0).map(it => opening(it.area, 2200))
+  boxes = street.beds.filter(it => it.top > soil_height).map(it => opening(it, 1400))
   (balconies + boxes).sorted_by(it => -it.top)
 }
 

@@ -75,16 +75,12 @@ test "each kind can be added until there's the most of it, at the emptiest spot"
   expect emptiest_spot(row) == 10_000
   var layout = row
   for _ in 0..9 {
-    for piece in new_pieces(layout) {
-      layout = with_piece(layout, piece) else layout
-    }
+    for piece in new_pieces(layout) { layout = with_piece(layout, piece) else layout }
   }
 
   expect Kind.all.map(kind => layout.pieces.count(it => it.kind() == kind)) == [3, 8, 5, 4]
   for x in [2000, 22_000] {
-    for piece in pieces_at(x) {
-      expect with_piece(row, piece) is not none
-    }
+    for piece in pieces_at(x) { expect with_piece(row, piece) is not none }
   }
 }
 

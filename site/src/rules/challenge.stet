@@ -1,15 +1,16 @@
 // A street that someone has built, and what it takes to share it.
+import unicode
 import ./canopy { Design }
 import ./layout { Layout }
 import ./puzzle { first_design, solves }
-import unicode
 
 pub const longest_name = 30
 
 // The workshop's field has one line, so no name that it gives has a line break.
-pub type Name = Text where it.char_count() <= longest_name
-  and not unicode.trim(it).is_empty()
-  and not (it.has('\n') or it.has('\r'))
+pub type Name = Text
+  where it.char_count() <= longest_name
+    and not unicode.trim(it).is_empty()
+    and not (it.has('\n') or it.has('\r'))
 
 pub data Plan { name: Name, layout: Layout }
 

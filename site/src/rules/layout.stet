@@ -110,6 +110,14 @@ pub fn Layout.has_in_reach(self, shape: Frame) -> Bool {
 
 // What's drawn and judged.
 pub fn Layout.street(self) -> Street {
+  claim result.wind == @wind
+  claim result.spans
+    == @pieces.filter_map(it => if it is :umbrella(span) { some(span) } else { none })
+  claim result.people.size == @pieces.count(it => it is :person(_, _, _))
+  claim result.beds.size == @pieces.count(it => it is :bed(_, _, _))
+  claim result.lamps.size == @pieces.count(it => it is :lamppost(_, _, _))
+  claim never panics
+
   var built = Street { wind: @wind, spans: [] }
   for piece in @pieces {
     match piece {

@@ -37,6 +37,12 @@ pub fn scene_at(place: Place) -> Scene {
 
 // A new name doesn't make the workshop's street another street.
 pub fn are_one_street(a: Place, b: Place) -> Bool {
+  claim result
+    == (a == b
+      or (a is :workshop(one)
+        and b is :workshop(other)
+        and b == :workshop(Plan { ..one, name: other.name })))
+
   if a is :workshop(one) and b is :workshop(other) { one.layout == other.layout } else { a == b }
 }
 

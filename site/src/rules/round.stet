@@ -101,8 +101,7 @@ pub fn Round.finish(edit self) {
 pub fn Round.outcome(self) -> Verdict? {
   claim (result is not none) == (@phase == :judged)
   claim if result is not none {
-    @opened is some(attempt)
-      and result == forecast(attempt.design, scene_at(attempt.place).street)
+    was_opened(@opened, @place, @design) and result == forecast(@design, scene_at(@place).street)
   }
 
   if @phase == :judged { @forecast } else { none }
