@@ -40,9 +40,11 @@ test "a street is shared once it's won, and nothing else changes" {
   expect share(tab) == "Win your street first."
   tab.click("Open the umbrella")
   expect share(tab) == "Win your street first."
-  rename(tab, name)
-  expect goals(tab) == ["4 of 4", "2 of 2"]
+
+  // The name counts without Enter.
+  tab.type("Name", name)
   expect share(tab) == "The link is copied." and copied_link(tab) == link_a
+  expect goals(tab) == ["4 of 4", "2 of 2"]
   tab.click("Next street")
   expect tab.is_visible("0 solved") and corners(tab) == starting_corners
 }
@@ -179,4 +181,23 @@ test "a link that's cut short, or that the workshop couldn't have shared, change
     expect heading(tab)[0] == "Street 2" and tab.address() == "/"
     expect tab.stored_keys(:local).map(key => tab.stored(:local, key)) == saved
   }
+}
+
+test "the fullest street can be shared, and its hint wins it for a friend" {
+  set_time_limit(120s)
+  umbrellas = "_u.3500.6000.10500.6000_u.14700.4300.18300.4300_u.21100.2800.22900.2800"
+  people = "_postman.11300.0" + "_dog.6400.0".repeat(7)
+  fixtures = "_b.12450.13350.0".repeat(5) + "_l.13000.14000.-2000".repeat(4)
+  frame = "4_90.360_710.400"
+  tab = open_tab("/?b=0{umbrellas}{people}{fixtures}~eA~{frame}~{frame}~end")
+  tab.set_frame_rate(5)
+  tab.click("Copy to the workshop")
+  rename(tab, "🌂".repeat(30))
+  open_and_wait(tab)
+  expect share(tab) == "The link is copied." and copied_link(tab).size < 600
+
+  friend = open_tab(copied_link(tab).replace("~~", "~{frame}~"), browser: "friend")
+  friend.set_frame_rate(5)
+  open_and_wait(friend)
+  expect heading(friend)[1] == "🌂".repeat(30) and goals(friend) == ["8 of 8", "5 of 5", "4 of 4"]
 }

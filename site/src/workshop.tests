@@ -132,3 +132,15 @@ test "a new wind is a step for Undo, and calls off the shower and its verdict" {
   tab.click("Undo")
   expect tab.value("Wind") == "0" and tab.count(css(".vane")) == 0 and tab.is_disabled("Undo")
 }
+
+test "nothing breaks when someone presses things at random in the workshop" {
+  set_time_limit(120s)
+  tab = open_workshop()
+  tab.set_frame_rate(5)
+  for _ in 0..6 {
+    tab.run_random_steps(15)
+    tab.visit("/")
+    if tab.is_visible("Build a street") { tab.click("Build a street") }
+    expect heading(tab)[0] == "Workshop"
+  }
+}
