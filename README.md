@@ -9,6 +9,9 @@ won't reach. **Open the umbrella** tests it with a shower, **Hint** shows a fram
 **?** lists the keys. Twelve streets are laid out by hand, and the rest, up to 999, are made up from
 their numbers. The browser remembers your drafts and wins, and the link button shares an umbrella.
 
+**Build a street** opens a workshop for a puzzle of your own. Once you've won it, **Share this
+street** copies a link that a friend can play, and their map keeps it under **Friends' streets**.
+
 It's written in Stet, whose pages are experimental. It has only been tried in Chromium.
 
     stet run --watch    # serves it at http://127.0.0.1:8080, with Node 22.15 or later
@@ -123,7 +126,9 @@ say nothing of numbers so large that they overflow.
   (verdict.stet).
 - A verdict is given only after the opening and the rain, and is for the street and the design that
   were opened. A refused design never opens. What's handed over to be saved as a win is that street
-  and design, and it does solve the street (round.stet).
+  and design, and it does solve the street. That holds in the workshop and on a friend's street too.
+  In the workshop, any change but a new name calls the shower off, and a new name never does
+  (round.stet).
 - Moving, adding or removing a corner leaves the others where they were. It never turns a frame that
   passes the check on its corners being in reach into one that doesn't. Add corner finds a segment
   whenever one has a **+** (bending.stet).
@@ -132,6 +137,17 @@ say nothing of numbers so large that they overflow.
   320 mm inside the picture, and still 300 mm once it's rounded. A corner is removed exactly when
   what's left is a frame. A segment is split in the middle exactly when that gives a frame whose
   corners are all 150 mm inside the picture.
+- Pieces make a layout exactly when they keep the workshop's limits, with the starting frame in reach.
+  There's no other way to make one, from a link or otherwise. Its street has its wind, its umbrellas
+  and as many of each other kind, and can be made without a panic (layout.stet).
+- Moving a piece leaves the wind and the other pieces alone, and never takes the frame out of reach.
+  No move, addition or removal is refused if the limits allow it, and the first umbrella is never
+  removed (arranging.stet). That the right part moves the right way, and where it stops, are only
+  tested.
+- A plan and a frame make a challenge exactly when the frame is in reach and wins, and the starting
+  frame doesn't win. A street's link is written only from a challenge, and read only into one, and a
+  friend's street shows that street with that frame as its hint (challenge.stet, place.stet). This
+  holds because it's checked on every call.
 
 The proofs stop at those values. No claim covers the views that draw them, the handlers and timers
 that ask for changes, or the browser's storage.
@@ -142,6 +158,8 @@ that ask for changes, or the browser's storage.
   by shelter from above alone.
 - Each time that a design is read from a link or from storage: it's a frame, and its corners are in
   reach.
+- Each time that a built street is shared, or is read from a link or from the list of friends'
+  streets: it keeps the limits, its hint wins it, and the starting frame doesn't.
 
 ## What's only tested
 
@@ -164,17 +182,26 @@ that ask for changes, or the browser's storage.
 - That no button lies over the street, in 27 sizes of window.
 - Where a corner ends up when it's pulled past a limit, for every corner of every size of frame, and
   that the keys move and remove each of six corners.
-- That a design reads back from a link or from storage.
+- That a design or a built street reads back from a link or from storage, and that a street's link is
+  refused wherever it's cut short.
+- That all 999 streets copy to the workshop just as they are, and that a layout's people, beds and
+  lampposts stand where it says.
+- That links are the same street exactly when they have the same wind, handles and pieces, and that
+  such a street keeps its first name and hint.
+- That a friend's street never changes, and that each street keeps its own draft and win, over
+  generated play in two tabs with links, copies, forgetting and reloads (places.tests).
+- That sharing waits for a winning verdict, and that a copy asks before replacing the maker's work.
 - The rest of what the page shows and does: the counts and messages, interrupted drags and showers,
   Undo, and the layout on a phone.
 
 ## The code
 
 In site/src, rules/ has no state and no views, and picture/ has the drawings. game.stet holds the
-street, the design and the shower's phase as one `Round`, with the player's draft beside it.
-editor.stet changes them, trial.stet times the shower, motion.stet animates the canopy, and
-progress.stet saves. The other files are views and their helpers.
+place, the design and the shower's phase as one `Round`, with the player's draft beside it. A place
+is a numbered street, the workshop's plan or a friend's challenge. editor.stet changes them,
+trial.stet times the shower, motion.stet animates the canopy, and progress.stet saves. The other
+files are views and their helpers.
 
-It uses Stet's look, icons, dialog, toasts, tooltips, shortcuts and extra/undo. It leaves out
+It uses Stet's look, icons, dialog, menus, toasts, tooltips, shortcuts and extra/undo. It leaves out
 extra/zoomable and extra/gestures, since the whole street has to stay in view and a drag moves a
-corner, and widgets/tabs, since choosing the number of unfoldings doesn't switch between panels.
+corner or a piece, and widgets/tabs, since choosing the number of unfoldings doesn't switch between panels.
