@@ -144,10 +144,10 @@ say nothing of numbers so large that they overflow.
   No move, addition or removal is refused if the limits allow it, and the first umbrella is never
   removed (arranging.stet). That the right part moves the right way, and where it stops, are only
   tested.
-- A plan and a frame make a challenge exactly when the frame is in reach and wins, and the starting
-  frame doesn't win. A street's link is written only from a challenge, and read only into one, and a
-  friend's street shows that street with that frame as its hint (challenge.stet, place.stet). This
-  holds because it's checked on every call.
+- Every street that's put in a link, or that opens from one, is won by its hint and not by the starting
+  frame, and its hint is in reach. That's because it's checked on every call, and the check turns away
+  no street that passes those tests (challenge.stet). A friend is handed that very street and hint
+  (place.stet).
 
 The proofs stop at those values. No claim covers the views that draw them, the handlers and timers
 that ask for changes, or the browser's storage.
