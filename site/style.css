@@ -93,7 +93,7 @@ dialog li strong { color: var(--gold); }
 @media (max-width: 40rem) {
   h1 { font-size: 1.1rem; }
   h1 em { display: block; font-size: 0.9rem; }
-  .page > header { gap: 0; }
+  .page > header { column-gap: 0; }
   .scene { margin-inline: -0.5rem; }
   #stage { border-radius: 0; }
 }

@@ -38,7 +38,8 @@ pub fn press(event: KeyEvent) {
 pub view Help() {
   if @is_open {
     <dialog.Dialog aria-label="How to play" on.close={@is_open = false}>
-      <h2>"How to play"</h2>
+      // Otherwise the focus would start on the button, and scroll past all of this.
+      <h2 tabindex="-1" autofocus style.outline="none">"How to play"</h2>
       <p>
         "You draw one bent rib. Each time it unfolds, every straight segment turns into a small "
         "copy of the whole frame. Only the final, bright outline counts. The colored cloth is for show."

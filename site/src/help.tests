@@ -22,6 +22,14 @@ test "the instructions explain the workshop, sharing and friends' streets" {
   }
 }
 
+test "the instructions open at their top, in a window that's too short for them" {
+  tab = open_tab("/")
+  tab.resize(360, 640)
+  tab.click("How to play")
+  wait(1s)
+  expect tab.bounding_box(css("dialog h2")).y > 0.0
+}
+
 test "the keys add a corner, undo, redo and open the umbrella" {
   tab = open_tab("/")
   tab.press("a")
