@@ -59,6 +59,13 @@ It's written in Stet, whose pages are experimental. It has only been tried in Ch
   solves no other.
 - **Leaving a street during a drag** cancels the drag.
 - **A windy street shows its wind,** by an arrow and a number.
+- **Even up** makes the frame's second half the mirror image of its first, counting corners along the
+  rib from the left tip. The mirror is midway between the tips, and square to the line that joins
+  them. A middle corner slides onto it. It's a change like moving a corner, and one step for Undo. If
+  the frame is already even, nothing changes: a shower goes on, and a linked frame stays linked.
+- **Even up is refused,** and says why, if the even frame would have a segment that's too long or too
+  short, or a corner that's less than 150 mm inside the picture. Then nothing changes. It never
+  settles for a frame that's nearly even, or moves the first half to make room.
 
 ### The workshop
 
