@@ -181,3 +181,59 @@ pub fn segment_to_split(shape: Frame, span: Segment) -> Int? {
     .filter(i => split(shape, i, span) is not none)
     .max_by(i => squared_distance(shape.corners[i], shape.corners[i + 1]))
 }
+
+// Why a frame can't be evened up.
+pub type Snag = no_frame | out_of_reach
+
+// Makes the second half of a frame the mirror image of its first.
+pub fn evened(shape: Frame, span: Segment) -> Frame {
+  spec asked = even_bends(shape.bends())
+  claim succeeds
+    == (make_a_frame(asked) and every bend in asked { is_in_picture(place(bend, span), 150) })
+  claim if succeeds { result.bends() == asked }
+
+  // It ends up exactly even, and the player loses neither the first half nor their reach.
+  claim if succeeds {
+    is_even(result) and result.corners.size == shape.corners.size and fits(result, span)
+  }
+
+  claim if succeeds {
+    every i in 0..shape.corners.size / 2 { result.corners[i] == shape.corners[i] }
+  }
+
+  // So a second press changes nothing.
+  claim if is_even(shape) and fits(shape, span) { succeeds and result == shape }
+
+  var bends = shape.bends().list()
+  (half, last) = (bends.size / 2, bends.size - 1)
+  for i in 0..half {
+    bends[last - i] = Point { x: frame.width - bends[i].x, y: bends[i].y }
+  }
+
+  if bends.size % 2 == 1 { bends[half].x = frame.width / 2 }
+  even = Frame.through(bends) else fail Snag.no_frame
+  if not fits(even, span) { fail Snag.out_of_reach }
+  even
+}
+
+// Each bend has a twin, which is as far along the rib from the other tip.
+spec fn even_bends(bends: [Point]) -> [Point] {
+  range_list(0, bends.size).map(i => {
+    twin = bends.size - 1 - i
+    if i < twin {
+      bends[i]
+    } else if i == twin {
+      Point { x: 500, y: bends[i].y }
+    } else {
+      Point { x: 1000 - bends[twin].x, y: bends[twin].y }
+    }
+  })
+}
+
+// Whether a frame is its own mirror image.
+spec fn is_even(shape: Frame) -> Bool {
+  every i, corner in shape.corners {
+    twin = shape.corners[shape.corners.size - 1 - i]
+    corner.x + twin.x == 1000 and corner.y == twin.y
+  }
+}

@@ -77,3 +77,68 @@ test "a new bend that's rounded into the margin doesn't jam the frame" {
   low = frame_of([at(300, -471), at(700, -200)])
   expect fits(low, level) and moved(low, 1, at(15_000, 4000), level).bends()[1] == at(700, -100)
 }
+
+test "the second half becomes the image of the first, counting along the rib" {
+  (before, after): (List<Point>, List<Point>) = each(
+    ([at(160, 340), at(730, 230)], [at(160, 340), at(840, 340)]),
+    ([at(350, 400)], [at(500, 400)]),
+    ([at(600, 300), at(300, 200)], [at(600, 300), at(400, 300)]),
+    (
+      [at(100, 200), at(440, 90), at(440, 480), at(650, 200), at(800, 150)],
+      [at(100, 200), at(440, 90), at(500, 480), at(560, 90), at(900, 200)],
+    ),
+    (
+      [at(-90, -200), at(0, 300), at(300, 0), at(400, 0), at(500, 0), at(600, 0)],
+      [at(-90, -200), at(0, 300), at(300, 0), at(700, 0), at(1000, 300), at(1090, -200)],
+    ),
+  )
+  expect evened(frame_of(before), level).bends() == after
+  expect evened(frame_of(after), level).bends() == after
+}
+
+test "evening up is refused if a segment would be under 6% or over 80%" {
+  for x in [100, 470, 530] {
+    expect evened(frame_of([at(x, 300), at(700, 200)]), level).bends()[1] == at(1000 - x, 300)
+  }
+
+  for x in [99, 471, 500, 529] {
+    expect evened(frame_of([at(x, 300), at(700, 200)]), level) fails Snag.no_frame
+  }
+
+  // The middle corner would slide onto its neighbor.
+  expect evened(frame_of([at(480, 300), at(300, 300), at(700, 200)]), level) fails Snag.no_frame
+}
+
+test "evening up is refused if a corner would be out of reach, at the side or the top" {
+  near_the_end = segment(12_000, 5000, 22_000, 5000)
+  expect evened(frame_of([at(-185, 200), at(400, 300), at(700, 200)]), near_the_end).bends()[2]
+    == at(1185, 200)
+  expect evened(
+    frame_of([at(-186, 200), at(400, 300), at(700, 200)]),
+    near_the_end,
+  ) fails Snag.out_of_reach
+
+  tall = frame_of([at(160, 750), at(600, 200)])
+  tilted = segment(7500, 4000, 17_500, 7500)
+  expect fits(tall, tilted)
+  expect evened(tall, tilted) fails Snag.out_of_reach
+}
+
+test "an evened frame's corners face each other in the street, however it leans" (
+  pulls: List<(u8, Pull, Pull)>,
+) {
+  tilted = segment(7500, 4000, 17_500, 7500)
+  var shape = zigzag(each(2..8))
+  for (pick, x, y) in pulls {
+    shape = moved(shape, Int(pick) % shape.bends().size, at(x, y), tilted)
+    even = evened(shape, tilted) catch _ { continue }
+    expect evened(even, tilted) == even
+
+    // One is as far from the left tip as the other is from the right, but for rounding.
+    placed = even.corners.map(it => place(it, tilted))
+    for i, twin in placed.reversed() {
+      from_left = F64(squared_distance(tilted.from, placed[i])).sqrt()
+      expect (from_left - F64(squared_distance(tilted.to, twin)).sqrt()).abs() < 1.5
+    }
+  }
+}
