@@ -6,7 +6,7 @@ import ./game
 import ./progress
 import ./rules/arranging { Grip }
 import ./rules/atlas
-import ./rules/bending
+import ./rules/bending { Snag }
 import ./rules/canopy { Design, Unfoldings }
 import ./rules/challenge { Name, Plan, longest_name }
 import ./rules/frame { Frame }
@@ -280,6 +280,16 @@ pub fn remove_corner() {
   } else {
     toasts.show("That corner's neighbors are too far apart, or too close, for one segment to join.")
   }
+}
+
+pub fn even_up() {
+  even = bending.evened(game.design.frame, @span) catch snag { return toasts.show(excuse(snag)) }
+  change_to(with_frame(even))
+}
+
+table excuse(snag: Snag) -> Str {
+  :no_frame     => "Evening up would make a segment in the middle too long, or too short."
+  :out_of_reach => "Evening up would put a corner at the picture's edge, or past it."
 }
 
 pub fn set_unfoldings(unfoldings: Unfoldings) {

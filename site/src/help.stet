@@ -5,11 +5,12 @@ import ./editor
 import ./grips
 import ./rules/canopy { segment_limit }
 
-pub type Action = open | add_corner | step_back | step_forward | sketch | cancel_drag | help
+pub type Action = open | add_corner | even_up | step_back | step_forward | sketch | cancel_drag | help
 
 const commands: List<Command<Action>> = [
   Command { id: :open, label: "Open the umbrella", keys: "o" },
   Command { id: :add_corner, label: "Add a corner", keys: "a" },
+  Command { id: :even_up, label: "Even up the frame", keys: "e" },
   Command { id: :step_back, label: "Undo", keys: "mod+z" },
   Command { id: :step_forward, label: "Redo", keys: "mod+shift+z" },
   Command { id: :sketch, label: "Show or hide the hint", keys: "h" },
@@ -27,6 +28,7 @@ pub fn press(event: KeyEvent) {
   match @listener.press(event, commands) else return {
     :open => editor.open_umbrella()
     :add_corner => editor.add_corner()
+    :even_up => editor.even_up()
     :step_back => editor.step_back()
     :step_forward => editor.step_forward()
     :sketch => editor.toggle_sketch()

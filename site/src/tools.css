@@ -1,5 +1,6 @@
-.tools { display: grid; grid-template-columns: auto auto; gap: 0.5rem; }
-.tools button { background: var(--line); }
+/* These are kept narrow, since a second row would push the main button off a laptop's screen. */
+.tools { display: flex; flex-wrap: wrap; gap: 0.35rem; }
+.tools button { flex: auto; padding-inline: 0.2rem; background: var(--line); }
 
 button { border-color: transparent; background: var(--surface); }
 button:hover:enabled, button[aria-pressed="true"] { background: #454b85; }

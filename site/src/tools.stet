@@ -11,12 +11,11 @@ pub view Tools() {
   live is_full = bending.segment_to_split(game.design.frame, editor.span) is none
 
   <div class="tools">
-    <button disabled={@is_full} on.click={editor.add_corner()}>
-      <Icon name={icons.plus}/>"Add corner"
-    </button>
+    <button disabled={@is_full} on.click={editor.add_corner()}>"Add corner"</button>
     <button disabled={@sides == fewest_segments} on.click={editor.remove_corner()}>
-      <Icon name={icons.minus}/>"Remove corner"
+      "Remove corner"
     </button>
+    <button on.click={editor.even_up()}>"Even up"</button>
   </div>
 }
 
