@@ -5,7 +5,15 @@ import ./editor
 import ./grips
 import ./rules/canopy { segment_limit }
 
-pub type Action = open | add_corner | even_up | step_back | step_forward | sketch | cancel_drag | help
+pub type Action =
+  | open
+  | add_corner
+  | even_up
+  | step_back
+  | step_forward
+  | sketch
+  | cancel_drag
+  | help
 
 const commands: List<Command<Action>> = [
   Command { id: :open, label: "Open the umbrella", keys: "o" },
@@ -64,6 +72,11 @@ pub view Help() {
       <p>
         "Drag a corner, or Tab to it and use the arrow keys, with Shift for bigger steps. "
         "Delete removes it."
+      </p>
+      <p>
+        <strong>"Even up "</strong>
+        "makes the frame's second half the mirror image of its first, counting corners from the left "
+        "tip. A middle corner slides to the center. If the result won't fit, it says why instead."
       </p>
       <p>"A badge in the sky shows the wind's strength, and the way that it blows the rain."</p>
       <shortcuts.Sheet commands={commands}/>

@@ -22,6 +22,14 @@ test "the instructions explain the workshop, sharing and friends' streets" {
   }
 }
 
+test "the instructions explain Even up, and list its key" {
+  tab = open_tab("/")
+  tab.click("How to play")
+  expect tab.has_text(role(:dialog), "Even up makes the frame's second half the mirror image")
+  listed = tab.texts(css("dialog dt")).find("Even up the frame") else panic("it isn't listed")
+  expect tab.texts(css("dialog dd"))[listed] == "E"
+}
+
 test "the instructions open at their top, in a window that's too short for them" {
   tab = open_tab("/")
   tab.resize(360, 640)
