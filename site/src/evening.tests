@@ -1,10 +1,12 @@
 // Even up, by its button and by its key.
-import test_tabs { BrowserTab, css, open_tab, wait }
+import test_tabs { BrowserTab, css, open_tab, role, wait }
 import ./page_helpers {
-  copied_link, corners, goals, heading, notices, open_and_wait, point_to, points_of, pull,
-  segment_count, status,
+  copied_link, corners, draft_notice, goals, read_saved, heading, notices, open_and_wait, point_to,
+  points_of, pull, segment_count, status,
 }
-import ./rules/helpers { at }
+import ./rules/atlas { puzzle_at }
+import ./rules/helpers { at, zigzag }
+import ./rules/spelling { design_from }
 
 with test_tabs
 
@@ -20,7 +22,7 @@ fn follow(street: Int, frame: Str) -> BrowserTab {
 
 // The frame on a numbered street, as the link button spells it.
 fn linked_frame(tab: BrowserTab) -> Text {
-  tab.click("Copy a link to this umbrella")
+  tab.click(role(:button, "Copy a link to this umbrella"))
   copied_link(tab).cut_text("frame=").1 else panic("that link has no frame")
 }
 
@@ -125,6 +127,53 @@ test "a frame that can't be evened up says why, and keeps its verdict and the dr
   expect linked_frame(tab) == starting
 }
 
+test "evening up a linked frame says when it takes the draft, and Undo gives that back" {
+  tab = open_tab("/")
+  tab.click("Unfold 3 times")
+  tab.visit("/?street=1&frame={lopsided}")
+  other = open_tab("/")
+  tab.click("Even up")
+  expect notices(tab) == [draft_notice] and linked_frame(other) == even
+  tab.click("Undo")
+  expect linked_frame(tab) == lopsided and read_saved(tab).drafts.get(1) == "3_270.230_730.230"
+}
+
+type Laid = Int where 1 <= it <= 12
+type Bends = Int where 1 <= it <= 6
+type Slip = Int where -200 <= it <= 200
+
+fn spelled(bends: [(Int, Int)]) -> Text { "3_{bends.map(((x, y)) => "{x}.{y}").join("_")}" }
+
+test "any frame is evened up or refused, and one Undo takes back any number of presses" (
+  street: Laid,
+  count: Bends,
+  slips: [(Slip, Slip); 6],
+) {
+  set_time_limit(120s)
+  bends = List.filled_by(count, i => {
+    start = zigzag(count + 1).bends()[i]
+    (start.x + slips[i].0, start.y + slips[i].1)
+  })
+
+  // This is the rule in the link's own numbers.
+  half = bends[..count / 2]
+  middle = bends[count / 2..count - count / 2].map(((_, y)) => (500, y))
+  mirrored = spelled(half + middle + half.reversed().map(((x, y)) => (1000 - x, y)))
+
+  (before, setting) = (spelled(bends), puzzle_at(street).street)
+  if design_from(before, setting) is none { return }
+  is_refused = design_from(mirrored, setting) is none
+  after = if is_refused { before } else { mirrored }
+
+  tab = follow(street, before)
+  tab.press("e")
+  expect notices(tab).is_empty() != is_refused and linked_frame(tab) == after
+  tab.press("e")
+  expect linked_frame(tab) == after
+  if after != before { tab.click("Undo") }
+  expect linked_frame(tab) == before
+}
+
 test "the key ends a drag, and one Undo brings back the frame as it was dragged" {
   tab = open_tab("/")
   before = corners(tab)
@@ -166,7 +215,7 @@ test "in the workshop it leaves the pieces alone, and on a friend's street the h
   expect heading(tab) == ["A friend's street", "Evergreen"]
   tab.press_in("Corner 1", "up")
   tab.press("e")
-  tab.click("Copy a link to this umbrella")
+  tab.click(role(:button, "Copy a link to this umbrella"))
   expect copied_link(tab) == link.replace("~~", "~4_270.240_730.240~")
   tab.click("Hint")
   expect points_of(tab, ".sketch path")[1..3] == [at(9280, 7520), at(14_720, 7520)]

@@ -129,6 +129,7 @@ type Step =
   | pause
   | nudge
   | add_corner
+  | even_up
   | refold
   | undo
   | redo
@@ -151,6 +152,7 @@ fn take_step(tab: BrowserTab, step: Step) {
     :pause => wait(2s)
     :nudge => tab.press_in("Corner 2", "shift+down")
     :add_corner => tab.press("a")
+    :even_up => tab.press("e")
     :refold => tab.click(css(`.segmented [aria-pressed="false"]`))
     :undo => tab.press("ctrl+z")
     :redo => tab.press("ctrl+shift+z")

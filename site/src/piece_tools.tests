@@ -64,7 +64,7 @@ test "the menus work by keyboard, and their keys do nothing else" {
   tab = open_workshop()
   tab.focus("Postman")
   tab.press_in("Chosen piece", "down")
-  for key in ["up", "delete", "a", "o", "enter"] { tab.press(key) }
+  for key in ["up", "delete", "a", "e", "o", "enter"] { tab.press(key) }
   expect tab.is_focused(role(:button, "Child")) and tab.is_disabled("Undo")
   expect tab.is_visible("Open the umbrella")
   tab.press_in("Add a piece", "down")
