@@ -5,9 +5,10 @@ smaller copies of itself. The canopy that results has to keep everyone in the st
 rain reach the flowers, and miss the lampposts.
 
 Drag the round handles, and pull a **+** to add a corner. The golden light shows where the rain
-won't reach. **Open the umbrella** tests it with a shower, **Hint** shows a frame that works, and
-**?** lists the keys. Twelve streets are laid out by hand, and the rest, up to 999, are made up from
-their numbers. The browser remembers your drafts and wins, and the link button shares an umbrella.
+won't reach. **Even up** mirrors the frame's first half onto its second. **Open the umbrella** tests
+it with a shower, **Hint** shows a frame that works, and **?** lists the keys. Twelve streets are
+laid out by hand, and the rest, up to 999, are made up from their numbers. The browser remembers your
+drafts and wins, and the link button shares an umbrella.
 
 **Build a street** opens a workshop for a puzzle of your own. Once you've won it, **Share this
 street** copies a link that a friend can play, and their map keeps it under **Friends' streets**.
@@ -144,6 +145,10 @@ say nothing of numbers so large that they overflow.
   320 mm inside the picture, and still 300 mm once it's rounded. A corner is removed exactly when
   what's left is a frame. A segment is split in the middle exactly when that gives a frame whose
   corners are all 150 mm inside the picture.
+- A frame that's been evened up is exactly its own mirror image, in thousandths of the span. It has
+  as many corners as before, its first half hasn't moved, and a middle corner keeps its distance from
+  the line between the tips. Evening it up again gives the same frame. It's refused exactly when the
+  even corners wouldn't make a frame, or wouldn't all be 150 mm inside the picture (bending.stet).
 - Pieces make a layout exactly when they keep the workshop's limits, with the starting frame in reach.
   There's no other way to make one, from a link or otherwise. Its street has its wind, its umbrellas
   and as many of each other kind, and can be made without a panic (layout.stet).
@@ -185,6 +190,9 @@ that ask for changes, or the browser's storage.
   Undo and reloads (progress.tests). A browser has no lock on its storage, so two tabs that save within
   a few milliseconds may lose one change, and a browser that's killed may lose its last minute.
 - That every kind of change to a linked frame says when it takes the draft (sharing.tests).
+- That one Undo takes back Even up, for generated frames on the first 12 streets. That it leaves the
+  unfoldings, the pieces and the hint alone, that a press which changes nothing leaves a verdict
+  standing, and that a refusal gives the right reason (evening.tests).
 - That following a refusal's advice brings a frame within the limit, for every size of frame.
 - That no button lies over the street, in 27 sizes of window.
 - Where a corner ends up when it's pulled past a limit, for every corner of every size of frame, and
