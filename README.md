@@ -104,65 +104,75 @@ It's written in Stet, whose pages are experimental. It has only been tried in Ch
 
 ## What's proved
 
-The rules are in site/src/rules, in whole millimeters. The proofs are about calls that return, and
-say nothing of numbers so large that they overflow.
+The proofs cover the rules in site/src/rules, in whole millimeters, and the outline in
+site/src/layers.stet. They don't cover drawing, the handlers and timers that ask for changes, writing
+and reading links, or the browser's storage. They're about calls that return, and say nothing of
+numbers so large that they overflow.
 
-- Corners make a frame exactly when there are 2 to 7 segments, each from 6% to 80% of the whole. The
-  frame has just the corners that were given, and no corners can make that check panic. There's no
-  other way to make a frame (frame.stet).
+**Frames and unfolding** (frame.stet, canopy.stet, verdict.stet)
+
+- Corners make a frame exactly when there are 2 to 7 segments, each from 6% to 80% of the distance
+  between the tips. The frame has just the corners that were given, and no corners can make that check
+  panic. There's no other way to make a frame.
 - An unfolding gives one copy of the frame for each segment, in order, and nothing else. Each copy
   runs unbroken between its segment's ends, and its corners are those of a true turned and scaled
-  copy, rounded to the nearest millimeter (frame.stet, canopy.stet).
+  copy, rounded to the nearest millimeter.
 - Opening is refused exactly when the canopy would have over 1,500 segments, and then it unfolds
-  nothing. Otherwise it gives the frame unfolded the chosen number of times (canopy.stet,
-  verdict.stet).
-- A segment blocks a rain line at a height exactly when it has a point on that line, at that height
-  or above (rain.stet).
-- The verdict calls a person dry, or a bed watered, exactly when the rules above say so, in any wind.
-  A street is won exactly when nobody is wet, no bed is thirsty and no lamppost is struck (rain.stet,
-  verdict.stet).
-- Whoever is dry has every line that comes down on their head blocked above it. Blocking all of
-  someone's lines above their head keeps them dry, and without a wind nothing else does
-  (verdict.stet).
-- A person's box is the size that's listed for their figure, and nobody is kept dry by a canopy that's
-  all lower than its top (street.stet, verdict.stet).
-- A lamppost is struck exactly when a segment has a point in one of its parts (geometry.stet,
-  verdict.stet).
-- The outline that's handed to the picture is the very canopy that's judged, once the ripple and the
-  opening are over. A refused frame is never handed to it unfolded, even during those
-  (site/src/layers.stet). The shower that's handed to it is the one that the verdict came from
-  (verdict.stet).
-- A verdict is given only after the opening and the rain, and is for the street and the design that
-  were opened. A refused design never opens. What's handed over to be saved as a win is that street
-  and design, and it does solve the street. That holds in the workshop and on a friend's street too.
-  In the workshop, any change but a new name calls the shower off, and a new name never does
-  (round.stet).
-- Moving, adding or removing a corner leaves the others where they were. It never turns a frame that
-  passes the check on its corners being in reach into one that doesn't. Add corner finds a segment
-  whenever one has a **+** (bending.stet).
-- None of those changes is refused if the rules allow it (bending.stet). A corner goes to the place
-  that's asked for, to the nearest thousandth of the span, if that leaves a frame and is in reach:
-  320 mm inside the picture, and still 300 mm once it's rounded. A corner is removed exactly when
-  what's left is a frame. A segment is split in the middle exactly when that gives a frame whose
-  corners are all 150 mm inside the picture.
-- A frame that's been evened up is exactly its own mirror image, in thousandths of the span. It has
-  as many corners as before, its first half hasn't moved, and a middle corner keeps its distance from
-  the line between the tips. Evening it up again gives the same frame. It's refused exactly when the
-  even corners wouldn't make a frame, or wouldn't all be 150 mm inside the picture (bending.stet).
-- Pieces make a layout exactly when they keep the workshop's limits, with the starting frame in reach.
-  There's no other way to make one, from a link or otherwise. Its street has its wind, its umbrellas
-  and as many of each other kind, and can be made without a panic (layout.stet).
-- Moving a piece leaves the wind and the other pieces alone, and never takes the frame out of reach.
-  No move, addition or removal is refused if the limits allow it, and the first umbrella is never
-  removed (arranging.stet). That the right part moves the right way, and where it stops, are only
-  tested.
-- Every street that's put in a link, or that opens from one, is won by its hint and not by the starting
-  frame, and its hint is in reach. That's because it's checked on every call, and the check turns away
-  no street that passes those tests (challenge.stet). A friend is handed that very street and hint
-  (place.stet).
+  nothing. Otherwise it gives the frame unfolded the chosen number of times.
 
-The proofs stop at those values. No claim covers the views that draw them, the handlers and timers
-that ask for changes, or the browser's storage.
+**The verdict** (rain.stet, geometry.stet, street.stet, verdict.stet)
+
+- A segment blocks a rain line just where the two meet.
+- A person is called dry, or a bed watered, exactly when the rules above say so, in any wind.
+- Whoever is dry has every line that comes down on their head blocked above it. Blocking all of
+  someone's lines above their head keeps them dry, and without a wind nothing else does.
+- A person's box is the size that's listed for their figure, and nobody is kept dry by a canopy that's
+  all lower than their head.
+- A lamppost is struck exactly when a segment touches one of its boxes. That those boxes match its
+  post, arm and lantern is only tested, and so is where a bed's soil lies.
+- A street is won exactly when nobody is wet, no bed is thirsty and no lamppost is struck.
+
+**A shower** (round.stet, verdict.stet, layers.stet)
+
+- Once the umbrella has stopped moving, the outline that the picture is given is the very canopy
+  that's judged, and its rain is the rain that's judged. It's never given a refused frame unfolded.
+- A verdict comes only after the opening and the rain, and is for the street and the frame that were
+  opened. A refused frame never opens.
+- A win that's passed on to be saved is for that street and frame, and the frame does win the street.
+- In the workshop, any change but a new name calls the shower off, and a new name never does.
+
+**Changing a frame** (bending.stet)
+
+A corner is *in reach* when it's at least 150 mm inside the picture, so that it can be picked up.
+
+- Moving, adding or removing a corner leaves the others where they were. If all the corners were in
+  reach, they still are.
+- A corner goes where it's asked to, to the nearest thousandth of the distance between the tips, if
+  that leaves a frame and is at least 320 mm inside the picture (and 300 mm once it's rounded). Nothing
+  is proved of where it ends up otherwise. Which corner a key or a drag asks for is only tested.
+- A corner is removed exactly when what's left is a frame.
+- A segment is split in the middle exactly when that gives a frame whose corners are all in reach. Add
+  corner finds such a segment whenever there is one.
+- A frame that's been evened up is exactly its own mirror image, before it's rounded to millimeters.
+  It has as many corners as before, its first half hasn't moved, and a middle corner keeps its distance
+  from the line between the tips. Evening it up again gives the same frame.
+- Even up is refused exactly when the even corners wouldn't make a frame, or wouldn't all be in reach.
+
+**Built streets** (layout.stet, arranging.stet, challenge.stet, place.stet)
+
+- Pieces make a street exactly when they keep the workshop's limits, with the starting frame in reach.
+  There's no other way to build one, from a link or otherwise. The street that's judged has that wind,
+  those umbrellas and as many people, beds and lampposts, and making it can't panic. That each of them
+  stands where it was put is only tested.
+- Moving a piece leaves the wind and the other pieces alone, and never takes a corner out of reach.
+  No move, addition or removal is refused if the limits allow it, and the first umbrella is never
+  removed. That the right part moves the right way, and where it stops, are only tested.
+- Every street that's shared, or that opens from a link, is won by its hint and not by the starting
+  frame, and the hint's corners are in reach. That's checked on every call, and the check turns away no
+  street that passes. It doesn't follow that a friend can draw the hint: a corner can't be dragged as
+  near to the picture's edge as a hint's may be (see REVIEWS.md).
+- A friend plays the street that was checked, and is shown the hint that was checked with it. That a
+  link brings them the same street and hint that the maker shared is only tested.
 
 ## What's checked as it runs
 
