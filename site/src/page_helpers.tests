@@ -1,6 +1,6 @@
 // Steps and questions that the page's tests share.
 import json { Json }
-import test_tabs { BrowserTab, css, open_tab, role, wait }
+import test_tabs { BoundingBox, BrowserTab, css, open_blank_tab, open_tab, role, wait }
 import ./rules/geometry { Point }
 
 // The points of a path that's made of straight lines.
@@ -29,6 +29,19 @@ pub fn pull(tab: BrowserTab, from: Point, to: Point) {
   point_to(tab, from)
   tab.pointer_down()
   point_to(tab, to)
+}
+
+pub fn open_phone(address: Str, width: Int, height: Int) -> BrowserTab {
+  tab = open_blank_tab()
+  tab.add_touch_screen()
+  tab.resize(width, height)
+  tab.visit(address)
+  tab
+}
+
+// Whether all of a box is in a window of this size.
+pub fn is_in_window(box: BoundingBox, width: Int, height: Int) -> Bool {
+  0.0 <= box.x <= F64(width) - box.width and 0.0 <= box.y <= F64(height) - box.height
 }
 
 // Whether these are the same points, to within a pixel or two.
