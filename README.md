@@ -59,6 +59,8 @@ It's written in Stet, whose pages are experimental. It has only been tried in Ch
 - **The starting frame** solves streets 235, 287, 315, 796 and 797, by shelter from the side. It
   solves no other.
 - **Leaving a street during a drag** cancels the drag.
+- **The whole street fits the window,** however a phone is held. A swipe on the picture scrolls the
+  page, unless it starts on a corner, a + or a piece. Dragging one of those never does.
 - **A windy street shows its wind,** by an arrow and a number.
 - **Even up** makes the frame's second half the mirror image of its first, counting corners along the
   rib from the left tip. The mirror is midway between the tips, and square to the line that joins
@@ -205,6 +207,8 @@ A corner is *in reach* when it's at least 150 mm inside the picture, so that it 
   standing, and that a refusal gives the right reason (evening.tests).
 - That following a refusal's advice brings a frame within the limit, for every size of frame.
 - That no button lies over the street, in 27 sizes of window.
+- That the street fits four sizes of phone, held either way, that swipes reach every button on the
+  page, and that a drag doesn't scroll it (phones.tests). The touch is simulated.
 - Where a corner ends up when it's pulled past a limit, for every corner of every size of frame, and
   that the keys move and remove each of six corners.
 - That a design or a built street reads back from a link or from storage, and that a street's link is

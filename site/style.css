@@ -50,8 +50,20 @@ h1 em { color: var(--gold); font-weight: 400; }
 .street-buttons { display: flex; }
 
 main { display: grid; grid-template: auto 1fr / minmax(0, 1fr) var(--side); gap: 0.75rem; }
-.scene { position: relative; container-type: inline-size; }
-#stage { display: block; width: 100%; border-radius: 14px; user-select: none; touch-action: none; }
+
+/* However short the window is, the whole street fits in it, with the buttons that are under it. */
+.scene {
+  position: relative;
+  justify-self: center;
+  width: 100%;
+  max-width: calc((100svh - 3.5rem) * 1.59);
+  container-type: inline-size;
+}
+
+/* A swipe on the picture scrolls the page, unless it starts on something that can be dragged.
+   `touch-action` does nothing on a group that's inline. */
+#stage { display: block; width: 100%; border-radius: 14px; user-select: none; touch-action: manipulation; }
+#stage .draggable { display: block; touch-action: none; }
 #stage.dragging { cursor: grabbing; }
 
 aside {
@@ -94,6 +106,6 @@ dialog li strong { color: var(--gold); }
   h1 { font-size: 1.1rem; }
   h1 em { display: block; font-size: 0.9rem; }
   .page > header { column-gap: 0; }
-  .scene { margin-inline: -0.5rem; }
+  .scene { width: calc(100% + 1rem); margin-inline: -0.5rem; }
   #stage { border-radius: 0; }
 }

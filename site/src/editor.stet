@@ -1,5 +1,6 @@
 // What the player does to the design, and to the workshop's street. Each change is one step for
 // Undo, and so is a whole drag.
+import browser
 import extra/undo
 import widgets/toasts
 import ./game
@@ -163,10 +164,26 @@ pub fn select(bend: Int) { @chosen = :corner(bend) }
 
 pub fn choose(grip: Grip) { @chosen = :piece(grip) }
 
+fn id_of(handle: Handle) -> Text {
+  match handle {
+    :corner(bend) => "corner-{bend}"
+    :piece(grip) => "piece-{grip.piece}-{grip.part.name}"
+  }
+}
+
 // Chooses a grip, and takes the focus there.
 pub fn pick(grip: Grip) {
   choose(grip)
-  Window.focus("piece-{grip.piece}-{grip.part.name}")
+  Window.focus(id_of(:piece(grip)))
+}
+
+// `Window.focus` would scroll the page from under the pointer, if the handle is partly out of view.
+action focus_in_place(handle: Handle) {
+  restart if running
+
+  await next_draw()
+  element = document.query_selector("#{id_of(handle)}") else return
+  element.focus(prevent_scroll: true)
 }
 
 pub fn put_down_piece() {
@@ -190,20 +207,19 @@ pub fn grab_middle(segment: Int, event: PointerEvent) {
 fn start_drag(bend: Int, event: PointerEvent, before: Work) {
   hold(:corner(bend), position_of(bend), event, before)
   game.call_off_shower()
-  Window.focus("corner-{bend}")
 }
 
 // A verdict stands until the piece moves.
 pub fn grab_piece(grip: Grip, event: PointerEvent) {
   if not can_grab(event) { return }
   hold(:piece(grip), arranging.position_in(plan().layout, grip), event, game.work)
-  pick(grip)
 }
 
 fn hold(handle: Handle, start: Point, event: PointerEvent, before: Work) {
   pressed = (event.client_x, event.client_y)
   @drag = Drag { pointer: event.id, handle, pressed, start, before }
   @chosen = handle
+  focus_in_place(handle)
 }
 
 // The event has to be the whole picture's, since its width gives the scale.

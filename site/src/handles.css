@@ -8,12 +8,13 @@
   filter: drop-shadow(0 0 60px #2a0f2e);
 }
 
-.sketch { fill: none; stroke: #9ff7ea; stroke-width: 60; filter: drop-shadow(0 0 50px #0b1030); }
+.sketch { pointer-events: none; fill: none; stroke: #9ff7ea; stroke-width: 60; filter: drop-shadow(0 0 50px #0b1030); }
 .sketch path { stroke-dasharray: 200 160; }
 
 .target { fill: transparent; }
 
 .plus { cursor: copy; }
+.plus.gone { visibility: hidden; }
 .disc { fill: #3a1740; stroke: #fff; stroke-width: 35; transition: scale 0.12s; }
 .plus path { stroke: #fff; stroke-width: 45; stroke-linecap: round; }
 .plus:hover .disc { scale: 1.3; }

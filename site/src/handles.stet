@@ -18,8 +18,11 @@ pub view Handles() {
     }
     <path class="rib" d={outline(unfold(game.street.spans, @shape.corners))}/>
     for i, segment in @segments key i {
-      if bending.split(@shape, i, editor.span) is not none {
-        <Plus segment={i} at={segment.middle()}/>
+      is_shown = bending.split(@shape, i, editor.span) is not none
+
+      // A touch belongs to the element that it came down on, so that has to outlast the drag.
+      if is_shown or editor.is_dragging {
+        <Plus segment={i} at={segment.middle()} is_shown={is_shown}/>
       }
     }
     for bend in 0..@segments.size - 1 { <Corner bend={bend} at={@segments[bend].to}/> }
@@ -39,9 +42,10 @@ view Sketch(sketch: Design) {
 }
 
 // It's only for a pointer, since the Add corner button does the same job.
-view Plus(segment: Int, at: Point) {
+view Plus(segment: Int, at: Point, is_shown: Bool) {
   <g
     class="plus"
+    class.gone={not is_shown}
     id="plus-{segment}"
     transform="translate({at.x} {at.y})"
     aria-hidden="true"

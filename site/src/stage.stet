@@ -19,6 +19,9 @@ live layers = motion.picture
 live is_raining = trial.phase is :raining | :judged
 
 pub view Stage() {
+  // Such a press puts the chosen piece down when it ends, unless it has become a swipe.
+  var is_press_on_nothing = false
+
   <svg
     id="stage"
     viewBox="0 {-street_height} {street_width} {street_height + pavement_depth}"
@@ -26,9 +29,15 @@ pub view Stage() {
     aria-label="The street"
     class.dragging={editor.is_dragging}
     // With both of these, the picture follows a drag that goes outside it.
-    on.pointerdown={editor.put_down_piece()}
+    on.pointerdown={@is_press_on_nothing = not editor.is_dragging}
     on.pointermove={editor.follow(event)}
-    on.pointerup={if editor.is_holding(event) { editor.let_go() }}
+    on.pointerup={
+      if editor.is_holding(event) {
+        editor.let_go()
+      } else if @is_press_on_nothing {
+        editor.put_down_piece()
+      }
+    }
     on.pointercancel={if editor.is_holding(event) { editor.cancel_drag() }}
   >
     <defs><Lamplight/></defs>
@@ -46,8 +55,11 @@ pub view Stage() {
       <Outline layers={@layers}/>
       if @is_raining and game.forecast is some(forecast) { <Rain shower={forecast.shower}/> }
       if trial.outcome is some(outcome) { <Findings outcome={outcome}/> }
-      if game.plan is some(plan) { <Grips key={editor.kinds} layout={plan.layout}/> }
-      <Handles/>
+      // The handler keeps the page still in a browser that ignores `touch-action` inside an SVG.
+      <g class="draggable" on.touchstart={event.prevent_default()}>
+        if game.plan is some(plan) { <Grips key={editor.kinds} layout={plan.layout}/> }
+        <Handles/>
+      </g>
     </g>
   </svg>
 }
