@@ -1,8 +1,8 @@
 // Even up, by its button and by its key.
 import test_tabs { BrowserTab, css, open_tab, role, wait }
 import ./page_helpers {
-  copied_link, corners, draft_notice, goals, read_saved, heading, notices, open_and_wait, point_to,
-  points_of, pull, segment_count, status,
+  copied_link, corners, draft_notice, goals, read_saved, heading, linked_frame, notices,
+  open_and_wait, point_to, points_of, pull, segment_count, status,
 }
 import ./rules/atlas { puzzle_at }
 import ./rules/helpers { at, zigzag }
@@ -18,12 +18,6 @@ fn follow(street: Int, frame: Str) -> BrowserTab {
   tab = open_tab("/?street={street}&frame={frame}")
   tab.set_frame_rate(5)
   tab
-}
-
-// The frame on a numbered street, as the link button spells it.
-fn linked_frame(tab: BrowserTab) -> Text {
-  tab.click(role(:button, "Copy a link to this umbrella"))
-  copied_link(tab).cut_text("frame=").1 else panic("that link has no frame")
 }
 
 fn is_won(tab: BrowserTab) -> Bool { status(tab).starts_with("Not a drop out of place!") }

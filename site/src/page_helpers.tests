@@ -19,6 +19,13 @@ pub fn corners(tab: BrowserTab) -> List<Point> {
   points_of(tab, ".rib")[1..=tab.count(css(".corner"))].list()
 }
 
+// The index of each corner that's marked as chosen.
+pub fn marked(tab: BrowserTab) -> List<Int> {
+  List
+    .filled_by(tab.count(css(".corner")), i => i)
+    .filter(i => tab.count(css("#corner-{i}.selected")) == 1)
+}
+
 // In the picture's viewBox, y points down.
 pub fn point_to(tab: BrowserTab, point: Point) {
   tab.point_at(css("#stage"), F64(point.x), F64(-point.y))
@@ -110,6 +117,12 @@ pub fn remove_piece(tab: BrowserTab, name: Str) {
 // The link that was last copied, without its origin.
 pub fn copied_link(tab: BrowserTab) -> Text {
   "/?{tab.copied()?.cut('?').1 else panic("no link was copied")}"
+}
+
+// The frame on a numbered street, as the link button spells it.
+pub fn linked_frame(tab: BrowserTab) -> Text {
+  tab.click(role(:button, "Copy a link to this umbrella"))
+  copied_link(tab).cut_text("frame=").1 else panic("that link has no frame")
 }
 
 // Street 1, by the name of "Dog & Duck <b> café?".
