@@ -59,6 +59,9 @@ It's written in Stet, whose pages are experimental. It has only been tried in Ch
 - **The starting frame** solves streets 235, 287, 315, 796 and 797, by shelter from the side. It
   solves no other.
 - **Leaving a street during a drag** cancels the drag.
+- **One corner at most is chosen,** and it has a ring. The arrow keys and Delete change it alone,
+  unless they're pressed in a field, a menu or a dialog. A corner that's just been added is the chosen
+  one, even if Undo or Redo brought it back. After one is removed, none is chosen.
 - **The whole street fits the window,** however a phone is held. A swipe on the picture scrolls the
   page, unless it starts on a corner, a + or a piece. Dragging one of those never does.
 - **A windy street shows its wind,** by an arrow and a number.
@@ -211,6 +214,8 @@ A corner is *in reach* when it's at least 150 mm inside the picture, so that it 
   page, and that a drag doesn't scroll it (phones.tests). The touch is simulated.
 - Where a corner ends up when it's pulled past a limit, for every corner of every size of frame, and
   that the keys move and remove each of six corners.
+- That one corner at most is marked, that a new one is, and that the keys change no other, over
+  generated play (choosing.tests).
 - That a design or a built street reads back from a link or from storage, and that a street's link is
   refused wherever it's cut short.
 - That all 999 streets copy to the workshop just as they are, and that a layout's people, beds and

@@ -2,6 +2,7 @@
 // Undo, and so is a whole drag.
 import browser
 import extra/undo
+import page
 import widgets/toasts
 import ./game
 import ./progress
@@ -31,7 +32,7 @@ var history = undo.History<Version>.new()
 
 var chosen: Handle? = none
 
-// The index of the bend that Remove corner would take away.
+// The index of the bend that's marked, which is the only one that the keys or Remove corner change.
 pub live selected = if @chosen is some(:corner(bend)) { some(bend) } else { none }
 
 // What the arrow keys would move, in the workshop.
@@ -74,8 +75,10 @@ fn show(work: Work) {
 fn current() -> Version { Version { shown: game.work, draft: game.draft } }
 
 fn keep(version: Version) {
+  added = bending.added_bend(game.design.frame, version.shown.design.frame)
   show(version.shown)
   game.save_draft(version.draft)
+  if added is some(bend) { select_new(bend) }
 }
 
 // Makes what's shown the draft, as one step for Undo. `before` is what it was changed from, which
@@ -161,6 +164,12 @@ pub fn toggle_sketch() {
 }
 
 pub fn select(bend: Int) { @chosen = :corner(bend) }
+
+// The focus follows from another handle, but stays on a button, which may be pressed again.
+fn select_new(bend: Int) {
+  select(bend)
+  if page.exists("#stage :focus") { Window.focus(id_of(:corner(bend))) }
+}
 
 pub fn choose(grip: Grip) { @chosen = :piece(grip) }
 
@@ -265,8 +274,9 @@ pub fn cancel_drag() {
   if held.before != game.work { show(held.before) }
 }
 
-// Moves a bend by so many millimeters.
-pub fn nudge(bend: Int, right: Int, up: Int) {
+// Moves the chosen bend by so many millimeters.
+pub fn nudge(right: Int, up: Int) {
+  bend = @selected else return
   from = position_of(bend)
   target = Point { x: from.x + right, y: from.y + up }
   change_to(with_frame(bending.moved(game.design.frame, bend, target, @span)))
@@ -283,7 +293,7 @@ pub fn add_corner() {
   segment = bending.segment_to_split(game.design.frame, @span) else return
   longer = bending.split(game.design.frame, segment, @span) else panic("that segment has room")
   change_to(with_frame(longer))
-  select(segment)
+  select_new(segment)
 }
 
 pub fn remove_corner() {

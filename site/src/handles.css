@@ -26,7 +26,7 @@
 .halo { fill: #5ff0dc; fill-opacity: 0.22; }
 .corner:hover .knob { scale: 1.2; }
 .corner.selected .halo { stroke: #5ff0dc; stroke-width: 50; }
-.corner:focus-visible .halo { stroke: #fff; stroke-width: 70; }
+.corner.selected:focus-visible .halo { stroke: #fff; stroke-width: 70; }
 
 @media (max-width: 40rem) {
   .plus { display: none; }
@@ -37,5 +37,4 @@
 /* The handles step back during a shower, but a corner can still be picked up. */
 .resting .rib, .resting .plus { visibility: hidden; }
 .resting .corner:not(:hover, :focus-visible) { opacity: 0.6; }
-.resting .halo { opacity: 0; }
-.resting .corner:focus-visible .halo { opacity: 1; }
+.resting .corner:not(.selected) .halo { visibility: hidden; }

@@ -25,7 +25,11 @@ pub view Handles() {
         <Plus segment={i} at={segment.middle()} is_shown={is_shown}/>
       }
     }
-    for bend in 0..@segments.size - 1 { <Corner bend={bend} at={@segments[bend].to}/> }
+
+    // When the corners are renumbered, the key keeps the focus from passing to another.
+    for bend in 0..@segments.size - 1 {
+      <Corner key={@segments.size} bend={bend} at={@segments[bend].to}/>
+    }
   </g>
 }
 
@@ -69,7 +73,6 @@ view Corner(bend: Int, at: Point) {
     aria-description="{along_and_up(at)}. The arrow keys move it."
     on.pointerdown={editor.grab(bend, event)}
     on.focus={editor.select(bend)}
-    on.keydown={steer(bend, event)}
   >
     <circle class="target" r="100"/>
     <circle class="halo" r="450"/>
@@ -77,18 +80,17 @@ view Corner(bend: Int, at: Point) {
   </g>
 }
 
-fn steer(bend: Int, event: KeyEvent) {
+// The page hears this, so the keys go to the corner that's marked, wherever the focus is.
+pub fn steer(event: KeyEvent) {
+  if editor.selected is none or event.in_text_field { return }
   if event.ctrl or event.alt or event.meta { return }
   step = if event.shift { 400 } else { 80 }
   match event.key {
-    "ArrowLeft" => editor.nudge(bend, -step, 0)
-    "ArrowRight" => editor.nudge(bend, step, 0)
-    "ArrowUp" => editor.nudge(bend, 0, step)
-    "ArrowDown" => editor.nudge(bend, 0, -step)
-    "Delete" | "Backspace" => {
-      editor.select(bend)
-      editor.remove_corner()
-    }
+    "ArrowLeft" => editor.nudge(-step, 0)
+    "ArrowRight" => editor.nudge(step, 0)
+    "ArrowUp" => editor.nudge(0, step)
+    "ArrowDown" => editor.nudge(0, -step)
+    "Delete" | "Backspace" => editor.remove_corner()
     else => return
   }
 

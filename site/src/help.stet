@@ -3,6 +3,7 @@ import widgets/dialog
 import widgets/shortcuts { Command }
 import ./editor
 import ./grips
+import ./handles
 import ./rules/canopy { segment_limit }
 
 pub type Action =
@@ -32,6 +33,7 @@ var is_open = false
 pub fn show() { @is_open = true }
 
 pub fn press(event: KeyEvent) {
+  handles.steer(event)
   grips.steer(event)
   match @listener.press(event, commands) else return {
     :open => editor.open_umbrella()

@@ -169,6 +169,14 @@ pub fn without(shape: Frame, bend: Int) -> Frame? {
   Frame.through(bends)
 }
 
+// The index of the one bend that a frame has gained, if nothing else about it has changed.
+pub fn added_bend(before: Frame, after: Frame) -> Int? {
+  bends = after.bends()
+  List
+    .filled_by(bends.size, i => i)
+    .first_where(i => bends[..i] + bends[i + 1..] == before.bends())
+}
+
 // The longest segment that has room for a new bend.
 pub fn segment_to_split(shape: Frame, span: Segment) -> Int? {
   claim (result is none) == (every i in 0..shape.segment_count() { split(shape, i, span) is none })
