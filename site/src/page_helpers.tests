@@ -1,7 +1,7 @@
 // Steps and questions that the page's tests share.
 import json { Json }
 import test_tabs { BoundingBox, BrowserTab, css, open_blank_tab, open_tab, role, wait }
-import ./rules/geometry { Point }
+import ./rules/geometry { Point, street_height, street_width }
 
 // The points of a path that's made of straight lines.
 pub fn points_of(tab: BrowserTab, selector: Str) -> List<Point> {
@@ -24,6 +24,18 @@ pub fn marked(tab: BrowserTab) -> List<Int> {
   List
     .filled_by(tab.count(css(".corner")), i => i)
     .filter(i => tab.count(css("#corner-{i}.selected")) == 1)
+}
+
+// Where each match's middle is in the street.
+pub fn middles(tab: BrowserTab, selector: Str) -> List<Point> {
+  picture = tab.bounding_box(css("#stage"))
+  scale = F64(street_width) / picture.width
+  tab.bounding_boxes(css(selector)).map(box => {
+    Point {
+      x: ((box.x + box.width / 2.0 - picture.x) * scale).to_int_clamped(),
+      y: street_height - ((box.y + box.height / 2.0 - picture.y) * scale).to_int_clamped(),
+    }
+  })
 }
 
 // In the picture's viewBox, y points down.

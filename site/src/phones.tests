@@ -1,7 +1,7 @@
 // Getting around the page with a finger, however the phone is held.
 import test_tabs { BrowserTab, css }
-import ./page_helpers { are_near, corners, is_in_window, open_phone, whereabouts }
-import ./rules/geometry { Point, street_height, street_width }
+import ./page_helpers { are_near, corners, is_in_window, middles, open_phone, whereabouts }
+import ./rules/geometry { Point, street_width }
 import ./rules/helpers { at }
 
 with test_tabs
@@ -85,18 +85,6 @@ test "however a phone is held, the street fits, and swipes bring every button in
   }
 
   expect is_seen.find(false) is none
-}
-
-// Where each match's middle is in the street.
-fn middles(tab: BrowserTab, selector: Str) -> List<Point> {
-  picture = tab.bounding_box(css("#stage"))
-  scale = F64(street_width) / picture.width
-  tab.bounding_boxes(css(selector)).map(box => {
-    Point {
-      x: ((box.x + box.width / 2.0 - picture.x) * scale).to_int_clamped(),
-      y: street_height - ((box.y + box.height / 2.0 - picture.y) * scale).to_int_clamped(),
-    }
-  })
 }
 
 // One more corner fills this frame, so each + goes away under the finger that presses it.
