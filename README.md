@@ -62,6 +62,9 @@ It's written in Stet, whose pages are experimental. It has only been tried in Ch
 - **One corner at most is chosen,** and it has a ring. The arrow keys and Delete change it alone,
   unless they're pressed in a field, a menu or a dialog. A corner that's just been added is the chosen
   one, even if Undo or Redo brought it back. After one is removed, none is chosen.
+- **A press goes to what can be seen there:** a knob takes its corner, and a + adds one. Only elsewhere
+  does it go to a corner that's nearby. A + is left out if its middle would be within 570 mm of a
+  corner, or of a + that's earlier on the rib. Add corner can still split that segment.
 - **The whole street fits the window,** however a phone is held. A swipe on the picture scrolls the
   page, unless it starts on a corner, a + or a piece. Dragging one of those never does.
 - **A windy street shows its wind,** by an arrow and a number.
@@ -146,7 +149,7 @@ numbers so large that they overflow.
 - A win that's passed on to be saved is for that street and frame, and the frame does win the street.
 - In the workshop, any change but a new name calls the shower off, and a new name never does.
 
-**Changing a frame** (bending.stet)
+**Changing a frame** (bending.stet, pluses.stet)
 
 A corner is *in reach* when it's at least 150 mm inside the picture, so that it can be picked up.
 
@@ -158,6 +161,8 @@ A corner is *in reach* when it's at least 150 mm inside the picture, so that it 
 - A corner is removed exactly when what's left is a frame.
 - A segment is split in the middle exactly when that gives a frame whose corners are all in reach. Add
   corner finds such a segment whenever there is one.
+- Each + that's offered is at least 570 mm from every corner and every other +, and one is left out
+  only if it wouldn't be, or its segment can't be split. What a press lands on is only tested.
 - A frame that's been evened up is exactly its own mirror image, before it's rounded to millimeters.
   It has as many corners as before, its first half hasn't moved, and a middle corner keeps its distance
   from the line between the tips. Evening it up again gives the same frame.
@@ -216,6 +221,8 @@ A corner is *in reach* when it's at least 150 mm inside the picture, so that it 
   that the keys move and remove each of six corners.
 - That one corner at most is marked, that a new one is, and that the keys change no other, over
   generated play (choosing.tests).
+- That a press on a + or a knob goes to it, in four crowded frames, by mouse and by finger, and that
+  elsewhere a corner is picked up from 20 px away (handles.tests).
 - That a design or a built street reads back from a link or from storage, and that a street's link is
   refused wherever it's cut short.
 - That all 999 streets copy to the workshop just as they are, and that a layout's people, beds and

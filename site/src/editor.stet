@@ -1,8 +1,8 @@
 // What the player does to the design, and to the workshop's street. Each change is one step for
 // Undo, and so is a whole drag.
 import browser
-import extra/undo
 import page
+import extra/undo
 import widgets/toasts
 import ./game
 import ./progress

@@ -20,21 +20,25 @@
 .plus:hover .disc { scale: 1.3; }
 
 /* A corner is the same size to a finger however small the picture is. */
+.margin path { stroke: transparent; stroke-width: 48px; stroke-linecap: round; vector-effect: non-scaling-stroke; }
+
+/* Chromium gives a finger's near miss only to an element that has a style for `:hover`. */
+.margin:hover { cursor: grab; }
+
 .corner { cursor: grab; outline: none; }
-.corner .target { stroke: transparent; stroke-width: 38px; vector-effect: non-scaling-stroke; }
 .knob { fill: #5ff0dc; stroke: #10233a; stroke-width: 70; transition: scale 0.12s; }
-.halo { fill: #5ff0dc; fill-opacity: 0.22; }
-.corner:hover .knob { scale: 1.2; }
+.halo { pointer-events: none; fill: #5ff0dc; fill-opacity: 0.22; }
+.corner:is(:hover, .hovered) .knob { scale: 1.2; }
 .corner.selected .halo { stroke: #5ff0dc; stroke-width: 50; }
 .corner.selected:focus-visible .halo { stroke: #fff; stroke-width: 70; }
 
 @media (max-width: 40rem) {
   .plus { display: none; }
   .corner circle { scale: 1.7; }
-  .corner:hover .knob { scale: 1.9; }
+  .corner:is(:hover, .hovered) .knob { scale: 1.9; }
 }
 
 /* The handles step back during a shower, but a corner can still be picked up. */
 .resting .rib, .resting .plus { visibility: hidden; }
-.resting .corner:not(:hover, :focus-visible) { opacity: 0.6; }
+.resting .corner:not(:hover, .hovered, :focus-visible) { opacity: 0.6; }
 .resting .corner:not(.selected) .halo { visibility: hidden; }

@@ -5,30 +5,49 @@ import ./picture/paths { outline }
 import ./rules/bending
 import ./rules/canopy { Design, copy_along, unfold }
 import ./rules/geometry { Point }
+import ./rules/pluses { with_room }
 import ./trial
 import ./wording { along_and_up }
 
 pub view Handles() {
   live shape = game.design.frame
   live segments = copy_along(editor.span, @shape.corners)
+  live corners = @segments[1..].map(it => it.from)
+  live pluses = with_room(
+    @segments,
+    List.filled_by(@segments.size, i => bending.split(@shape, i, editor.span) is not none),
+  )
 
-  <g class.resting={trial.phase != :drafting}>
+  var hovered: Int? = none
+
+  // A margin that's removed never hears the pointer leave.
+  task forget_hover {
+    restart on @corners.size
+
+    @hovered = none
+  }
+
+  // A press gives the focus to its corner, and the browser would then take it away again.
+  <g class.resting={trial.phase != :drafting} on.mousedown={event.prevent_default()}>
     if editor.shows_sketch and not trial.is_under_way and game.scene.sketch is some(sketch) {
       <Sketch sketch={sketch}/>
     }
     <path class="rib" d={outline(unfold(game.street.spans, @shape.corners))}/>
-    for i, segment in @segments key i {
-      is_shown = bending.split(@shape, i, editor.span) is not none
 
+    // A press goes to what's in front, so whatever can be seen comes after the corners' margins.
+    for bend, at in @corners key bend {
+      <Margin bend={bend} at={at} on.hover={@hovered = if value { some(bend) } else { none }}/>
+    }
+    for i, segment in @segments key i {
       // A touch belongs to the element that it came down on, so that has to outlast the drag.
-      if is_shown or editor.is_dragging {
-        <Plus segment={i} at={segment.middle()} is_shown={is_shown}/>
+      if @pluses.has(i) or editor.is_dragging {
+        <Plus segment={i} at={segment.middle()} is_shown={@pluses.has(i)}/>
       }
     }
 
     // When the corners are renumbered, the key keeps the focus from passing to another.
-    for bend in 0..@segments.size - 1 {
-      <Corner key={@segments.size} bend={bend} at={@segments[bend].to}/>
+    for bend, at in @corners key bend {
+      <Corner key={@corners.size} bend={bend} at={at} is_hovered={@hovered == bend}/>
     }
   </g>
 }
@@ -61,9 +80,25 @@ view Plus(segment: Int, at: Point, is_shown: Bool) {
   </g>
 }
 
-view Corner(bend: Int, at: Point) {
+// The unseen room around a corner, from which it can be picked up.
+view Margin(bend: Int, at: Point, on.hover: Bool) {
+  <g
+    class="margin"
+    transform="translate({at.x} {at.y})"
+    aria-hidden="true"
+    on.pointerdown={editor.grab(bend, event)}
+    on.pointerenter={on.hover(true)}
+    on.pointerleave={on.hover(false)}
+  >
+    <path d="M0 0 h1"/>
+    <circle class="target" r="450"/>
+  </g>
+}
+
+view Corner(bend: Int, at: Point, is_hovered: Bool) {
   <g
     class="corner"
+    class.hovered={is_hovered}
     class.selected={editor.selected == bend}
     id="corner-{bend}"
     transform="translate({at.x} {at.y})"
@@ -74,7 +109,6 @@ view Corner(bend: Int, at: Point) {
     on.pointerdown={editor.grab(bend, event)}
     on.focus={editor.select(bend)}
   >
-    <circle class="target" r="100"/>
     <circle class="halo" r="450"/>
     <circle class="knob" r="260"/>
   </g>

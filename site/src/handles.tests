@@ -56,7 +56,7 @@ fn press(tab: BrowserTab, spot: Point, is_finger: Bool) -> (Int, List<Int>) {
   }
 
   found = (tab.count(css(".corner")), marked(tab))
-  expect tab.count(css("#stage.dragging")) == 1
+  expect tab.count(css("#stage.dragging .selected:focus")) == 1
   tab.press("escape")
   if is_finger { tab.finger_up() } else { tab.pointer_up() }
   found

@@ -172,9 +172,7 @@ pub fn without(shape: Frame, bend: Int) -> Frame? {
 // The index of the one bend that a frame has gained, if nothing else about it has changed.
 pub fn added_bend(before: Frame, after: Frame) -> Int? {
   bends = after.bends()
-  List
-    .filled_by(bends.size, i => i)
-    .first_where(i => bends[..i] + bends[i + 1..] == before.bends())
+  List.filled_by(bends.size, i => i).first_where(i => bends[..i] + bends[i + 1..] == before.bends())
 }
 
 // The longest segment that has room for a new bend.
