@@ -86,6 +86,15 @@ pub fn moved(shape: Frame, bend: Int, toward: Point, span: Segment) -> Frame {
   shape
 }
 
+// The picture's edge never stops a corner short of its place in a hint. Any frame that fits can be
+// one, and no umbrella is narrower than this.
+pub proof fn any_hint_can_be_traced(shape: Frame, bend: Int, hint: Frame, span: Segment) {
+  require span.to.x - span.from.x >= 1500 and fits(hint, span)
+  require 0 <= bend < shape.bends().size == hint.bends().size
+  require hint.bends() == shape.bends()[..bend] + [hint.bends()[bend]] + shape.bends()[bend + 1..]
+  claim moved(shape, bend, place(hint.bends()[bend], span), span).bends() == hint.bends()
+}
+
 // This leaves a little to spare, for the rounding in `locate`.
 fn within_reach(point: Point) -> Point {
   edge = margin + 20

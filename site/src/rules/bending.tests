@@ -60,6 +60,53 @@ test "pulling a bend leaves the others alone, and all in reach" (pulls: List<(u8
   }
 }
 
+type Along = Int where 0 <= it <= 24_000
+type Lean = Int where -3000 <= it <= 3000
+type Half = Int where 750 <= it <= 6000
+
+// A lone bend is put at the picture's edge, over or under the middle of an umbrella of any size and
+// tilt. `side` says which edge, and `gap` how far inside it.
+test "at any edge, a bend goes where a hint's can be, and a push outward never brings it back" (
+  side: u8,
+  along: Along,
+  gap: u8,
+  half: Half,
+  lean: Lean,
+) {
+  (spot, outward) = match side % 4 {
+    0 => (at(along, 150 + Int(gap)), at(0, -1))
+    1 => (at(along, 13_850 - Int(gap)), at(0, 1))
+    2 => (at(150 + Int(gap), along * 7 / 12), at(-1, 0))
+    else => (at(23_850 - Int(gap), along * 7 / 12), at(1, 0))
+  }
+
+  span = segment(spot.x - half, spot.y - lean - half / 2, spot.x + half, spot.y + lean - half / 2)
+  hint = frame_of([locate(spot, span)])
+  if not fits(hint, span) { return }
+  circle = place(hint.bends()[0], span)
+  var shape = moved(frame_of([at(500, 0)]), 0, circle, span)
+  expect shape == hint
+
+  for step in [80, 400, 80] {
+    from = place(shape.bends()[0], span)
+    shape = moved(shape, 0, from.plus(at(outward.x * step, outward.y * step)), span)
+    to = place(shape.bends()[0], span)
+    expect fits(shape, span) and (to.x - from.x) * outward.x + (to.y - from.y) * outward.y >= 0
+  }
+}
+
+test "a bend that's dragged along past the top keeps up with the pointer, at any tilt" (
+  lean: Lean,
+) {
+  span = segment(7000, 10_500 - lean / 3, 17_000, 10_500 + lean / 3)
+  var shape = frame_of([at(500, 100)])
+  for x in 10_500..13_500 by 130 {
+    shape = moved(shape, 0, at(x, 15_000), span)
+    found = place(shape.bends()[0], span)
+    expect (found.x - x).abs() <= 15 and 13_835 <= found.y <= 13_850
+  }
+}
+
 test "a segment is split in the middle, unless it's too short or one too many" {
   expect split(arch, 2, level)?.bends() == [at(300, 200), at(700, 200), at(850, 100)]
   expect split(frame_of([at(450, 0), at(550, 0)]), 1, level) is none
