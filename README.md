@@ -59,6 +59,8 @@ It's written in Stet, whose pages are experimental. It has only been tried in Ch
 - **The starting frame** solves streets 235, 287, 315, 796 and 797, by shelter from the side. It
   solves no other.
 - **Leaving a street during a drag** cancels the drag.
+- **A corner can go up to 150 mm from any edge of the picture,** as a hint's can. One that's pulled
+  farther stops at the nearest place that's allowed, and slides along the edge.
 - **One corner at most is chosen,** and it has a ring. The arrow keys and Delete change it alone,
   unless they're pressed in a field, a menu or a dialog. A corner that's just been added is the chosen
   one, even if Undo or Redo brought it back. After one is removed, none is chosen.
@@ -156,8 +158,11 @@ A corner is *in reach* when it's at least 150 mm inside the picture, so that it 
 - Moving, adding or removing a corner leaves the others where they were. If all the corners were in
   reach, they still are.
 - A corner goes where it's asked to, to the nearest thousandth of the distance between the tips, if
-  that leaves a frame and is at least 320 mm inside the picture (and 300 mm once it's rounded). Nothing
-  is proved of where it ends up otherwise. Which corner a key or a drag asks for is only tested.
+  that leaves a frame and is in reach, both before and after it's rounded. Nothing is proved of where
+  it ends up otherwise. Which corner a key or a drag asks for is only tested.
+- The picture's edge never stops a corner short of a hint. If a frame differs from a hint by one
+  corner, then asking for that corner's place in the hint gives exactly the hint. That's for any
+  umbrella within the workshop's limits, and any hint whose corners are in reach.
 - A corner is removed exactly when what's left is a frame.
 - A segment is split in the middle exactly when that gives a frame whose corners are all in reach. Add
   corner finds such a segment whenever there is one.
@@ -179,8 +184,7 @@ A corner is *in reach* when it's at least 150 mm inside the picture, so that it 
   removed. That the right part moves the right way, and where it stops, are only tested.
 - Every street that's shared, or that opens from a link, is won by its hint and not by the starting
   frame, and the hint's corners are in reach. That's checked on every call, and the check turns away no
-  street that passes. It doesn't follow that a friend can draw the hint: a corner can't be dragged as
-  near to the picture's edge as a hint's may be (see REVIEWS.md).
+  street that passes.
 - A friend plays the street that was checked, and is shown the hint that was checked with it. That a
   link brings them the same street and hint that the maker shared is only tested.
 
@@ -218,7 +222,8 @@ A corner is *in reach* when it's at least 150 mm inside the picture, so that it 
 - That the street fits four sizes of phone, held either way, that swipes reach every button on the
   page, and that a drag doesn't scroll it (phones.tests). The touch is simulated.
 - Where a corner ends up when it's pulled past a limit, for every corner of every size of frame, and
-  that the keys move and remove each of six corners.
+  that the keys move and remove each of six corners. That a push past any edge of the picture never
+  moves a corner back, on umbrellas of generated sizes and tilts.
 - That one corner at most is marked, that a new one is, and that the keys change no other, over
   generated play (choosing.tests).
 - That a press on a + or a knob goes to it, in four crowded frames, by mouse and by finger, and that

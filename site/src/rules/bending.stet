@@ -4,23 +4,23 @@ import ./frame { Frame, longest_segment, make_a_frame, place }
 import ./geometry { Point, Segment, squared_distance, street_height, street_width }
 
 // A corner is kept this far inside the picture, so that it can always be picked up again.
-const margin = 300
+const margin = 150
 
-fn is_inside(point: Point, inset: Int) -> Bool {
-  inset <= point.x <= street_width - inset and inset <= point.y <= street_height - inset
+fn is_in_reach(bend: Point, span: Segment) -> Bool {
+  point = place(bend, span)
+  margin <= point.x <= street_width - margin and margin <= point.y <= street_height - margin
 }
 
 // The claims say this in their own numbers, so that a slip in the code can't change them too.
-spec fn is_in_picture(point: Point, inset: Int) -> Bool {
-  min(point.x, 24_000 - point.x) >= inset and min(point.y, 14_000 - point.y) >= inset
+spec fn is_well_inside(point: Point) -> Bool {
+  min(point.x, 24_000 - point.x) >= 150 and min(point.y, 14_000 - point.y) >= 150
 }
 
-// A design is only read back from storage if it fits, so no change here may take that away. This
-// asks for less than the margin, since a new bend's place is rounded and may be just inside it.
+// A design is only read back from storage if it fits, so no change here may take that away.
 pub fn fits(shape: Frame, span: Segment) -> Bool {
-  claim result == (every bend in shape.bends() { is_in_picture(place(bend, span), 150) })
+  claim result == (every bend in shape.bends() { is_well_inside(place(bend, span)) })
 
-  shape.bends().all(bend => is_inside(place(bend, span), margin / 2))
+  shape.bends().all(bend => is_in_reach(bend, span))
 }
 
 // The corner that `place` would put at this point.
@@ -56,12 +56,11 @@ pub fn moved(shape: Frame, bend: Int, toward: Point, span: Segment) -> Frame {
   // It goes just where it's asked to, if that's in reach and leaves a frame.
   spec asked = locate(toward, span)
   spec asked_bends = shape.bends()[..bend] + [asked] + shape.bends()[bend + 1..]
-  spec is_allowed = is_in_picture(toward, 320)
-    and is_in_picture(place(asked, span), 300)
-    and make_a_frame(asked_bends)
+  spec is_allowed =
+    is_well_inside(toward) and is_well_inside(place(asked, span)) and make_a_frame(asked_bends)
   claim if is_allowed { result.bends()[bend] == asked }
 
-  wanted = locate(within_reach(toward), span)
+  wanted = nearest_in_reach(toward, span)
   target = nearest_between(wanted, shape.corners[bend], shape.corners[bend + 2])
 
   // Both places are near the corner before, so a whole step from one to the other is exact.
@@ -79,7 +78,7 @@ pub fn moved(shape: Frame, bend: Int, toward: Point, span: Segment) -> Frame {
     bends[bend] = bends[bend].toward(target, F64(percent) / 100.0)
     prove if is_allowed { F64(percent) / 100.0 == 1.0 }
     prove if is_allowed { bends[bend] == asked }
-    if not is_inside(place(bends[bend], span), margin) { continue }
+    if not is_in_reach(bends[bend], span) { continue }
     if Frame.through(bends) is some(bent) { return bent }
   }
 
@@ -87,21 +86,83 @@ pub fn moved(shape: Frame, bend: Int, toward: Point, span: Segment) -> Frame {
 }
 
 // The picture's edge never stops a corner short of its place in a hint. Any frame that fits can be
-// one, and no umbrella is narrower than this.
+// one.
 pub proof fn any_hint_can_be_traced(shape: Frame, bend: Int, hint: Frame, span: Segment) {
-  require span.to.x - span.from.x >= 1500 and fits(hint, span)
+  require is_an_umbrella(span) and fits(hint, span)
   require 0 <= bend < shape.bends().size == hint.bends().size
   require hint.bends() == shape.bends()[..bend] + [hint.bends()[bend]] + shape.bends()[bend + 1..]
-  claim moved(shape, bend, place(hint.bends()[bend], span), span).bends() == hint.bends()
+
+  spec circle = place(hint.bends()[bend], span)
+  claim if locate(circle, span) returns _ {
+    if moved(shape, bend, circle, span) returns traced { traced.bends() == hint.bends() }
+  }
+
+  proof frame.stays_in_reach(hint.corners, bend + 1)
+  proof locate_undoes_place(hint.bends()[bend], span)
+  prove [frame.left_tip] + hint.bends() + [frame.right_tip] == hint.corners
+  prove make_a_frame(hint.bends())
 }
 
-// This leaves a little to spare, for the rounding in `locate`.
-fn within_reach(point: Point) -> Point {
-  edge = margin + 20
-  Point {
-    x: point.x.clamp(edge, street_width - edge),
-    y: point.y.clamp(edge, street_height - edge),
+// The workshop's limits for an umbrella, which every street keeps.
+spec fn is_an_umbrella(span: Segment) -> Bool {
+  0 <= span.from.x <= span.to.x - 1500
+    and span.to.x <= 24_000
+    and 0 <= span.from.y <= 14_000
+    and 0 <= span.to.y <= 14_000
+}
+
+// Rounding to the millimeter moves a corner by less than half a thousandth of such a span.
+proof fn locate_undoes_place(corner: Point, span: Segment) {
+  require is_an_umbrella(span) and corner.x.abs() <= 6000 and corner.y.abs() <= 6000
+  claim if locate(place(corner, span), span) returns found { found == corner }
+
+  (run, rise) = (span.to.x - span.from.x, span.to.y - span.from.y)
+  point = place(corner, span)
+  x = 1000 * (point.x - span.from.x) - (corner.x * run - corner.y * rise)
+  y = 1000 * (point.y - span.from.y) - (corner.x * rise + corner.y * run)
+  proof error_is_small(x, y, run, rise)
+  proof error_is_small(y, -x, run, rise)
+  squared = run * run + rise * rise
+  (right, up) = (point.x - span.from.x, point.y - span.from.y)
+  prove (right * run + up * rise) * 1000 == corner.x * squared + (x * run + y * rise)
+  prove (up * run - right * rise) * 1000 == corner.y * squared + (y * run - x * rise)
+  proof rounds_to(corner.x, x * run + y * rise, squared)
+  proof rounds_to(corner.y, y * run - x * rise, squared)
+}
+
+proof fn error_is_small(x: Int, y: Int, run: Int, rise: Int) {
+  require x.abs() <= 500 and y.abs() <= 500 and run >= 1500
+  claim 2 * (x * run + y * rise).abs() < run * run + rise * rise
+
+  prove (x * run).abs() <= 500 * run
+  prove (y * rise).abs() <= 500 * rise.abs()
+  prove run * run >= 1500 * run
+  prove (rise.abs() - 500) * (rise.abs() - 500) >= 0
+  prove rise * rise >= 1000 * rise.abs() - 250_000
+}
+
+proof fn rounds_to(whole: Int, error: Int, divisor: Int) {
+  require 2 * error.abs() < divisor
+  claim (whole * divisor + error + divisor / 2).floor_div(divisor) == whole
+}
+
+// The corner that's nearest to a point, of those that are in reach.
+fn nearest_in_reach(point: Point, span: Segment) -> Point {
+  inside = Point {
+    x: point.x.clamp(margin, street_width - margin),
+    y: point.y.clamp(margin, street_height - margin),
   }
+
+  rounded = locate(inside, span)
+  if is_in_reach(rounded, span) { return rounded }
+
+  // Rounding has taken it past the edge. Even in the picture's corner, and at any tilt, there's a
+  // place that's in reach within two steps.
+  List
+      .filled_by(25, i => rounded.plus(Point { x: i % 5 - 2, y: i / 5 - 2 }))
+      .filter(it => is_in_reach(it, span))
+      .min_by(it => squared_distance(place(it, span), inside))
+    else panic("some place is in reach")
 }
 
 // The nearest place that's in range of both neighbors, so that a bend slides along its limit.
@@ -151,7 +212,7 @@ pub fn split(shape: Frame, segment: Int, span: Segment) -> Frame? {
   spec middle = shape.corners[segment].toward(shape.corners[segment + 1], 0.5)
   spec asked = shape.bends()[..segment] + [middle] + shape.bends()[segment..]
   claim (result is not none)
-    == (make_a_frame(asked) and every bend in asked { is_in_picture(place(bend, span), 150) })
+    == (make_a_frame(asked) and every bend in asked { is_well_inside(place(bend, span)) })
   claim if result is some(longer) { longer.bends()[segment] == middle }
   claim if result is some(longer) {
     longer.bends()[..segment] + longer.bends()[segment + 1..] == shape.bends()
@@ -204,7 +265,7 @@ pub type Snag = no_frame | out_of_reach
 pub fn evened(shape: Frame, span: Segment) -> Frame {
   spec asked = even_bends(shape.bends())
   claim succeeds
-    == (make_a_frame(asked) and every bend in asked { is_in_picture(place(bend, span), 150) })
+    == (make_a_frame(asked) and every bend in asked { is_well_inside(place(bend, span)) })
   claim if succeeds { result.bends() == asked }
 
   // It ends up exactly even, and the player loses neither the first half nor their reach.

@@ -20,7 +20,7 @@ test "a bend that's dropped on its neighbor stops short of it" {
 }
 
 test "a bend can't be pushed under the pavement" {
-  expect moved(arch, 0, at(13_000, -9000), level).bends()[0] == at(500, -468)
+  expect moved(arch, 0, at(13_000, -9000), level).bends()[0] == at(500, -485)
 }
 
 // The claim on `moved` covers the places that a bend may go. These are the ways to ask for more.
@@ -35,7 +35,7 @@ test "any bend of any frame goes as far as it can, when it's pulled past a limit
     }
 
     under = at(place(start, level).x, -9000)
-    expect moved(shape, bend, under, level).bends()[bend] == at(start.x, -468)
+    expect moved(shape, bend, under, level).bends()[bend] == at(start.x, -485)
 
     for neighbor in [before, after] {
       dropped = moved(shape, bend, place(neighbor, level), level).bends()[bend]
@@ -120,7 +120,7 @@ test "a bend is removed, unless it's the last or the gap would be too long" {
   expect without(frame_of([at(300, 200), at(900, 200)]), 0) is none
 }
 
-test "a new bend that's rounded into the margin doesn't jam the frame" {
+test "a bend that's near the edge doesn't jam the frame" {
   low = frame_of([at(300, -471), at(700, -200)])
   expect fits(low, level) and moved(low, 1, at(15_000, 4000), level).bends()[1] == at(700, -100)
 }

@@ -72,7 +72,7 @@ pub proof fn neighbors_are_near(corners: [Point], i: Int) {
 }
 
 // So `is_near_tips` turns away no frame that keeps the rules.
-proof fn stays_in_reach(corners: [Point], last: Int) {
+pub proof fn stays_in_reach(corners: [Point], last: Int) {
   require keeps_the_rules(corners) and 0 <= last < corners.size
   claim every i in 0..=last {
     corners[i].x.abs() <= 800 * i and corners[i].y.abs() <= 800 * i
