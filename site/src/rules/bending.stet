@@ -99,8 +99,6 @@ pub proof fn any_hint_can_be_traced(shape: Frame, bend: Int, hint: Frame, span: 
 
   proof frame.stays_in_reach(hint.corners, bend + 1)
   proof locate_undoes_place(hint.bends()[bend], span)
-  prove [frame.left_tip] + hint.bends() + [frame.right_tip] == hint.corners
-  prove make_a_frame(hint.bends())
 }
 
 // The workshop's limits for an umbrella, which every street keeps.
@@ -123,9 +121,6 @@ proof fn locate_undoes_place(corner: Point, span: Segment) {
   proof error_is_small(x, y, run, rise)
   proof error_is_small(y, -x, run, rise)
   squared = run * run + rise * rise
-  (right, up) = (point.x - span.from.x, point.y - span.from.y)
-  prove (right * run + up * rise) * 1000 == corner.x * squared + (x * run + y * rise)
-  prove (up * run - right * rise) * 1000 == corner.y * squared + (y * run - x * rise)
   proof rounds_to(corner.x, x * run + y * rise, squared)
   proof rounds_to(corner.y, y * run - x * rise, squared)
 }
@@ -133,12 +128,6 @@ proof fn locate_undoes_place(corner: Point, span: Segment) {
 proof fn error_is_small(x: Int, y: Int, run: Int, rise: Int) {
   require x.abs() <= 500 and y.abs() <= 500 and run >= 1500
   claim 2 * (x * run + y * rise).abs() < run * run + rise * rise
-
-  prove (x * run).abs() <= 500 * run
-  prove (y * rise).abs() <= 500 * rise.abs()
-  prove run * run >= 1500 * run
-  prove (rise.abs() - 500) * (rise.abs() - 500) >= 0
-  prove rise * rise >= 1000 * rise.abs() - 250_000
 }
 
 proof fn rounds_to(whole: Int, error: Int, divisor: Int) {
