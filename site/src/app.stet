@@ -7,12 +7,14 @@ import ./game
 import ./help { Help }
 import ./piece_tools { PieceTools }
 import ./report { Goals, Report }
-import ./sharing { ShareButton }
+import ./sharing { BrowserCopier, Copier, ShareButton }
 import ./stage { Stage }
 import ./street_map { StreetMap }
 import ./tools { PictureButtons, Tools }
 import ./unfoldings { Budget, Steps }
 import ./workshop { Settings, WorkshopButtons }
+
+with Copier = BrowserCopier {}
 
 view Page() {
   <div class="page dark" on.keydown={help.press(event)}>

@@ -41,12 +41,25 @@ table excuse(flaw: Flaw) -> Str {
   :too_easy => "Too easy: the starting umbrella wins this street."
 }
 
+// This stands for the clipboard, so that a test can refuse a link.
+pub port Copier {
+  write(link: Str) within forever -> copied | refused
+}
+
+pub data BrowserCopier {}
+
+pub BrowserCopier is Copier {
+  fn write(self, link: Str) -> Copier.write {
+    if await Clipboard.write(link) { :copied } else { :refused }
+  }
+}
+
 pub action copy_link() {
   skip if running
 
   asked = query() catch flaw { return toasts.show(excuse(flaw)) }
   link = "{window.location.origin}/?{asked}"
-  if await Clipboard.write(link) {
+  if await Copier.write(link) is :copied {
     toasts.show("The link is copied.", kind: :success)
   } else {
     toasts.show("This browser wouldn't copy the link. It's {link}", kind: :error, duration: 0s)
