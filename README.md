@@ -49,6 +49,8 @@ It's written in Stet, whose pages are experimental. It has only been tried in Ch
   Turning Hint on calls off a shower that's under way, but leaves a verdict standing.
 - **A linked frame** is shown in front of the player's draft, and replaces it only when they change
   it. Until then, it never replaces a saved winning umbrella either, though it can solve a street.
+- **A link that the browser won't copy** is shown whole in a message, with **Try again**. That stays
+  until it's closed or a link is asked for again, so there's only ever one.
 - **A change that takes the player's draft says so,** and a drag says it when the corner is let go.
   Nothing is said if the draft was the starting frame, or is just what the change makes, nor for a
   canceled drag, Undo or Redo. One Undo puts the draft back behind the linked frame, and a second
@@ -236,6 +238,8 @@ A corner is *in reach* when it's at least 150 mm inside the picture, so that it 
   such a street keeps its first name and hint.
 - That a friend's street never changes, and that each street keeps its own draft and win, over
   generated play in two tabs with links, copies, forgetting and reloads (places.tests).
+- That a link which wasn't copied is shown once, and that one of 685 characters, about the longest,
+  fits three sizes of phone, held either way (uncopied.tests).
 - That sharing waits for a winning verdict, and that a copy asks before replacing the maker's work.
 - The rest of what the page shows and does: the counts and messages, interrupted drags and showers,
   Undo, and the layout on a phone.

@@ -89,7 +89,16 @@ aside h2 { margin: 0.1rem 0 0.35rem; white-space: pre-wrap; overflow-wrap: anywh
 }
 
 /* In their usual corner, the toasts would cover the main button. */
-.toasts { --toasts-inset: auto auto 1rem 1rem; }
+.toasts { --toasts-inset: auto auto 1rem 1rem; overflow-y: auto; scrollbar-width: none; }
+.toast { overflow-wrap: anywhere; }
+
+/* The only one that has a second button holds a link, which may have over 700 characters. */
+.toast:has(button ~ button) { flex-wrap: wrap; justify-content: end; font-size: 0.85rem; }
+.toast:has(button ~ button) > span { flex-basis: 28rem; line-height: 1.25; word-break: break-all; }
+
+@media (max-height: 40rem) {
+  .toasts:has(button ~ button) { width: min(52rem, 100vw - 2rem); }
+}
 
 dialog { color: var(--cream); overflow-wrap: anywhere; }
 dialog ul { display: grid; gap: 0.35rem; padding-left: 1.1rem; }

@@ -54,16 +54,18 @@ pub BrowserCopier is Copier {
   }
 }
 
+// A toast that has a button goes when its caller is stopped, so each press replaces the last link.
 pub action copy_link() {
-  skip if running
+  restart if running
 
   asked = query() catch flaw { return toasts.show(excuse(flaw)) }
   link = "{window.location.origin}/?{asked}"
-  if await Copier.write(link) is :copied {
-    toasts.show("The link is copied.", kind: :success)
-  } else {
-    toasts.show("This browser wouldn't copy the link. It's {link}", kind: :error, duration: 0s)
+  while await Copier.write(link) is not :copied {
+    message = "This browser wouldn't copy the link. It's {link}"
+    if not await toasts.show_with_button(message, "Try again", kind: :error, duration: 0s) { return }
   }
+
+  toasts.show("The link is copied.", kind: :success)
 }
 
 task follow_link {

@@ -91,6 +91,7 @@ test "the only link that's shown is the last one that was asked for" {
 
 test "the message goes once the link is copied" with Copier = DeniedCopier { refusals: 1 } {
   tab = open_tab("/")
-  for _ in 0..2 { tab.click(link_button) }
+  tab.click(link_button)
+  tab.click(each(link_button, "Try again"))
   expect notices(tab) == ["The link is copied."]
 }
