@@ -112,7 +112,16 @@ It's written in Stet, whose pages are experimental. It has only been tried in Ch
 - **Only numbered streets count as solved.** From any other, the arrows and "On to the next street"
   lead back to the one that was last visited.
 - **A reload stays** in the workshop, on a friend's street or among the numbered streets, wherever
-  another tab has gone. A new tab opens where the player last went.
+  another tab has gone, except after Back (see Limits). A new tab opens where the player last went.
+
+## Limits
+
+- **A canopy that's above the picture still counts,** so someone can be kept dry by a part of it
+  that's out of sight.
+- **A numbered street's link that's cut short** may show another frame, with no warning. Only a built
+  street's link is refused wherever it's cut.
+- **A reload after the browser's Back** may open where the player last went, and not on the street
+  that Back showed.
 
 ## What's proved
 
