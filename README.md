@@ -68,9 +68,10 @@ It's written in Stet, whose pages are experimental. It has only been tried in Ch
   one, even if Undo or Redo brought it back. After one is removed, none is chosen.
 - **A press goes to what can be seen there:** a knob takes its corner, and a + adds one. Only elsewhere
   does it go to a corner that's nearby. A + is left out if its middle would be within 570 mm of a
-  corner, or of a + that's earlier on the rib. Add corner can still split that segment.
+  corner, or of a + that's earlier on the rib. A window of 640 px or less shows none. Add corner
+  can still split any segment that a + could.
 - **The whole street fits the window,** however a phone is held. A swipe on the picture scrolls the
-  page, unless it starts on a corner, a + or a piece. Dragging one of those never does.
+  page, unless it starts on or beside a corner, a + or a piece. Dragging one of those never does.
 - **A windy street shows its wind,** by an arrow and a number.
 - **Even up** makes the frame's second half the mirror image of its first, counting corners along the
   rib from the left tip. The mirror is midway between the tips, and square to the line that joins
@@ -177,8 +178,8 @@ A corner is *in reach* when it's at least 150 mm inside the picture, so that it 
 - A corner is removed exactly when what's left is a frame.
 - A segment is split in the middle exactly when that gives a frame whose corners are all in reach. Add
   corner finds such a segment whenever there is one.
-- Each + that's offered is at least 570 mm from every corner and every other +, and one is left out
-  only if it wouldn't be, or its segment can't be split. What a press lands on is only tested.
+- Each + that the picture is given is at least 570 mm from every corner and every other +, and one is
+  left out only if it wouldn't be, or its segment can't be split. What a press lands on is only tested.
 - A frame that's been evened up is exactly its own mirror image, before it's rounded to millimeters.
   It has as many corners as before, its first half hasn't moved, and a middle corner keeps its distance
   from the line between the tips. Evening it up again gives the same frame.

@@ -88,7 +88,8 @@ aside h2 { margin: 0.1rem 0 0.35rem; white-space: pre-wrap; overflow-wrap: anywh
   text-transform: uppercase;
 }
 
-/* In their usual corner, the toasts would cover the main button. */
+/* In their usual corner, the toasts would cover the main button. They scroll if they're taller than
+   the window, but a scrollbar would flash as each one slid in. */
 .toasts { --toasts-inset: auto auto 1rem 1rem; overflow-y: auto; scrollbar-width: none; }
 .toast { overflow-wrap: anywhere; }
 

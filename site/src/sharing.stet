@@ -62,7 +62,9 @@ pub action copy_link() {
   link = "{window.location.origin}/?{asked}"
   while await Copier.write(link) is not :copied {
     message = "This browser wouldn't copy the link. It's {link}"
-    if not await toasts.show_with_button(message, "Try again", kind: :error, duration: 0s) { return }
+    if not await toasts.show_with_button(message, "Try again", kind: :error, duration: 0s) {
+      return
+    }
   }
 
   toasts.show("The link is copied.", kind: :success)
