@@ -123,6 +123,12 @@ It's written in Stet, whose pages are experimental. It has only been tried in Ch
   street's link is refused wherever it's cut.
 - **A reload after the browser's Back** may open where the player last went, and not on the street
   that Back showed.
+- **On a touch screen, the first drag after typing a name does nothing,** unless Enter was pressed.
+- **A reload while a name is being typed** loses that name.
+- **Pressing a corner takes a verdict away,** even if the corner doesn't move.
+- **The map shows a winning umbrella but can't reopen it,** and it may leave out an unsolved street
+  past 13.
+- **The page overflows** a window that's 320 px wide.
 
 ## What's proved
 
