@@ -1,13 +1,16 @@
 // Which corner is marked as chosen, and which one the keys change.
 import test_tabs { BrowserTab, css, open_tab, role }
-import ./page_helpers { corners, linked_frame, marked, open_and_wait, open_workshop, pull }
+import ./page_helpers {
+  corners, drag, linked_frame, marked, open_and_wait, open_street, open_workshop,
+}
 import ./rules/geometry { Point }
 import ./rules/helpers { at }
+import ./samples { starting_corners, starting_frame }
 
 with test_tabs
 
 test "after A, the keys move and remove the new corner, and not the one that has its old number" {
-  tab = open_tab("/?street=1&frame=3_450.350_650.350_850.250")
+  tab = open_street(1, "3_450.350_650.350_850.250")
   before = corners(tab)
   tab.click("Corner 3")
   tab.press("a")
@@ -21,18 +24,17 @@ test "after A, the keys move and remove the new corner, and not the one that has
 test "the keys move and remove a corner that Add corner has just made" {
   tab = open_tab("/")
   tab.click("Add corner")
-  expect corners(tab) == [at(10_160, 6640), at(12_000, 6640), at(13_840, 6640)]
+  expect corners(tab) == [starting_corners[0], at(12_000, 6640), starting_corners[1]]
   tab.press("up")
   expect linked_frame(tab) == "4_270.230_500.240_730.230"
   tab.press("delete")
-  expect linked_frame(tab) == "4_270.230_730.230"
+  expect linked_frame(tab) == starting_frame
 }
 
 test "the keys move and remove a corner that's just been pulled out of a plus" {
   tab = open_tab("/")
   before = corners(tab)
-  pull(tab, at(12_000, 6640), at(12_000, 7600))
-  tab.pointer_up()
+  drag(tab, at(12_000, 6640), at(12_000, 7600))
   pulled = corners(tab)[1]
   tab.press("up")
   expect marked(tab) == [1] and corners(tab) == [before[0], at(pulled.x, pulled.y + 80), before[1]]
@@ -88,7 +90,7 @@ test "whatever the player does, one corner at most is marked, and the keys chang
   steps: Steps,
 ) {
   set_time_limit(120s)
-  tab = open_tab("/?street=1&frame=3_450.350_650.350_850.250")
+  tab = open_street(1, "3_450.350_650.350_850.250")
   tab.set_frame_rate(4)
   tab.click("Copy to the workshop")
   for step in steps {
@@ -121,7 +123,7 @@ test "whatever the player does, one corner at most is marked, and the keys chang
 }
 
 test "a second Delete removes nothing, since no other corner was chosen" {
-  tab = open_tab("/?street=1&frame=3_450.350_650.350_850.250")
+  tab = open_street(1, "3_450.350_650.350_850.250")
   before = corners(tab)
   tab.press_in("Corner 2", "delete")
   for key in ["delete", "up"] { tab.press(key) }

@@ -1,11 +1,14 @@
-import test_tabs { css, open_blank_tab, open_tab }
-import ./page_helpers { are_near, corners, point_to, pull, segment_count }
+import test_tabs { css, open_tab }
+import ./page_helpers {
+  are_near, corners, drag, open_phone, open_street, point_to, pull, segment_count,
+}
 import ./rules/helpers { at }
+import ./samples { numbered_link, starting_corners }
 
 with test_tabs
 
-const left = at(10_160, 6640)
-const right = at(13_840, 6640)
+const left = starting_corners[0]
+const right = starting_corners[1]
 
 test "a corner follows the pointer until it's let go, and the drag is undone in one step" {
   tab = open_tab("/")
@@ -16,24 +19,22 @@ test "a corner follows the pointer until it's let go, and the drag is undone in 
   expect are_near(corners(tab), [at(9000, 8000), right])
 
   tab.click("Undo")
-  expect corners(tab) == [left, right] and tab.is_disabled("Undo")
+  expect corners(tab) == starting_corners and tab.is_disabled("Undo")
   tab.click("Redo")
   expect are_near(corners(tab), [at(9000, 8000), right])
 }
 
 test "a corner that's left at the top of the picture can be picked up again" {
-  tab = open_tab("/?street=10&frame=3_0.500_500.400")
-  pull(tab, corners(tab)[0], at(1500, 13_300))
-  tab.pointer_up()
-  pull(tab, corners(tab)[0], at(5000, 9000))
-  tab.pointer_up()
+  tab = open_street(10, "3_0.500_500.400")
+  drag(tab, corners(tab)[0], at(1500, 13_300))
+  drag(tab, corners(tab)[0], at(5000, 9000))
   expect are_near(corners(tab)[..1], [at(5000, 9000)])
 }
 
 test "a press that doesn't move a corner only chooses it" {
   tab = open_tab("/")
   tab.click("Corner 2")
-  expect corners(tab) == [left, right] and tab.is_disabled("Undo")
+  expect corners(tab) == starting_corners and tab.is_disabled("Undo")
   tab.click("Remove corner")
   expect corners(tab) == [left] and segment_count(tab) == "32 of 1,500 segments"
   expect tab.is_disabled("Remove corner")
@@ -41,29 +42,26 @@ test "a press that doesn't move a corner only chooses it" {
 
 test "a plus is pulled out into a new corner" {
   tab = open_tab("/")
-  pull(tab, at(12_000, 6640), at(12_500, 9000))
-  tab.pointer_up()
+  drag(tab, at(12_000, 6640), at(12_500, 9000))
   expect are_near(corners(tab), [left, at(12_500, 9000), right])
   expect segment_count(tab) == "1,024 of 1,500 segments"
   tab.click("Undo")
-  expect corners(tab) == [left, right]
+  expect corners(tab) == starting_corners
 }
 
 test "a second finger doesn't take over a drag, and a canceled one is put back" {
-  tab = open_blank_tab()
-  tab.add_touch_screen()
-  tab.visit("/")
+  tab = open_phone("/", 1280, 800)
   stage = css("#stage")
   tab.finger_down(stage, 10_160.0, -6640.0)
   tab.finger_down(stage, 13_840.0, -6640.0, finger: 2)
   tab.finger_move(stage, 13_840.0, -9000.0, finger: 2)
   tab.finger_up(finger: 2)
-  expect corners(tab) == [left, right]
+  expect corners(tab) == starting_corners
 
   tab.finger_move(stage, 9000.0, -8000.0)
   expect are_near(corners(tab), [at(9000, 8000), right])
   tab.cancel_touch()
-  expect corners(tab) == [left, right] and tab.is_disabled("Undo")
+  expect corners(tab) == starting_corners and tab.is_disabled("Undo")
 }
 
 test "the arrow keys move a corner, farther with Shift, and Delete removes it" {
@@ -77,7 +75,7 @@ test "the arrow keys move a corner, farther with Shift, and Delete removes it" {
   expect corners(tab) == [at(13_920, 6240)]
 }
 
-const six_corners = "/?street=1&frame=3_100.200_250.300_400.330_600.330_750.300_900.200"
+const six_corners = numbered_link(1, "3_100.200_250.300_400.330_600.330_750.300_900.200")
 
 test "the fifth of six corners can be moved" {
   tab = open_tab(six_corners)
@@ -116,7 +114,7 @@ test "Add corner splits the longest segment, and Remove corner needs one to be c
   tab.click("Add corner")
   expect corners(tab) == [left, at(12_000, 6640), right]
   tab.click("Remove corner")
-  expect corners(tab) == [left, right]
+  expect corners(tab) == starting_corners
 }
 
 test "a corner that holds a long frame together isn't removed" {
@@ -131,7 +129,7 @@ test "Start over can be undone, but Undo doesn't reach into another street" {
   tab = open_tab("/")
   tab.click("Add corner")
   tab.click("Start over")
-  expect corners(tab) == [left, right]
+  expect corners(tab) == starting_corners
   tab.click("Undo")
   expect corners(tab).size == 3
   tab.click("Next street")

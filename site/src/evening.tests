@@ -1,29 +1,21 @@
 // Even up, by its button and by its key.
 import test_tabs { BrowserTab, css, open_tab, role, wait }
 import ./page_helpers {
-  copied_link, corners, draft_notice, goals, read_saved, heading, linked_frame, notices,
-  open_and_wait, point_to, points_of, pull, segment_count, status,
+  copied_link, corners, draft_notice, goals, heading, hint_corners, is_won, linked_frame, notices,
+  open_and_wait, open_street, point_to, points_of, pull, read_saved, segment_count, status,
 }
 import ./rules/atlas { puzzle_at }
 import ./rules/helpers { at, zigzag }
 import ./rules/spelling { design_from }
+import ./samples { numbered_link, starting_frame, with_linked_frame }
 
 with test_tabs
 
 const lopsided = "4_160.340_730.230"
 const even = "4_160.340_840.340"
-const starting = "4_270.230_730.230"
-
-fn follow(street: Int, frame: Str) -> BrowserTab {
-  tab = open_tab("/?street={street}&frame={frame}")
-  tab.set_frame_rate(5)
-  tab
-}
-
-fn is_won(tab: BrowserTab) -> Bool { status(tab).starts_with("Not a drop out of place!") }
 
 test "evening up takes the verdict away, and the even frame is saved" {
-  tab = follow(1, lopsided)
+  tab = open_street(1, lopsided, frame_rate: 5)
   open_and_wait(tab)
   expect status(tab).contains("The rain got to the postman.")
   tab.click("Even up")
@@ -37,7 +29,7 @@ test "evening up takes the verdict away, and the even frame is saved" {
 test "a second press leaves the verdict standing, and one Undo brings the frame back" {
   before = "3_100.200_440.90_440.480_650.200_800.150"
   after = "3_100.200_440.90_500.480_560.90_900.200"
-  tab = follow(10, before)
+  tab = open_street(10, before, frame_rate: 5)
   open_and_wait(tab)
   expect status(tab).contains("The rain got to the baker.")
   tab.press("e")
@@ -53,7 +45,7 @@ test "a second press leaves the verdict standing, and one Undo brings the frame 
 }
 
 test "evening up can spoil a frame that won, and the map keeps the one that did" {
-  tab = follow(6, "3_320.80_370.460_760.320")
+  tab = open_street(6, "3_320.80_370.460_760.320", frame_rate: 5)
   winning = corners(tab)
   open_and_wait(tab)
   expect is_won(tab)
@@ -70,16 +62,16 @@ test "a frame that's already even isn't changed, so a linked one stays linked" {
   tab = open_tab("/")
   tab.click("Even up")
   expect tab.is_disabled("Undo") and notices(tab) == []
-  tab.visit("/?street=1&frame={even}")
+  tab.visit(numbered_link(1, even))
   tab.click("Even up")
   expect linked_frame(tab) == even
   tab.reload()
-  expect linked_frame(tab) == starting
+  expect linked_frame(tab) == starting_frame
 }
 
 test "evening up calls off a shower that's under way, unless the frame is already even" {
   frame = each(lopsided, even)
-  tab = follow(1, frame)
+  tab = open_street(1, frame, frame_rate: 5)
   tab.press("o")
   wait(each(500ms, 2500ms))
   tab.press("e")
@@ -89,13 +81,13 @@ test "evening up calls off a shower that's under way, unless the frame is alread
 
 test "a lone corner slides onto the mirror, and a crossed frame stays crossed" {
   (before, after) = each(("3_350.400", "3_500.400"), ("4_600.300_300.200", "4_600.300_400.300"))
-  tab = follow(1, before)
+  tab = open_street(1, before, frame_rate: 5)
   tab.click("Even up")
   expect linked_frame(tab) == after
 }
 
 test "the mirror leans with a tilted umbrella" {
-  tab = follow(9, lopsided)
+  tab = open_street(9, lopsided, frame_rate: 5)
   tab.click("Even up")
   expect linked_frame(tab) == even
   for i, place in ["7.91 m along and 7.96 m up", "14.71 m along and 10.34 m up"] {
@@ -112,19 +104,19 @@ test "a frame that can't be evened up says why, and keeps its verdict and the dr
     (1, "4_480.300_730.230", no_frame),
     (9, "4_160.750_600.200", out_of_reach),
   )
-  tab = follow(street, frame)
+  tab = open_street(street, frame, frame_rate: 5)
   open_and_wait(tab)
   verdict = status(tab)
   tab.click("Even up")
   expect notices(tab) == [excuse] and status(tab) == verdict and linked_frame(tab) == frame
   tab.reload()
-  expect linked_frame(tab) == starting
+  expect linked_frame(tab) == starting_frame
 }
 
 test "evening up a linked frame says when it takes the draft, and Undo gives that back" {
   tab = open_tab("/")
   tab.click("Unfold 3 times")
-  tab.visit("/?street=1&frame={lopsided}")
+  tab.visit(numbered_link(1, lopsided))
   other = open_tab("/")
   tab.click("Even up")
   expect notices(tab) == [draft_notice] and linked_frame(other) == even
@@ -159,7 +151,7 @@ test "any frame is evened up or refused, and one Undo takes back any number of p
   is_refused = design_from(mirrored, setting) is none
   after = if is_refused { before } else { mirrored }
 
-  tab = follow(street, before)
+  tab = open_street(street, before, frame_rate: 5)
   tab.press("e")
   expect notices(tab).is_empty() != is_refused and linked_frame(tab) == after
   tab.press("e")
@@ -191,7 +183,7 @@ fn pieces(tab: BrowserTab) -> List<Text?> {
 }
 
 test "in the workshop it leaves the pieces alone, and on a friend's street the hint" {
-  tab = follow(1, lopsided)
+  tab = open_street(1, lopsided, frame_rate: 5)
   tab.click("Copy to the workshop")
   (frame_before, pieces_before) = (corners(tab), pieces(tab))
   tab.type("Name", "Evergre")
@@ -210,9 +202,9 @@ test "in the workshop it leaves the pieces alone, and on a friend's street the h
   tab.press_in("Corner 1", "up")
   tab.press("e")
   tab.click(role(:button, "Copy a link to this umbrella"))
-  expect copied_link(tab) == link.replace("~~", "~4_270.240_730.240~")
+  expect copied_link(tab) == with_linked_frame(link, "4_270.240_730.240")
   tab.click("Hint")
-  expect points_of(tab, ".sketch path")[1..3] == [at(9280, 7520), at(14_720, 7520)]
+  expect hint_corners(tab) == [at(9280, 7520), at(14_720, 7520)]
 }
 
 test "the three tools share a row, uncut, on a phone, a tablet and a laptop" {

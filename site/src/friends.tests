@@ -1,17 +1,16 @@
 // Sharing a street from the workshop, and playing one that a friend has sent.
 import test_tabs { BrowserTab, css, open_tab, wait }
 import ./page_helpers {
-  add_piece, copied_link, corners, draft_notice, goals, heading, link_a, link_b, notices,
-  open_and_wait, open_workshop, points_of, press_times, read_saved, remove_piece, rename,
+  add_piece, copied_link, corners, draft_notice, goals, heading, hint_corners, notices,
+  open_and_wait, open_street, open_workshop, postman, press_times, read_saved, remove_piece, rename,
   segment_count, set_wind, status, whereabouts, widen,
 }
-import ./rules/helpers { at }
+import ./samples {
+  dog_and_duck, dog_and_duck_link, moved_postman_link, numbered_link, starting_corners,
+  winning_corners, winning_frame, with_linked_frame,
+}
 
 with test_tabs
-
-const name = "Dog & Duck <b> café?"
-const starting_corners = [at(10_160, 6640), at(13_840, 6640)]
-const makers_corners = [at(9280, 7520), at(14_560, 7680)]
 
 // Presses Share, and returns what the page says. It copies a link only if it says that it has.
 fn share(tab: BrowserTab) -> Text {
@@ -27,7 +26,7 @@ fn win_and_name() -> BrowserTab {
   tab = open_workshop()
   tab.set_frame_rate(5)
   open_and_wait(tab)
-  rename(tab, name)
+  rename(tab, dog_and_duck)
   tab
 }
 
@@ -35,15 +34,15 @@ test "a street is shared once it's won, and nothing else changes" {
   tab = open_tab("/")
   tab.click("Build a street")
   expect share(tab) == "Win your street first."
-  tab.visit("/?street=1&frame=4_160.340_820.360")
+  tab.visit(numbered_link(1, winning_frame))
   tab.click("Copy to the workshop")
   expect share(tab) == "Win your street first."
   tab.click("Open the umbrella")
   expect share(tab) == "Win your street first."
 
   // The name counts without Enter.
-  tab.type("Name", name)
-  expect share(tab) == "The link is copied." and copied_link(tab) == link_a
+  tab.type("Name", dog_and_duck)
+  expect share(tab) == "The link is copied." and copied_link(tab) == dog_and_duck_link
   expect goals(tab) == ["4 of 4", "2 of 2"]
   tab.click("Next street")
   expect tab.is_visible("0 solved") and corners(tab) == starting_corners
@@ -63,7 +62,7 @@ test "a change takes the verdict, and the street has to be won again" {
   tab.click("Undo")
   open_and_wait(tab)
   expect whereabouts(tab).starts_with("17.35 m")
-  expect share(tab) == "The link is copied." and copied_link(tab) == link_b
+  expect share(tab) == "The link is copied." and copied_link(tab) == moved_postman_link
 
   set_wind(tab, "3, right")
   open_and_wait(tab)
@@ -71,12 +70,12 @@ test "a change takes the verdict, and the street has to be won again" {
   expect status(tab)
     .contains("The rain got to the duchess. The canopy kept rain from 1 flower bed.")
   tab.reload()
-  expect heading(tab) == ["Workshop", name] and tab.value("Wind") == "3"
-  expect tab.attribute(css(".postman"), "transform") == "translate(17350 0) scale(10)"
-  expect corners(tab) == makers_corners
+  expect heading(tab) == ["Workshop", dog_and_duck] and tab.value("Wind") == "3"
+  expect postman(tab) == "translate(17350 0) scale(10)"
+  expect corners(tab) == winning_corners
   tab.click("Previous street")
   expect heading(tab) == ["Street 1", "First Drops"] and tab.count(css(".vane")) == 0
-  expect tab.attribute(css(".postman"), "transform") == "translate(16750 0) scale(10)"
+  expect postman(tab) == "translate(16750 0) scale(10)"
 }
 
 test "a street that the starting frame wins is too easy to share" {
@@ -89,7 +88,7 @@ test "a street that the starting frame wins is too easy to share" {
 }
 
 test "another umbrella can take a street over the limit, and then it can't be shared" {
-  tab = open_tab("/?street=10&frame=3_100.200_440.90_440.480_600.80_920.200")
+  tab = open_street(10, "3_100.200_440.90_440.480_600.80_920.200")
   tab.set_frame_rate(5)
   tab.click("Copy to the workshop")
   open_and_wait(tab)
@@ -104,20 +103,20 @@ test "another umbrella can take a street over the limit, and then it can't be sh
 }
 
 test "a friend plays from the starting frame, with the maker's as the hint" {
-  tab = open_tab("/?street=2&frame=3_500.300")
-  tab.visit(link_a)
-  expect heading(tab) == ["A friend's street", name] and tab.address() == "/"
+  tab = open_street(2, "3_500.300")
+  tab.visit(dog_and_duck_link)
+  expect heading(tab) == ["A friend's street", dog_and_duck] and tab.address() == "/"
   expect corners(tab) == starting_corners and tab.count(css(".grip, .piece-tools, input")) == 0
   open_and_wait(tab)
   expect status(tab).contains("The rain got to the duchess and the postman.")
   tab.click("Hint")
   expect tab.is_visible("The maker's sketch has 2 corners, and unfolds 4 times.")
-  expect points_of(tab, ".sketch path")[1..3] == makers_corners
+  expect hint_corners(tab) == winning_corners
 
   widen(tab, 2)
   drawn = corners(tab)
   tab.reload()
-  expect heading(tab)[1] == name and corners(tab) == drawn
+  expect heading(tab)[1] == dog_and_duck and corners(tab) == drawn
   open_and_wait(tab)
   tab.click(each("On to the next street", "Previous street", "Next street"))
   expect heading(tab)[0] == "Street 2" and tab.is_visible("0 solved")
@@ -125,14 +124,14 @@ test "a friend plays from the starting frame, with the maker's as the hint" {
 }
 
 test "the link button passes a friend's street on, with a linked frame" {
-  tab = open_tab(link_a)
+  tab = open_tab(dog_and_duck_link)
   tab.click("Add corner")
   tab.click("Copy a link to this umbrella")
-  friend = open_tab(link_a, browser: "friend")
+  friend = open_tab(dog_and_duck_link, browser: "friend")
   friend.press_in("Corner 1", "up")
   own = corners(friend)
   friend.visit(copied_link(tab))
-  expect heading(friend)[1] == name and corners(friend) == corners(tab)
+  expect heading(friend)[1] == dog_and_duck and corners(friend) == corners(tab)
   if each(true, false) {
     friend.reload()
     expect corners(friend) == own
@@ -143,26 +142,26 @@ test "the link button passes a friend's street on, with a linked frame" {
 }
 
 test "the same wind and pieces open as they were left, with their first name and hint" {
-  tab = open_tab(link_a)
+  tab = open_tab(dog_and_duck_link)
   tab.click("Add corner")
   tab.visit(
-    link_a
+    dog_and_duck_link
       .replace("RG9nICYgRHVjayA8Yj4gY2Fmw6k_", "SGk")
-      .replace("4_160.340_820.360", "3_130.380_870.380")
+      .replace(winning_frame, "3_130.380_870.380")
       .replace("_duchess.7300.0_child.14300.0", "_child.14300.0_duchess.7300.0")
   )
   tab.click("Hint")
-  expect notices(tab) == [] and heading(tab)[1] == name and corners(tab).size == 3
-  expect points_of(tab, ".sketch path")[1..3] == makers_corners
+  expect notices(tab) == [] and heading(tab)[1] == dog_and_duck and corners(tab).size == 3
+  expect hint_corners(tab) == winning_corners
 }
 
 test "a friend's street can be copied to the workshop, and isn't changed by what's done there" {
-  tab = open_tab(link_a)
+  tab = open_tab(dog_and_duck_link)
   tab.click("Copy to the workshop")
   remove_piece(tab, "Child")
   tab.click("Add corner")
-  expect heading(tab) == ["Workshop", name] and tab.count(css(".person")) == 3
-  tab.visit(link_a)
+  expect heading(tab) == ["Workshop", dog_and_duck] and tab.count(css(".person")) == 3
+  tab.visit(dog_and_duck_link)
   expect tab.count(css(".person")) == 4 and corners(tab) == starting_corners
 }
 
@@ -171,10 +170,11 @@ test "a link that's cut short, or that the workshop couldn't have shared, change
   tab.click("Next street")
   saved = tab.stored_keys(:local).map(key => tab.stored(:local, key))
   dogs = [9, 10, 11, 12, 13].map(x => "_dog.{x}000.0").join("")
-  for link in [1, 2, 10, link_a.size - 3].map(cut => link_a[..link_a.size - cut].text()) + [
-    link_a.replace("b=0_", "b=3_"),
-    link_a.replace("_b.1800", "{dogs}_b.1800"),
-    link_a.replace("16750", "9223372036854775807"),
+  whole = dog_and_duck_link
+  for link in [1, 2, 10, whole.size - 3].map(cut => whole[..whole.size - cut].text()) + [
+    whole.replace("b=0_", "b=3_"),
+    whole.replace("_b.1800", "{dogs}_b.1800"),
+    whole.replace("16750", "9223372036854775807"),
   ] {
     tab.visit(link)
     expect notices(tab) == ["That link doesn't hold a street that can be played."]
@@ -196,7 +196,7 @@ test "the fullest street can be shared, and its hint wins it for a friend" {
   open_and_wait(tab)
   expect share(tab) == "The link is copied." and copied_link(tab).size < 600
 
-  friend = open_tab(copied_link(tab).replace("~~", "~{frame}~"), browser: "friend")
+  friend = open_tab(with_linked_frame(copied_link(tab), frame), browser: "friend")
   friend.set_frame_rate(5)
   open_and_wait(friend)
   expect heading(friend)[1] == "🌂".repeat(30) and goals(friend) == ["8 of 8", "5 of 5", "4 of 4"]

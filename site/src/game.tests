@@ -1,7 +1,7 @@
 // No claim says what a view draws, so these read the page back and set it beside the proved rules.
 import json
 import test_tabs { BrowserTab, css, open_tab, role, wait }
-import ./page_helpers { Saved, goals, points_of, read_saved }
+import ./page_helpers { Saved, goals, open_street, points_of, read_saved }
 import ./picture/paths { outline, polyline }
 import ./rules/atlas { puzzle_at }
 import ./rules/canopy { Design, Unfoldings, unfold }
@@ -76,7 +76,7 @@ test "the page shows what the rules find, for any design" (
   })
 
   tried = Design { frame: Frame.through(bends) else return, unfoldings }
-  tab = open_tab("/?street={street_number}&frame={spell(tried)}")
+  tab = open_street(street_number, spell(tried))
   tab.set_frame_rate(4)
   tab.press("o")
   wait(5s)

@@ -1,29 +1,21 @@
-import test_tabs { BrowserTab, css, open_blank_tab, open_tab }
+import test_tabs { css }
 import ./page_helpers {
-  are_near, corners, goals, open_and_wait, open_workshop, point_to, points_of, press_times, pull,
-  status, whereabouts,
+  are_near, corners, drag, goals, is_won, open_and_wait, open_phone, open_street, open_workshop,
+  point_to, points_of, postman, press_times, pull, status, whereabouts,
 }
-import ./rules/geometry { Point }
 import ./rules/helpers { at }
 
 with test_tabs
 
-fn drag(tab: BrowserTab, from: Point, to: Point) {
-  pull(tab, from, to)
-  tab.pointer_up()
-}
-
-fn postman(tab: BrowserTab) -> Text? { tab.attribute(css(".postman"), "transform") }
-
 test "a balcony and a lantern are raised by the keys, and judged where they are" {
-  tab = open_tab("/?street=6&frame=3_320.80_370.460_760.320")
+  tab = open_street(6, "3_320.80_370.460_760.320")
   tab.set_frame_rate(10)
   tab.click("Copy to the workshop")
   tab.focus("Baker")
   expect whereabouts(tab) == "13.20 m along and 7.20 m up"
   press_times(tab, "up", 10)
   open_and_wait(tab)
-  expect whereabouts(tab).ends_with("8.20 m up") and status(tab).starts_with("Not a drop")
+  expect whereabouts(tab).ends_with("8.20 m up") and is_won(tab)
   tab.press("up")
   open_and_wait(tab)
   expect whereabouts(tab).ends_with("8.30 m up")
@@ -97,10 +89,7 @@ test "Escape, Undo or leaving the workshop cancels a piece's drag" {
 }
 
 test "a finger drags a piece on a phone" {
-  tab = open_blank_tab()
-  tab.add_touch_screen()
-  tab.resize(360, 700)
-  tab.visit("/")
+  tab = open_phone("/", 360, 700)
   tab.tap("Build a street")
   tab.finger_down(css("#stage"), 20_900.0, -700.0)
   tab.finger_move(css("#stage"), 23_800.0, -800.0)

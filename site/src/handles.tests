@@ -1,8 +1,9 @@
 // What a press takes hold of, where corners and pluses are close together.
 import test_tabs { BrowserTab, css, open_tab }
-import ./page_helpers { are_near, corners, marked, middles, open_phone, point_to, points_of, pull }
+import ./page_helpers { are_near, corners, drag, marked, middles, open_phone, point_to, points_of }
 import ./rules/geometry { Segment }
 import ./rules/helpers { at }
+import ./samples { numbered_link }
 
 with test_tabs
 
@@ -25,8 +26,7 @@ test "a plus that's near a corner is pulled out into a new one, from its middle 
   expect pluses.size == 5
   for i, plus in pluses {
     for offset in [at(0, 0), at(130, 110), at(-130, -110)] {
-      pull(tab, plus.plus(offset), plus.plus(offset).plus(sixty_pixels))
-      tab.pointer_up()
+      drag(tab, plus.plus(offset), plus.plus(offset).plus(sixty_pixels))
       after = corners(tab)
       expect after.size == 5 and after[..i] + after[i + 1..] == before
       expect are_near([after[i]], [plus.plus(sixty_pixels)])
@@ -39,8 +39,7 @@ test "a plus that's near a corner is pulled out into a new one, from its middle 
 test "a knob that's between two pluses moves its corner, and adds none" {
   tab = open_crowded()
   var expected = corners(tab)
-  pull(tab, expected[1], expected[1].plus(sixty_pixels))
-  tab.pointer_up()
+  drag(tab, expected[1], expected[1].plus(sixty_pixels))
   expected[1] = expected[1].plus(sixty_pixels)
   expect are_near(corners(tab), expected) and marked(tab) == [1]
 }
@@ -78,7 +77,7 @@ const crowded_frames: List<Text> = [
 test "a press on any plus that shows adds a corner there, and one on a knob takes that corner" {
   set_time_limit(120s)
   (width, height, is_finger) = each((1024, 768, false), (1920, 1080, false), (667, 375, true))
-  address = "/?street=1&frame={crowded_frames[each(0..crowded_frames.size)]}"
+  address = numbered_link(1, crowded_frames[each(0..crowded_frames.size)])
   tab = if is_finger { open_phone(address, width, height) } else { open_tab(address) }
   tab.resize(width, height)
   tab.set_frame_rate(2)

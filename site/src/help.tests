@@ -1,6 +1,9 @@
 import test_tabs { css, open_tab, role, wait }
-import ./page_helpers { are_near, corners, goals, open_and_wait, point_to, points_of, pull, status }
+import ./page_helpers {
+  are_near, corners, drag, goals, hint_corners, open_and_wait, point_to, pull, status,
+}
 import ./rules/helpers { at }
+import ./samples { winning_corners }
 
 with test_tabs
 
@@ -72,12 +75,9 @@ test "tracing the hint solves the street, and the next street's hint starts hidd
   tab = open_tab("/")
   tab.click("Hint")
   expect tab.is_visible("The inventor's sketch has 2 corners, and unfolds 4 times.")
-  traced = points_of(tab, ".sketch path")[1..3].list()
-  expect traced == [at(9280, 7520), at(14_560, 7680)]
-  for i, corner in corners(tab) {
-    pull(tab, corner, traced[i])
-    tab.pointer_up()
-  }
+  traced = hint_corners(tab)
+  expect traced == winning_corners
+  for i, corner in corners(tab) { drag(tab, corner, traced[i]) }
 
   expect are_near(corners(tab), traced)
   open_and_wait(tab)

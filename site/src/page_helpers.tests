@@ -2,6 +2,7 @@
 import json { Json }
 import test_tabs { BoundingBox, BrowserTab, css, open_blank_tab, open_tab, role, wait }
 import ./rules/geometry { Point, street_height, street_width }
+import ./samples { numbered_link, winning_frame }
 
 // The points of a path that's made of straight lines.
 pub fn points_of(tab: BrowserTab, selector: Str) -> List<Point> {
@@ -18,6 +19,15 @@ pub fn segment_count(tab: BrowserTab) -> Text { tab.texts(css(".segment-count"))
 pub fn corners(tab: BrowserTab) -> List<Point> {
   points_of(tab, ".rib")[1..=tab.count(css(".corner"))].list()
 }
+
+// Where the hint's corners are in the street, while it's shown.
+pub fn hint_corners(tab: BrowserTab) -> List<Point> {
+  points = points_of(tab, ".sketch path")
+  points[1..points.size - 1].list()
+}
+
+// Where the postman is drawn, as an SVG transform.
+pub fn postman(tab: BrowserTab) -> Text? { tab.attribute(css(".postman"), "transform") }
 
 // The index of each corner that's marked as chosen.
 pub fn marked(tab: BrowserTab) -> List<Int> {
@@ -50,6 +60,18 @@ pub fn pull(tab: BrowserTab, from: Point, to: Point) {
   point_to(tab, to)
 }
 
+pub fn drag(tab: BrowserTab, from: Point, to: Point) {
+  pull(tab, from, to)
+  tab.pointer_up()
+}
+
+// Follows a link to a numbered street. At a lower frame rate, a shower is quicker to test.
+pub fn open_street(number: Int, frame: Str, frame_rate: Int? = none) -> BrowserTab {
+  tab = open_tab(numbered_link(number, frame))
+  if frame_rate is some(rate) { tab.set_frame_rate(rate) }
+  tab
+}
+
 pub fn open_phone(address: Str, width: Int, height: Int) -> BrowserTab {
   tab = open_blank_tab()
   tab.add_touch_screen()
@@ -71,6 +93,8 @@ pub fn are_near(found: [Point], expected: [Point]) -> Bool {
 }
 
 pub fn status(tab: BrowserTab) -> Text { tab.texts(css(".report p")).join("|") }
+
+pub fn is_won(tab: BrowserTab) -> Bool { status(tab).starts_with("Not a drop out of place!") }
 
 pub const draft_notice = "This is now your draft for this street. Undo takes you back to your own."
 
@@ -98,7 +122,7 @@ pub fn heading(tab: BrowserTab) -> List<Text> { tab.texts(css("hgroup :is(.eyebr
 
 // Copies street 1 to the workshop, with a frame that wins it.
 pub fn open_workshop() -> BrowserTab {
-  tab = open_tab("/?street=1&frame=4_160.340_820.360")
+  tab = open_street(1, winning_frame)
   tab.click("Copy to the workshop")
   tab
 }
@@ -136,13 +160,6 @@ pub fn linked_frame(tab: BrowserTab) -> Text {
   tab.click(role(:button, "Copy a link to this umbrella"))
   copied_link(tab).cut_text("frame=").1 else panic("that link has no frame")
 }
-
-// Street 1, by the name of "Dog & Duck <b> café?".
-pub const link_a = "/?b=0_u.8000.4800.16000.4800_inventor.11400.0_duchess.7300.0_child.14300.0"
-  + "_postman.16750.0_b.1800.4400.0_b.19600.22200.0~RG9nICYgRHVjayA8Yj4gY2Fmw6k_~4_160.340_820.360~~end"
-
-// The same, with the postman 600 mm to the right.
-pub const link_b = link_a.replace("16750", "17350")
 
 pub data Saved { street: Int, drafts: Map<Int, Text>, wins: Map<Int, Text> = Map() }
 pub Saved is Json

@@ -3,6 +3,7 @@ import test_tabs { BrowserTab, css }
 import ./page_helpers { are_near, corners, is_in_window, middles, open_phone, whereabouts }
 import ./rules/geometry { Point, street_width }
 import ./rules/helpers { at }
+import ./samples { numbered_link, starting_corners }
 
 with test_tabs
 
@@ -42,8 +43,8 @@ test "on a phone that's held sideways, the street fits, and swipes lead away fro
   top = scroll_to_street(tab)
   expect is_in_window(tab.bounding_box(css("#stage")), width, height)
 
-  by = raise(tab, at(10_160, 6640))
-  expect are_near(corners(tab), [at(10_160, 6640 + by), at(13_840, 6640)])
+  by = raise(tab, starting_corners[0])
+  expect are_near(corners(tab), [starting_corners[0].plus(at(0, by)), starting_corners[1]])
   if is_building {
     _ = raise(tab, at(16_750, 900))
     expect tab.count(css(".postman .railing")) == 1
@@ -88,7 +89,7 @@ test "however a phone is held, the street fits, and swipes bring every button in
 }
 
 // One more corner fills this frame, so each + goes away under the finger that presses it.
-const five_corners = "/?street=1&frame=3_0.300_200.500_500.550_800.500_1000.300"
+const five_corners = numbered_link(1, "3_0.300_200.500_500.550_800.500_1000.300")
 
 test "a finger on a corner, a plus or a piece never scrolls the page" {
   set_time_limit(120s)
@@ -117,7 +118,7 @@ test "a handle that's partly out of the window is dragged where it is" {
 }
 
 test "a finger anywhere else in the picture scrolls it, on the hint's sketch too" {
-  tab = open_phone("/?street=1&frame=3_500.-300", 390, 700)
+  tab = open_phone(numbered_link(1, "3_500.-300"), 390, 700)
   tab.press("h")
   top = scroll_to_street(tab)
   _ = raise(tab, each(at(2000, 12_000), at(9280 - 380, 7520), at(12_000, 7600), at(16_750, 900)))
@@ -133,7 +134,7 @@ test "a second finger on the sky doesn't scroll the page away from a drag" {
   tab.finger_up(finger: 2)
   tab.finger_move(stage, 9000.0, -8000.0)
   tab.finger_up()
-  expect are_near(corners(tab), [at(9000, 8000), at(13_840, 6640)]) and scrolled(tab) == top
+  expect are_near(corners(tab), [at(9000, 8000), starting_corners[1]]) and scrolled(tab) == top
 }
 
 test "a piece stays chosen through a swipe to its buttons, and a tap on the sky puts it down" {

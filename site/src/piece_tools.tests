@@ -1,7 +1,7 @@
-import test_tabs { css, open_tab, role }
+import test_tabs { css, role }
 import ./page_helpers {
-  add_piece, goals, notices, open_and_wait, open_workshop, remove_piece, segment_count, status,
-  whereabouts,
+  add_piece, goals, notices, open_and_wait, open_street, open_workshop, remove_piece, segment_count,
+  status, whereabouts,
 }
 
 with test_tabs
@@ -73,7 +73,7 @@ test "the menus work by keyboard, and their keys do nothing else" {
 }
 
 test "the workshop fits a phone, a tablet and a laptop, and its tools stay off the street" {
-  tab = open_tab("/?street=12&frame=3_500.300")
+  tab = open_street(12, "3_500.300")
   tab.click("Copy to the workshop")
   tab.focus("Umbrella, right tip")
   for (width, height) in [(360, 700), (820, 1100), (1366, 660)] {

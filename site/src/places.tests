@@ -1,11 +1,14 @@
 // Generated play in two tabs, among the workshop, a numbered street and friends' streets, beside a
 // plain model. All have street 1's umbrella, so any draft or win would fit in the wrong one.
 import test_tabs { BrowserTab, css, open_tab, role, wait }
-import ./page_helpers { corners, goals, heading, link_a, link_b, points_of, segment_count }
+import ./page_helpers { corners, heading, points_of, postman }
+import ./samples {
+  dog_and_duck, dog_and_duck_link, moved_postman_link, numbered_link, with_linked_frame,
+}
 
 with test_tabs
 
-type Where = numbered | workshop | friend_a | friend_b
+type Where = numbered | workshop | dog_and_duck | moved_postman
 
 type Step =
   | go(Where)
@@ -23,12 +26,13 @@ type Steps = List<Step> where it.size <= 12
 data Kept { postman: Int, draft: Int = 6640, win: Int? = none }
 
 fn fresh(at: Where) -> Kept {
-  Kept { postman: if at == :friend_b { 17_350 } else { 16_750 } }
+  Kept { postman: if at == :moved_postman { 17_350 } else { 16_750 } }
 }
 
-fn link_to(at: Where, frame: Str) -> Text {
-  if at == :numbered { return "/?street=1&frame={frame}" }
-  (if at == :friend_a { link_a } else { link_b }).replace("~~", "~{frame}~")
+table link_with(at: Where, frame: Str) -> Text {
+  :dog_and_duck  | _ => with_linked_frame(dog_and_duck_link, frame)
+  :moved_postman | _ => with_linked_frame(moved_postman_link, frame)
+  _              | _ => numbered_link(1, frame)
 }
 
 table eyebrow(at: Where) -> Str {
@@ -47,9 +51,10 @@ test "whatever the player does in two tabs, each street keeps its own pieces, dr
   steps: Steps,
 ) {
   set_time_limit(120s)
-  tabs = [open_tab(link_a), open_tab(link_b)]
+  tabs = [open_tab(dog_and_duck_link), open_tab(moved_postman_link)]
   var kept = Map.of(Where.all, at => (at, fresh(at))), copied = fresh(:workshop)
-  var friends: List<Where> = [:friend_b, :friend_a], places: List<Where> = [:friend_a, :friend_b]
+  var friends: List<Where> = [:moved_postman, :dog_and_duck]
+  var places: List<Where> = [:dog_and_duck, :moved_postman]
   var active = 0, copied_name = "First Drops"
   for step in steps {
     if step == :switch_tab { active = 1 - active }
@@ -61,7 +66,7 @@ test "whatever the player does in two tabs, each street keeps its own pieces, dr
           :numbered => if here != there { tab.click("Next street") }
           :workshop => if here != there { tab.click("Build a street") }
           else => {
-            tab.visit(link_to(there, ""))
+            tab.visit(link_with(there, ""))
             if not friends.has(there) { friends.insert(0, there) }
           }
         }
@@ -74,7 +79,7 @@ test "whatever the player does in two tabs, each street keeps its own pieces, dr
       }
       :win => if here != :workshop {
         // One nudge makes this winning frame the player's own.
-        tab.visit(link_to(here, "4_160.330_820.360"))
+        tab.visit(link_with(here, "4_160.330_820.360"))
         tab.set_frame_rate(2)
         tab.press_in("Corner 1", "up")
         tab.press("o")
@@ -114,8 +119,7 @@ test "whatever the player does in two tabs, each street keeps its own pieces, dr
     for i, shown in tabs {
       expected = kept.get(places[i]) else panic("every place is in the model")
       expect heading(shown)[0] == eyebrow(places[i]) and corners(shown)[0].y == expected.draft
-      expect shown.attribute(css(".postman"), "transform")
-        == "translate({expected.postman} 0) scale(10)"
+      expect postman(shown) == "translate({expected.postman} 0) scale(10)"
     }
   }
 

@@ -1,7 +1,7 @@
 import json
 import test_tabs { BrowserTab, css, open_blank_tab, open_tab, wait }
 import ./page_helpers {
-  Saved, corners, draft_notice, goals, notices, open_and_wait, points_of, pull, read_saved,
+  Saved, corners, draft_notice, drag, goals, notices, open_and_wait, points_of, pull, read_saved,
   segment_count, widen,
 }
 import ./rules/frame { place }
@@ -9,6 +9,7 @@ import ./rules/helpers { at }
 import ./rules/puzzle { solves }
 import ./rules/spelling { design_from }
 import ./rules/town { town }
+import ./samples { numbered_link, starting_corners }
 
 with test_tabs
 
@@ -27,8 +28,7 @@ test "each street keeps its own draft, through a reload too" {
 test "a drag is saved when it ends, and so is undoing it" {
   tab = open_tab("/")
   before = corners(tab)
-  pull(tab, before[0], at(9000, 8000))
-  tab.pointer_up()
+  drag(tab, before[0], at(9000, 8000))
   dragged = corners(tab)
   is_undone = each(false, true)
   if is_undone { tab.click("Undo") }
@@ -99,7 +99,7 @@ test "another tab's change ends a drag, which would otherwise be saved over it" 
   pull(first, corners(first)[1], at(15_000, 8000))
   second.press_in("Corner 1", "delete")
   first.pointer_up()
-  expect corners(first) == [at(13_840, 6640)] and corners(second) == corners(first)
+  expect corners(first) == [starting_corners[1]] and corners(second) == corners(first)
 }
 
 test "work goes on, with a warning, when it can't be saved" {
@@ -154,7 +154,7 @@ fn design_of(spelled: Str) -> Design {
 fn take_step(tab: BrowserTab, step: Step) {
   tab.set_frame_rate(2)
   match step {
-    :follow_link => tab.visit("/?street=1&frame={friends_frame}")
+    :follow_link => tab.visit(numbered_link(1, friends_frame))
     :nudge => tab.press_in("Corner 1", "up")
     :press_corner => tab.click("Corner 1")
     :undo => tab.press("ctrl+z")

@@ -1,9 +1,10 @@
 import test_tabs { BrowserTab, css, open_tab, role, wait }
 import ./page_helpers {
-  corners, draft_notice, notices, open_and_wait, point_to, points_of, pull, read_saved,
-  segment_count, status, widen,
+  corners, draft_notice, drag, is_won, notices, open_and_wait, open_street, point_to, points_of,
+  pull, read_saved, segment_count, widen,
 }
 import ./rules/helpers { at }
+import ./samples { numbered_link, starting_frame, winning_frame }
 
 with test_tabs
 
@@ -25,7 +26,7 @@ test "a friend who follows a link sees the same street and frame" {
 test "looking at a link doesn't lose one's own draft" {
   tab = open_tab("/")
   tab.click("Add corner")
-  tab.visit("/?street=1&frame=3_500.300")
+  tab.visit(numbered_link(1, "3_500.300"))
   expect corners(tab).size == 1
   if each(true, false) { tab.click("Undo") } else { tab.reload() }
   expect corners(tab).size == 3
@@ -34,7 +35,7 @@ test "looking at a link doesn't lose one's own draft" {
 test "Undo and Redo don't put a linked frame in place of one's own draft" {
   tab = open_tab("/")
   tab.click("Add corner")
-  tab.visit("/?street=1&frame=3_500.300")
+  tab.visit(numbered_link(1, "3_500.300"))
   for key in each(["ctrl+z", "ctrl+shift+z"], ["a", "ctrl+z"]) { tab.press(key) }
   expect corners(tab).size == 1
   tab.reload()
@@ -44,9 +45,8 @@ test "Undo and Redo don't put a linked frame in place of one's own draft" {
 test "dragging a linked frame makes it the draft, until that's undone" {
   tab = open_tab("/")
   tab.click("Add corner")
-  tab.visit("/?street=1&frame=3_500.300")
-  pull(tab, corners(tab)[0], at(11_000, 8000))
-  tab.pointer_up()
+  tab.visit(numbered_link(1, "3_500.300"))
+  drag(tab, corners(tab)[0], at(11_000, 8000))
   is_undone = each(false, true)
   if is_undone { tab.click("Undo") }
   tab.reload()
@@ -57,7 +57,7 @@ test "the first change to a linked frame says so, if it replaces a draft of one'
   tab = open_tab("/")
   has_draft = each(true, false)
   if has_draft { tab.press_in("Corner 1", "up") }
-  tab.visit("/?street=1&frame=3_160.340_820.360")
+  tab.visit(numbered_link(1, "3_160.340_820.360"))
   expect notices(tab) == []
   tab.press_in("Corner 1", "up")
   expect notices(tab) == (if has_draft { [draft_notice] } else { [] })
@@ -95,7 +95,7 @@ fn make(tab: BrowserTab, change: Change) {
 fn follow_link_over(draft: Str) -> BrowserTab {
   tab = open_tab("/")
   tab.store(:local, "umbrellas", `{"street":1,"drafts":[[1,"DRAFT"]]}`.replace("DRAFT", draft))
-  tab.visit("/?street=1&frame=3_300.300_700.300")
+  tab.visit(numbered_link(1, "3_300.300_700.300"))
   tab
 }
 
@@ -116,7 +116,7 @@ test "every kind of change says when it takes the draft, and Undo and Redo say n
 
 test "no change says so if the draft was the starting frame, or was the linked one" {
   set_time_limit(120s)
-  tab = follow_link_over(each("4_270.230_730.230", "3_300.300_700.300"))
+  tab = follow_link_over(each(starting_frame, "3_300.300_700.300"))
   make(tab, Change.all[each(0..Change.all.size)])
   expect notices(tab) == [] and tab.is_enabled("Undo")
 }
@@ -154,7 +154,7 @@ test "a key that ends a drag and keeps it says so once" {
 }
 
 test "a link to one's own draft leaves nothing to undo" {
-  expect open_tab("/?street=1&frame=4_270.230_730.230").is_disabled("Undo")
+  expect open_street(1, starting_frame).is_disabled("Undo")
 }
 
 test "watching a friend's umbrella win doesn't lose one's own winning umbrella" {
@@ -162,15 +162,15 @@ test "watching a friend's umbrella win doesn't lose one's own winning umbrella" 
   widen(tab, 2)
   open_and_wait(tab)
   tab.click("Start over")
-  tab.visit("/?street=1&frame=4_160.340_820.360")
+  tab.visit(numbered_link(1, winning_frame))
   open_and_wait(tab)
-  expect status(tab).starts_with("Not a drop out of place!")
+  expect is_won(tab)
   tab.click("All streets")
   expect points_of(tab, ".street .cloth.depth-0")[1] == at(9360, 7440)
 }
 
 test "a link can't get a frame past the limit" {
-  tab = open_tab("/?street=1&frame=4_200.100_400.200_600.200_800.100")
+  tab = open_street(1, "4_200.100_400.200_600.200_800.100")
   expect segment_count(tab) == "3,125 of 1,500 segments" and tab.is_disabled("Open the umbrella")
 }
 
@@ -182,7 +182,7 @@ test "a broken link says so, and changes nothing" {
 
 // Both corners are as low as a link may put them, and the point between them rounds to lower still.
 test "a linked frame at the picture's edge can't be changed into one that a reload loses" {
-  tab = open_tab("/?street=9&frame=3_300.-490_520.-567")
+  tab = open_street(9, "3_300.-490_520.-567")
   expect [0, 1, 2].map(i => tab.count(css("#plus-{i}"))) == [1, 0, 1]
   tab.click(css("#plus-{each(0, 2)}"))
   before = corners(tab)
@@ -191,7 +191,7 @@ test "a linked frame at the picture's edge can't be changed into one that a relo
 }
 
 test "Add corner passes over a longest segment that can't be split" {
-  tab = open_tab("/?street=9&frame=3_-300.-280_440.-539")
+  tab = open_street(9, "3_-300.-280_440.-539")
   expect [0, 1, 2].map(i => tab.count(css("#plus-{i}"))) == [1, 0, 1]
   tab.click("Add corner")
   expect corners(tab).size == 3

@@ -1,5 +1,6 @@
 // What's drawn in a street is measured in the browser, and set beside what's judged.
-import test_tabs { BrowserTab, css, open_tab }
+import test_tabs { BrowserTab, css }
+import ./page_helpers { open_street }
 import ./rules/atlas { StreetNumber, puzzle_at }
 import ./rules/geometry { Area }
 import ./rules/street { Figure }
@@ -12,7 +13,8 @@ const sampled: List<StreetNumber> = [9, 12, 13, 999]
 
 expect Figure.all.all(figure => puzzle_at(12).street.people.any(it => it.figure == figure))
 
-fn open_street(number: StreetNumber) -> BrowserTab { open_tab("/?street={number}&frame=3_500.0") }
+// Its corner is in reach on every street.
+const flat_frame = "3_500.0"
 
 // An upright rectangle in the street's millimeters. Unlike an Area, it can be anywhere.
 data Extent { left: Int, right: Int, bottom: Int, top: Int }
@@ -42,7 +44,7 @@ fn millimeters(pixels: F64, picture_width: F64) -> Int {
 test "each person is drawn to fill the area that has to be kept dry" {
   number = sampled[each(0..sampled.size)]
   people = puzzle_at(number).street.people
-  tab = open_street(number)
+  tab = open_street(number, flat_frame)
   bodies = measure(tab, ".person .body")
   expect bodies.size == people.size
   for i, person in people {
@@ -57,7 +59,8 @@ test "each person is drawn to fill the area that has to be kept dry" {
 
 test "each bed's soil is drawn just where the rain has to get to" {
   number = sampled[each(0..sampled.size)]
-  soil = measure(open_street(number), ".planter").map(it => { Extent { ..it, bottom: it.top } })
+  soil = measure(open_street(number, flat_frame), ".planter")
+    .map(it => { Extent { ..it, bottom: it.top } })
   expect soil == puzzle_at(number).street.beds.map(extent_of)
 }
 
@@ -84,7 +87,7 @@ fn spots_in(part: Extent) -> List<Extent> {
 test "a lamppost is drawn wherever it can be struck, and nowhere else" {
   number = sampled[each(0..sampled.size)]
   parts = puzzle_at(number).street.lamps.flat_map(it => it.parts).map(extent_of)
-  shapes = measure(open_street(number), ".lamp :not(g, .glow)")
+  shapes = measure(open_street(number, flat_frame), ".lamp :not(g, .glow)")
   expect shapes.filter(shape => not parts.any(part => part.holds(shape))) == []
 
   // A lantern narrows toward its base, so it doesn't quite fill its box.
@@ -93,9 +96,9 @@ test "a lamppost is drawn wherever it can be struck, and nowhere else" {
 }
 
 test "a windy street shows its wind, by an arrow and a number" {
-  expect open_street(1).count(css(".vane")) == 0
+  expect open_street(1, flat_frame).count(css(".vane")) == 0
   (number, strength, side, direction) = each((4, 4, "right", 1), (9, 2, "left", -1))
-  tab = open_street(number)
+  tab = open_street(number, flat_frame)
   expect tab.texts(css(".vane text")) == ["Wind {strength}"]
   expect tab.attribute(css(".vane"), "aria-label") == "Wind {strength}, blowing to the {side}"
   expect tab.attribute(css(".vane path"), "transform")?.ends_with("scale({direction} 1)") == true

@@ -1,11 +1,12 @@
 import test_tabs { BrowserTab, css, open_tab, role, wait }
-import ./page_helpers { corners, heading, link_a, link_b, open_and_wait, points_of, widen }
+import ./page_helpers { corners, heading, open_and_wait, open_street, points_of, widen }
 import ./rules/helpers { at }
+import ./samples {
+  dog_and_duck, dog_and_duck_link, moved_postman_link, starting_corners, winning_frame,
+  with_linked_frame,
+}
 
 with test_tabs
-
-const name = "Dog & Duck <b> café?"
-const starting_corners = [at(10_160, 6640), at(13_840, 6640)]
 
 fn card(position: Int) -> Text { css(".friends:nth-child({position}) .street") }
 
@@ -20,7 +21,7 @@ fn listed(tab: BrowserTab) -> List<Text> {
 fn press_forget(tab: BrowserTab, position: Int, answer: Str) {
   tab.click("All streets")
   tab.click(css(".friends:nth-child({position}) .ghost"))
-  expect tab.is_visible("Forget “{name}”?")
+  expect tab.is_visible("Forget “{dog_and_duck}”?")
   tab.click(role(:button, answer))
   tab.click("Close")
 }
@@ -28,32 +29,32 @@ fn press_forget(tab: BrowserTab, position: Int, answer: Str) {
 test "friends' streets are listed newest first, each with its own draft and win, until forgotten" {
   tab = open_tab("/")
   expect listed(tab) == []
-  tab.visit(link_a)
+  tab.visit(dog_and_duck_link)
   widen(tab, 2)
   drawn = corners(tab)
   open_and_wait(tab)
-  expect listed(tab) == ["{name}, won"] and tab.is_visible("0 solved")
+  expect listed(tab) == ["{dog_and_duck}, won"] and tab.is_visible("0 solved")
 
-  tab.visit(link_b)
-  expect listed(tab) == [name, "{name}, won"] and corners(tab) == starting_corners
-  tab.visit(link_a)
-  expect listed(tab) == [name, "{name}, won"] and corners(tab) == drawn
+  tab.visit(moved_postman_link)
+  expect listed(tab) == [dog_and_duck, "{dog_and_duck}, won"] and corners(tab) == starting_corners
+  tab.visit(dog_and_duck_link)
+  expect listed(tab) == [dog_and_duck, "{dog_and_duck}, won"] and corners(tab) == drawn
 
   press_forget(tab, 2, "Cancel")
   expect listed(tab).size == 2 and corners(tab) == drawn
   press_forget(tab, 2, "Forget it")
-  expect listed(tab) == [name] and heading(tab)[0] == "Street 1"
-  tab.visit(link_a)
-  expect listed(tab) == [name, name] and corners(tab) == starting_corners
+  expect listed(tab) == [dog_and_duck] and heading(tab)[0] == "Street 1"
+  tab.visit(dog_and_duck_link)
+  expect listed(tab) == [dog_and_duck, dog_and_duck] and corners(tab) == starting_corners
 }
 
 test "a card leads to its street, and shows the player's own winning umbrella" {
-  tab = open_tab(link_a)
+  tab = open_tab(dog_and_duck_link)
   widen(tab, 2)
   open_and_wait(tab)
-  tab.visit(link_a.replace("~~", "~4_160.340_820.360~"))
+  tab.visit(with_linked_frame(dog_and_duck_link, winning_frame))
   open_and_wait(tab)
-  tab.visit(link_b)
+  tab.visit(moved_postman_link)
   tab.click("All streets")
   expect [1, 2].map(it => tab.attribute(card(it), "aria-current") == "true") == [true, false]
   expect points_of(tab, ".street .cloth.depth-0")[1] == at(9360, 7440)
@@ -62,8 +63,8 @@ test "a card leads to its street, and shows the player's own winning umbrella" {
 }
 
 test "a tab leaves a street that another forgets, and its shower doesn't bring the street back" {
-  playing = open_tab(link_a)
-  tidying = open_tab("/?street=3&frame=3_500.300")
+  playing = open_tab(dog_and_duck_link)
+  tidying = open_street(3, "3_500.300")
   widen(playing, 2)
   playing.click("Open the umbrella")
   press_forget(tidying, 1, "Forget it")
@@ -73,11 +74,11 @@ test "a tab leaves a street that another forgets, and its shower doesn't bring t
 }
 
 test "a friend's street that's damaged in storage is left out, and its link mends it" {
-  tab = open_tab(link_a)
+  tab = open_tab(dog_and_duck_link)
   stored = tab.stored(:local, "umbrellas-friends") else panic("nothing was saved")
-  tab.store(:local, "umbrellas-friends", stored.replace("4_160.340_820.360", "3_500.300"))
+  tab.store(:local, "umbrellas-friends", stored.replace(winning_frame, "3_500.300"))
   tab.reload()
   expect heading(tab)[0] == "Street 1" and listed(tab) == []
-  tab.visit(link_a)
-  expect heading(tab)[1] == name and listed(tab) == [name]
+  tab.visit(dog_and_duck_link)
+  expect heading(tab)[1] == dog_and_duck and listed(tab) == [dog_and_duck]
 }

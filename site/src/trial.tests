@@ -1,6 +1,9 @@
 import test_tabs { css, open_tab, wait }
-import ./page_helpers { goals, open_and_wait, points_of, segment_count, status, widen }
+import ./page_helpers {
+  goals, is_won, open_and_wait, open_street, points_of, segment_count, status, widen,
+}
 import ./rules/helpers { at }
+import ./samples { numbered_link, starting_frame }
 
 with test_tabs
 
@@ -21,7 +24,7 @@ test "a wider canopy wins, and leads on to the next street" {
   tab = open_tab("/")
   widen(tab, 2)
   open_and_wait(tab)
-  expect goals(tab) == ["4 of 4", "2 of 2"] and status(tab).starts_with("Not a drop out of place!")
+  expect goals(tab) == ["4 of 4", "2 of 2"] and is_won(tab)
   tab.click("On to the next street")
   expect tab.texts(css("h2")) == ["Dog Leg Lane"] and goals(tab) == ["? of 4", "? of 2"]
 }
@@ -97,7 +100,7 @@ test "a change calls off the shower, whenever it comes" {
 // A straight frame unfolds into a flat roof. On street 4, that runs from 7000 to 14,000 at a height
 // of 5500, and the rain moves 4 to the right for each 10 that it falls.
 test "in a wind, the shelter, the rain and the leaks all slant the same way" {
-  tab = open_tab("/?street=4&frame=3_500.0")
+  tab = open_street(4, "3_500.0")
   open_and_wait(tab)
   expect points_of(tab, ".shelter").filter(it => it.y == 0) == [at(9200, 0), at(16_200, 0)]
   for ends in points_of(tab, ".drops.sheet-1").chunks(2) {
@@ -109,7 +112,7 @@ test "in a wind, the shelter, the rain and the leaks all slant the same way" {
 
 // On street 2, the flat roof ends at 14,000, and the dog stands from 14,925 to 15,875.
 test "a leak is drawn along each line that gets through" {
-  tab = open_tab("/?street=2&frame=3_500.0")
+  tab = open_street(2, "3_500.0")
   open_and_wait(tab)
   leak = points_of(tab, ".leak")
   expect leak[..2] == [at(14_940, 14_000), at(14_940, 0)] and leak.last() == at(15_860, 0)
@@ -118,17 +121,17 @@ test "a leak is drawn along each line that gets through" {
 test "someone whom every line stops short of is dry, though some stop below their head" {
   tab = open_tab(
     each(
-      "/?street=12&frame=3_-3.172_292.318_515.60_964.333",
-      "/?street=11&frame=3_30.380_275.197_561.52_863.212",
+      numbered_link(12, "3_-3.172_292.318_515.60_964.333"),
+      numbered_link(11, "3_30.380_275.197_561.52_863.212"),
     )
   )
   open_and_wait(tab)
-  expect goals(tab)[0] == "6 of 6" and status(tab).starts_with("Not a drop out of place!")
+  expect goals(tab)[0] == "6 of 6" and is_won(tab)
   expect tab.count(css(".leak")) == 0
 }
 
 test "rain that reaches someone's side wets them, though their head is covered" {
-  tab = open_tab("/?street=4&frame=4_30.320_540.400")
+  tab = open_street(4, "4_30.320_540.400")
   open_and_wait(tab)
   expect goals(tab)[0] == "3 of 4" and status(tab).contains("The rain got to the child.")
   expect points_of(tab, ".leak").size == 2 * 11
@@ -137,7 +140,7 @@ test "rain that reaches someone's side wets them, though their head is covered" 
 // The baker stands from 8925 to 9675, and is 2050 tall on a balcony at 6200. Another 12 lines are
 // stopped beside him, below his head's height.
 test "a line that's stopped inside someone's box wets them, and one beside it isn't a leak" {
-  tab = open_tab("/?street=9&frame=4_100.300_490.-10_890.220")
+  tab = open_street(9, "4_100.300_490.-10_890.220")
   open_and_wait(tab)
   expect goals(tab)[0] == "4 of 5" and status(tab).contains("The rain got to the baker.")
   ends = points_of(tab, ".leak").chunks(2).list().map(stroke => stroke[1])
@@ -145,15 +148,15 @@ test "a line that's stopped inside someone's box wets them, and one beside it is
 }
 
 test "street 287 is won by the starting frame" {
-  tab = open_tab("/?street=287&frame=4_270.230_730.230")
+  tab = open_street(287, starting_frame)
   open_and_wait(tab)
   expect tab.texts(css("h2")) == ["Drizzle Wharf"]
-  expect status(tab).starts_with("Not a drop out of place!")
+  expect is_won(tab)
 }
 
 // On street 7, this tent's peak is at 12,000 and 8800, above the window box from 11,300 to 12,700.
 test "a thirsty bed is marked, with the rain that's kept from it" {
-  tab = open_tab("/?street=7&frame=3_500.300")
+  tab = open_street(7, "3_500.300")
   open_and_wait(tab)
   expect goals(tab)[1] == "2 of 3"
   expect tab.count(css(`.mark:not(.good)[transform="translate(12000 8980)"]`)) == 1

@@ -2,6 +2,7 @@
 import codec
 import test_tabs { BrowserTab, css, open_tab, role, wait }
 import ./page_helpers { heading, is_in_window, notices, open_and_wait, open_phone }
+import ./samples { numbered_link, winning_frame }
 import ./sharing { Copier }
 
 // It refuses so many times, and then copies.
@@ -23,7 +24,7 @@ fn shown_link(tab: BrowserTab) -> Text {
 
 test "a link that wasn't copied is shown once, fits a phone, and can be closed" {
   (width, height) = each((390, 844), (844, 390))
-  tab = open_phone("/?street=1&frame=4_160.340_820.360", width, height)
+  tab = open_phone(numbered_link(1, winning_frame), width, height)
   tab.set_frame_rate(5)
   tab.tap("Copy to the workshop")
   open_and_wait(tab)

@@ -1,6 +1,7 @@
 import test_tabs { css, open_tab }
 import ./page_helpers { points_of, segment_count }
 import ./rules/helpers { at }
+import ./samples { starting_corners }
 
 with test_tabs
 
@@ -17,7 +18,7 @@ test "the outline has as many segments as the page says" {
 
   // The frame's own corners are still on the outline, and so is the first corner of its top's copy.
   expect [0, 27, 54, 81].map(i => outline[i])
-    == [at(8000, 4800), at(10_160, 6640), at(13_840, 6640), at(16_000, 4800)]
+    == [at(8000, 4800)] + starting_corners + [at(16_000, 4800)]
   expect outline[36] == at(11_154, 7486)
 }
 

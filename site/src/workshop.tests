@@ -1,9 +1,9 @@
 import test_tabs { BrowserTab, css, open_tab, role, wait }
 import ./page_helpers {
-  corners, goals, heading, notices, open_and_wait, open_workshop, read_saved, rename, segment_count,
-  set_wind,
+  corners, goals, heading, notices, open_and_wait, open_street, open_workshop, read_saved, rename,
+  segment_count, set_wind,
 }
-import ./rules/helpers { at }
+import ./samples { dog_and_duck, starting_corners, winning_corners, winning_frame }
 
 with test_tabs
 
@@ -16,7 +16,7 @@ test "the workshop starts as street 1 with the starting frame, and keeps its own
   tab.click("Add corner")
   tab.click("Build a street")
   expect heading(tab) == ["Workshop", "First Drops"] and counts(tab) == [4, 2, 0, 1]
-  expect corners(tab) == [at(10_160, 6640), at(13_840, 6640)] and tab.is_disabled("Undo")
+  expect corners(tab) == starting_corners and tab.is_disabled("Undo")
   tab.click("Unfold 3 times")
   tab.reload()
   expect heading(tab)[0] == "Workshop" and segment_count(tab) == "81 of 1,500 segments"
@@ -25,10 +25,10 @@ test "the workshop starts as street 1 with the starting frame, and keeps its own
 }
 
 test "a street is copied with the frame that's shown, and a win there solves nothing" {
-  tab = open_tab("/?street=1&frame=4_160.340_820.360")
+  tab = open_street(1, winning_frame)
   expect tab.is_visible("Hint")
   tab.click("Copy to the workshop")
-  expect heading(tab)[0] == "Workshop" and corners(tab) == [at(9280, 7520), at(14_560, 7680)]
+  expect heading(tab)[0] == "Workshop" and corners(tab) == winning_corners
   expect not tab.is_visible("Hint")
   open_and_wait(tab)
   expect goals(tab) == ["4 of 4", "2 of 2"] and tab.is_visible("0 solved")
@@ -36,7 +36,7 @@ test "a street is copied with the frame that's shown, and a win there solves not
 }
 
 test "the arrows and the next street lead back to the street that was last visited" {
-  tab = open_tab("/?street=1&frame=4_160.340_820.360")
+  tab = open_street(1, winning_frame)
   tab.click("Copy to the workshop")
   for _ in 0..3 { tab.click("Next street") }
   open_tab("/").click("Next street")
@@ -48,7 +48,7 @@ test "the arrows and the next street lead back to the street that was last visit
 }
 
 test "a copy asks first, but only if it would replace the maker's own work" {
-  tab = open_tab("/?street=5&frame=3_500.300")
+  tab = open_street(5, "3_500.300")
   tab.click("Copy to the workshop")
   for button in ["Next street", "Next street", "Copy to the workshop"] { tab.click(button) }
   expect heading(tab) == ["Workshop", "Lamplighter's Row"] and counts(tab) == [4, 2, 2, 1]
@@ -104,9 +104,9 @@ test "a new name is a step for Undo, and leaves a shower and its verdict alone" 
   other = open_tab("/")
   tab.click("Open the umbrella")
   wait(each(500ms, 5s))
-  rename(tab, "Dog & Duck <b> café?")
+  rename(tab, dog_and_duck)
   wait(5s)
-  expect heading(tab)[1] == "Dog & Duck <b> café?" and goals(tab) == ["4 of 4", "2 of 2"]
+  expect heading(tab)[1] == dog_and_duck and goals(tab) == ["4 of 4", "2 of 2"]
   tab.click("Undo")
   expect tab.value("Name") == "First Drops" and tab.is_disabled("Undo")
   rename(other, "Elsewhere")
