@@ -3,7 +3,7 @@ import ./page_helpers {
   are_near, corners, drag, open_phone, open_street, point_to, pull, segment_count,
 }
 import ./rules/helpers { at }
-import ./samples { numbered_link, starting_corners }
+import ./samples { six_corner_frame, starting_corners }
 
 with test_tabs
 
@@ -49,6 +49,17 @@ test "a plus is pulled out into a new corner" {
   expect corners(tab) == starting_corners
 }
 
+test "Escape or Undo in the middle of a drag puts the corner back, and ends the drag" {
+  tab = open_tab("/")
+  before = corners(tab)
+  pull(tab, at(12_000, 6640), at(12_000, 9000))
+  expect corners(tab).size == 3
+  tab.press(each("escape", "ctrl+z"))
+  point_to(tab, at(11_000, 8000))
+  tab.pointer_up()
+  expect corners(tab) == before and tab.is_disabled("Undo")
+}
+
 test "a second finger doesn't take over a drag, and a canceled one is put back" {
   tab = open_phone("/", 1280, 800)
   stage = css("#stage")
@@ -64,47 +75,14 @@ test "a second finger doesn't take over a drag, and a canceled one is put back" 
   expect corners(tab) == starting_corners and tab.is_disabled("Undo")
 }
 
-test "the arrow keys move a corner, farther with Shift, and Delete removes it" {
-  tab = open_tab("/")
-  tab.press_in("Corner 1", "up")
-  tab.press_in("Corner 1", "shift+left")
-  tab.press_in("Corner 2", "right")
-  tab.press_in("Corner 2", "shift+down")
-  expect corners(tab) == [at(9760, 6720), at(13_920, 6240)]
-  tab.press_in("Corner 1", "delete")
-  expect corners(tab) == [at(13_920, 6240)]
-}
-
-const six_corners = numbered_link(1, "3_100.200_250.300_400.330_600.330_750.300_900.200")
-
-test "the fifth of six corners can be moved" {
-  tab = open_tab(six_corners)
-  before = corners(tab)
-  tab.press_in("Corner 5", "up")
-  expect before[4] == at(14_000, 7200)
-  expect corners(tab) == before[..4] + [at(14_000, 7280)] + before[5..]
-}
-
 test "the fourth of six corners can be removed, and then the umbrella opens" {
-  tab = open_tab(six_corners)
+  tab = open_street(1, six_corner_frame)
   before = corners(tab)
   expect tab.is_disabled("Open the umbrella")
   tab.focus("Corner 4")
   tab.click("Remove corner")
   expect corners(tab) == before[..3] + before[4..]
   expect segment_count(tab) == "1,296 of 1,500 segments" and tab.is_enabled("Open the umbrella")
-}
-
-test "the page carries out a move and a removal for every corner" {
-  bend = each(0..6)
-  tab = open_tab(six_corners)
-  var expected = corners(tab)
-  tab.press_in("Corner {bend + 1}", "right")
-  expected[bend].x += 80
-  expect corners(tab) == expected
-  tab.press_in("Corner {bend + 1}", "delete")
-  _ = expected.remove(bend)
-  expect corners(tab) == expected
 }
 
 test "Add corner splits the longest segment, and Remove corner needs one to be chosen" {

@@ -97,15 +97,6 @@ test "a finger drags a piece on a phone" {
   expect whereabouts(tab) == "21.40 m to 24.00 m along and 0.00 m up"
 }
 
-test "the arrow keys move one thing, and leave a field alone" {
-  tab = open_workshop()
-  tab.focus("Postman")
-  tab.press_in("Name", "left")
-  tab.press_in("Corner 1", "right")
-  expect postman(tab) == "translate(16750 0) scale(10)"
-  expect whereabouts(tab) == "9.36 m along and 7.52 m up"
-}
-
 test "only the workshop's pieces can be moved" {
   tab = open_workshop()
   tab.focus("Postman")

@@ -10,6 +10,8 @@ pub const starting_corners: List<Point> = [at(10_160, 6640), at(13_840, 6640)]
 pub const winning_frame = "4_160.340_820.360"
 pub const winning_corners: List<Point> = [at(9280, 7520), at(14_560, 7680)]
 
+pub const six_corner_frame = "3_100.200_250.300_400.330_600.330_750.300_900.200"
+
 // A link and the page both have to escape some of its characters.
 pub const dog_and_duck = "Dog & Duck <b> café?"
 
