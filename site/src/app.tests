@@ -1,4 +1,5 @@
 import test_tabs { BoundingBox, css, open_tab }
+import ./page_helpers { heading, open_street }
 import ./rules/geometry { street_height, street_width }
 
 with test_tabs
@@ -19,6 +20,13 @@ test "there are more streets past the twelfth" {
   for _ in 0..12 { tab.click("Next street") }
   expect tab.texts(css(".eyebrow")) == ["Street 13"] and tab.texts(css("h2")) == ["Brolly Close"]
   expect [".person", ".bed", ".lamp"].map(it => tab.count(css(it))) == [4, 3, 1]
+}
+
+test "the last street leads on to the first, which has none before it" {
+  tab = open_street(999, "3_500.300")
+  expect heading(tab) == ["Street 999", "Squall Lane"]
+  tab.click("Next street")
+  expect heading(tab) == ["Street 1", "First Drops"] and tab.is_disabled("Previous street")
 }
 
 test "the page fits a phone, a tablet and a laptop, with the picture and its button in view" {

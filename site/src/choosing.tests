@@ -1,7 +1,10 @@
 // Which corner is marked as chosen, and which one the keys change.
 import test_tabs { BrowserTab, css, open_tab, role }
-import ./page_helpers { corners, linked_frame, marked, open_and_wait, open_street }
+import ./page_helpers {
+  corners, drag, linked_frame, marked, open_and_wait, open_street, postman, whereabouts,
+}
 import ./rules/geometry { Point }
+import ./rules/helpers { at }
 
 with test_tabs
 
@@ -88,4 +91,21 @@ test "the chosen corner keeps its ring through a shower, since the keys still ch
   tab.click("Corner 2")
   open_and_wait(tab)
   expect [0, 1].map(i => tab.is_visible(css("#corner-{i} .halo"))) == [false, true]
+}
+
+fn click_the_sky(tab: BrowserTab) { drag(tab, at(3000, 10_000), at(3000, 10_000)) }
+
+test "a corner or a piece is chosen, never both, and a click on the sky puts down only a piece" {
+  tab = open_tab("/")
+  tab.click("Build a street")
+  tab.click("Postman")
+  for key in ["a", "up"] { tab.press(key) }
+  expect whereabouts(tab) == "12.00 m along and 6.72 m up"
+  expect postman(tab) == "translate(16750 0) scale(10)"
+  click_the_sky(tab)
+  expect marked(tab) == [1]
+  tab.click("Postman")
+  expect marked(tab) == [] and tab.count(css(".grip.chosen")) == 1
+  click_the_sky(tab)
+  expect marked(tab) == [] and tab.count(css(".grip.chosen")) == 0
 }

@@ -1,8 +1,9 @@
-import test_tabs { css }
+import test_tabs { BrowserTab, css, open_tab }
 import ./page_helpers {
   are_near, corners, drag, goals, is_won, open_and_wait, open_phone, open_street, open_workshop,
   point_to, points_of, postman, press_times, pull, status, whereabouts,
 }
+import ./rules/geometry { Point }
 import ./rules/helpers { at }
 
 with test_tabs
@@ -73,6 +74,25 @@ test "a press only chooses a piece, and a whole drag is one step that takes the 
   expect goals(tab) == ["? of 4", "? of 2"] and tab.count(css(".railing")) == 1
   tab.click("Undo")
   expect postman(tab) == "translate(16750 0) scale(10)" and tab.is_disabled("Undo")
+}
+
+fn postmans_feet(tab: BrowserTab) -> Point? {
+  (x, y) = (try postman(tab)?.strip_prefix("translate(")).cut(')').0.cut(' ')
+  at(try x.to_int(), try (try y).to_int())
+}
+
+// A pixel is about 27 mm at this size.
+test "someone stays on the pavement until they're lifted by 250 mm, and then moves freely" {
+  tab = open_tab("/")
+  tab.click("Build a street")
+  var feet = at(16_750, 0)
+  for (by, floor) in [(at(1000, 200), 0), (at(0, 300), 300), (at(0, 100), 400)] {
+    chest = feet.plus(at(0, 900))
+    drag(tab, chest, chest.plus(by))
+    feet = postmans_feet(tab) else panic("the postman isn't drawn")
+    expect (feet.x - 17_750).abs() <= 27 and (feet.y - floor).abs() <= 27
+    expect tab.count(css(".postman .railing")) == (if floor == 0 { 0 } else { 1 })
+  }
 }
 
 test "Escape, Undo or leaving the workshop cancels a piece's drag" {

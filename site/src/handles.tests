@@ -1,6 +1,9 @@
 // What a press takes hold of, where corners and pluses are close together.
 import test_tabs { BrowserTab, css, open_tab }
-import ./page_helpers { are_near, corners, drag, marked, middles, open_phone, point_to, points_of }
+import ./page_helpers {
+  are_near, corners, drag, linked_frame, marked, middles, open_phone, open_street, point_to,
+  points_of,
+}
 import ./rules/geometry { Segment }
 import ./rules/helpers { at }
 import ./samples { numbered_link }
@@ -104,4 +107,21 @@ test "away from any plus, a corner is picked up from up to 20 px off, or 28 px b
     above = at(0, (distance * pixel).to_int_clamped())
     expect press(tab, corners(tab)[1].plus(above), is_finger) == (2, [1])
   }
+}
+
+fn shown_pluses(tab: BrowserTab) -> List<Bool> {
+  [0, 1, 2].map(i => tab.is_visible(css("#plus-{i}")))
+}
+
+// The middle segments are 1120 mm and 1200 mm long.
+test "a plus needs 570 mm of room and a window over 640 px wide, and Add corner needs neither" {
+  tab = open_street(1, "3_500.300_640.300")
+  tab.resize(1280, 800)
+  expect shown_pluses(tab) == [true, false, true]
+  tab.visit(numbered_link(1, "3_500.300_650.300"))
+  expect shown_pluses(tab) == [true, true, true]
+  tab.resize(640, 800)
+  expect shown_pluses(tab) == [false, false, false]
+  tab.click("Add corner")
+  expect linked_frame(tab) == "3_250.150_500.300_650.300"
 }

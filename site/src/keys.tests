@@ -117,3 +117,42 @@ test "the key doesn't open a frame that's refused" {
   wait(5s)
   expect status(tab).starts_with("It won't open.") and tab.count(css(".rain")) == 0
 }
+
+test "Shift moves a corner 400 mm and a piece 500 mm, and Ctrl or Alt moves neither" {
+  tab = open_tab("/")
+  tab.click("Build a street")
+  tab.click("Corner 1")
+  for key in ["shift+up", "ctrl+up", "alt+up"] {
+    tab.press(key)
+    expect whereabouts(tab) == "10.16 m along and 7.04 m up"
+  }
+
+  tab.click("Postman")
+  for key in ["shift+right", "ctrl+up", "alt+up"] {
+    tab.press(key)
+    expect whereabouts(tab) == "17.25 m along and 0.00 m up"
+  }
+
+  // The second press has nothing to remove.
+  for _ in 0..2 {
+    tab.press("backspace")
+    expect [".postman", ".person", ".bed"].map(it => tab.count(css(it))) == [0, 3, 2]
+    expect corners(tab) == [at(10_160, 7040), starting_corners[1]]
+  }
+}
+
+test "the keys leave the chosen corner alone while the map or the instructions are open" {
+  tab = open_tab("/")
+  tab.click("Corner 2")
+  for (opener, closer) in [("All streets", "Close"), ("How to play", "Got it")] {
+    tab.click(opener)
+    for key in ["up", "delete"] { tab.press(key) }
+    tab.click(closer)
+    expect corners(tab) == starting_corners and marked(tab) == [1]
+  }
+
+  tab.press("up")
+  expect linked_frame(tab) == "4_270.230_730.240"
+  tab.press("backspace")
+  expect linked_frame(tab) == "4_270.230"
+}

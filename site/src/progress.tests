@@ -1,15 +1,15 @@
 import json
 import test_tabs { BrowserTab, css, open_blank_tab, open_tab, wait }
 import ./page_helpers {
-  Saved, corners, draft_notice, drag, goals, notices, open_and_wait, points_of, pull, read_saved,
-  segment_count, widen,
+  Saved, corners, draft_notice, drag, goals, heading, is_won, linked_frame, notices, open_and_wait,
+  open_street, points_of, pull, read_saved, rename, segment_count, widen,
 }
 import ./rules/frame { place }
 import ./rules/helpers { at }
 import ./rules/puzzle { solves }
 import ./rules/spelling { design_from }
 import ./rules/town { town }
-import ./samples { numbered_link, starting_corners }
+import ./samples { numbered_link, raised_umbrella_link, starting_corners, winning_frame }
 
 with test_tabs
 
@@ -136,6 +136,73 @@ test "a win that the first release saved still wins on its made-up street" {
   expect tab.is_visible("1 solved") and points_of(tab, ".rib")[0] == at(6532, 5482)
   open_and_wait(tab)
   expect goals(tab) == ["4 of 4", "3 of 3", "1 of 1"]
+}
+
+// What the page had stored after the steps in the next test, before its saved types were renamed.
+// If either test fails, players' progress no longer opens. Don't copy in the new values.
+const released_storage: List<(Text, Text)> = [
+  (
+    "umbrellas",
+    `{"street":2,"drafts":[[2,"4_270.230_500.230_730.230"]],"wins":[[1,"4_160.340_820.360"]]}`,
+  ),
+  ("umbrellas-bookmark", `"numbered"`),
+  (
+    "umbrellas-friends",
+    `{"gifts":{"0_u.8000.10970.16000.10970_b.1800.4400.0_b.19600.22200.0_child.14300.0`
+      + `_duchess.7300.0_inventor.11400.0_postman.17350.0":{"challenge":`
+      + `"0_u.8000.10970.16000.10970_inventor.11400.0_duchess.7300.0_child.14300.0_postman.17350.0`
+      + `_b.1800.4400.0_b.19600.22200.0~Rmlyc3QgRHJvcHM~4_160.340_820.360",`
+      + `"draft":"3_270.230_730.230"}}}`,
+  ),
+  (
+    "umbrellas-workshop",
+    `{"draft":"0_u.8000.4800.16000.4800_inventor.11400.0_duchess.7300.0_child.14300.0`
+      + `_postman.16750.0_b.1800.4400.0_b.19600.22200.0~TWluZQ~4_270.230_500.230_730.230",`
+      + `"copied":""}`,
+  ),
+]
+
+test "progress is stored letter for letter as it was released" {
+  tab = open_tab("/")
+  tab.click("Build a street")
+  rename(tab, "Mine")
+  tab.click("Add corner")
+  tab.visit(raised_umbrella_link)
+  tab.click("Unfold 3 times")
+  tab.visit(numbered_link(1, winning_frame))
+  tab.set_frame_rate(5)
+  open_and_wait(tab)
+  for button in ["Next street", "Add corner"] { tab.click(button) }
+  expect tab.stored_keys(:local).sorted() == released_storage.map(it => it.0)
+  for (key, text) in released_storage { expect tab.stored(:local, key) == text }
+  expect tab.stored(:tab, "umbrellas-tab") == `"numbered"`
+}
+
+test "progress that an earlier release stored still opens" {
+  tab = open_blank_tab()
+  for (key, text) in released_storage { tab.store(:local, key, text) }
+  tab.visit("/")
+  expect heading(tab)[0] == "Street 2" and tab.is_visible("1 solved")
+  expect linked_frame(tab) == "4_270.230_500.230_730.230"
+  tab.click("Build a street")
+  expect heading(tab) == ["Workshop", "Mine"] and corners(tab).size == 3
+  tab.click("All streets")
+  expect tab.count(css(".friends")) == 1
+  tab.click(css(".friends .street"))
+  expect heading(tab)[0] == "A friend's street" and segment_count(tab) == "81 of 1,500 segments"
+}
+
+test "a linked frame's win doesn't replace one that this tab hasn't heard of yet" {
+  tab = open_street(1, winning_frame, frame_rate: 5)
+  wins: Map<Int, Text> = Map.of([1], n => (n, own_frame))
+  tab.store(
+    :local,
+    "umbrellas",
+    json.encode(Saved { street: 1, drafts: Map(), wins }),
+    is_heard: false,
+  )
+  open_and_wait(tab)
+  expect is_won(tab) and read_saved(tab).wins == wins
 }
 
 type Step = follow_link | nudge | press_corner | undo | redo | reload | open_and_finish | switch_tab

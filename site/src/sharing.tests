@@ -1,10 +1,10 @@
 import test_tabs { BrowserTab, css, open_tab, role, wait }
 import ./page_helpers {
-  corners, draft_notice, drag, is_won, notices, open_and_wait, open_street, point_to, points_of,
-  pull, read_saved, segment_count, widen,
+  corners, draft_notice, drag, heading, is_won, notices, open_and_wait, open_street, point_to,
+  points_of, pull, read_saved, segment_count, widen,
 }
 import ./rules/helpers { at }
-import ./samples { numbered_link, starting_frame, winning_frame }
+import ./samples { dog_and_duck_link, numbered_link, starting_frame, winning_frame }
 
 with test_tabs
 
@@ -178,6 +178,11 @@ test "a broken link says so, and changes nothing" {
   tab = open_tab(each("/?street=2", "/?street=1000&frame=3_500.300", "/?street=2&frame=3_500"))
   expect tab.has_text(css(".toast"), "doesn't hold an umbrella")
   expect tab.texts(css("h2")) == ["First Drops"] and corners(tab).size == 2
+}
+
+test "an address that holds both kinds of link opens the numbered street" {
+  tab = open_tab("{dog_and_duck_link}&street=2&frame=3_500.300")
+  expect heading(tab)[0] == "Street 2" and tab.stored(:local, "umbrellas-friends") is none
 }
 
 // Both corners are as low as a link may put them, and the point between them rounds to lower still.
