@@ -18,7 +18,7 @@ import ./rules/place { Place, Work }
 import ./rules/puzzle
 import ./rules/rain { Wind }
 
-type Handle = corner(bend: Int) | piece(Grip)
+type Handle = corner(corner: Int) | piece(Grip)
 
 // `pressed` is where the pointer went down, in the window, and `start` is where the handle was
 // then.
@@ -32,8 +32,9 @@ var history = undo.History<Version>.new()
 
 var chosen: Handle? = none
 
-// The index of the bend that's marked, which is the only one that the keys or Remove corner change.
-pub live selected = if @chosen is some(:corner(bend)) { some(bend) } else { none }
+// The index of the corner that's marked, which is the only one that the keys or Remove corner
+// change.
+pub live selected = if @chosen is some(:corner(corner)) { some(corner) } else { none }
 
 // What the arrow keys would move, in the workshop.
 pub live chosen_grip = if @chosen is some(:piece(grip)) { some(grip) } else { none }
@@ -50,7 +51,7 @@ pub live can_redo = @history.can_redo()
 // The frame is edited on the first umbrella, and any others follow it.
 pub live span = game.street.spans[0]
 
-pub fn position_of(bend: Int) -> Point { frame.place(game.design.frame.bends()[bend], @span) }
+pub fn position_of(corner: Int) -> Point { frame.place(game.design.frame.corners()[corner], @span) }
 
 fn with_design(design: Design) -> Work { Work { ..game.work, design } }
 
@@ -75,10 +76,10 @@ fn show(work: Work) {
 fn current() -> Version { Version { shown: game.work, draft: game.draft } }
 
 fn keep(version: Version) {
-  added = bending.added_bend(game.design.frame, version.shown.design.frame)
+  added = bending.added_corner(game.design.frame, version.shown.design.frame)
   show(version.shown)
   game.save_draft(version.draft)
-  if added is some(bend) { select_new(bend) }
+  if added is some(corner) { select_new(corner) }
 }
 
 // Makes what's shown the draft, as one step for Undo. `before` is what it was changed from, which
@@ -163,19 +164,19 @@ pub fn toggle_sketch() {
   if @shows_sketch and game.round.is_under_way() { game.call_off_shower() }
 }
 
-pub fn select(bend: Int) { @chosen = :corner(bend) }
+pub fn select(corner: Int) { @chosen = :corner(corner) }
 
 // The focus follows from another handle, but stays on a button, which may be pressed again.
-fn select_new(bend: Int) {
-  select(bend)
-  if page.exists("#stage :focus") { Window.focus(id_of(:corner(bend))) }
+fn select_new(corner: Int) {
+  select(corner)
+  if page.exists("#stage :focus") { Window.focus(id_of(:corner(corner))) }
 }
 
 pub fn choose(grip: Grip) { @chosen = :piece(grip) }
 
 fn id_of(handle: Handle) -> Text {
   match handle {
-    :corner(bend) => "corner-{bend}"
+    :corner(corner) => "corner-{corner}"
     :piece(grip) => "piece-{grip.piece}-{grip.part.name}"
   }
 }
@@ -201,11 +202,11 @@ pub fn put_down_piece() {
 
 fn can_grab(event: PointerEvent) -> Bool { event.button == 0 and @drag is none }
 
-pub fn grab(bend: Int, event: PointerEvent) {
-  if can_grab(event) { start_drag(bend, event, game.work) }
+pub fn grab(corner: Int, event: PointerEvent) {
+  if can_grab(event) { start_drag(corner, event, game.work) }
 }
 
-// Splits a segment, and picks up the new bend.
+// Splits a segment, and picks up the new corner.
 pub fn grab_middle(segment: Int, event: PointerEvent) {
   if not can_grab(event) { return }
   before = copy game.work
@@ -213,8 +214,8 @@ pub fn grab_middle(segment: Int, event: PointerEvent) {
   start_drag(segment, event, before)
 }
 
-fn start_drag(bend: Int, event: PointerEvent, before: Work) {
-  hold(:corner(bend), position_of(bend), event, before)
+fn start_drag(corner: Int, event: PointerEvent, before: Work) {
+  hold(:corner(corner), position_of(corner), event, before)
   game.call_off_shower()
 }
 
@@ -242,8 +243,8 @@ pub fn follow(event: PointerEvent) {
   }
 
   match held.handle {
-    :corner(bend) =>
-      show(with_frame(bending.moved(game.design.frame, bend, held.start.plus(pulled), @span)))
+    :corner(corner) =>
+      show(with_frame(bending.moved(game.design.frame, corner, held.start.plus(pulled), @span)))
     :piece(grip) => {
       :workshop(before) = held.before.place else panic("only the workshop has pieces")
       by = if held.start.y == 0 and pulled.y < least_lift {
@@ -274,12 +275,12 @@ pub fn cancel_drag() {
   if held.before != game.work { show(held.before) }
 }
 
-// Moves the chosen bend by so many millimeters.
+// Moves the chosen corner by so many millimeters.
 pub fn nudge(right: Int, up: Int) {
-  bend = @selected else return
-  from = position_of(bend)
+  corner = @selected else return
+  from = position_of(corner)
   target = Point { x: from.x + right, y: from.y + up }
-  change_to(with_frame(bending.moved(game.design.frame, bend, target, @span)))
+  change_to(with_frame(bending.moved(game.design.frame, corner, target, @span)))
 }
 
 // Moves the chosen piece by so many millimeters.
@@ -298,8 +299,8 @@ pub fn add_corner() {
 
 pub fn remove_corner() {
   shape = copy game.design.frame
-  bend = @selected else return toasts.show("Choose a corner first, by pressing it.")
-  if bending.without(shape, bend) is some(simpler) {
+  corner = @selected else return toasts.show("Choose a corner first, by pressing it.")
+  if bending.without(shape, corner) is some(simpler) {
     change_to(with_frame(simpler))
   } else if shape.segment_count() == frame.fewest_segments {
     toasts.show("A frame needs at least one corner.")

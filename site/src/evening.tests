@@ -125,28 +125,28 @@ test "evening up a linked frame says when it takes the draft, and Undo gives tha
 }
 
 type Laid = Int where 1 <= it <= 12
-type Bends = Int where 1 <= it <= 6
+type CornerCount = Int where 1 <= it <= 6
 type Slip = Int where -200 <= it <= 200
 
-fn spelled(bends: [(Int, Int)]) -> Text { "3_{bends.map(((x, y)) => "{x}.{y}").join("_")}" }
+fn spelled(corners: [(Int, Int)]) -> Text { "3_{corners.map(((x, y)) => "{x}.{y}").join("_")}" }
 
 test "any frame is evened up or refused, and one Undo takes back any number of presses" (
   street: Laid,
-  count: Bends,
+  count: CornerCount,
   slips: [(Slip, Slip); 6],
 ) {
   set_time_limit(120s)
-  bends = List.filled_by(count, i => {
-    start = zigzag(count + 1).bends()[i]
+  corners = List.filled_by(count, i => {
+    start = zigzag(count + 1).corners()[i]
     (start.x + slips[i].0, start.y + slips[i].1)
   })
 
   // This is the rule in the link's own numbers.
-  half = bends[..count / 2]
-  middle = bends[count / 2..count - count / 2].map(((_, y)) => (500, y))
+  half = corners[..count / 2]
+  middle = corners[count / 2..count - count / 2].map(((_, y)) => (500, y))
   mirrored = spelled(half + middle + half.reversed().map(((x, y)) => (1000 - x, y)))
 
-  (before, setting) = (spelled(bends), puzzle_at(street).street)
+  (before, setting) = (spelled(corners), puzzle_at(street).street)
   if design_from(before, setting) is none { return }
   is_refused = design_from(mirrored, setting) is none
   after = if is_refused { before } else { mirrored }

@@ -70,12 +70,12 @@ test "the page shows what the rules find, for any design" (
 ) {
   set_time_limit(120s)
   given = puzzle_at(street_number)
-  traced = given.sketch.frame.bends()
-  bends = List.filled_by(traced.size, i => {
+  traced = given.sketch.frame.corners()
+  corners = List.filled_by(traced.size, i => {
     Point { x: traced[i].x + slips[i % 3].0, y: traced[i].y + slips[i % 3].1 }
   })
 
-  tried = Design { frame: Frame.through(bends) else return, unfoldings }
+  tried = Design { frame: Frame.through(corners) else return, unfoldings }
   tab = open_street(street_number, spell(tried))
   tab.set_frame_rate(4)
   tab.press("o")
@@ -83,7 +83,7 @@ test "the page shows what the rules find, for any design" (
 
   found = verdict.forecast(tried, given.street) else {
     expect tab.attribute(css(".outline"), "d")
-      == outline(unfold(given.street.spans, tried.frame.corners))
+      == outline(unfold(given.street.spans, tried.frame.points))
     expect tab.is_disabled("Open the umbrella") and tab.count(css(".rain")) == 0
     return
   }
@@ -183,7 +183,7 @@ test "whatever the player does, a verdict or a win is for what was opened, and H
     (at, spelled) = saved_attempt(tab)
     setting = puzzle_at(at).street
     tried = design_from(spelled, setting) else panic("the draft can't be read back")
-    expect tab.attribute(css(".rib"), "d") == outline(unfold(setting.spans, tried.frame.corners))
+    expect tab.attribute(css(".rib"), "d") == outline(unfold(setting.spans, tried.frame.points))
 
     found = verdict.forecast(tried, setting)
     if step is :open | :open_and_finish and found is not none { under_test = (at, spelled) }

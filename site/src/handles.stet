@@ -11,7 +11,7 @@ import ./wording { along_and_up }
 
 pub view Handles() {
   live shape = game.design.frame
-  live segments = copy_along(editor.span, @shape.corners)
+  live segments = copy_along(editor.span, @shape.points)
   live corners = @segments[1..].map(it => it.from)
   live pluses = with_room(
     @segments,
@@ -32,11 +32,15 @@ pub view Handles() {
     if editor.shows_sketch and not trial.is_under_way and game.scene.sketch is some(sketch) {
       <Sketch sketch={sketch}/>
     }
-    <path class="rib" d={outline(unfold(game.street.spans, @shape.corners))}/>
+    <path class="rib" d={outline(unfold(game.street.spans, @shape.points))}/>
 
     // A press goes to what's in front, so whatever can be seen comes after the corners' margins.
-    for bend, at in @corners key bend {
-      <Margin bend={bend} at={at} on.hover={@hovered = if value { some(bend) } else { none }}/>
+    for corner, at in @corners key corner {
+      <Margin
+        corner={corner}
+        at={at}
+        on.hover={@hovered = if value { some(corner) } else { none }}
+      />
     }
     for i, segment in @segments key i {
       // A touch belongs to the element that it came down on, so that has to outlast the drag.
@@ -46,15 +50,15 @@ pub view Handles() {
     }
 
     // When the corners are renumbered, the key keeps the focus from passing to another.
-    for bend, at in @corners key bend {
-      <Corner key={@corners.size} bend={bend} at={at} is_hovered={@hovered == bend}/>
+    for corner, at in @corners key corner {
+      <Corner key={@corners.size} corner={corner} at={at} is_hovered={@hovered == corner}/>
     }
   </g>
 }
 
 // The inventor's own frame, for the player to trace.
 view Sketch(sketch: Design) {
-  live segments = copy_along(editor.span, sketch.frame.corners)
+  live segments = copy_along(editor.span, sketch.frame.points)
 
   <g class="sketch">
     <path d={outline(@segments)}/>
@@ -81,12 +85,12 @@ view Plus(segment: Int, at: Point, is_shown: Bool) {
 }
 
 // The unseen room around a corner, from which it can be picked up.
-view Margin(bend: Int, at: Point, on.hover: Bool) {
+view Margin(corner: Int, at: Point, on.hover: Bool) {
   <g
     class="margin"
     transform="translate({at.x} {at.y})"
     aria-hidden="true"
-    on.pointerdown={editor.grab(bend, event)}
+    on.pointerdown={editor.grab(corner, event)}
     on.pointerenter={on.hover(true)}
     on.pointerleave={on.hover(false)}
   >
@@ -95,19 +99,19 @@ view Margin(bend: Int, at: Point, on.hover: Bool) {
   </g>
 }
 
-view Corner(bend: Int, at: Point, is_hovered: Bool) {
+view Corner(corner: Int, at: Point, is_hovered: Bool) {
   <g
     class="corner"
     class.hovered={is_hovered}
-    class.selected={editor.selected == bend}
-    id="corner-{bend}"
+    class.selected={editor.selected == corner}
+    id="corner-{corner}"
     transform="translate({at.x} {at.y})"
     role="button"
     tabindex="0"
-    aria-label="Corner {bend + 1}"
+    aria-label="Corner {corner + 1}"
     aria-description="{along_and_up(at)}. The arrow keys move it."
-    on.pointerdown={editor.grab(bend, event)}
-    on.focus={editor.select(bend)}
+    on.pointerdown={editor.grab(corner, event)}
+    on.focus={editor.select(corner)}
   >
     <circle class="halo" r="450"/>
     <circle class="knob" r="260"/>

@@ -29,14 +29,14 @@ test "the fifth of six corners can be moved" {
 }
 
 test "the page carries out a move and a removal for every corner" {
-  bend = each(0..6)
+  corner = each(0..6)
   tab = open_street(1, six_corner_frame)
   var expected = corners(tab)
-  tab.press_in("Corner {bend + 1}", "right")
-  expected[bend].x += 80
+  tab.press_in("Corner {corner + 1}", "right")
+  expected[corner].x += 80
   expect corners(tab) == expected
-  tab.press_in("Corner {bend + 1}", "delete")
-  _ = expected.remove(bend)
+  tab.press_in("Corner {corner + 1}", "delete")
+  _ = expected.remove(corner)
   expect corners(tab) == expected
 }
 

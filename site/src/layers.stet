@@ -3,7 +3,7 @@ import ./rules/canopy { Design, unfold }
 import ./rules/frame
 import ./rules/geometry { Point, Segment }
 
-// The corners of a frame, or of one that's on its way to being a frame.
+// The points of a frame, or of one that's on its way to being a frame.
 pub type Shape = List<Point>
 
 // Every `sides` segments in a row are one copy.
@@ -17,7 +17,7 @@ pub data Motion { trailing: List<Shape> = [], progress: F64? = none }
 pub fn picture_of(design: Design, spans: [Segment], motion: Motion = Motion {}) -> List<Layer> {
   spec is_refused = spans.size * design.frame.segment_count().power(design.unfoldings + 1) > 1500
   spec has_settled = motion.progress is none
-    and every shape in motion.trailing { shape == design.frame.corners }
+    and every shape in motion.trailing { shape == design.frame.points }
 
   // Whatever is moving, a frame that's refused is never drawn unfolded.
   claim if is_refused { result.size == 1 }
@@ -64,10 +64,10 @@ pub fn layers_of(spans: [Segment], shapes: [Shape]) -> List<Layer> {
 // The shape of each layer when nothing is moving. A design that's refused shows only its frame.
 pub fn resting_shapes(design: Design, umbrellas: Int) -> List<Shape> {
   is_refused = design.segment_count(umbrellas) > canopy.segment_limit
-  List.filled(if is_refused { 1 } else { design.unfoldings + 1 }, design.frame.corners)
+  List.filled(if is_refused { 1 } else { design.unfoldings + 1 }, design.frame.points)
 }
 
-// Whether there are as many shapes in each list, with as many corners.
+// Whether there are as many shapes in each list, with as many points.
 fn are_alike(a: [Shape], b: [Shape]) -> Bool { a.map(it => it.size) == b.map(it => it.size) }
 
 // One moment of a ripple. The first shape is the frame, and each of the others moves a fraction of
@@ -89,7 +89,7 @@ pub fn rippled(shapes: [Shape], resting: [Shape], fraction: F64) -> List<Shape> 
   next
 }
 
-// The step is rounded up, so that a corner arrives in the end.
+// The step is rounded up, so that a point arrives in the end.
 fn approach(from: Int, to: Int, fraction: F64) -> Int {
   step = (F64((to - from).abs()) * fraction).ceil().to_int_clamped()
   if from < to { from + step } else { from - step }

@@ -21,8 +21,8 @@ pub view PieceTools(layout: Layout) {
     <p class="whereabouts" aria-live="polite">
       if editor.chosen_grip is some(grip) {
         {grip_position(layout, grip)}
-      } else if editor.selected is some(bend) {
-        {along_and_up(editor.position_of(bend))}
+      } else if editor.selected is some(corner) {
+        {along_and_up(editor.position_of(corner))}
       } else {
         "Drag anything in the street."
       }

@@ -236,7 +236,8 @@ fn take_step(tab: BrowserTab, step: Step) {
 }
 
 fn shows(tab: BrowserTab, spelled: Str) -> Bool {
-  corners(tab) == design_of(spelled).frame.bends().map(bend => place(bend, town[0].street.spans[0]))
+  corners(tab)
+    == design_of(spelled).frame.corners().map(corner => place(corner, town[0].street.spans[0]))
 }
 
 fn saved_draft(tab: BrowserTab) -> Text {

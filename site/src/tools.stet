@@ -62,7 +62,7 @@ view Hint(sketch: Design) {
     if editor.shows_sketch {
       <p>
         if game.number is none { "The maker's " } else { "The inventor's " }
-        "sketch has {sketch.frame.bends().size.with_noun("corner", "corners")}, "
+        "sketch has {sketch.frame.corners().size.with_noun("corner", "corners")}, "
         "and unfolds {sketch.unfoldings} times."
       </p>
     }

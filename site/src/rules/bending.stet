@@ -6,8 +6,8 @@ import ./geometry { Point, Segment, squared_distance, street_height, street_widt
 // A corner is kept this far inside the picture, so that it can always be picked up again.
 const margin = 150
 
-fn is_in_reach(bend: Point, span: Segment) -> Bool {
-  point = place(bend, span)
+fn is_in_reach(corner: Point, span: Segment) -> Bool {
+  point = place(corner, span)
   margin <= point.x <= street_width - margin and margin <= point.y <= street_height - margin
 }
 
@@ -18,9 +18,9 @@ spec fn is_well_inside(point: Point) -> Bool {
 
 // A design is only read back from storage if it fits, so no change here may take that away.
 pub fn fits(shape: Frame, span: Segment) -> Bool {
-  claim result == (every bend in shape.bends() { is_well_inside(place(bend, span)) })
+  claim result == (every corner in shape.corners() { is_well_inside(place(corner, span)) })
 
-  shape.bends().all(bend => is_in_reach(bend, span))
+  shape.corners().all(corner => is_in_reach(corner, span))
 }
 
 // The corner that `place` would put at this point.
@@ -46,40 +46,40 @@ spec fn is_located(corner: Point, point: Point, span: Segment) -> Bool {
   2 * max((x * run + y * rise).abs(), (y * run - x * rise).abs()) <= run * run + rise * rise
 }
 
-// Moves a bend as near to a point in the street as it can go.
-pub fn moved(shape: Frame, bend: Int, toward: Point, span: Segment) -> Frame {
-  require 0 <= bend < shape.bends().size
-  claim result.corners.size == shape.corners.size
-  claim every i, other in shape.bends() { i == bend or result.bends()[i] == other }
+// Moves a corner as near to a point in the street as it can go.
+pub fn moved(shape: Frame, corner: Int, toward: Point, span: Segment) -> Frame {
+  require 0 <= corner < shape.corners().size
+  claim result.points.size == shape.points.size
+  claim every i, other in shape.corners() { i == corner or result.corners()[i] == other }
   claim if fits(shape, span) { fits(result, span) }
 
   // It goes just where it's asked to, if that's in reach and leaves a frame.
   spec asked = locate(toward, span)
-  spec asked_bends = shape.bends()[..bend] + [asked] + shape.bends()[bend + 1..]
+  spec asked_corners = shape.corners()[..corner] + [asked] + shape.corners()[corner + 1..]
   spec is_allowed =
-    is_well_inside(toward) and is_well_inside(place(asked, span)) and make_a_frame(asked_bends)
-  claim if is_allowed { result.bends()[bend] == asked }
+    is_well_inside(toward) and is_well_inside(place(asked, span)) and make_a_frame(asked_corners)
+  claim if is_allowed { result.corners()[corner] == asked }
 
   wanted = nearest_in_reach(toward, span)
-  target = nearest_between(wanted, shape.corners[bend], shape.corners[bend + 2])
+  target = nearest_between(wanted, shape.points[corner], shape.points[corner + 2])
 
   // Both places are near the corner before, so a whole step from one to the other is exact.
   proof if is_allowed {
-    corners = [frame.left_tip] + asked_bends + [frame.right_tip]
-    frame.neighbors_are_near(shape.corners, bend)
-    frame.neighbors_are_near(corners, bend)
+    points = [frame.left_tip] + asked_corners + [frame.right_tip]
+    frame.neighbors_are_near(shape.points, corner)
+    frame.neighbors_are_near(points, corner)
   }
 
-  // If that place still won't do, this backs off toward where the bend was.
+  // If that place still won't do, this backs off toward where the corner was.
   for percent in reverse 1..101 {
     invariant percent == 101 or not is_allowed
 
-    var bends = shape.bends().list()
-    bends[bend] = bends[bend].toward(target, F64(percent) / 100.0)
+    var corners = shape.corners().list()
+    corners[corner] = corners[corner].toward(target, F64(percent) / 100.0)
     prove if is_allowed { F64(percent) / 100.0 == 1.0 }
-    prove if is_allowed { bends[bend] == asked }
-    if not is_in_reach(bends[bend], span) { continue }
-    if Frame.through(bends) is some(bent) { return bent }
+    prove if is_allowed { corners[corner] == asked }
+    if not is_in_reach(corners[corner], span) { continue }
+    if Frame.through(corners) is some(bent) { return bent }
   }
 
   shape
@@ -87,18 +87,19 @@ pub fn moved(shape: Frame, bend: Int, toward: Point, span: Segment) -> Frame {
 
 // The picture's edge never stops a corner short of its place in a hint. Any frame that fits can be
 // one.
-pub proof fn any_hint_can_be_traced(shape: Frame, bend: Int, hint: Frame, span: Segment) {
+pub proof fn any_hint_can_be_traced(shape: Frame, corner: Int, hint: Frame, span: Segment) {
   require is_an_umbrella(span) and fits(hint, span)
-  require 0 <= bend < shape.bends().size == hint.bends().size
-  require hint.bends() == shape.bends()[..bend] + [hint.bends()[bend]] + shape.bends()[bend + 1..]
+  require 0 <= corner < shape.corners().size == hint.corners().size
+  require hint.corners()
+    == shape.corners()[..corner] + [hint.corners()[corner]] + shape.corners()[corner + 1..]
 
-  spec circle = place(hint.bends()[bend], span)
+  spec circle = place(hint.corners()[corner], span)
   claim if locate(circle, span) returns _ {
-    if moved(shape, bend, circle, span) returns traced { traced.bends() == hint.bends() }
+    if moved(shape, corner, circle, span) returns traced { traced.corners() == hint.corners() }
   }
 
-  proof frame.stays_in_reach(hint.corners, bend + 1)
-  proof locate_undoes_place(hint.bends()[bend], span)
+  proof frame.stays_in_reach(hint.points, corner + 1)
+  proof locate_undoes_place(hint.corners()[corner], span)
 }
 
 // The workshop's limits for an umbrella, which every street keeps.
@@ -154,7 +155,7 @@ fn nearest_in_reach(point: Point, span: Segment) -> Point {
     else panic("some place is in reach")
 }
 
-// The nearest place that's in range of both neighbors, so that a bend slides along its limit.
+// The nearest place that's in range of both neighbors, so that a corner slides along its limit.
 fn nearest_between(wanted: Point, before: Point, after: Point) -> Point {
   claim if is_in_range(wanted, before) and is_in_range(wanted, after) { result == wanted }
 
@@ -178,7 +179,7 @@ fn is_in_range(a: Point, b: Point) -> Bool {
   squared_distance(a, b) <= longest_segment * longest_segment
 }
 
-// This is just short of the limit, so that rounding doesn't take a bend past it.
+// This is just short of the limit, so that rounding doesn't take a corner past it.
 const full_stretch = F64(longest_segment - 1)
 
 fn tethered(point: Point, anchor: Point) -> Point {
@@ -194,47 +195,51 @@ fn apex(from: Point, to: Point) -> Point {
   middle.toward(Point { x: middle.x - (to.y - from.y), y: middle.y + (to.x - from.x) }, height)
 }
 
-// Adds a bend in the middle of a segment. The new bend has that segment's index.
+// Adds a corner in the middle of a segment. The new corner has that segment's index.
 pub fn split(shape: Frame, segment: Int, span: Segment) -> Frame? {
   require 0 <= segment < shape.segment_count()
 
-  spec middle = shape.corners[segment].toward(shape.corners[segment + 1], 0.5)
-  spec asked = shape.bends()[..segment] + [middle] + shape.bends()[segment..]
+  spec middle = shape.points[segment].toward(shape.points[segment + 1], 0.5)
+  spec asked = shape.corners()[..segment] + [middle] + shape.corners()[segment..]
   claim (result is not none)
-    == (make_a_frame(asked) and every bend in asked { is_well_inside(place(bend, span)) })
-  claim if result is some(longer) { longer.bends()[segment] == middle }
+    == (make_a_frame(asked) and every corner in asked { is_well_inside(place(corner, span)) })
+  claim if result is some(longer) { longer.corners()[segment] == middle }
   claim if result is some(longer) {
-    longer.bends()[..segment] + longer.bends()[segment + 1..] == shape.bends()
+    longer.corners()[..segment] + longer.corners()[segment + 1..] == shape.corners()
       and fits(longer, span)
   }
 
-  var bends = shape.bends().list()
-  bends.insert(segment, shape.corners[segment].toward(shape.corners[segment + 1], 0.5))
-  longer = try Frame.through(bends)
+  var corners = shape.corners().list()
+  corners.insert(segment, shape.points[segment].toward(shape.points[segment + 1], 0.5))
+  longer = try Frame.through(corners)
   if fits(longer, span) { longer } else { none }
 }
 
-pub fn without(shape: Frame, bend: Int) -> Frame? {
-  require 0 <= bend < shape.bends().size
-  claim (result is not none) == make_a_frame(shape.bends()[..bend] + shape.bends()[bend + 1..])
+pub fn without(shape: Frame, corner: Int) -> Frame? {
+  require 0 <= corner < shape.corners().size
+  claim (result is not none)
+    == make_a_frame(shape.corners()[..corner] + shape.corners()[corner + 1..])
   claim if result is some(shorter) {
-    shorter.bends() == shape.bends()[..bend] + shape.bends()[bend + 1..] and every span: Segment {
-      if fits(shape, span) { fits(shorter, span) }
-    }
+    shorter.corners() == shape.corners()[..corner] + shape.corners()[corner + 1..]
+      and every span: Segment {
+        if fits(shape, span) { fits(shorter, span) }
+      }
   }
 
-  var bends = shape.bends().list()
-  _ = bends.remove(bend)
-  Frame.through(bends)
+  var corners = shape.corners().list()
+  _ = corners.remove(corner)
+  Frame.through(corners)
 }
 
-// The index of the one bend that a frame has gained, if nothing else about it has changed.
-pub fn added_bend(before: Frame, after: Frame) -> Int? {
-  bends = after.bends()
-  List.filled_by(bends.size, i => i).first_where(i => bends[..i] + bends[i + 1..] == before.bends())
+// The index of the one corner that a frame has gained, if nothing else about it has changed.
+pub fn added_corner(before: Frame, after: Frame) -> Int? {
+  corners = after.corners()
+  List
+    .filled_by(corners.size, i => i)
+    .first_where(i => corners[..i] + corners[i + 1..] == before.corners())
 }
 
-// The longest segment that has room for a new bend.
+// The longest segment that has room for a new corner.
 pub fn segment_to_split(shape: Frame, span: Segment) -> Int? {
   claim (result is none) == (every i in 0..shape.segment_count() { split(shape, i, span) is none })
   claim if result is some(i) {
@@ -244,7 +249,7 @@ pub fn segment_to_split(shape: Frame, span: Segment) -> Int? {
   List
     .filled_by(shape.segment_count(), i => i)
     .filter(i => split(shape, i, span) is not none)
-    .max_by(i => squared_distance(shape.corners[i], shape.corners[i + 1]))
+    .max_by(i => squared_distance(shape.points[i], shape.points[i + 1]))
 }
 
 // Why a frame can't be evened up.
@@ -252,53 +257,53 @@ pub type Snag = no_frame | out_of_reach
 
 // Makes the second half of a frame the mirror image of its first.
 pub fn evened(shape: Frame, span: Segment) -> Frame {
-  spec asked = even_bends(shape.bends())
+  spec asked = even_corners(shape.corners())
   claim succeeds
-    == (make_a_frame(asked) and every bend in asked { is_well_inside(place(bend, span)) })
-  claim if succeeds { result.bends() == asked }
+    == (make_a_frame(asked) and every corner in asked { is_well_inside(place(corner, span)) })
+  claim if succeeds { result.corners() == asked }
 
   // It ends up exactly even, and the player loses neither the first half nor their reach.
   claim if succeeds {
-    is_even(result) and result.corners.size == shape.corners.size and fits(result, span)
+    is_even(result) and result.points.size == shape.points.size and fits(result, span)
   }
 
   claim if succeeds {
-    every i in 0..shape.corners.size / 2 { result.corners[i] == shape.corners[i] }
+    every i in 0..shape.points.size / 2 { result.points[i] == shape.points[i] }
   }
 
   // So a second press changes nothing.
   claim if is_even(shape) and fits(shape, span) { succeeds and result == shape }
 
-  var bends = shape.bends().list()
-  (half, last) = (bends.size / 2, bends.size - 1)
+  var corners = shape.corners().list()
+  (half, last) = (corners.size / 2, corners.size - 1)
   for i in 0..half {
-    bends[last - i] = Point { x: frame.width - bends[i].x, y: bends[i].y }
+    corners[last - i] = Point { x: frame.width - corners[i].x, y: corners[i].y }
   }
 
-  if bends.size % 2 == 1 { bends[half].x = frame.width / 2 }
-  even = Frame.through(bends) else fail Snag.no_frame
+  if corners.size % 2 == 1 { corners[half].x = frame.width / 2 }
+  even = Frame.through(corners) else fail Snag.no_frame
   if not fits(even, span) { fail Snag.out_of_reach }
   even
 }
 
-// Each bend has a twin, which is as far along the rib from the other tip.
-spec fn even_bends(bends: [Point]) -> [Point] {
-  range_list(0, bends.size).map(i => {
-    twin = bends.size - 1 - i
+// Each corner has a twin, which is as far along the rib from the other tip.
+spec fn even_corners(corners: [Point]) -> [Point] {
+  range_list(0, corners.size).map(i => {
+    twin = corners.size - 1 - i
     if i < twin {
-      bends[i]
+      corners[i]
     } else if i == twin {
-      Point { x: 500, y: bends[i].y }
+      Point { x: 500, y: corners[i].y }
     } else {
-      Point { x: 1000 - bends[twin].x, y: bends[twin].y }
+      Point { x: 1000 - corners[twin].x, y: corners[twin].y }
     }
   })
 }
 
 // Whether a frame is its own mirror image.
 spec fn is_even(shape: Frame) -> Bool {
-  every i, corner in shape.corners {
-    twin = shape.corners[shape.corners.size - 1 - i]
-    corner.x + twin.x == 1000 and corner.y == twin.y
+  every i, point in shape.points {
+    twin = shape.points[shape.points.size - 1 - i]
+    point.x + twin.x == 1000 and point.y == twin.y
   }
 }

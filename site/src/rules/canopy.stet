@@ -28,7 +28,7 @@ pub fn open(design: Design, spans: [Segment]) -> Canopy {
   claim fails == (needed > segment_limit)
   claim if fails { unfold never called } else { result.segments.size == needed }
   claim if succeeds {
-    shape = design.frame.corners
+    shape = design.frame.points
     thrice = unfold(unfold(unfold(unfold(spans, shape), shape), shape), shape)
     result.segments == (if design.unfoldings == 3 { thrice } else { unfold(thrice, shape) })
   }
@@ -36,39 +36,39 @@ pub fn open(design: Design, spans: [Segment]) -> Canopy {
   count = design.segment_count(spans.size)
   if count > segment_limit { fail TooManySegments { count } }
 
-  corners = design.frame.corners
-  laid = unfold(spans, corners)
-  var segments = unfold(unfold(unfold(laid, corners), corners), corners)
-  if design.unfoldings == 4 { segments = unfold(segments, corners) }
+  points = design.frame.points
+  laid = unfold(spans, points)
+  var segments = unfold(unfold(unfold(laid, points), points), points)
+  if design.unfoldings == 4 { segments = unfold(segments, points) }
   Canopy { segments }
 }
 
-// Replaces every segment with one copy of the shape that has these corners.
-pub fn unfold(segments: [Segment], corners: [Point]) -> List<Segment> {
-  require corners.size >= 2
-  claim result == segments.flat_map(segment => copy_along(segment, corners))
-  claim result.size == segments.size * (corners.size - 1)
+// Replaces every segment with one copy of the shape that has these points.
+pub fn unfold(segments: [Segment], points: [Point]) -> List<Segment> {
+  require points.size >= 2
+  claim result == segments.flat_map(segment => copy_along(segment, points))
+  claim result.size == segments.size * (points.size - 1)
 
   var unfolded = List<Segment>()
-  for segment in segments { unfolded.append(copy_along(segment, corners)) }
+  for segment in segments { unfolded.append(copy_along(segment, points)) }
   unfolded
 }
 
-pub fn copy_along(segment: Segment, corners: [Point]) -> List<Segment> {
-  require corners.size >= 2
-  claim result.size == corners.size - 1
+pub fn copy_along(segment: Segment, points: [Point]) -> List<Segment> {
+  require points.size >= 2
+  claim result.size == points.size - 1
   claim every i, piece in result {
-    piece.from == place(corners[i], segment) and piece.to == place(corners[i + 1], segment)
+    piece.from == place(points[i], segment) and piece.to == place(points[i + 1], segment)
   }
 
-  List.filled_by(corners.size - 1, i => {
-    Segment { from: place(corners[i], segment), to: place(corners[i + 1], segment) }
+  List.filled_by(points.size - 1, i => {
+    Segment { from: place(points[i], segment), to: place(points[i + 1], segment) }
   })
 }
 
 // Unfolding never tears the canopy: a copy runs unbroken between the ends of what it replaces.
 pub proof fn copies_are_unbroken(segment: Segment, frame: Frame) {
-  spec pieces = copy_along(segment, frame.corners)
+  spec pieces = copy_along(segment, frame.points)
   claim pieces[0].from == segment.from and pieces[pieces.size - 1].to == segment.to
   claim every i in 1..pieces.size { pieces[i - 1].to == pieces[i].from }
 }

@@ -1,7 +1,7 @@
 import ./helpers { at, frame_of, segment, zigzag }
 
 test "one unfolding of a tent makes two smaller tents" {
-  tent = frame_of([at(500, 500)]).corners
+  tent = frame_of([at(500, 500)]).points
   laid = unfold([segment(0, 0, 4000, 0)], tent)
   expect laid == [segment(0, 0, 2000, 2000), segment(2000, 2000, 4000, 0)]
   expect unfold(laid, tent).map(piece => piece.to)
@@ -27,9 +27,9 @@ test "the limit counts every segment of every umbrella" {
 fn model_ends(from: (F64, F64), to: (F64, F64), frame: Frame, depth: Int) -> List<(F64, F64)> {
   if depth == 0 { return [to] }
   (dx, dy) = (to.0 - from.0, to.1 - from.1)
-  points = frame.corners.map(corner => {
-    turn = dy.atan2(dx) + F64(corner.y).atan2(F64(corner.x))
-    reach = dx.hypot(dy) * F64(corner.x).hypot(F64(corner.y)) / 1000.0
+  points = frame.points.map(point => {
+    turn = dy.atan2(dx) + F64(point.y).atan2(F64(point.x))
+    reach = dx.hypot(dy) * F64(point.x).hypot(F64(point.y)) / 1000.0
     (from.0 + reach * turn.cos(), from.1 + reach * turn.sin())
   })
 

@@ -14,7 +14,7 @@ test "a segment is from 60 to 800 thousandths long" {
 }
 
 test "a frame keeps the corners that it was given" {
-  expect Frame.through([at(300, 200), at(600, -100)])?.bends() == [at(300, 200), at(600, -100)]
+  expect Frame.through([at(300, 200), at(600, -100)])?.corners() == [at(300, 200), at(600, -100)]
 }
 
 test "a wild corner is refused" (x: Int, y: Int) {

@@ -43,17 +43,19 @@ fn solves_from_above(attempt: Design, street: Street) -> Bool {
 // Stet promises that `below` and `shuffle` stay the same between releases, but not `Rng.between`.
 fn between(edit rng: Rng, low: Int, high: Int) -> Int { low + rng.below(high - low + 1) }
 
-// The outer bends are high and wide, which makes a canopy spill past its tips.
+// The outer corners are high and wide, which makes a canopy spill past its tips.
 fn random_design(edit rng: Rng) -> Design? {
   inner_count = between(edit rng, 0, 2)
-  var bends: List<Point> = [Point { x: between(edit rng, 0, 280), y: between(edit rng, 200, 400) }]
+  var corners: List<Point> = [
+    Point { x: between(edit rng, 0, 280), y: between(edit rng, 200, 400) },
+  ]
   for i in 1..=inner_count {
     x = 1000 * (i + 1) / (inner_count + 3) + between(edit rng, -80, 80)
-    bends.push(Point { x, y: between(edit rng, -80, 380) })
+    corners.push(Point { x, y: between(edit rng, -80, 380) })
   }
 
-  bends.push(Point { x: between(edit rng, 720, 1000), y: between(edit rng, 200, 400) })
-  Design { frame: try Frame.through(bends), unfoldings: if inner_count == 0 { 4 } else { 3 } }
+  corners.push(Point { x: between(edit rng, 720, 1000), y: between(edit rng, 200, 400) })
+  Design { frame: try Frame.through(corners), unfoldings: if inner_count == 0 { 4 } else { 3 } }
 }
 
 fn random_span(edit rng: Rng) -> Segment {

@@ -11,8 +11,8 @@ pub data Puzzle { name: Text, story: Text, street: Street, sketch: Design }
 // Every street begins with an ordinary umbrella.
 pub const first_design = design([(270, 230), (730, 230)], 4)
 
-pub fn design(bends: [(Int, Int)], unfoldings: Unfoldings) -> Design {
-  frame = Frame.through(bends.map(((x, y)) => Point { x, y })) else panic("that's no frame")
+pub fn design(corners: [(Int, Int)], unfoldings: Unfoldings) -> Design {
+  frame = Frame.through(corners.map(((x, y)) => Point { x, y })) else panic("that's no frame")
   Design { frame, unfoldings }
 }
 

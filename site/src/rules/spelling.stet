@@ -1,5 +1,5 @@
 // A design as a short piece of text, for saving it or putting it in a link. "4_270.230_730.230" is
-// four unfoldings of a frame with two bends.
+// four unfoldings of a frame with two corners.
 import ./bending { fits }
 import ./canopy { Design, Unfoldings }
 import ./frame { Frame }
@@ -7,19 +7,19 @@ import ./geometry { Point }
 import ./street { Street }
 
 pub fn spell(design: Design) -> Text {
-  "{design.unfoldings}_{design.frame.bends().map(bend => "{bend.x}.{bend.y}").join("_")}"
+  "{design.unfoldings}_{design.frame.corners().map(corner => "{corner.x}.{corner.y}").join("_")}"
 }
 
 // The text may have come from anywhere, so this is none unless the design could be drawn there.
 pub fn design_from(text: Str, street: Street) -> Design? {
   (times, rest) = text.cut('_')
   unfoldings = try Unfoldings.of(try times.to_int())
-  var bends = List<Point>()
+  var corners = List<Point>()
   for pair in (try rest).split('_') {
     (x, y) = pair.cut('.')
-    bends.push(Point { x: try x.to_int(), y: try (try y).to_int() })
+    corners.push(Point { x: try x.to_int(), y: try (try y).to_int() })
   }
 
-  shape = try Frame.through(bends)
+  shape = try Frame.through(corners)
   if fits(shape, street.spans[0]) { Design { frame: shape, unfoldings } } else { none }
 }

@@ -40,11 +40,11 @@ test "whatever a player draws reads back as it was" (
   street = puzzle_at(number).street
   var shape = first_design.frame
   for change in edits {
-    bends = shape.bends().size
+    corners = shape.corners().size
     shape = match change {
-      :pull(pick, x, y) => bending.moved(shape, Int(pick) % bends, at(x, y), street.spans[0])
-      :split(pick) => bending.split(shape, Int(pick) % (bends + 1), street.spans[0]) else continue
-      :remove(pick) => bending.without(shape, Int(pick) % bends) else continue
+      :pull(pick, x, y) => bending.moved(shape, Int(pick) % corners, at(x, y), street.spans[0])
+      :split(pick) => bending.split(shape, Int(pick) % (corners + 1), street.spans[0]) else continue
+      :remove(pick) => bending.without(shape, Int(pick) % corners) else continue
     }
 
     design = Design { frame: shape, unfoldings }

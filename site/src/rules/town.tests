@@ -11,7 +11,10 @@ test "a sketch still works when it's traced a little carelessly" {
   puzzle = town[each(0..12)]
   sketch = puzzle.sketch
   for (dx, dy) in [(8, 0), (-8, 0), (0, 8), (0, -8)] {
-    traced = design(sketch.frame.bends().map(bend => (bend.x + dx, bend.y + dy)), sketch.unfoldings)
+    traced = design(
+      sketch.frame.corners().map(corner => (corner.x + dx, corner.y + dy)),
+      sketch.unfoldings,
+    )
     expect solves(traced, puzzle.street)
   }
 }
