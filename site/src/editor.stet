@@ -42,7 +42,7 @@ pub live chosen_grip = if @chosen is some(:piece(grip)) { some(grip) } else { no
 // A grip means the same piece only for as long as these stay the same.
 pub live kinds: List<Kind> = game.plan?.layout.pieces.map(it => it.kind()) else []
 
-pub var shows_sketch = false
+pub var shows_hint = false
 
 pub live is_dragging = @drag is not none
 pub live can_undo = @history.can_undo()
@@ -106,7 +106,7 @@ pub fn visit(destination: Place) {
   cancel_drag()
   @history.clear()
   @chosen = none
-  @shows_sketch = false
+  @shows_hint = false
   game.go_to(destination)
 }
 
@@ -156,12 +156,12 @@ pub fn open_umbrella() {
   game.open_umbrella()
 }
 
-pub fn toggle_sketch() {
-  if game.scene.sketch is none { return }
-  @shows_sketch = not @shows_sketch
+pub fn toggle_hint() {
+  if game.scene.hint is none { return }
+  @shows_hint = not @shows_hint
 
-  // The sketch is hidden during the opening and the rain.
-  if @shows_sketch and game.round.is_under_way() { game.call_off_shower() }
+  // The hint is hidden during the opening and the rain.
+  if @shows_hint and game.round.is_under_way() { game.call_off_shower() }
 }
 
 pub fn select(corner: Int) { @chosen = :corner(corner) }

@@ -70,7 +70,7 @@ test "the page shows what the rules find, for any design" (
 ) {
   set_time_limit(120s)
   given = puzzle_at(street_number)
-  traced = given.sketch.frame.corners()
+  traced = given.hint.frame.corners()
   corners = List.filled_by(traced.size, i => {
     Point { x: traced[i].x + slips[i % 3].0, y: traced[i].y + slips[i % 3].1 }
   })
@@ -172,7 +172,7 @@ test "whatever the player does, a verdict or a win is for what was opened, and H
 ) {
   set_time_limit(120s)
   tab = open_tab("/")
-  drafts = Map.of([1, 2], n => (n, spell(puzzle_at(n).sketch)))
+  drafts = Map.of([1, 2], n => (n, spell(puzzle_at(n).hint)))
   tab.store(:local, "umbrellas", json.encode(Saved { street: 1, drafts }))
   tab.reload()
   tab.set_frame_rate(4)
@@ -198,7 +198,7 @@ test "whatever the player does, a verdict or a win is for what was opened, and H
 
     expect read_saved(tab).wins == wins
 
-    // Only the opening and the rain hide the hint's sketch, and Hint never takes a verdict away.
+    // Only the opening and the rain hide the hint, and Hint never takes a verdict away.
     is_hinting = tab.attribute("Hint", "aria-pressed") == "true"
     expect tab.is_visible(css(".sketch")) == (is_hinting and not tab.is_visible("Here it comes…"))
     if step == :hint { expect is_judged == was_judged }

@@ -29,8 +29,8 @@ pub view Handles() {
 
   // A press gives the focus to its corner, and the browser would then take it away again.
   <g class.resting={trial.phase != :drafting} on.mousedown={event.prevent_default()}>
-    if editor.shows_sketch and not trial.is_under_way and game.scene.sketch is some(sketch) {
-      <Sketch sketch={sketch}/>
+    if editor.shows_hint and not trial.is_under_way and game.scene.hint is some(hint) {
+      <HintFrame hint={hint}/>
     }
     <path class="rib" d={outline(unfold(game.street.spans, @shape.points))}/>
 
@@ -56,9 +56,9 @@ pub view Handles() {
   </g>
 }
 
-// The inventor's own frame, for the player to trace.
-view Sketch(sketch: Design) {
-  live segments = copy_along(editor.span, sketch.frame.points)
+// The hint's frame, for the player to trace. The page's sentences call this drawing a sketch.
+view HintFrame(hint: Design) {
+  live segments = copy_along(editor.span, hint.frame.points)
 
   <g class="sketch">
     <path d={outline(@segments)}/>

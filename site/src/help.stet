@@ -6,15 +6,7 @@ import ./grips
 import ./handles
 import ./rules/canopy { segment_limit }
 
-pub type Action =
-  | open
-  | add_corner
-  | even_up
-  | step_back
-  | step_forward
-  | sketch
-  | cancel_drag
-  | help
+pub type Action = open | add_corner | even_up | step_back | step_forward | hint | cancel_drag | help
 
 const commands: List<Command<Action>> = [
   Command { id: :open, label: "Open the umbrella", keys: "o" },
@@ -22,7 +14,7 @@ const commands: List<Command<Action>> = [
   Command { id: :even_up, label: "Even up the frame", keys: "e" },
   Command { id: :step_back, label: "Undo", keys: "mod+z" },
   Command { id: :step_forward, label: "Redo", keys: "mod+shift+z" },
-  Command { id: :sketch, label: "Show or hide the hint", keys: "h" },
+  Command { id: :hint, label: "Show or hide the hint", keys: "h" },
   Command { id: :cancel_drag, label: "Put back what's being dragged", keys: "escape" },
   Command { id: :help, label: "How to play", keys: "?" },
 ]
@@ -41,7 +33,7 @@ pub fn press(event: KeyEvent) {
     :even_up => editor.even_up()
     :step_back => editor.step_back()
     :step_forward => editor.step_forward()
-    :sketch => editor.toggle_sketch()
+    :hint => editor.toggle_hint()
     :cancel_drag => editor.cancel_drag()
     :help => show()
   }

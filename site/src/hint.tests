@@ -33,7 +33,7 @@ test "asking for the hint during the opening or the rain calls the shower off" {
   expect tab.is_visible(css(".sketch")) and tab.is_visible("Open the umbrella")
 }
 
-test "the sketch hides for a shower and comes back with the verdict, which Hint leaves standing" {
+test "the hint hides for a shower and comes back with the verdict, which Hint leaves standing" {
   tab = open_tab("/")
   for _ in 0..2 { tab.click("Next street") }
   tab.click("Hint")

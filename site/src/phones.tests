@@ -117,7 +117,7 @@ test "a handle that's partly out of the window is dragged where it is" {
   expect scrolled(tab) == y - 5.0 and tab.bounding_box(handle).x > box.x + 25.0
 }
 
-test "a finger anywhere else in the picture scrolls it, on the hint's sketch too" {
+test "a finger anywhere else in the picture scrolls it, on the hint too" {
   tab = open_phone(numbered_link(1, "3_500.-300"), 390, 700)
   tab.press("h")
   top = scroll_to_street(tab)

@@ -22,7 +22,7 @@ pub view Tools() {
 pub view PictureButtons() {
   <div class="picture-buttons">
     <HistoryButtons/>
-    if game.scene.sketch is some(sketch) { <Hint sketch={sketch}/> }
+    if game.scene.hint is some(hint) { <HintButton hint={hint}/> }
   </div>
 }
 
@@ -57,16 +57,16 @@ view HistoryButtons() {
   </div>
 }
 
-view Hint(sketch: Design) {
+view HintButton(hint: Design) {
   <div class="hint">
-    if editor.shows_sketch {
+    if editor.shows_hint {
       <p>
         if game.number is none { "The maker's " } else { "The inventor's " }
-        "sketch has {sketch.frame.corners().size.with_noun("corner", "corners")}, "
-        "and unfolds {sketch.unfoldings} times."
+        "sketch has {hint.frame.corners().size.with_noun("corner", "corners")}, "
+        "and unfolds {hint.unfoldings} times."
       </p>
     }
-    <button aria-pressed={editor.shows_sketch} on.click={editor.toggle_sketch()}>
+    <button aria-pressed={editor.shows_hint} on.click={editor.toggle_hint()}>
       <Icon name={icons.pencil_ruler}/>"Hint"
     </button>
   </div>

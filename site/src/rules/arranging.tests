@@ -6,10 +6,10 @@ import ./town { town }
 // Street 6 has an umbrella, four people, two beds and two lampposts, in that order.
 const row = Layout.copied_from(town[5].street)
 const spare_umbrella = Piece.umbrella(segment(1000, 4000, 5000, 4000))
-const sketch = town[5].sketch.frame
+const hint = town[5].hint.frame
 
 fn after(piece: Int, part: Part, right: Int, up: Int) -> Piece {
-  moved(row, Grip { piece, part }, at(right, up), sketch).pieces[piece]
+  moved(row, Grip { piece, part }, at(right, up), hint).pieces[piece]
 }
 
 test "each part moves by just what's asked, and takes nothing else with it" {
@@ -40,7 +40,7 @@ test "a move stops at a limit, and slides along it" {
   expect after(0, :right_end, -far, 0) == :umbrella(segment(7000, 4500, 8500, 4500))
 }
 
-// These tips are 10 m apart, so the sketch's top corner is 4600 above them, and the starting
+// These tips are 10 m apart, so the hint's top corner is 4600 above them, and the starting
 // frame's corners are 2300 above them.
 test "the first umbrella stops where either frame would go out of reach" {
   expect after(0, :whole, 0, far) == :umbrella(segment(7000, 9250, 17_000, 9250))
@@ -59,14 +59,14 @@ test "whatever is pulled, it ends where it was sent or at a limit, with both fra
     parts = parts_of(layout.pieces[piece])
     grip = Grip { piece, part: parts[Int(part_pick) % parts.size] }
     target = position_in(layout, grip).plus(at(x, y))
-    layout = moved(layout, grip, at(x, y), sketch)
-    expect [sketch, first_design.frame].all(it => bending.fits(it, layout.street().spans[0]))
+    layout = moved(layout, grip, at(x, y), hint)
+    expect [hint, first_design.frame].all(it => bending.fits(it, layout.street().spans[0]))
 
     // The first umbrella's limits slant, so its last slide may leave it some room sideways.
     reached = position_in(layout, grip)
     (right, up) = ((target.x - reached.x).sign(), (target.y - reached.y).sign())
     for step in [at(if piece == 0 { 0 } else { right }, 0), at(0, up)] {
-      expect (moved_exactly(layout, grip, step, sketch) else layout) == layout
+      expect (moved_exactly(layout, grip, step, hint) else layout) == layout
     }
   }
 }

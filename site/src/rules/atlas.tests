@@ -12,9 +12,9 @@ test "every street can be solved, with corners in reach, and five by the startin
   set_time_limit(300s)
   for number in 1..=last_street {
     found = puzzle_at(number)
-    expect solves(found.sketch, found.street)
+    expect solves(found.hint, found.street)
     expect solves(first_design, found.street) == (number is 235 | 287 | 315 | 796 | 797)
-    expect [found.sketch, first_design].all(it => fits(it.frame, found.street.spans[0]))
+    expect [found.hint, first_design].all(it => fits(it.frame, found.street.spans[0]))
   }
 }
 
@@ -66,7 +66,7 @@ fn fingerprints(first: StreetNumber, last: StreetNumber) -> (Text, Text) {
   for number in first..=last {
     found = puzzle_at(number)
     streets.append(survey(found.street))
-    hints.push("{found.name} {spell(found.sketch)}")
+    hints.push("{found.name} {spell(found.hint)}")
   }
 
   (digest(streets), digest(hints))

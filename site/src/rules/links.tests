@@ -9,7 +9,7 @@ const sample = "0_u.8000.4800.16000.4800_inventor.11400.0_duchess.7300.0_child.1
 
 fn shared(street_index: Int, name: Name) -> Challenge {
   found = town[street_index]
-  Challenge(Plan { name, layout: Layout.copied_from(found.street) }, found.sketch) catch _ {
+  Challenge(Plan { name, layout: Layout.copied_from(found.street) }, found.hint) catch _ {
     panic("it can't be shared")
   }
 }
@@ -81,11 +81,11 @@ test "whatever a maker builds reads back as it was" (
     piece = Int(piece_pick) % layout.pieces.size
     parts = arranging.parts_of(layout.pieces[piece])
     grip = Grip { piece, part: parts[Int(part_pick) % parts.size] }
-    layout = arranging.moved(layout, grip, at(x, y), town[10].sketch.frame)
+    layout = arranging.moved(layout, grip, at(x, y), town[10].hint.frame)
   }
 
   plan = Plan { name: Name.of(name) else "Mine", layout }
-  expect plan_from(spell_plan(plan, town[10].sketch)) == (plan, town[10].sketch)
+  expect plan_from(spell_plan(plan, town[10].hint)) == (plan, town[10].hint)
 }
 
 // These are alike enough to be confused, if a key left anything out.

@@ -20,15 +20,15 @@ pub fn name_of(number: Int) -> Text {
 }
 
 pub fn invent(number: Int) -> Puzzle {
-  claim solves(result.sketch, result.street) and not solves_from_above(first_design, result.street)
+  claim solves(result.hint, result.street) and not solves_from_above(first_design, result.street)
 
   var rng = random.new(number)
   loop {
-    sketch = random_design(edit rng) else continue
-    street = street_around(sketch, edit rng) else continue
-    if solves_from_above(sketch, street) and not solves_from_above(first_design, street) {
+    hint = random_design(edit rng) else continue
+    street = street_around(hint, edit rng) else continue
+    if solves_from_above(hint, street) and not solves_from_above(first_design, street) {
       story = "Nobody planned this street, but the inventor has an umbrella that fits it."
-      return Puzzle { name: name_of(number), story, street, sketch }
+      return Puzzle { name: name_of(number), story, street, hint }
     }
   }
 }
@@ -63,9 +63,9 @@ fn random_span(edit rng: Rng) -> Segment {
   span(middle - half, between(edit rng, 4000, 6000), middle + half, between(edit rng, 4000, 6000))
 }
 
-fn street_around(sketch: Design, edit rng: Rng) -> Street? {
+fn street_around(hint: Design, edit rng: Rng) -> Street? {
   umbrella = random_span(edit rng)
-  opened = canopy.open(sketch, [umbrella]) catch _ { return none }
+  opened = canopy.open(hint, [umbrella]) catch _ { return none }
   shower = Shower.over(opened.segments, try rain.Wind.of(between(edit rng, -3, 3)))
 
   // A balcony, a window box and a lamppost each get their own third of the span.

@@ -10,27 +10,27 @@ pub type Place = numbered(StreetNumber) | workshop(Plan) | friends(Challenge)
 // A design, with the place that it's for. In the workshop, the player changes both.
 pub data Work { place: Place, design: Design }
 
-// The sketch is the hint, which the workshop doesn't have.
-pub data Scene { name: Text, story: Text = "", street: Street, sketch: Design? = none }
+// The workshop has no hint.
+pub data Scene { name: Text, story: Text = "", street: Street, hint: Design? = none }
 
 pub fn scene_at(place: Place) -> Scene {
   claim if place is :numbered(number) { result.street == puzzle_at(number).street }
   claim if place is :workshop(plan) { result.street == plan.layout.street() }
   claim if place is :friends(shared) {
-    result.street == shared.plan.layout.street() and result.sketch == shared.hint
+    result.street == shared.plan.layout.street() and result.hint == shared.hint
   }
 
   match place {
     :numbered(number) => {
       found = puzzle_at(number)
-      Scene { name: found.name, story: found.story, street: found.street, sketch: found.sketch }
+      Scene { name: found.name, story: found.story, street: found.street, hint: found.hint }
     }
     :workshop(plan) => Scene { name: plan.name, street: plan.layout.street() }
     :friends(shared) => Scene {
       name: shared.plan.name,
       story: "Someone built this street, and won it before they sent it to you.",
       street: shared.plan.layout.street(),
-      sketch: shared.hint,
+      hint: shared.hint,
     }
   }
 }

@@ -5,8 +5,8 @@ import ./geometry { Point, Segment }
 import ./street { Street }
 import ./verdict { forecast }
 
-// The sketch is the inventor's own answer, which is shown as a hint.
-pub data Puzzle { name: Text, story: Text, street: Street, sketch: Design }
+// The hint is the inventor's own answer.
+pub data Puzzle { name: Text, story: Text, street: Street, hint: Design }
 
 // Every street begins with an ordinary umbrella.
 pub const first_design = design([(270, 230), (730, 230)], 4)

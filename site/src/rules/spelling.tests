@@ -5,9 +5,9 @@ import ./town { town }
 
 expect spell(first_design) == "4_270.230_730.230"
 
-test "every sketch reads back as it was" {
+test "every hint reads back as it was" {
   for puzzle in town {
-    expect design_from(spell(puzzle.sketch), puzzle.street) == puzzle.sketch
+    expect design_from(spell(puzzle.hint), puzzle.street) == puzzle.hint
   }
 }
 

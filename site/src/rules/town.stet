@@ -14,7 +14,7 @@ pub const town: List<Puzzle> = [
       ],
       beds: [bed(1800, 4400), bed(19_600, 22_200)],
     },
-    sketch: design([(160, 340), (820, 360)], 4),
+    hint: design([(160, 340), (820, 360)], 4),
   },
   Puzzle {
     name: "Dog Leg Lane",
@@ -27,7 +27,7 @@ pub const town: List<Puzzle> = [
       ],
       beds: [bed(1800, 4600), bed(18_000, 21_000)],
     },
-    sketch: design([(470, 290), (1030, 370)], 4),
+    hint: design([(470, 290), (1030, 370)], 4),
   },
   Puzzle {
     name: "The Duchess's Balcony",
@@ -43,7 +43,7 @@ pub const town: List<Puzzle> = [
       beds: [bed(1800, 4400), bed(18_200, 21_000)],
       lamps: [lamp(22_400, 5200)],
     },
-    sketch: design([(130, 400), (600, 300)], 3),
+    hint: design([(130, 400), (600, 300)], 3),
   },
   Puzzle {
     name: "Windy Corner",
@@ -58,7 +58,7 @@ pub const town: List<Puzzle> = [
       beds: [bed(3200, 5800), bed(20_000, 22_600)],
       lamps: [lamp(2000, 5200)],
     },
-    sketch: design([(-30, 380), (600, 420)], 4),
+    hint: design([(-30, 380), (600, 420)], 4),
   },
   Puzzle {
     name: "Twin Crescent",
@@ -72,7 +72,7 @@ pub const town: List<Puzzle> = [
       beds: [bed(11_500, 13_400)],
       lamps: [lamp(22_400, 7500)],
     },
-    sketch: design([(400, 380), (980, 330)], 4),
+    hint: design([(400, 380), (980, 330)], 4),
   },
   Puzzle {
     name: "Lamplighter's Row",
@@ -88,7 +88,7 @@ pub const town: List<Puzzle> = [
       beds: [bed(2000, 4600), bed(19_400, 22_400)],
       lamps: [lamp(5600, 8600, reach: 1700), lamp(14_800, 6000)],
     },
-    sketch: design([(320, 80), (370, 460), (760, 320)], 3),
+    hint: design([(320, 80), (370, 460), (760, 320)], 3),
   },
   Puzzle {
     name: "Window Box Walk",
@@ -104,7 +104,7 @@ pub const town: List<Puzzle> = [
       ],
       beds: [bed(2000, 4700), bed(11_300, 12_700, floor: 7200), bed(19_300, 22_000)],
     },
-    sketch: design([(190, 260), (500, -30), (800, 260)], 3),
+    hint: design([(190, 260), (500, -30), (800, 260)], 3),
   },
   Puzzle {
     name: "All the Way Down",
@@ -124,7 +124,7 @@ pub const town: List<Puzzle> = [
       ],
       beds: [bed(12_450, 13_350), bed(19_450, 20_300)],
     },
-    sketch: design([(90, 360), (710, 400)], 4),
+    hint: design([(90, 360), (710, 400)], 4),
   },
   Puzzle {
     name: "Crooked Hill",
@@ -142,7 +142,7 @@ pub const town: List<Puzzle> = [
       beds: [bed(1500, 4200), bed(12_100, 13_400, floor: 8000), bed(17_600, 20_400)],
       lamps: [lamp(21_200, 10_000, reach: -1900)],
     },
-    sketch: design([(140, 300), (540, -60), (920, 220)], 4),
+    hint: design([(140, 300), (540, -60), (920, 220)], 4),
   },
   Puzzle {
     name: "Steeple Square",
@@ -164,7 +164,7 @@ pub const town: List<Puzzle> = [
       ],
       lamps: [lamp(7400, 5500), lamp(16_600, 5500)],
     },
-    sketch: design([(100, 200), (440, 90), (440, 480), (600, 80), (920, 200)], 3),
+    hint: design([(100, 200), (440, 90), (440, 480), (600, 80), (920, 200)], 3),
   },
   Puzzle {
     name: "Gale Street",
@@ -183,7 +183,7 @@ pub const town: List<Puzzle> = [
       beds: [bed(11_100, 12_700), bed(18_900, 19_900, floor: 7700), bed(22_100, 23_600)],
       lamps: [lamp(13_400, 7000)],
     },
-    sketch: design([(10, 360), (400, -140), (750, 190)], 3),
+    hint: design([(10, 360), (400, -140), (750, 190)], 3),
   },
   Puzzle {
     name: "The Patent Office",
@@ -202,6 +202,6 @@ pub const town: List<Puzzle> = [
       beds: [bed(1000, 3000), bed(12_000, 13_300, floor: 8800), bed(21_400, 23_400)],
       lamps: [lamp(3700, 10_800, reach: 1200), lamp(8800, 6200), lamp(16_000, 5200)],
     },
-    sketch: design([(-20, 150), (290, 320), (460, 10), (950, 330)], 3),
+    hint: design([(-20, 150), (290, 320), (460, 10), (950, 330)], 3),
   },
 ]

@@ -1,20 +1,18 @@
 import ./puzzle { first_design, solves }
 
-test "the inventor's sketch solves each street, and the first design doesn't" {
+test "the hint solves each street, and the first design doesn't" {
   puzzle = town[each(0..12)]
   expect town.size == 12
-  expect solves(puzzle.sketch, puzzle.street)
+  expect solves(puzzle.hint, puzzle.street)
   expect not solves(first_design, puzzle.street)
 }
 
-test "a sketch still works when it's traced a little carelessly" {
+test "a hint still works when it's traced a little carelessly" {
   puzzle = town[each(0..12)]
-  sketch = puzzle.sketch
+  hint = puzzle.hint
   for (dx, dy) in [(8, 0), (-8, 0), (0, 8), (0, -8)] {
-    traced = design(
-      sketch.frame.corners().map(corner => (corner.x + dx, corner.y + dy)),
-      sketch.unfoldings,
-    )
+    traced =
+      design(hint.frame.corners().map(corner => (corner.x + dx, corner.y + dy)), hint.unfoldings)
     expect solves(traced, puzzle.street)
   }
 }
