@@ -1,10 +1,10 @@
 // The changes that a maker can make to a layout. They only propose pieces, and `Layout.of` decides
 // whether those make a layout.
-import ./bending
 import ./frame { Frame }
 import ./geometry { Point, Segment }
 import ./layout { Layout, Piece, keep_the_rules }
 import ./puzzle
+import ./reach { fits }
 import ./street { Figure }
 
 // The ends are a bed's, or else an umbrella's tips.
@@ -97,7 +97,7 @@ fn moved_exactly(layout: Layout, grip: Grip, by: Point, shape: Frame) -> Layout?
   spec piece = shifted(layout.pieces[grip.piece], grip.part, by)
   spec asked = layout.pieces[..grip.piece] + [piece] + layout.pieces[grip.piece + 1..]
   claim (result is not none)
-    == (keep_the_rules(asked) and asked[0] is :umbrella(span) and bending.fits(shape, span))
+    == (keep_the_rules(asked) and asked[0] is :umbrella(span) and fits(shape, span))
   claim if result is some(changed) {
     changed.pieces == asked
       and differs_only_at(grip.piece, changed, layout)

@@ -1,10 +1,10 @@
 import codec
 import sha256 { sha256 }
-import ./bending { fits }
 import ./geometry { Area }
 import ./challenge { Name }
 import ./layout { Layout }
 import ./puzzle { first_design, solves }
+import ./reach { fits }
 import ./spelling { spell }
 import ./street { Street }
 

@@ -135,6 +135,29 @@ spec fn is_placed(placed: Point, point: Point, along: Segment) -> Bool {
   -500 <= 1000 * placed.x - exact.x <= 500 and -500 <= 1000 * placed.y - exact.y <= 500
 }
 
+// The corner that `place` would put at this point.
+pub fn locate(point: Point, span: Segment) -> Point {
+  claim is_located(result, point, span)
+
+  (run, rise) = (span.to.x - span.from.x, span.to.y - span.from.y)
+  (x, y) = (point.x - span.from.x, point.y - span.from.y)
+  squared = squared_distance(span.from, span.to)
+  Point {
+    x: ((x * run + y * rise) * width + squared / 2).floor_div(squared),
+    y: ((y * run - x * rise) * width + squared / 2).floor_div(squared),
+  }
+}
+
+// Whether a corner is the nearest to a point, to half a thousandth along the span and across it.
+spec fn is_located(corner: Point, point: Point, span: Segment) -> Bool {
+  (run, rise) = (span.to.x - span.from.x, span.to.y - span.from.y)
+
+  // These say how far the point is from the corner's exact place, in thousandths of a millimeter.
+  x = 1000 * (point.x - span.from.x) - (corner.x * run - corner.y * rise)
+  y = 1000 * (point.y - span.from.y) - (corner.x * rise + corner.y * run)
+  2 * max((x * run + y * rise).abs(), (y * run - x * rise).abs()) <= run * run + rise * rise
+}
+
 // A copy is never squashed or sheared: every distance in it is scaled by the segment's length.
 pub proof fn copies_keep_their_shape(a: Point, b: Point, along: Segment) {
   spec p = exactly_placed(a, along)

@@ -1,9 +1,9 @@
 // A street as its maker lays it out: a wind, and pieces that keep within the workshop's limits.
-import ./bending { fits }
 import ./frame { Frame }
 import ./geometry { Point, Segment, street_height, street_width }
 import ./puzzle { first_design }
 import ./rain { Wind }
+import ./reach { fits }
 import ./street { Figure, Street, lantern_radius, post_radius, soil_height }
 
 // A piece may have any numbers, since it's only proposed. `Layout.of` decides.

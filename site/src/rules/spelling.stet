@@ -1,9 +1,9 @@
 // A design as a short piece of text, for saving it or putting it in a link. "4_270.230_730.230" is
 // four unfoldings of a frame with two corners.
-import ./bending { fits }
 import ./canopy { Design, Unfoldings }
 import ./frame { Frame }
 import ./geometry { Point }
+import ./reach { fits }
 import ./street { Street }
 
 pub fn spell(design: Design) -> Text {

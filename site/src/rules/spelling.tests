@@ -1,4 +1,5 @@
 import ./atlas { StreetNumber, puzzle_at }
+import ./bending
 import ./helpers { at }
 import ./puzzle { first_design }
 import ./town { town }
