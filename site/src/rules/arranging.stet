@@ -2,9 +2,9 @@
 // whether those make a layout.
 import ./frame { Frame }
 import ./geometry { Point, Segment }
-import ./layout { Layout, Piece, keep_the_rules }
+import ./layout { Layout, Piece, make_a_layout }
 import ./puzzle
-import ./reach { fits }
+import ./reach { is_in_reach }
 import ./street { Figure }
 
 // The ends are a bed's, or else an umbrella's tips.
@@ -75,7 +75,7 @@ spec fn differs_only_at(index: Int, changed: Layout, layout: Layout) -> Bool {
 pub fn moved(layout: Layout, grip: Grip, by: Point, shape: Frame) -> Layout {
   require 0 <= grip.piece < layout.pieces.size
   claim differs_only_at(grip.piece, result, layout)
-  claim if layout.has_in_reach(shape) { result.has_in_reach(shape) }
+  claim if is_in_reach(shape, layout.first_span()) { is_in_reach(shape, result.first_span()) }
   claim if moved_exactly(layout, grip, by, shape) is some(asked) { result == asked }
 
   if moved_exactly(layout, grip, by, shape) is some(asked) { return asked }
@@ -97,24 +97,24 @@ fn moved_exactly(layout: Layout, grip: Grip, by: Point, shape: Frame) -> Layout?
   spec piece = shifted(layout.pieces[grip.piece], grip.part, by)
   spec asked = layout.pieces[..grip.piece] + [piece] + layout.pieces[grip.piece + 1..]
   claim (result is not none)
-    == (keep_the_rules(asked) and asked[0] is :umbrella(span) and fits(shape, span))
+    == (make_a_layout(asked) and asked[0] is :umbrella(span) and is_in_reach(shape, span))
   claim if result is some(changed) {
     changed.pieces == asked
       and differs_only_at(grip.piece, changed, layout)
-      and changed.has_in_reach(shape)
+      and is_in_reach(shape, changed.first_span())
   }
 
   var pieces = layout.pieces
   pieces[grip.piece] = shifted(pieces[grip.piece], grip.part, by)
   changed = try Layout.of(layout.wind, pieces)
-  if changed.has_in_reach(shape) { changed } else { none }
+  if is_in_reach(shape, changed.first_span()) { changed } else { none }
 }
 
 // Goes as much of the way as it can, in a straight line. It's found by halving, to the millimeter.
 fn farthest(layout: Layout, grip: Grip, by: Point, shape: Frame) -> Layout {
   require 0 <= grip.piece < layout.pieces.size
   claim differs_only_at(grip.piece, result, layout)
-  claim if layout.has_in_reach(shape) { result.has_in_reach(shape) }
+  claim if is_in_reach(shape, layout.first_span()) { is_in_reach(shape, result.first_span()) }
 
   length = max(by.x.abs(), by.y.abs())
   var best = layout, allowed = 0, refused = length + 1
@@ -134,7 +134,7 @@ fn farthest(layout: Layout, grip: Grip, by: Point, shape: Frame) -> Layout {
 
 // Adds a piece at the end of the list.
 pub fn with_piece(layout: Layout, piece: Piece) -> Layout? {
-  claim (result is not none) == keep_the_rules(layout.pieces + [piece])
+  claim (result is not none) == make_a_layout(layout.pieces + [piece])
   claim if result is some(more) {
     more.wind == layout.wind and more.pieces == layout.pieces + [piece]
   }
@@ -147,7 +147,7 @@ pub fn without(layout: Layout, index: Int) -> Layout? {
   require 0 <= index < layout.pieces.size
 
   spec rest = layout.pieces[..index] + layout.pieces[index + 1..]
-  claim (result is not none) == (index > 0 and keep_the_rules(rest))
+  claim (result is not none) == (index > 0 and make_a_layout(rest))
   claim if result is some(fewer) { fewer.wind == layout.wind and fewer.pieces == rest }
 
   if index == 0 { return none }

@@ -60,7 +60,7 @@ test "whatever is pulled, it ends where it was sent or at a limit, with both fra
     grip = Grip { piece, part: parts[Int(part_pick) % parts.size] }
     target = position_in(layout, grip).plus(at(x, y))
     layout = moved(layout, grip, at(x, y), hint)
-    expect [hint, first_design.frame].all(it => fits(it, layout.street().spans[0]))
+    expect [hint, first_design.frame].all(it => is_in_reach(it, layout.street().spans[0]))
 
     // The first umbrella's limits slant, so its last slide may leave it some room sideways.
     reached = position_in(layout, grip)

@@ -4,7 +4,7 @@ import ./geometry { Area }
 import ./challenge { Name }
 import ./layout { Layout }
 import ./puzzle { first_design, solves }
-import ./reach { fits }
+import ./reach { is_in_reach }
 import ./spelling { spell }
 import ./street { Street }
 
@@ -14,7 +14,7 @@ test "every street can be solved, with corners in reach, and five by the startin
     found = puzzle_at(number)
     expect solves(found.hint, found.street)
     expect solves(first_design, found.street) == (number is 235 | 287 | 315 | 796 | 797)
-    expect [found.hint, first_design].all(it => fits(it.frame, found.street.spans[0]))
+    expect [found.hint, first_design].all(it => is_in_reach(it.frame, found.street.spans[0]))
   }
 }
 

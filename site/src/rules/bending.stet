@@ -2,7 +2,7 @@
 // They only propose corners, and `Frame.through` decides whether those make a frame.
 import ./frame { Frame, locate, make_a_frame, place }
 import ./geometry { Point, Segment, squared_distance }
-import ./reach { fits, is_in_reach, is_well_inside, nearest_in_reach }
+import ./reach { is_corner_in_reach, is_in_reach, is_well_inside, nearest_in_reach }
 import ./stretch { nearest_between }
 
 // Moves a corner as near to a point in the street as it can go.
@@ -10,7 +10,7 @@ pub fn moved(shape: Frame, corner: Int, toward: Point, span: Segment) -> Frame {
   require 0 <= corner < shape.corners().size
   claim result.points.size == shape.points.size
   claim every i, other in shape.corners() { i == corner or result.corners()[i] == other }
-  claim if fits(shape, span) { fits(result, span) }
+  claim if is_in_reach(shape, span) { is_in_reach(result, span) }
 
   // It goes just where it's asked to, if that's in reach and leaves a frame.
   spec asked = locate(toward, span)
@@ -37,7 +37,7 @@ pub fn moved(shape: Frame, corner: Int, toward: Point, span: Segment) -> Frame {
     corners[corner] = corners[corner].toward(target, F64(percent) / 100.0)
     prove if is_allowed { F64(percent) / 100.0 == 1.0 }
     prove if is_allowed { corners[corner] == asked }
-    if not is_in_reach(corners[corner], span) { continue }
+    if not is_corner_in_reach(corners[corner], span) { continue }
     if Frame.through(corners) is some(bent) { return bent }
   }
 
@@ -55,13 +55,13 @@ pub fn split(shape: Frame, segment: Int, span: Segment) -> Frame? {
   claim if result is some(longer) { longer.corners()[segment] == middle }
   claim if result is some(longer) {
     longer.corners()[..segment] + longer.corners()[segment + 1..] == shape.corners()
-      and fits(longer, span)
+      and is_in_reach(longer, span)
   }
 
   var corners = shape.corners().list()
   corners.insert(segment, shape.points[segment].toward(shape.points[segment + 1], 0.5))
   longer = try Frame.through(corners)
-  if fits(longer, span) { longer } else { none }
+  if is_in_reach(longer, span) { longer } else { none }
 }
 
 pub fn without(shape: Frame, corner: Int) -> Frame? {
@@ -71,7 +71,7 @@ pub fn without(shape: Frame, corner: Int) -> Frame? {
   claim if result is some(shorter) {
     shorter.corners() == shape.corners()[..corner] + shape.corners()[corner + 1..]
       and every span: Segment {
-        if fits(shape, span) { fits(shorter, span) }
+        if is_in_reach(shape, span) { is_in_reach(shorter, span) }
       }
   }
 
@@ -92,7 +92,7 @@ pub fn evened(shape: Frame, span: Segment) -> Frame {
 
   // It ends up exactly even, and the player loses neither the first half nor their reach.
   claim if succeeds {
-    is_even(result) and result.points.size == shape.points.size and fits(result, span)
+    is_even(result) and result.points.size == shape.points.size and is_in_reach(result, span)
   }
 
   claim if succeeds {
@@ -100,7 +100,7 @@ pub fn evened(shape: Frame, span: Segment) -> Frame {
   }
 
   // So a second press changes nothing.
-  claim if is_even(shape) and fits(shape, span) { succeeds and result == shape }
+  claim if is_even(shape) and is_in_reach(shape, span) { succeeds and result == shape }
 
   var corners = shape.corners().list()
   (half, last) = (corners.size / 2, corners.size - 1)
@@ -110,7 +110,7 @@ pub fn evened(shape: Frame, span: Segment) -> Frame {
 
   if corners.size % 2 == 1 { corners[half].x = frame.width / 2 }
   even = Frame.through(corners) else fail Snag.no_frame
-  if not fits(even, span) { fail Snag.out_of_reach }
+  if not is_in_reach(even, span) { fail Snag.out_of_reach }
   even
 }
 

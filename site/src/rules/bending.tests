@@ -54,7 +54,7 @@ test "pulling a corner leaves the others alone, and all in reach" (pulls: List<(
   for (pick, x, y) in pulls {
     corner = Int(pick) % 4
     bent = moved(shape, corner, at(x, y), level)
-    expect fits(bent, level)
+    expect is_in_reach(bent, level)
     expect every i in 0..4 { i == corner or bent.corners()[i] == shape.corners()[i] }
     shape = bent
   }
@@ -82,7 +82,7 @@ test "at any edge, a corner goes where a hint's can be, and a push outward never
 
   span = segment(spot.x - half, spot.y - lean - half / 2, spot.x + half, spot.y + lean - half / 2)
   hint = frame_of([locate(spot, span)])
-  if not fits(hint, span) { return }
+  if not is_in_reach(hint, span) { return }
   circle = place(hint.corners()[0], span)
   var shape = moved(frame_of([at(500, 0)]), 0, circle, span)
   expect shape == hint
@@ -91,7 +91,8 @@ test "at any edge, a corner goes where a hint's can be, and a push outward never
     from = place(shape.corners()[0], span)
     shape = moved(shape, 0, from.plus(at(outward.x * step, outward.y * step)), span)
     to = place(shape.corners()[0], span)
-    expect fits(shape, span) and (to.x - from.x) * outward.x + (to.y - from.y) * outward.y >= 0
+    expect is_in_reach(shape, span)
+      and (to.x - from.x) * outward.x + (to.y - from.y) * outward.y >= 0
   }
 }
 
@@ -122,7 +123,8 @@ test "a corner is removed, unless it's the last or the gap would be too long" {
 
 test "a corner that's near the edge doesn't jam the frame" {
   low = frame_of([at(300, -471), at(700, -200)])
-  expect fits(low, level) and moved(low, 1, at(15_000, 4000), level).corners()[1] == at(700, -100)
+  expect is_in_reach(low, level)
+    and moved(low, 1, at(15_000, 4000), level).corners()[1] == at(700, -100)
 }
 
 test "the second half becomes the image of the first, counting along the rib" {
@@ -167,7 +169,7 @@ test "evening up is refused if a corner would be out of reach, at the side or th
 
   tall = frame_of([at(160, 750), at(600, 200)])
   tilted = segment(7500, 4000, 17_500, 7500)
-  expect fits(tall, tilted)
+  expect is_in_reach(tall, tilted)
   expect evened(tall, tilted) fails Snag.out_of_reach
 }
 

@@ -18,11 +18,11 @@ pub const shortest_segment = 60
 
 // The points are the left tip, then each corner along the rib, and then the right tip.
 pub type Frame { pub readonly points: List<Point> }
-  claim keeps_the_rules(@points)
+  claim keeps_frame_rules(@points)
 
 // The rules for a frame, in their own numbers. They share nothing with `is_frame`, so that a slip
 // there can't change them too.
-spec fn keeps_the_rules(points: [Point]) -> Bool {
+spec fn keeps_frame_rules(points: [Point]) -> Bool {
   segments = points.size - 1
   2 <= segments <= 7
     and points[0] == Point { x: 0, y: 0 }
@@ -32,7 +32,7 @@ spec fn keeps_the_rules(points: [Point]) -> Bool {
 
 // Whether these corners keep the rules, once they're put between the tips.
 pub spec fn make_a_frame(corners: [Point]) -> Bool {
-  keeps_the_rules([left_tip] + corners + [right_tip])
+  keeps_frame_rules([left_tip] + corners + [right_tip])
 }
 
 spec fn is_from_6_to_80_percent(a: Point, b: Point) -> Bool {
@@ -40,9 +40,9 @@ spec fn is_from_6_to_80_percent(a: Point, b: Point) -> Bool {
 }
 
 fn is_frame(points: [Point]) -> Bool {
-  claim result == keeps_the_rules(points)
+  claim result == keeps_frame_rules(points)
 
-  proof if keeps_the_rules(points) { stays_in_reach(points, points.size - 1) }
+  proof if keeps_frame_rules(points) { stays_near_left_tip(points, points.size - 1) }
   fewest_segments < points.size <= most_segments + 1
     and points[0] == left_tip
     and points[points.size - 1] == right_tip
@@ -57,14 +57,14 @@ pub fn can_join(a: Point, b: Point) -> Bool {
       <= longest_segment * longest_segment
 }
 
-// No frame reaches this far. Asking first keeps a wild number from overflowing when it's squared.
+// No frame extends this far. Asking first keeps a wild number from overflowing when it's squared.
 fn is_near_tips(point: Point) -> Bool {
-  reach = most_segments * longest_segment
-  -reach <= point.x <= reach and -reach <= point.y <= reach
+  limit = most_segments * longest_segment
+  -limit <= point.x <= limit and -limit <= point.y <= limit
 }
 
 pub proof fn neighbors_are_near(points: [Point], i: Int) {
-  require keeps_the_rules(points) and 0 <= i < points.size - 1
+  require keeps_frame_rules(points) and 0 <= i < points.size - 1
 
   spec x = points[i + 1].x - points[i].x
   spec y = points[i + 1].y - points[i].y
@@ -72,14 +72,14 @@ pub proof fn neighbors_are_near(points: [Point], i: Int) {
 }
 
 // So `is_near_tips` turns away no frame that keeps the rules.
-pub proof fn stays_in_reach(points: [Point], last: Int) {
-  require keeps_the_rules(points) and 0 <= last < points.size
+pub proof fn stays_near_left_tip(points: [Point], last: Int) {
+  require keeps_frame_rules(points) and 0 <= last < points.size
   claim every i in 0..=last {
     points[i].x.abs() <= 800 * i and points[i].y.abs() <= 800 * i
   }
 
   if last > 0 {
-    stays_in_reach(points, last - 1)
+    stays_near_left_tip(points, last - 1)
     (a, b) = (points[last - 1], points[last])
     prove (b.x - a.x).abs() <= 800 and (b.y - a.y).abs() <= 800
   }
@@ -88,7 +88,7 @@ pub proof fn stays_in_reach(points: [Point], last: Int) {
 // The frame that has these corners between its tips, if there is one.
 pub fn Frame.through(corners: [Point]) -> Frame? {
   spec given = [left_tip] + corners + [right_tip]
-  claim (result is not none) == keeps_the_rules(given)
+  claim (result is not none) == keeps_frame_rules(given)
   claim if result is some(frame) { frame.points == given and frame.corners() == corners }
   claim never panics
 

@@ -3,7 +3,7 @@ import ./frame { Frame }
 import ./geometry { Point, Segment, street_height, street_width }
 import ./puzzle { first_design }
 import ./rain { Wind }
-import ./reach { fits }
+import ./reach { is_in_reach }
 import ./street { Figure, Street, lantern_radius, post_radius, soil_height }
 
 // A piece may have any numbers, since it's only proposed. `Layout.of` decides.
@@ -36,17 +36,18 @@ const longest_arm = 2000
 
 // The first piece is the umbrella that has the handles.
 pub type Layout { pub readonly wind: Wind, pub readonly pieces: List<Piece> }
-  claim keep_the_rules(@pieces)
+  claim make_a_layout(@pieces)
 
-// The rules for a layout, in their own numbers, so that a slip in the code can't change them too.
-pub spec fn keep_the_rules(pieces: [Piece]) -> Bool {
+// Whether these pieces keep a layout's rules. It has its own numbers, so that a slip in the code
+// can't change them too.
+pub spec fn make_a_layout(pieces: [Piece]) -> Bool {
   1 <= pieces.count(it => it is :person(_, _, _)) <= 8
     and pieces.count(it => it is :bed(_, _, _)) <= 5
     and pieces.count(it => it is :lamppost(_, _, _)) <= 4
     and pieces.count(it => it is :umbrella(_)) <= 3
     and (every piece in pieces { keeps_its_limits(piece) })
     and pieces[0] is :umbrella(span)
-    and fits(first_design.frame, span)
+    and is_in_reach(first_design.frame, span)
 }
 
 pub spec fn keeps_its_limits(piece: Piece) -> Bool {
@@ -69,14 +70,14 @@ spec fn is_in_picture(x: Int, y: Int) -> Bool { 0 <= x <= 24_000 and 0 <= y <= 1
 
 // The layout that has these pieces, if there is one.
 pub fn Layout.of(wind: Wind, pieces: [Piece]) -> Layout? {
-  claim (result is not none) == keep_the_rules(pieces)
+  claim (result is not none) == make_a_layout(pieces)
   claim if result is some(layout) { layout.wind == wind and layout.pieces == pieces }
 
   if not pieces.all(is_within_limits) { return none }
   if pieces.count(it => it.kind() == :person) == 0 { return none }
   if Kind.all.any(kind => pieces.count(it => it.kind() == kind) > kind.most) { return none }
   :umbrella(span) = pieces[0] else return none
-  if fits(first_design.frame, span) { Layout { wind, pieces: pieces.list() } } else { none }
+  if is_in_reach(first_design.frame, span) { Layout { wind, pieces: pieces.list() } } else { none }
 }
 
 // A link can hold any number, so each is bounded before it's added to.
@@ -103,9 +104,13 @@ fn is_inside(tip: Point) -> Bool { 0 <= tip.x <= street_width and 0 <= tip.y <= 
 
 fn is_clear_of_ends(x: Int, radius: Int) -> Bool { radius <= x <= street_width - radius }
 
-// Whether all of a frame's corners can be picked up here.
-pub fn Layout.has_in_reach(self, shape: Frame) -> Bool {
-  @pieces[0] is :umbrella(span) and fits(shape, span)
+// The tips of the umbrella that has the handles.
+pub fn Layout.first_span(self) -> Segment {
+  claim @pieces[0] == :umbrella(result)
+  claim never panics
+
+  :umbrella(span) = @pieces[0] else panic("a layout begins with an umbrella")
+  span
 }
 
 // What's drawn and judged.

@@ -4,7 +4,7 @@ import ./geometry { Point, Segment, squared_distance, street_height, street_widt
 
 const margin = 150
 
-pub fn is_in_reach(corner: Point, span: Segment) -> Bool {
+pub fn is_corner_in_reach(corner: Point, span: Segment) -> Bool {
   point = place(corner, span)
   margin <= point.x <= street_width - margin and margin <= point.y <= street_height - margin
 }
@@ -16,10 +16,10 @@ pub spec fn is_well_inside(point: Point) -> Bool {
 
 // A frame is in reach if all its corners are. A design is only read back from storage if its frame
 // is, so no change may take that away.
-pub fn fits(shape: Frame, span: Segment) -> Bool {
+pub fn is_in_reach(shape: Frame, span: Segment) -> Bool {
   claim result == (every corner in shape.corners() { is_well_inside(place(corner, span)) })
 
-  shape.corners().all(corner => is_in_reach(corner, span))
+  shape.corners().all(corner => is_corner_in_reach(corner, span))
 }
 
 // The corner that's nearest to a point, of those that are in reach.
@@ -30,13 +30,13 @@ pub fn nearest_in_reach(point: Point, span: Segment) -> Point {
   }
 
   rounded = locate(inside, span)
-  if is_in_reach(rounded, span) { return rounded }
+  if is_corner_in_reach(rounded, span) { return rounded }
 
   // Rounding has taken it past the edge. Even in the picture's corner, and at any tilt, there's a
   // place that's in reach within two steps.
   List
       .filled_by(25, i => rounded.plus(Point { x: i % 5 - 2, y: i / 5 - 2 }))
-      .filter(it => is_in_reach(it, span))
+      .filter(it => is_corner_in_reach(it, span))
       .min_by(it => squared_distance(place(it, span), inside))
     else panic("some place is in reach")
 }

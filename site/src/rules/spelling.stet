@@ -3,7 +3,7 @@
 import ./canopy { Design, Unfoldings }
 import ./frame { Frame }
 import ./geometry { Point }
-import ./reach { fits }
+import ./reach { is_in_reach }
 import ./street { Street }
 
 pub fn spell(design: Design) -> Text {
@@ -21,5 +21,5 @@ pub fn design_from(text: Str, street: Street) -> Design? {
   }
 
   shape = try Frame.through(corners)
-  if fits(shape, street.spans[0]) { Design { frame: shape, unfoldings } } else { none }
+  if is_in_reach(shape, street.spans[0]) { Design { frame: shape, unfoldings } } else { none }
 }

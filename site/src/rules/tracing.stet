@@ -2,12 +2,12 @@
 import ./bending { moved }
 import ./frame { Frame, locate, place }
 import ./geometry { Point, Segment }
-import ./reach { fits }
+import ./reach { is_in_reach }
 
 // The picture's edge never stops a corner short of its place in a hint. Any frame that's in reach
 // can be one.
 pub proof fn any_hint_can_be_traced(shape: Frame, corner: Int, hint: Frame, span: Segment) {
-  require is_an_umbrella(span) and fits(hint, span)
+  require is_an_umbrella(span) and is_in_reach(hint, span)
   require 0 <= corner < shape.corners().size == hint.corners().size
   require hint.corners()
     == shape.corners()[..corner] + [hint.corners()[corner]] + shape.corners()[corner + 1..]
@@ -17,7 +17,7 @@ pub proof fn any_hint_can_be_traced(shape: Frame, corner: Int, hint: Frame, span
     if moved(shape, corner, circle, span) returns traced { traced.corners() == hint.corners() }
   }
 
-  proof frame.stays_in_reach(hint.points, corner + 1)
+  proof frame.stays_near_left_tip(hint.points, corner + 1)
   proof locate_undoes_place(hint.corners()[corner], span)
 }
 
