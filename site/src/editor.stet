@@ -1,9 +1,8 @@
 // What the player does to the design, and to the workshop's street. Each change is one step for
 // Undo, and so is a whole drag.
-import browser
-import page
 import extra/undo
 import widgets/toasts
+import ./editing/choice { Handle }
 import ./game
 import ./progress
 import ./rules/arranging { Grip }
@@ -18,8 +17,6 @@ import ./rules/place { Place, Work }
 import ./rules/puzzle
 import ./rules/rain { Wind }
 
-type Handle = corner(corner: Int) | piece(Grip)
-
 // `pressed` is where the pointer went down, in the window, and `start` is where the handle was
 // then.
 data Drag { pointer: Int, handle: Handle, pressed: (F64, F64), start: Point, before: Work }
@@ -29,15 +26,6 @@ data Version { shown: Work, draft: Work }
 
 var drag: Drag? = none
 var history = undo.History<Version>.new()
-
-var chosen: Handle? = none
-
-// The index of the corner that's marked, which is the only one that the keys or Remove corner
-// change.
-pub live selected = if @chosen is some(:corner(corner)) { some(corner) } else { none }
-
-// What the arrow keys would move, in the workshop.
-pub live chosen_grip = if @chosen is some(:piece(grip)) { some(grip) } else { none }
 
 // A grip means the same piece only for as long as these stay the same.
 pub live kinds: List<Kind> = game.plan?.layout.pieces.map(it => it.kind()) else []
@@ -69,8 +57,8 @@ fn with_layout(layout: Layout) -> Work { with_plan(Plan { ..plan(), layout }) }
 fn show(work: Work) {
   (sides, kinds_before) = (game.design.frame.segment_count(), copy @kinds)
   game.set_work(work)
-  if @selected is not none and game.design.frame.segment_count() != sides { @chosen = none }
-  if @chosen_grip is not none and @kinds != kinds_before { @chosen = none }
+  if choice.corner is not none and game.design.frame.segment_count() != sides { choice.clear() }
+  if choice.grip is not none and @kinds != kinds_before { choice.clear() }
 }
 
 fn current() -> Version { Version { shown: game.work, draft: game.draft } }
@@ -79,7 +67,7 @@ fn keep(version: Version) {
   added = bending.added_corner(game.design.frame, version.shown.design.frame)
   show(version.shown)
   game.save_draft(version.draft)
-  if added is some(corner) { select_new(corner) }
+  if added is some(corner) { choice.choose(:corner(corner), focus: :moves_from_a_handle) }
 }
 
 // Makes what's shown the draft, as one step for Undo. `before` is what it was changed from, which
@@ -105,7 +93,7 @@ fn change_to(work: Work) {
 pub fn visit(destination: Place) {
   cancel_drag()
   @history.clear()
-  @chosen = none
+  choice.clear()
   @shows_hint = false
   game.go_to(destination)
 }
@@ -164,40 +152,8 @@ pub fn toggle_hint() {
   if @shows_hint and game.round.is_under_way() { game.call_off_shower() }
 }
 
-pub fn select(corner: Int) { @chosen = :corner(corner) }
-
-// The focus follows from another handle, but stays on a button, which may be pressed again.
-fn select_new(corner: Int) {
-  select(corner)
-  if page.exists("#stage :focus") { Window.focus(id_of(:corner(corner))) }
-}
-
-pub fn choose(grip: Grip) { @chosen = :piece(grip) }
-
-fn id_of(handle: Handle) -> Text {
-  match handle {
-    :corner(corner) => "corner-{corner}"
-    :piece(grip) => "piece-{grip.piece}-{grip.part.name}"
-  }
-}
-
-// Chooses a grip, and takes the focus there.
-pub fn pick(grip: Grip) {
-  choose(grip)
-  Window.focus(id_of(:piece(grip)))
-}
-
-// `Window.focus` would scroll the page from under the pointer, if the handle is partly out of view.
-action focus_in_place(handle: Handle) {
-  restart if running
-
-  await next_draw()
-  element = document.query_selector("#{id_of(handle)}") else return
-  element.focus(prevent_scroll: true)
-}
-
 pub fn put_down_piece() {
-  if @chosen_grip is not none and @drag is none { @chosen = none }
+  if choice.grip is not none and @drag is none { choice.clear() }
 }
 
 fn can_grab(event: PointerEvent) -> Bool { event.button == 0 and @drag is none }
@@ -228,8 +184,7 @@ pub fn grab_piece(grip: Grip, event: PointerEvent) {
 fn hold(handle: Handle, start: Point, event: PointerEvent, before: Work) {
   pressed = (event.client_x, event.client_y)
   @drag = Drag { pointer: event.id, handle, pressed, start, before }
-  @chosen = handle
-  focus_in_place(handle)
+  choice.choose(handle, focus: :moves_without_scrolling)
 }
 
 // The event has to be the whole picture's, since its width gives the scale.
@@ -277,7 +232,7 @@ pub fn cancel_drag() {
 
 // Moves the chosen corner by so many millimeters.
 pub fn nudge(right: Int, up: Int) {
-  corner = @selected else return
+  corner = choice.corner else return
   from = position_of(corner)
   target = Point { x: from.x + right, y: from.y + up }
   change_to(with_frame(bending.moved(game.design.frame, corner, target, @span)))
@@ -285,7 +240,7 @@ pub fn nudge(right: Int, up: Int) {
 
 // Moves the chosen piece by so many millimeters.
 pub fn nudge_piece(right: Int, up: Int) {
-  grip = @chosen_grip else return
+  grip = choice.grip else return
   by = Point { x: right, y: up }
   change_to(with_layout(arranging.moved(plan().layout, grip, by, game.design.frame)))
 }
@@ -294,12 +249,12 @@ pub fn add_corner() {
   segment = bending.segment_to_split(game.design.frame, @span) else return
   longer = bending.split(game.design.frame, segment, @span) else panic("that segment has room")
   change_to(with_frame(longer))
-  select_new(segment)
+  choice.choose(:corner(segment), focus: :moves_from_a_handle)
 }
 
 pub fn remove_corner() {
   shape = copy game.design.frame
-  corner = @selected else return toasts.show("Choose a corner first, by pressing it.")
+  corner = choice.corner else return toasts.show("Choose a corner first, by pressing it.")
   if bending.without(shape, corner) is some(simpler) {
     change_to(with_frame(simpler))
   } else if shape.segment_count() == frame.fewest_segments {
@@ -337,11 +292,11 @@ pub fn set_wind(wind: Wind) { change_to(with_layout(plan().layout.with_wind(wind
 pub fn add_piece(piece: Piece) {
   more = arranging.with_piece(plan().layout, piece) else return
   change_to(with_layout(more))
-  pick(Grip { piece: more.pieces.size - 1 })
+  choice.choose(:piece(Grip { piece: more.pieces.size - 1 }), focus: :moves)
 }
 
 pub fn remove_piece() {
-  grip = @chosen_grip else return
+  grip = choice.grip else return
   if arranging.without(plan().layout, grip.piece) is some(fewer) {
     change_to(with_layout(fewer))
   } else if grip.piece == 0 {

@@ -1,4 +1,5 @@
 // What the maker takes hold of in the workshop: each piece, and its ends or its lantern.
+import ./editing/choice { Handle }
 import ./editor
 import ./rules/arranging { Grip, Part, grips_of, position }
 import ./rules/layout { Kind, Layout, Piece }
@@ -11,7 +12,7 @@ pub const step = 100
 
 // The page hears this, so that a piece still moves after a press on Undo or any other button.
 pub fn steer(event: KeyEvent) {
-  if editor.chosen_grip is none or event.in_text_field { return }
+  if choice.grip is none or event.in_text_field { return }
   if event.ctrl or event.alt or event.meta { return }
   distance = if event.shift { 5 * step } else { step }
   match event.key {
@@ -48,19 +49,19 @@ view Layer(layout: Layout, grips: [Grip]) {
   for i, grip in grips key i {
     <g
       class="grip"
-      id="piece-{grip.piece}-{grip.part.name}"
+      id={Handle.piece(grip).id()}
       role="button"
       tabindex="0"
       aria-label={grip_name(layout, grip)}
       aria-description="{grip_position(layout, grip)}. The arrow keys move it."
       on.pointerdown={editor.grab_piece(grip, event)}
-      on.focus={editor.choose(grip)}
-      on.keydown={editor.choose(grip)}
+      on.focus={choice.choose(:piece(grip))}
+      on.keydown={choice.choose(:piece(grip))}
     >
       <Target piece={layout.pieces[grip.piece]} part={grip.part}/>
     </g>
   }
-  if editor.chosen_grip is some(grip) and grips.has(grip) {
+  if choice.grip is some(grip) and grips.has(grip) {
     <g class="grip chosen" aria-hidden="true" on.pointerdown={editor.grab_piece(grip, event)}>
       <Target piece={layout.pieces[grip.piece]} part={grip.part}/>
     </g>

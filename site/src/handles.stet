@@ -1,4 +1,5 @@
 // The frame as it's edited: its rib, a handle at each corner, and a plus on each segment.
+import ./editing/choice { Handle }
 import ./editor
 import ./game
 import ./picture/paths { outline }
@@ -35,12 +36,8 @@ pub view Handles() {
     <path class="rib" d={outline(unfold(game.street.spans, @shape.points))}/>
 
     // A press goes to what's in front, so whatever can be seen comes after the corners' margins.
-    for corner, at in @corners key corner {
-      <Margin
-        corner={corner}
-        at={at}
-        on.hover={@hovered = if value { some(corner) } else { none }}
-      />
+    for index, at in @corners key index {
+      <Margin index={index} at={at} on.hover={@hovered = if value { some(index) } else { none }}/>
     }
     for i, segment in @segments key i {
       // A touch belongs to the element that it came down on, so that has to outlast the drag.
@@ -50,8 +47,8 @@ pub view Handles() {
     }
 
     // When the corners are renumbered, the key keeps the focus from passing to another.
-    for corner, at in @corners key corner {
-      <Corner key={@corners.size} corner={corner} at={at} is_hovered={@hovered == corner}/>
+    for index, at in @corners key index {
+      <Corner key={@corners.size} index={index} at={at} is_hovered={@hovered == index}/>
     }
   </g>
 }
@@ -85,12 +82,12 @@ view Plus(segment: Int, at: Point, is_shown: Bool) {
 }
 
 // The unseen room around a corner, from which it can be picked up.
-view Margin(corner: Int, at: Point, on.hover: Bool) {
+view Margin(index: Int, at: Point, on.hover: Bool) {
   <g
     class="margin"
     transform="translate({at.x} {at.y})"
     aria-hidden="true"
-    on.pointerdown={editor.grab(corner, event)}
+    on.pointerdown={editor.grab(index, event)}
     on.pointerenter={on.hover(true)}
     on.pointerleave={on.hover(false)}
   >
@@ -99,19 +96,19 @@ view Margin(corner: Int, at: Point, on.hover: Bool) {
   </g>
 }
 
-view Corner(corner: Int, at: Point, is_hovered: Bool) {
+view Corner(index: Int, at: Point, is_hovered: Bool) {
   <g
     class="corner"
     class.hovered={is_hovered}
-    class.selected={editor.selected == corner}
-    id="corner-{corner}"
+    class.selected={choice.corner == index}
+    id={Handle.corner(index).id()}
     transform="translate({at.x} {at.y})"
     role="button"
     tabindex="0"
-    aria-label="Corner {corner + 1}"
+    aria-label="Corner {index + 1}"
     aria-description="{along_and_up(at)}. The arrow keys move it."
-    on.pointerdown={editor.grab(corner, event)}
-    on.focus={editor.select(corner)}
+    on.pointerdown={editor.grab(index, event)}
+    on.focus={choice.choose(:corner(index))}
   >
     <circle class="halo" r="450"/>
     <circle class="knob" r="260"/>
@@ -120,7 +117,7 @@ view Corner(corner: Int, at: Point, is_hovered: Bool) {
 
 // The page hears this, so the keys go to the corner that's marked, wherever the focus is.
 pub fn steer(event: KeyEvent) {
-  if editor.selected is none or event.in_text_field { return }
+  if choice.corner is none or event.in_text_field { return }
   if event.ctrl or event.alt or event.meta { return }
   step = if event.shift { 400 } else { 80 }
   match event.key {

@@ -2,6 +2,7 @@
 // a piece that's small or hidden, and place it as exactly as the keys do.
 import icons { Drawing, Icon }
 import widgets/menus
+import ./editing/choice
 import ./editor
 import ./grips { step }
 import ./rules/arranging
@@ -10,7 +11,7 @@ import ./wording { along_and_up, grip_name, grip_position, noun_for }
 
 pub view PieceTools(layout: Layout) {
   live is_removable =
-    editor.chosen_grip is some(grip) and arranging.without(layout, grip.piece) is not none
+    choice.grip is some(grip) and arranging.without(layout, grip.piece) is not none
 
   <div class="piece-tools" role="group" aria-label="Pieces">
     // A key that's meant for a menu mustn't move or remove the chosen piece.
@@ -19,9 +20,9 @@ pub view PieceTools(layout: Layout) {
       <Chooser layout={layout}/>
     </div>
     <p class="whereabouts" aria-live="polite">
-      if editor.chosen_grip is some(grip) {
+      if choice.grip is some(grip) {
         {grip_position(layout, grip)}
-      } else if editor.selected is some(corner) {
+      } else if choice.corner is some(corner) {
         {along_and_up(editor.position_of(corner))}
       } else {
         "Drag anything in the street."
@@ -63,11 +64,14 @@ view Chooser(layout: Layout) {
   <menus.Select class="chooser" aria-label="Chosen piece">
     view label() {
       <span>
-        if editor.chosen_grip is some(grip) { {grip_name(layout, grip)} } else { "Choose a piece" }
+        if choice.grip is some(grip) { {grip_name(layout, grip)} } else { "Choose a piece" }
       </span>
     }
     for i, grip in arranging.grips_of(layout) key i {
-      <menus.Option selected={editor.chosen_grip == grip} on.click={editor.pick(grip)}>
+      <menus.Option
+        selected={choice.grip == grip}
+        on.click={choice.choose(:piece(grip), focus: :moves)}
+      >
         {grip_name(layout, grip)}
       </menus.Option>
     }
@@ -78,7 +82,7 @@ view Nudge(label: Str, icon: Drawing, right: Int = 0, up: Int = 0) {
   <button
     class="icon"
     aria-label={label}
-    disabled={editor.chosen_grip is none}
+    disabled={choice.grip is none}
     on.click={editor.nudge_piece(right, up)}
   >
     <Icon name={icon}/>

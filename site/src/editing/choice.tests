@@ -1,10 +1,9 @@
-// Which corner is marked as chosen, and which one the keys change.
 import test_tabs { BrowserTab, css, open_tab, role }
-import ./page_helpers {
+import ../page_helpers {
   corners, drag, linked_frame, marked, open_and_wait, open_street, postman, whereabouts,
 }
-import ./rules/geometry { Point }
-import ./rules/helpers { at }
+import ../rules/geometry { Point }
+import ../rules/helpers { at }
 
 with test_tabs
 
