@@ -5,6 +5,7 @@ import widgets/tooltips
 import ./editor
 import ./game
 import ./help { Help }
+import ./keys { ShortcutList }
 import ./piece_tools { PieceTools }
 import ./report { Goals, Report }
 import ./sharing { BrowserCopier, Copier, ShareButton }
@@ -17,7 +18,7 @@ import ./workshop { Settings, WorkshopButtons }
 with Copier = BrowserCopier {}
 
 view Page() {
-  <div class="page dark" on.keydown={help.press(event)}>
+  <div class="page dark" on.keydown={keys.press(event)}>
     <header>
       <h1>"Umbrellas " <em>"All the Way Down"</em></h1>
       <WorkshopButtons/>
@@ -55,7 +56,7 @@ view Page() {
       </aside>
       <Steps/>
     </main>
-    <Help/>
+    <Help><ShortcutList/></Help>
     <dialog.ConfirmDialog/>
     <toasts.ToastList/>
     <tooltips.Tooltips/>

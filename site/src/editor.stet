@@ -230,18 +230,24 @@ pub fn cancel_drag() {
   if held.before != game.work { show(held.before) }
 }
 
-// Moves the chosen corner by so many millimeters.
-pub fn nudge(right: Int, up: Int) {
+// How far one press of an arrow moves a corner, in millimeters.
+const corner_step = 80
+
+// Moves the chosen corner by so many steps.
+pub fn nudge_corner(right: Int, up: Int) {
   corner = choice.corner else return
   from = position_of(corner)
-  target = Point { x: from.x + right, y: from.y + up }
+  target = Point { x: from.x + right * corner_step, y: from.y + up * corner_step }
   change_to(with_frame(bending.moved(game.design.frame, corner, target, @span)))
 }
 
-// Moves the chosen piece by so many millimeters.
+// How far one press of an arrow moves a piece, in millimeters.
+const piece_step = 100
+
+// Moves the chosen piece by so many steps.
 pub fn nudge_piece(right: Int, up: Int) {
   grip = choice.grip else return
-  by = Point { x: right, y: up }
+  by = Point { x: right * piece_step, y: up * piece_step }
   change_to(with_layout(arranging.moved(plan().layout, grip, by, game.design.frame)))
 }
 

@@ -7,26 +7,6 @@ import ./rules/street { lantern_height, lantern_radius, soil_height }
 import ./trial
 import ./wording { grip_name, grip_position }
 
-// How far an arrow moves a piece, in millimeters.
-pub const step = 100
-
-// The page hears this, so that a piece still moves after a press on Undo or any other button.
-pub fn steer(event: KeyEvent) {
-  if choice.grip is none or event.in_text_field { return }
-  if event.ctrl or event.alt or event.meta { return }
-  distance = if event.shift { 5 * step } else { step }
-  match event.key {
-    "ArrowLeft" => editor.nudge_piece(-distance, 0)
-    "ArrowRight" => editor.nudge_piece(distance, 0)
-    "ArrowUp" => editor.nudge_piece(0, distance)
-    "ArrowDown" => editor.nudge_piece(0, -distance)
-    "Delete" | "Backspace" => editor.remove_piece()
-    else => return
-  }
-
-  event.prevent_default()
-}
-
 // Where pieces overlap, a press goes to the one in front, and the smallest are in front.
 table depth(kind: Kind) -> Int {
   :umbrella => 0

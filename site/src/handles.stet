@@ -114,20 +114,3 @@ view Corner(index: Int, at: Point, is_hovered: Bool) {
     <circle class="knob" r="260"/>
   </g>
 }
-
-// The page hears this, so the keys go to the corner that's marked, wherever the focus is.
-pub fn steer(event: KeyEvent) {
-  if choice.corner is none or event.in_text_field { return }
-  if event.ctrl or event.alt or event.meta { return }
-  step = if event.shift { 400 } else { 80 }
-  match event.key {
-    "ArrowLeft" => editor.nudge(-step, 0)
-    "ArrowRight" => editor.nudge(step, 0)
-    "ArrowUp" => editor.nudge(0, step)
-    "ArrowDown" => editor.nudge(0, -step)
-    "Delete" | "Backspace" => editor.remove_corner()
-    else => return
-  }
-
-  event.prevent_default()
-}

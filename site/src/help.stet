@@ -1,45 +1,13 @@
-// The keyboard's shortcuts, and the page's instructions.
+// The page's instructions.
 import widgets/dialog
-import widgets/shortcuts { Command }
-import ./editor
-import ./grips
-import ./handles
 import ./rules/canopy { segment_limit }
 
-pub type Action = open | add_corner | even_up | step_back | step_forward | hint | cancel_drag | help
-
-const commands: List<Command<Action>> = [
-  Command { id: :open, label: "Open the umbrella", keys: "o" },
-  Command { id: :add_corner, label: "Add a corner", keys: "a" },
-  Command { id: :even_up, label: "Even up the frame", keys: "e" },
-  Command { id: :step_back, label: "Undo", keys: "mod+z" },
-  Command { id: :step_forward, label: "Redo", keys: "mod+shift+z" },
-  Command { id: :hint, label: "Show or hide the hint", keys: "h" },
-  Command { id: :cancel_drag, label: "Put back what's being dragged", keys: "escape" },
-  Command { id: :help, label: "How to play", keys: "?" },
-]
-
-var listener = shortcuts.Listener()
 var is_open = false
 
 pub fn show() { @is_open = true }
 
-pub fn press(event: KeyEvent) {
-  handles.steer(event)
-  grips.steer(event)
-  match @listener.press(event, commands) else return {
-    :open => editor.open_umbrella()
-    :add_corner => editor.add_corner()
-    :even_up => editor.even_up()
-    :step_back => editor.step_back()
-    :step_forward => editor.step_forward()
-    :hint => editor.toggle_hint()
-    :cancel_drag => editor.cancel_drag()
-    :help => show()
-  }
-}
-
-pub view Help() {
+// `children` is the list of shortcuts.
+pub view Help(children: view()) {
   if @is_open {
     <dialog.Dialog aria-label="How to play" on.close={@is_open = false}>
       // Otherwise the focus would start on the button, and scroll past all of this.
@@ -73,7 +41,7 @@ pub view Help() {
         "tip. A middle corner slides to the center. If the result won't fit, it says why instead."
       </p>
       <p>"A badge in the sky shows the wind's strength, and the way that it blows the rain."</p>
-      <shortcuts.Sheet commands={commands}/>
+      children()
       <Building/>
       <footer><button class="primary" on.click={@is_open = false}>"Got it"</button></footer>
     </dialog.Dialog>

@@ -4,7 +4,6 @@ import icons { Drawing, Icon }
 import widgets/menus
 import ./editing/choice
 import ./editor
-import ./grips { step }
 import ./rules/arranging
 import ./rules/layout { Layout }
 import ./wording { along_and_up, grip_name, grip_position, noun_for }
@@ -29,10 +28,10 @@ pub view PieceTools(layout: Layout) {
       }
     </p>
     <div class="moves">
-      <Nudge label="Move left" icon={icons.arrow_left} right={-step}/>
-      <Nudge label="Move up" icon={icons.arrow_up} up={step}/>
-      <Nudge label="Move down" icon={icons.arrow_down} up={-step}/>
-      <Nudge label="Move right" icon={icons.arrow_right} right={step}/>
+      <Nudge label="Move left" icon={icons.arrow_left} right={-1}/>
+      <Nudge label="Move up" icon={icons.arrow_up} up={1}/>
+      <Nudge label="Move down" icon={icons.arrow_down} up={-1}/>
+      <Nudge label="Move right" icon={icons.arrow_right} right={1}/>
       <button
         class="icon"
         aria-label="Remove piece"
@@ -78,6 +77,7 @@ view Chooser(layout: Layout) {
   </menus.Select>
 }
 
+// `right` and `up` count steps, as an arrow key does.
 view Nudge(label: Str, icon: Drawing, right: Int = 0, up: Int = 0) {
   <button
     class="icon"
