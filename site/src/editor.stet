@@ -1,8 +1,8 @@
 // What the player does to the design, and to the workshop's street. Each change is one step for
 // Undo, and so is a whole drag.
-import extra/undo
 import widgets/toasts
 import ./editing/choice { Handle }
+import ./editing/history
 import ./game
 import ./progress
 import ./rules/arranging { Grip }
@@ -21,78 +21,23 @@ import ./rules/rain { Wind }
 // then.
 data Drag { pointer: Int, handle: Handle, pressed: (F64, F64), start: Point, before: Work }
 
-// What Undo brings back. The two differ where a linked design was shown in front of the draft.
-data Version { shown: Work, draft: Work }
-
 var drag: Drag? = none
-var history = undo.History<Version>.new()
-
-// A grip means the same piece only for as long as these stay the same.
-pub live kinds: List<Kind> = game.plan?.layout.pieces.map(it => it.kind()) else []
 
 pub var shows_hint = false
 
 pub live is_dragging = @drag is not none
-pub live can_undo = @history.can_undo()
-pub live can_redo = @history.can_redo()
-
-// The frame is edited on the first umbrella, and any others follow it.
-pub live span = game.street.spans[0]
-
-pub fn position_of(corner: Int) -> Point { frame.place(game.design.frame.corners()[corner], @span) }
-
-fn with_design(design: Design) -> Work { Work { ..game.work, design } }
-
-fn with_frame(shape: Frame) -> Work { with_design(Design { ..game.design, frame: shape }) }
-
-// Only the workshop has the controls that lead here.
-fn plan() -> Plan {
-  game.plan else panic("only the workshop's street can be changed")
-}
-
-fn with_plan(changed: Plan) -> Work { Work { ..game.work, place: :workshop(changed) } }
-
-fn with_layout(layout: Layout) -> Work { with_plan(Plan { ..plan(), layout }) }
-
-fn show(work: Work) {
-  (sides, kinds_before) = (game.design.frame.segment_count(), copy @kinds)
-  game.set_work(work)
-  if choice.corner is not none and game.design.frame.segment_count() != sides { choice.clear() }
-  if choice.grip is not none and @kinds != kinds_before { choice.clear() }
-}
-
-fn current() -> Version { Version { shown: game.work, draft: game.draft } }
-
-fn keep(version: Version) {
-  added = bending.added_corner(game.design.frame, version.shown.design.frame)
-  show(version.shown)
-  game.save_draft(version.draft)
-  if added is some(corner) { choice.choose(:corner(corner), focus: :moves_from_a_handle) }
-}
-
-// Makes what's shown the draft, as one step for Undo. `before` is what it was changed from, which
-// is the draft unless it was a linked design.
-fn adopt(before: Work, is_quiet: Bool = false) {
-  is_draft_lost = not [before, game.work, with_design(puzzle.first_design)].has(game.draft)
-  if is_draft_lost and not is_quiet {
-    toasts.show("This is now your draft for this street. Undo takes you back to your own.")
-  }
-
-  @history.record(Version { shown: before, draft: game.draft })
-  game.save_draft(game.work)
-}
 
 fn change_to(work: Work) {
   let_go()
   if work == game.work { return }
   before = copy game.work
-  show(work)
-  adopt(before)
+  history.show_unsaved(work)
+  history.save_shown_as_step(before)
 }
 
 pub fn visit(destination: Place) {
   cancel_drag()
-  @history.clear()
+  history.clear()
   choice.clear()
   @shows_hint = false
   game.go_to(destination)
@@ -107,13 +52,6 @@ pub fn visit_previous() {
   visit(:numbered(game.number.map(it => it - 1) else progress.last_visited()))
 }
 
-// Shows someone else's design. It only replaces the saved draft once the player changes it.
-pub fn borrow(design: Design) {
-  if design == game.design { return }
-  @history.record(current())
-  show(with_design(design))
-}
-
 // Without this, the next change here would be saved over the other tab's work.
 task follow_other_tabs {
   restart on game.saved_draft
@@ -123,12 +61,12 @@ task follow_other_tabs {
   cancel_drag()
   if game.work == old_draft {
     // It's a step like any other, so that Undo brings back what was here.
-    @history.record(Version { shown: old_draft, draft: old_draft })
-    show(game.draft)
+    history.record_as_step(old_draft)
+    history.show_unsaved(game.draft)
   } else {
     // A linked design stays in view, as if the link had just been followed.
-    @history.clear()
-    @history.record(Version { shown: game.draft, draft: game.draft })
+    history.clear()
+    history.record_as_step(game.draft)
   }
 }
 
@@ -166,19 +104,21 @@ pub fn grab(corner: Int, event: PointerEvent) {
 pub fn grab_middle(segment: Int, event: PointerEvent) {
   if not can_grab(event) { return }
   before = copy game.work
-  show(with_frame(bending.split(before.design.frame, segment, @span) else return))
+  history.show_unsaved(
+    game.work.with_frame(bending.split(before.design.frame, segment, game.span) else return)
+  )
   start_drag(segment, event, before)
 }
 
 fn start_drag(corner: Int, event: PointerEvent, before: Work) {
-  hold(:corner(corner), position_of(corner), event, before)
+  hold(:corner(corner), game.corner_at(corner), event, before)
   game.call_off_shower()
 }
 
 // A verdict stands until the piece moves.
 pub fn grab_piece(grip: Grip, event: PointerEvent) {
   if not can_grab(event) { return }
-  hold(:piece(grip), arranging.position_in(plan().layout, grip), event, game.work)
+  hold(:piece(grip), arranging.position_in(game.work.plan().layout, grip), event, game.work)
 }
 
 fn hold(handle: Handle, start: Point, event: PointerEvent, before: Work) {
@@ -198,8 +138,11 @@ pub fn follow(event: PointerEvent) {
   }
 
   match held.handle {
-    :corner(corner) =>
-      show(with_frame(bending.moved(game.design.frame, corner, held.start.plus(pulled), @span)))
+    :corner(corner) => history.show_unsaved(
+      game.work.with_frame(
+        bending.moved(game.design.frame, corner, held.start.plus(pulled), game.span)
+      )
+    )
     :piece(grip) => {
       :workshop(before) = held.before.place else panic("only the workshop has pieces")
       by = if held.start.y == 0 and pulled.y < least_lift {
@@ -208,8 +151,8 @@ pub fn follow(event: PointerEvent) {
         pulled
       }
 
-      work = with_layout(arranging.moved(before.layout, grip, by, game.design.frame))
-      if work != game.work { show(work) }
+      work = game.work.with_layout(arranging.moved(before.layout, grip, by, game.design.frame))
+      if work != game.work { history.show_unsaved(work) }
     }
   }
 }
@@ -222,12 +165,12 @@ pub fn is_holding(event: PointerEvent) -> Bool { @drag?.pointer == event.id }
 // Ends a drag, if there is one, and keeps what it did.
 pub fn let_go(is_quiet: Bool = false) {
   held = @drag.take() else return
-  if held.before != game.work { adopt(held.before, is_quiet: is_quiet) }
+  if held.before != game.work { history.save_shown_as_step(held.before, is_quiet: is_quiet) }
 }
 
 pub fn cancel_drag() {
   held = @drag.take() else return
-  if held.before != game.work { show(held.before) }
+  if held.before != game.work { history.show_unsaved(held.before) }
 }
 
 // How far one press of an arrow moves a corner, in millimeters.
@@ -236,9 +179,9 @@ const corner_step = 80
 // Moves the chosen corner by so many steps.
 pub fn nudge_corner(right: Int, up: Int) {
   corner = choice.corner else return
-  from = position_of(corner)
+  from = game.corner_at(corner)
   target = Point { x: from.x + right * corner_step, y: from.y + up * corner_step }
-  change_to(with_frame(bending.moved(game.design.frame, corner, target, @span)))
+  change_to(game.work.with_frame(bending.moved(game.design.frame, corner, target, game.span)))
 }
 
 // How far one press of an arrow moves a piece, in millimeters.
@@ -248,13 +191,15 @@ const piece_step = 100
 pub fn nudge_piece(right: Int, up: Int) {
   grip = choice.grip else return
   by = Point { x: right * piece_step, y: up * piece_step }
-  change_to(with_layout(arranging.moved(plan().layout, grip, by, game.design.frame)))
+  change_to(
+    game.work.with_layout(arranging.moved(game.work.plan().layout, grip, by, game.design.frame))
+  )
 }
 
 pub fn add_corner() {
-  segment = bending.segment_to_split(game.design.frame, @span) else return
-  longer = bending.split(game.design.frame, segment, @span) else panic("that segment has room")
-  change_to(with_frame(longer))
+  segment = bending.segment_to_split(game.design.frame, game.span) else return
+  longer = bending.split(game.design.frame, segment, game.span) else panic("that segment has room")
+  change_to(game.work.with_frame(longer))
   choice.choose(:corner(segment), focus: :moves_from_a_handle)
 }
 
@@ -262,7 +207,7 @@ pub fn remove_corner() {
   shape = copy game.design.frame
   corner = choice.corner else return toasts.show("Choose a corner first, by pressing it.")
   if bending.without(shape, corner) is some(simpler) {
-    change_to(with_frame(simpler))
+    change_to(game.work.with_frame(simpler))
   } else if shape.segment_count() == frame.fewest_segments {
     toasts.show("A frame needs at least one corner.")
   } else {
@@ -271,8 +216,11 @@ pub fn remove_corner() {
 }
 
 pub fn even_up() {
-  even = bending.evened(game.design.frame, @span) catch snag { return toasts.show(excuse(snag)) }
-  change_to(with_frame(even))
+  even = bending.evened(game.design.frame, game.span) catch snag {
+    return toasts.show(excuse(snag))
+  }
+
+  change_to(game.work.with_frame(even))
 }
 
 table excuse(snag: Snag) -> Str {
@@ -281,30 +229,32 @@ table excuse(snag: Snag) -> Str {
 }
 
 pub fn set_unfoldings(unfoldings: Unfoldings) {
-  change_to(with_design(Design { ..game.design, unfoldings }))
+  change_to(game.work.with_design(Design { ..game.design, unfoldings }))
 }
 
-pub fn start_over() { change_to(with_design(puzzle.first_design)) }
+pub fn start_over() { change_to(game.work.with_design(puzzle.first_design)) }
 
 pub fn rename(typed: Str) {
   name = Name.of(typed)
     else return toasts.show("A name needs 1 to {longest_name} characters.", kind: :error)
 
-  change_to(with_plan(Plan { ..plan(), name }))
+  change_to(game.work.with_plan(Plan { ..game.work.plan(), name }))
 }
 
-pub fn set_wind(wind: Wind) { change_to(with_layout(plan().layout.with_wind(wind))) }
+pub fn set_wind(wind: Wind) {
+  change_to(game.work.with_layout(game.work.plan().layout.with_wind(wind)))
+}
 
 pub fn add_piece(piece: Piece) {
-  more = arranging.with_piece(plan().layout, piece) else return
-  change_to(with_layout(more))
+  more = arranging.with_piece(game.work.plan().layout, piece) else return
+  change_to(game.work.with_layout(more))
   choice.choose(:piece(Grip { piece: more.pieces.size - 1 }), focus: :moves)
 }
 
 pub fn remove_piece() {
   grip = choice.grip else return
-  if arranging.without(plan().layout, grip.piece) is some(fewer) {
-    change_to(with_layout(fewer))
+  if arranging.without(game.work.plan().layout, grip.piece) is some(fewer) {
+    change_to(game.work.with_layout(fewer))
   } else if grip.piece == 0 {
     toasts.show("The first umbrella has the handles, so it stays.")
   } else {
@@ -315,12 +265,10 @@ pub fn remove_piece() {
 pub fn step_back() {
   // A drag that this ends is undone at once, so there's nothing to say about it.
   let_go(is_quiet: true)
-  var version = current()
-  if @history.undo(edit version) { keep(version) }
+  history.step_back()
 }
 
 pub fn step_forward() {
   let_go()
-  var version = current()
-  if @history.redo(edit version) { keep(version) }
+  history.step_forward()
 }

@@ -1,5 +1,8 @@
 // Which street is being played, the player's design for it, and its shower.
 import ./progress
+import ./rules/frame
+import ./rules/geometry { Point }
+import ./rules/layout { Kind }
 import ./rules/place { Place, Work }
 import ./rules/round { Round }
 import ./rules/spelling { design_from }
@@ -23,6 +26,12 @@ pub live design = @round.design
 pub live umbrellas = @street.spans.size
 pub live segment_count = @design.segment_count(@umbrellas)
 
+// The frame is edited on the first umbrella, and any others follow it.
+pub live span = @street.spans[0]
+
+// A grip means the same piece only for as long as these stay the same.
+pub live piece_kinds: List<Kind> = @plan?.layout.pieces.map(it => it.kind()) else []
+
 // A struck lamppost and the shelter show at once, and the rest of this waits for the shower.
 pub live forecast = @round.forecast
 pub live is_refused = @forecast is none
@@ -41,6 +50,9 @@ task stay_put {
 
   progress.keep_in_tab(@bookmark)
 }
+
+// Where one of the frame's corners is in the street.
+pub fn corner_at(index: Int) -> Point { frame.place(@design.frame.corners()[index], @span) }
 
 fn resume(at: Place) -> Round { Round(at, progress.draft(at)) }
 

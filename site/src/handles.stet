@@ -12,11 +12,11 @@ import ./wording { along_and_up }
 
 pub view Handles() {
   live shape = game.design.frame
-  live segments = copy_along(editor.span, @shape.points)
+  live segments = copy_along(game.span, @shape.points)
   live corners = @segments[1..].map(it => it.from)
   live pluses = with_room(
     @segments,
-    List.filled_by(@segments.size, i => bending.split(@shape, i, editor.span) is not none),
+    List.filled_by(@segments.size, i => bending.split(@shape, i, game.span) is not none),
   )
 
   var hovered: Int? = none
@@ -55,7 +55,7 @@ pub view Handles() {
 
 // The hint's frame, for the player to trace. The page's sentences call this drawing a sketch.
 view HintFrame(hint: Design) {
-  live segments = copy_along(editor.span, hint.frame.points)
+  live segments = copy_along(game.span, hint.frame.points)
 
   <g class="sketch">
     <path d={outline(@segments)}/>

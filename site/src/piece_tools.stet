@@ -4,6 +4,7 @@ import icons { Drawing, Icon }
 import widgets/menus
 import ./editing/choice
 import ./editor
+import ./game
 import ./rules/arranging
 import ./rules/layout { Layout }
 import ./wording { along_and_up, grip_name, grip_position, noun_for }
@@ -22,7 +23,7 @@ pub view PieceTools(layout: Layout) {
       if choice.grip is some(grip) {
         {grip_position(layout, grip)}
       } else if choice.corner is some(corner) {
-        {along_and_up(editor.position_of(corner))}
+        {along_and_up(game.corner_at(corner))}
       } else {
         "Drag anything in the street."
       }

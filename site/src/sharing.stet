@@ -3,6 +3,7 @@ import browser
 import icons { Icon }
 import router
 import widgets/toasts
+import ./editing/history
 import ./editor
 import ./game
 import ./progress
@@ -85,7 +86,7 @@ fn show_shared(street: Str, spelled: Str) -> Bool {
   number = StreetNumber.of(street.to_int() else 0) else return false
   design = design_from(spelled, atlas.puzzle_at(number).street) else return false
   editor.visit(:numbered(number))
-  editor.borrow(design)
+  history.show_unsaved_as_step(design)
   true
 }
 
@@ -96,5 +97,5 @@ task follow_built_link {
     else return toasts.show("That link doesn't hold a street that can be played.", kind: :error)
 
   editor.visit(:friends(progress.receive(link.challenge)))
-  if link.design is some(design) { editor.borrow(design) }
+  if link.design is some(design) { history.show_unsaved_as_step(design) }
 }

@@ -57,7 +57,7 @@ pub view Stage() {
       if trial.outcome is some(outcome) { <Findings outcome={outcome}/> }
       // The handler keeps the page still in a browser that ignores `touch-action` inside an SVG.
       <g class="draggable" on.touchstart={event.prevent_default()}>
-        if game.plan is some(plan) { <Grips key={editor.kinds} layout={plan.layout}/> }
+        if game.plan is some(plan) { <Grips key={game.piece_kinds} layout={plan.layout}/> }
         <Handles/>
       </g>
     </g>

@@ -1,5 +1,6 @@
 // The buttons that change the frame.
 import icons { Icon }
+import ./editing/history
 import ./editor
 import ./game
 import ./rules/bending
@@ -8,7 +9,7 @@ import ./rules/frame { fewest_segments }
 
 pub view Tools() {
   live sides = game.design.frame.segment_count()
-  live is_full = bending.segment_to_split(game.design.frame, editor.span) is none
+  live is_full = bending.segment_to_split(game.design.frame, game.span) is none
 
   <div class="tools">
     <button disabled={@is_full} on.click={editor.add_corner()}>"Add corner"</button>
@@ -32,7 +33,7 @@ view HistoryButtons() {
       class="icon"
       aria-label="Undo"
       data-tip="Undo"
-      disabled={not editor.can_undo}
+      disabled={not history.can_undo}
       on.click={editor.step_back()}
     >
       <Icon name={icons.undo_2}/>
@@ -41,7 +42,7 @@ view HistoryButtons() {
       class="icon"
       aria-label="Redo"
       data-tip="Redo"
-      disabled={not editor.can_redo}
+      disabled={not history.can_redo}
       on.click={editor.step_forward()}
     >
       <Icon name={icons.redo_2}/>

@@ -2,6 +2,7 @@
 import ./atlas { StreetNumber, puzzle_at }
 import ./canopy { Design }
 import ./challenge { Challenge, Name, Plan }
+import ./frame { Frame }
 import ./layout { Layout }
 import ./street { Street }
 
@@ -9,6 +10,22 @@ pub type Place = numbered(StreetNumber) | workshop(Plan) | friends(Challenge)
 
 // A design, with the place that it's for. In the workshop, the player changes both.
 pub data Work { place: Place, design: Design }
+
+pub fn Work.with_design(self, design: Design) -> Work { Work { ..self, design } }
+
+pub fn Work.with_frame(self, shape: Frame) -> Work {
+  @with_design(Design { ..@design, frame: shape })
+}
+
+// Only the workshop has the controls that lead to the next three.
+pub fn Work.plan(self) -> Plan {
+  :workshop(plan) = @place else panic("only the workshop's street can be changed")
+  plan
+}
+
+pub fn Work.with_plan(self, plan: Plan) -> Work { Work { ..self, place: :workshop(plan) } }
+
+pub fn Work.with_layout(self, layout: Layout) -> Work { @with_plan(Plan { ..@plan(), layout }) }
 
 // The workshop has no hint.
 pub data Scene { name: Text, story: Text = "", street: Street, hint: Design? = none }
