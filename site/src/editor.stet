@@ -2,6 +2,7 @@
 // Undo, and so is a whole drag.
 import widgets/toasts
 import ./editing/choice { Handle }
+import ./editing/drags
 import ./editing/history
 import ./game
 import ./progress
@@ -17,18 +18,10 @@ import ./rules/place { Place, Work }
 import ./rules/puzzle
 import ./rules/rain { Wind }
 
-// `pressed` is where the pointer went down, in the window, and `start` is where the handle was
-// then.
-data Drag { pointer: Int, handle: Handle, pressed: (F64, F64), start: Point, before: Work }
-
-var drag: Drag? = none
-
 pub var shows_hint = false
 
-pub live is_dragging = @drag is not none
-
 fn change_to(work: Work) {
-  let_go()
+  drags.let_go()
   if work == game.work { return }
   before = copy game.work
   history.show_unsaved(work)
@@ -36,7 +29,7 @@ fn change_to(work: Work) {
 }
 
 pub fn visit(destination: Place) {
-  cancel_drag()
+  drags.cancel()
   history.clear()
   choice.clear()
   @shows_hint = false
@@ -58,7 +51,7 @@ task follow_other_tabs {
 
   old_draft = copy game.draft
   if not game.take_newer_draft() { return }
-  cancel_drag()
+  drags.cancel()
   if game.work == old_draft {
     // It's a step like any other, so that Undo brings back what was here.
     history.record_as_step(old_draft)
@@ -77,100 +70,12 @@ task leave_forgotten_street {
   visit(:numbered(progress.last_visited()))
 }
 
-pub fn open_umbrella() {
-  let_go()
-  game.open_umbrella()
-}
-
 pub fn toggle_hint() {
   if game.scene.hint is none { return }
   @shows_hint = not @shows_hint
 
   // The hint is hidden during the opening and the rain.
   if @shows_hint and game.round.is_under_way() { game.call_off_shower() }
-}
-
-pub fn put_down_piece() {
-  if choice.grip is not none and @drag is none { choice.clear() }
-}
-
-fn can_grab(event: PointerEvent) -> Bool { event.button == 0 and @drag is none }
-
-pub fn grab(corner: Int, event: PointerEvent) {
-  if can_grab(event) { start_drag(corner, event, game.work) }
-}
-
-// Splits a segment, and picks up the new corner.
-pub fn grab_middle(segment: Int, event: PointerEvent) {
-  if not can_grab(event) { return }
-  before = copy game.work
-  history.show_unsaved(
-    game.work.with_frame(bending.split(before.design.frame, segment, game.span) else return)
-  )
-  start_drag(segment, event, before)
-}
-
-fn start_drag(corner: Int, event: PointerEvent, before: Work) {
-  hold(:corner(corner), game.corner_at(corner), event, before)
-  game.call_off_shower()
-}
-
-// A verdict stands until the piece moves.
-pub fn grab_piece(grip: Grip, event: PointerEvent) {
-  if not can_grab(event) { return }
-  hold(:piece(grip), arranging.position_in(game.work.plan().layout, grip), event, game.work)
-}
-
-fn hold(handle: Handle, start: Point, event: PointerEvent, before: Work) {
-  pressed = (event.client_x, event.client_y)
-  @drag = Drag { pointer: event.id, handle, pressed, start, before }
-  choice.choose(handle, focus: :moves_without_scrolling)
-}
-
-// The event has to be the whole picture's, since its width gives the scale.
-pub fn follow(event: PointerEvent) {
-  held = @drag else return
-  if event.id != held.pointer { return }
-  scale = F64(street_width) / event.width
-  pulled = Point {
-    x: ((event.client_x - held.pressed.0) * scale).round().to_int_clamped(),
-    y: -((event.client_y - held.pressed.1) * scale).round().to_int_clamped(),
-  }
-
-  match held.handle {
-    :corner(corner) => history.show_unsaved(
-      game.work.with_frame(
-        bending.moved(game.design.frame, corner, held.start.plus(pulled), game.span)
-      )
-    )
-    :piece(grip) => {
-      :workshop(before) = held.before.place else panic("only the workshop has pieces")
-      by = if held.start.y == 0 and pulled.y < least_lift {
-        Point { ..pulled, y: 0 }
-      } else {
-        pulled
-      }
-
-      work = game.work.with_layout(arranging.moved(before.layout, grip, by, game.design.frame))
-      if work != game.work { history.show_unsaved(work) }
-    }
-  }
-}
-
-// Without this, an unsteady hand would put a balcony under whoever it drags along the pavement.
-const least_lift = 250
-
-pub fn is_holding(event: PointerEvent) -> Bool { @drag?.pointer == event.id }
-
-// Ends a drag, if there is one, and keeps what it did.
-pub fn let_go(is_quiet: Bool = false) {
-  held = @drag.take() else return
-  if held.before != game.work { history.save_shown_as_step(held.before, is_quiet: is_quiet) }
-}
-
-pub fn cancel_drag() {
-  held = @drag.take() else return
-  if held.before != game.work { history.show_unsaved(held.before) }
 }
 
 // How far one press of an arrow moves a corner, in millimeters.
@@ -264,11 +169,11 @@ pub fn remove_piece() {
 
 pub fn step_back() {
   // A drag that this ends is undone at once, so there's nothing to say about it.
-  let_go(is_quiet: true)
+  drags.let_go(is_quiet: true)
   history.step_back()
 }
 
 pub fn step_forward() {
-  let_go()
+  drags.let_go()
   history.step_forward()
 }

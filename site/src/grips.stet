@@ -1,6 +1,6 @@
 // What the maker takes hold of in the workshop: each piece, and its ends or its lantern.
 import ./editing/choice { Handle }
-import ./editor
+import ./editing/drags
 import ./rules/arranging { Grip, Part, grips_of, position }
 import ./rules/layout { Kind, Layout, Piece }
 import ./rules/street { lantern_height, lantern_radius, soil_height }
@@ -34,7 +34,7 @@ view Layer(layout: Layout, grips: [Grip]) {
       tabindex="0"
       aria-label={grip_name(layout, grip)}
       aria-description="{grip_position(layout, grip)}. The arrow keys move it."
-      on.pointerdown={editor.grab_piece(grip, event)}
+      on.pointerdown={drags.grab_piece(grip, event)}
       on.focus={choice.choose(:piece(grip))}
       on.keydown={choice.choose(:piece(grip))}
     >
@@ -42,7 +42,7 @@ view Layer(layout: Layout, grips: [Grip]) {
     </g>
   }
   if choice.grip is some(grip) and grips.has(grip) {
-    <g class="grip chosen" aria-hidden="true" on.pointerdown={editor.grab_piece(grip, event)}>
+    <g class="grip chosen" aria-hidden="true" on.pointerdown={drags.grab_piece(grip, event)}>
       <Target piece={layout.pieces[grip.piece]} part={grip.part}/>
     </g>
   }

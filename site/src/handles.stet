@@ -1,5 +1,6 @@
 // The frame as it's edited: its rib, a handle at each corner, and a plus on each segment.
 import ./editing/choice { Handle }
+import ./editing/drags
 import ./editor
 import ./game
 import ./picture/paths { outline }
@@ -41,7 +42,7 @@ pub view Handles() {
     }
     for i, segment in @segments key i {
       // A touch belongs to the element that it came down on, so that has to outlast the drag.
-      if @pluses.has(i) or editor.is_dragging {
+      if @pluses.has(i) or drags.is_under_way {
         <Plus segment={i} at={segment.middle()} is_shown={@pluses.has(i)}/>
       }
     }
@@ -73,7 +74,7 @@ view Plus(segment: Int, at: Point, is_shown: Bool) {
     id="plus-{segment}"
     transform="translate({at.x} {at.y})"
     aria-hidden="true"
-    on.pointerdown={editor.grab_middle(segment, event)}
+    on.pointerdown={drags.grab_plus(segment, event)}
   >
     <circle class="target" r="330"/>
     <circle class="disc" r="190"/>
@@ -87,7 +88,7 @@ view Margin(index: Int, at: Point, on.hover: Bool) {
     class="margin"
     transform="translate({at.x} {at.y})"
     aria-hidden="true"
-    on.pointerdown={editor.grab(index, event)}
+    on.pointerdown={drags.grab_corner(index, event)}
     on.pointerenter={on.hover(true)}
     on.pointerleave={on.hover(false)}
   >
@@ -107,7 +108,7 @@ view Corner(index: Int, at: Point, is_hovered: Bool) {
     tabindex="0"
     aria-label="Corner {index + 1}"
     aria-description="{along_and_up(at)}. The arrow keys move it."
-    on.pointerdown={editor.grab(index, event)}
+    on.pointerdown={drags.grab_corner(index, event)}
     on.focus={choice.choose(:corner(index))}
   >
     <circle class="halo" r="450"/>

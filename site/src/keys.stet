@@ -1,8 +1,10 @@
 // The page's whole keyboard: the arrows and Delete for what's chosen, and the shortcuts.
 import widgets/shortcuts { Command }
 import ./editing/choice
+import ./editing/drags
 import ./editor
 import ./help
+import ./trial
 
 pub type Action = open | add_corner | even_up | step_back | step_forward | hint | cancel_drag | help
 
@@ -25,13 +27,13 @@ pub view ShortcutList() { <shortcuts.Sheet commands={commands}/> }
 pub fn press(event: KeyEvent) {
   steer(event)
   match @listener.press(event, commands) else return {
-    :open => editor.open_umbrella()
+    :open => trial.open_umbrella()
     :add_corner => editor.add_corner()
     :even_up => editor.even_up()
     :step_back => editor.step_back()
     :step_forward => editor.step_forward()
     :hint => editor.toggle_hint()
-    :cancel_drag => editor.cancel_drag()
+    :cancel_drag => drags.cancel()
     :help => help.show()
   }
 }

@@ -82,5 +82,5 @@ pub view Report() {
 }
 
 fn proceed() {
-  if trial.is_won { editor.visit_next() } else { editor.open_umbrella() }
+  if trial.is_won { editor.visit_next() } else { trial.open_umbrella() }
 }

@@ -1,5 +1,6 @@
 // The picture of the street, with everything that's in it.
-import ./editor
+import ./editing/choice
+import ./editing/drags
 import ./game
 import ./grips { Grips }
 import ./handles { Handles }
@@ -27,18 +28,18 @@ pub view Stage() {
     viewBox="0 {-street_height} {street_width} {street_height + pavement_depth}"
     role="group"
     aria-label="The street"
-    class.dragging={editor.is_dragging}
+    class.dragging={drags.is_under_way}
     // With both of these, the picture follows a drag that goes outside it.
-    on.pointerdown={@is_press_on_nothing = not editor.is_dragging}
-    on.pointermove={editor.follow(event)}
+    on.pointerdown={@is_press_on_nothing = not drags.is_under_way}
+    on.pointermove={drags.follow(event)}
     on.pointerup={
-      if editor.is_holding(event) {
-        editor.let_go()
+      if drags.is_holding(event) {
+        drags.let_go()
       } else if @is_press_on_nothing {
-        editor.put_down_piece()
+        put_down_piece()
       }
     }
-    on.pointercancel={if editor.is_holding(event) { editor.cancel_drag() }}
+    on.pointercancel={if drags.is_holding(event) { drags.cancel() }}
   >
     <defs><Lamplight/></defs>
     <g transform="scale(1 -1)">
@@ -62,6 +63,10 @@ pub view Stage() {
       </g>
     </g>
   </svg>
+}
+
+fn put_down_piece() {
+  if choice.grip is not none and not drags.is_under_way { choice.clear() }
 }
 
 view Residents() {

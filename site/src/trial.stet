@@ -1,4 +1,6 @@
-// Times the opening and the shower. Each task stops by itself if the shower is called off.
+// Starts and times the opening and the shower. Each task stops by itself if the shower is called
+// off.
+import ./editing/drags
 import ./game
 import ./motion
 
@@ -6,6 +8,11 @@ pub live phase = game.round.phase
 pub live is_under_way = game.round.is_under_way()
 pub live outcome = game.round.outcome()
 pub live is_won = game.round.win() is not none
+
+pub fn open_umbrella() {
+  drags.let_go()
+  game.open_umbrella()
+}
 
 task open_up {
   run while @phase == :opening

@@ -1,6 +1,7 @@
 // The ways into the workshop, and the name and the wind of its street.
 import icons { Icon }
 import widgets/dialog
+import ./editing/drags
 import ./editor
 import ./game
 import ./progress
@@ -28,7 +29,7 @@ pub view WorkshopButtons() {
 action copy_street() {
   skip if running
 
-  editor.cancel_drag()
+  drags.cancel()
   copied = copy_for_workshop(game.scene, game.design)
   if copied != progress.workshop {
     if progress.has_own_work {
