@@ -2,16 +2,17 @@ import icons { Icon }
 import widgets/dialog
 import widgets/toasts
 import widgets/tooltips
-import ./editor
 import ./game
 import ./help { Help }
 import ./keys { ShortcutList }
+import ./other_tabs  // Its tasks start with the page.
 import ./piece_tools { PieceTools }
 import ./report { Goals, Report }
 import ./sharing { BrowserCopier, Copier, ShareButton }
 import ./stage { Stage }
 import ./street_map { StreetMap }
 import ./tools { PictureButtons, Tools }
+import ./travel
 import ./unfoldings { Budget, Steps }
 import ./workshop { Settings, WorkshopButtons }
 
@@ -69,12 +70,12 @@ view StreetButtons() {
       class="ghost icon"
       aria-label="Previous street"
       disabled={game.number == 1}
-      on.click={editor.visit_previous()}
+      on.click={travel.visit_previous()}
     >
       <Icon name={icons.chevron_left}/>
     </button>
     <StreetMap/>
-    <button class="ghost icon" aria-label="Next street" on.click={editor.visit_next()}>
+    <button class="ghost icon" aria-label="Next street" on.click={travel.visit_next()}>
       <Icon name={icons.chevron_right}/>
     </button>
   </div>

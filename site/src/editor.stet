@@ -1,24 +1,20 @@
 // What the player does to the design, and to the workshop's street. Each change is one step for
 // Undo, and so is a whole drag.
 import widgets/toasts
-import ./editing/choice { Handle }
+import ./editing/choice
 import ./editing/drags
 import ./editing/history
 import ./game
-import ./progress
 import ./rules/arranging { Grip }
-import ./rules/atlas
 import ./rules/bending { Snag }
 import ./rules/canopy { Design, Unfoldings }
 import ./rules/challenge { Name, Plan, longest_name }
-import ./rules/frame { Frame }
-import ./rules/geometry { Point, street_width }
-import ./rules/layout { Kind, Layout, Piece }
-import ./rules/place { Place, Work }
+import ./rules/frame
+import ./rules/geometry { Point }
+import ./rules/layout { Piece }
+import ./rules/place { Work }
 import ./rules/puzzle
 import ./rules/rain { Wind }
-
-pub var shows_hint = false
 
 fn change_to(work: Work) {
   drags.let_go()
@@ -26,56 +22,6 @@ fn change_to(work: Work) {
   before = copy game.work
   history.show_unsaved(work)
   history.save_shown_as_step(before)
-}
-
-pub fn visit(destination: Place) {
-  drags.cancel()
-  history.clear()
-  choice.clear()
-  @shows_hint = false
-  game.go_to(destination)
-}
-
-// From a street that has no number, the next two both lead back to the last one that had.
-pub fn visit_next() {
-  visit(:numbered(game.number.map(atlas.after) else progress.last_visited()))
-}
-
-pub fn visit_previous() {
-  visit(:numbered(game.number.map(it => it - 1) else progress.last_visited()))
-}
-
-// Without this, the next change here would be saved over the other tab's work.
-task follow_other_tabs {
-  restart on game.saved_draft
-
-  old_draft = copy game.draft
-  if not game.take_newer_draft() { return }
-  drags.cancel()
-  if game.work == old_draft {
-    // It's a step like any other, so that Undo brings back what was here.
-    history.record_as_step(old_draft)
-    history.show_unsaved(game.draft)
-  } else {
-    // A linked design stays in view, as if the link had just been followed.
-    history.clear()
-    history.record_as_step(game.draft)
-  }
-}
-
-// It may have been forgotten in another tab. Nothing that's done in it could be saved.
-task leave_forgotten_street {
-  run while game.bookmark is :friends(key) and not progress.friends_keys.has(key)
-
-  visit(:numbered(progress.last_visited()))
-}
-
-pub fn toggle_hint() {
-  if game.scene.hint is none { return }
-  @shows_hint = not @shows_hint
-
-  // The hint is hidden during the opening and the rain.
-  if @shows_hint and game.round.is_under_way() { game.call_off_shower() }
 }
 
 // How far one press of an arrow moves a corner, in millimeters.

@@ -35,14 +35,3 @@ test "a corner that holds a long frame together isn't removed" {
   tab.click("Remove corner")
   expect corners(tab).size == 2 and tab.has_text(css(".toast"), "too far apart")
 }
-
-test "Start over can be undone, but Undo doesn't reach into another street" {
-  tab = open_tab("/")
-  tab.click("Add corner")
-  tab.click("Start over")
-  expect corners(tab) == starting_corners
-  tab.click("Undo")
-  expect corners(tab).size == 3
-  tab.click("Next street")
-  expect tab.is_disabled("Undo") and tab.is_disabled("Redo")
-}

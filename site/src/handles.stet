@@ -1,8 +1,8 @@
 // The frame as it's edited: its rib, a handle at each corner, and a plus on each segment.
 import ./editing/choice { Handle }
 import ./editing/drags
-import ./editor
 import ./game
+import ./hint
 import ./picture/paths { outline }
 import ./rules/bending
 import ./rules/canopy { Design, copy_along, unfold }
@@ -31,8 +31,8 @@ pub view Handles() {
 
   // A press gives the focus to its corner, and the browser would then take it away again.
   <g class.resting={trial.phase != :drafting} on.mousedown={event.prevent_default()}>
-    if editor.shows_hint and not trial.is_under_way and game.scene.hint is some(hint) {
-      <HintFrame hint={hint}/>
+    if hint.is_on and not trial.is_under_way and game.scene.hint is some(design) {
+      <HintFrame design={design}/>
     }
     <path class="rib" d={outline(unfold(game.street.spans, @shape.points))}/>
 
@@ -55,8 +55,8 @@ pub view Handles() {
 }
 
 // The hint's frame, for the player to trace. The page's sentences call this drawing a sketch.
-view HintFrame(hint: Design) {
-  live segments = copy_along(game.span, hint.frame.points)
+view HintFrame(design: Design) {
+  live segments = copy_along(game.span, design.frame.points)
 
   <g class="sketch">
     <path d={outline(@segments)}/>

@@ -4,6 +4,7 @@ import ./editing/choice
 import ./editing/drags
 import ./editor
 import ./help
+import ./hint
 import ./trial
 
 pub type Action = open | add_corner | even_up | step_back | step_forward | hint | cancel_drag | help
@@ -32,7 +33,7 @@ pub fn press(event: KeyEvent) {
     :even_up => editor.even_up()
     :step_back => editor.step_back()
     :step_forward => editor.step_forward()
-    :hint => editor.toggle_hint()
+    :hint => hint.toggle()
     :cancel_drag => drags.cancel()
     :help => help.show()
   }

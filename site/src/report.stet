@@ -1,7 +1,7 @@
 // What the street asks for, the button that starts a shower, and how that went.
 import icons { Drawing, Icon }
-import ./editor
 import ./game
+import ./travel
 import ./trial
 import ./wording
 
@@ -82,5 +82,5 @@ pub view Report() {
 }
 
 fn proceed() {
-  if trial.is_won { editor.visit_next() } else { trial.open_umbrella() }
+  if trial.is_won { travel.visit_next() } else { trial.open_umbrella() }
 }

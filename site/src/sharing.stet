@@ -4,13 +4,13 @@ import icons { Icon }
 import router
 import widgets/toasts
 import ./editing/history
-import ./editor
 import ./game
 import ./progress
 import ./rules/atlas { StreetNumber }
 import ./rules/challenge { Challenge, Flaw }
 import ./rules/links { Link, link_from, spell_link }
 import ./rules/spelling { design_from, spell }
+import ./travel
 import ./trial
 
 pub view ShareButton() {
@@ -85,7 +85,7 @@ task follow_link {
 fn show_shared(street: Str, spelled: Str) -> Bool {
   number = StreetNumber.of(street.to_int() else 0) else return false
   design = design_from(spelled, atlas.puzzle_at(number).street) else return false
-  editor.visit(:numbered(number))
+  travel.visit(:numbered(number))
   history.show_unsaved_as_step(design)
   true
 }
@@ -96,6 +96,6 @@ task follow_built_link {
   link = link_from(spelled)
     else return toasts.show("That link doesn't hold a street that can be played.", kind: :error)
 
-  editor.visit(:friends(progress.receive(link.challenge)))
+  travel.visit(:friends(progress.receive(link.challenge)))
   if link.design is some(design) { history.show_unsaved_as_step(design) }
 }

@@ -1,7 +1,6 @@
 // The list of streets, in which each one that's solved shows the umbrella that did it.
 import icons { Icon }
 import widgets/dialog
-import ./editor
 import ./game
 import ./layers { picture_of }
 import ./progress
@@ -10,6 +9,7 @@ import ./rules/canopy { Design }
 import ./rules/challenge { Challenge }
 import ./rules/street { Street }
 import ./rules/town { town }
+import ./travel
 import ./unfoldings { Miniature }
 
 // The whole town, the outskirts that have been solved, and the first of them that hasn't.
@@ -46,7 +46,7 @@ pub view StreetMap() {
                 shared={shared}
                 on.choose={
                   @is_open = false
-                  if game.bookmark != :friends(key) { editor.visit(:friends(shared)) }
+                  if game.bookmark != :friends(key) { travel.visit(:friends(shared)) }
                 }
               />
             }
@@ -60,7 +60,7 @@ pub view StreetMap() {
             number={number}
             on.choose={
               @is_open = false
-              if number != game.number { editor.visit(:numbered(number)) }
+              if number != game.number { travel.visit(:numbered(number)) }
             }
           />
         }

@@ -3,6 +3,7 @@ import icons { Icon }
 import ./editing/history
 import ./editor
 import ./game
+import ./hint
 import ./rules/bending
 import ./rules/canopy { Design }
 import ./rules/frame { fewest_segments }
@@ -23,7 +24,7 @@ pub view Tools() {
 pub view PictureButtons() {
   <div class="picture-buttons">
     <HistoryButtons/>
-    if game.scene.hint is some(hint) { <HintButton hint={hint}/> }
+    if game.scene.hint is some(design) { <HintButton design={design}/> }
   </div>
 }
 
@@ -58,16 +59,16 @@ view HistoryButtons() {
   </div>
 }
 
-view HintButton(hint: Design) {
+view HintButton(design: Design) {
   <div class="hint">
-    if editor.shows_hint {
+    if hint.is_on {
       <p>
         if game.number is none { "The maker's " } else { "The inventor's " }
-        "sketch has {hint.frame.corners().size.with_noun("corner", "corners")}, "
-        "and unfolds {hint.unfoldings} times."
+        "sketch has {design.frame.corners().size.with_noun("corner", "corners")}, "
+        "and unfolds {design.unfoldings} times."
       </p>
     }
-    <button aria-pressed={editor.shows_hint} on.click={editor.toggle_hint()}>
+    <button aria-pressed={hint.is_on} on.click={hint.toggle()}>
       <Icon name={icons.pencil_ruler}/>"Hint"
     </button>
   </div>

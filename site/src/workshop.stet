@@ -8,11 +8,12 @@ import ./progress
 import ./rules/challenge { Plan }
 import ./rules/place { copy_for_workshop }
 import ./sharing
+import ./travel
 
 pub view WorkshopButtons() {
   <div class="workshop-buttons">
     if game.plan is none {
-      <button class="ghost" on.click={editor.visit(progress.workshop.place)}>
+      <button class="ghost" on.click={travel.visit(progress.workshop.place)}>
         <Icon name={icons.hammer}/>"Build a street"
       </button>
       <button class="ghost" on.click={copy_street()}>
@@ -45,7 +46,7 @@ action copy_street() {
     progress.replace_workshop(copied)
   }
 
-  editor.visit(progress.workshop.place)
+  travel.visit(progress.workshop.place)
 }
 
 pub view Settings(plan: Plan) {

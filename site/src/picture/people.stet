@@ -1,5 +1,5 @@
 // The pedestrians. Each is drawn in centimeters, to fill the area that has to be kept dry.
-import ../rules/street { Figure, Person }
+import ../rules/street { Person }
 
 pub type Mood = waiting | dry | wet
 

@@ -1,5 +1,4 @@
 // A street as its maker lays it out: a wind, and pieces that keep within the workshop's limits.
-import ./frame { Frame }
 import ./geometry { Point, Segment, street_height, street_width }
 import ./puzzle { first_design }
 import ./rain { Wind }
