@@ -1,20 +1,22 @@
 // The page's whole keyboard: the arrows and Delete for what's chosen, and the shortcuts.
 import widgets/shortcuts { Command }
+import ./editing/changes
 import ./editing/choice
 import ./editing/drags
-import ./editor
+import ./editing/frame_edits
+import ./editing/street_edits
 import ./help
 import ./hint
 import ./trial
 
-pub type Action = open | add_corner | even_up | step_back | step_forward | hint | cancel_drag | help
+pub type Action = open | add_corner | even_up | undo | redo | hint | cancel_drag | help
 
 const commands: List<Command<Action>> = [
   Command { id: :open, label: "Open the umbrella", keys: "o" },
   Command { id: :add_corner, label: "Add a corner", keys: "a" },
   Command { id: :even_up, label: "Even up the frame", keys: "e" },
-  Command { id: :step_back, label: "Undo", keys: "mod+z" },
-  Command { id: :step_forward, label: "Redo", keys: "mod+shift+z" },
+  Command { id: :undo, label: "Undo", keys: "mod+z" },
+  Command { id: :redo, label: "Redo", keys: "mod+shift+z" },
   Command { id: :hint, label: "Show or hide the hint", keys: "h" },
   Command { id: :cancel_drag, label: "Put back what's being dragged", keys: "escape" },
   Command { id: :help, label: "How to play", keys: "?" },
@@ -29,10 +31,10 @@ pub fn press(event: KeyEvent) {
   steer(event)
   match @listener.press(event, commands) else return {
     :open => trial.open_umbrella()
-    :add_corner => editor.add_corner()
-    :even_up => editor.even_up()
-    :step_back => editor.step_back()
-    :step_forward => editor.step_forward()
+    :add_corner => frame_edits.add_corner()
+    :even_up => frame_edits.even_up()
+    :undo => changes.undo()
+    :redo => changes.redo()
     :hint => hint.toggle()
     :cancel_drag => drags.cancel()
     :help => help.show()
@@ -58,9 +60,13 @@ fn steer(event: KeyEvent) {
 }
 
 fn nudge(right: Int, up: Int) {
-  if choice.grip is none { editor.nudge_corner(right, up) } else { editor.nudge_piece(right, up) }
+  if choice.grip is none {
+    frame_edits.nudge_corner(right, up)
+  } else {
+    street_edits.nudge_piece(right, up)
+  }
 }
 
 fn remove() {
-  if choice.grip is none { editor.remove_corner() } else { editor.remove_piece() }
+  if choice.grip is none { frame_edits.remove_corner() } else { street_edits.remove_piece() }
 }

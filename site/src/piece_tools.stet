@@ -3,7 +3,7 @@
 import icons { Drawing, Icon }
 import widgets/menus
 import ./editing/choice
-import ./editor
+import ./editing/street_edits
 import ./game
 import ./rules/arranging
 import ./rules/layout { Layout }
@@ -38,7 +38,7 @@ pub view PieceTools(layout: Layout) {
         aria-label="Remove piece"
         data-tip="Remove piece"
         disabled={not @is_removable}
-        on.click={editor.remove_piece()}
+        on.click={street_edits.remove_piece()}
       >
         <Icon name={icons.trash_2}/>
       </button>
@@ -52,7 +52,7 @@ view AddMenu(layout: Layout) {
     for i, piece in arranging.new_pieces(layout) key i {
       <menus.MenuItem
         disabled={arranging.with_piece(layout, piece) is none}
-        on.click={editor.add_piece(piece)}
+        on.click={street_edits.add_piece(piece)}
       >
         {noun_for(piece)}
       </menus.MenuItem>
@@ -84,7 +84,7 @@ view Nudge(label: Str, icon: Drawing, right: Int = 0, up: Int = 0) {
     class="icon"
     aria-label={label}
     disabled={choice.grip is none}
-    on.click={editor.nudge_piece(right, up)}
+    on.click={street_edits.nudge_piece(right, up)}
   >
     <Icon name={icon}/>
   </button>

@@ -1,7 +1,8 @@
 // The buttons that change the frame.
 import icons { Icon }
+import ./editing/changes
+import ./editing/frame_edits
 import ./editing/history
-import ./editor
 import ./game
 import ./hint
 import ./rules/bending
@@ -13,11 +14,11 @@ pub view Tools() {
   live is_full = bending.segment_to_split(game.design.frame, game.span) is none
 
   <div class="tools">
-    <button disabled={@is_full} on.click={editor.add_corner()}>"Add corner"</button>
-    <button disabled={@sides == fewest_segments} on.click={editor.remove_corner()}>
+    <button disabled={@is_full} on.click={frame_edits.add_corner()}>"Add corner"</button>
+    <button disabled={@sides == fewest_segments} on.click={frame_edits.remove_corner()}>
       "Remove corner"
     </button>
-    <button on.click={editor.even_up()}>"Even up"</button>
+    <button on.click={frame_edits.even_up()}>"Even up"</button>
   </div>
 }
 
@@ -35,7 +36,7 @@ view HistoryButtons() {
       aria-label="Undo"
       data-tip="Undo"
       disabled={not history.can_undo}
-      on.click={editor.step_back()}
+      on.click={changes.undo()}
     >
       <Icon name={icons.undo_2}/>
     </button>
@@ -44,7 +45,7 @@ view HistoryButtons() {
       aria-label="Redo"
       data-tip="Redo"
       disabled={not history.can_redo}
-      on.click={editor.step_forward()}
+      on.click={changes.redo()}
     >
       <Icon name={icons.redo_2}/>
     </button>
@@ -52,7 +53,7 @@ view HistoryButtons() {
       class="icon"
       aria-label="Start over"
       data-tip="Start over"
-      on.click={editor.start_over()}
+      on.click={frame_edits.start_over()}
     >
       <Icon name={icons.rotate_ccw}/>
     </button>

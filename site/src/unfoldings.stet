@@ -1,6 +1,6 @@
 // The choice of three unfoldings or four, and what that costs in segments.
 import icons { Icon }
-import ./editor
+import ./editing/frame_edits
 import ./game
 import ./layers { Layer, layers_of, resting_shapes }
 import ./picture/umbrella { Cloth }
@@ -54,7 +54,7 @@ pub view Budget() {
       for times in [3, 4] {
         <button
           aria-pressed={game.design.unfoldings == times}
-          on.click={editor.set_unfoldings(times)}
+          on.click={frame_edits.set_unfoldings(times)}
         >
           "Unfold {times} times"
         </button>

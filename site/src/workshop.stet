@@ -2,7 +2,7 @@
 import icons { Icon }
 import widgets/dialog
 import ./editing/drags
-import ./editor
+import ./editing/street_edits
 import ./game
 import ./progress
 import ./rules/challenge { Plan }
@@ -54,11 +54,11 @@ pub view Settings(plan: Plan) {
     <label>
       "Name"
       // As a plain text, it reaches the handler even if it isn't a name.
-      <input autocomplete="off" value="{plan.name}" on.change={editor.rename(value)}/>
+      <input autocomplete="off" value="{plan.name}" on.change={street_edits.rename(value)}/>
     </label>
     <label>
       "Wind"
-      <select value={plan.layout.wind} on.change={editor.set_wind(value)}>
+      <select value={plan.layout.wind} on.change={street_edits.set_wind(value)}>
         for wind in -5..=5 {
           <option value="{wind}">
             if wind == 0 { "0, calm" } else if wind < 0 { "{wind}, left" } else { "{wind}, right" }

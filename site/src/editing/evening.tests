@@ -1,13 +1,13 @@
 // Even up, by its button and by its key.
 import test_tabs { BrowserTab, css, open_tab, role, wait }
-import ./page_helpers {
+import ../page_helpers {
   copied_link, corners, draft_notice, goals, heading, hint_corners, is_won, linked_frame, notices,
   open_and_wait, open_street, point_to, points_of, pull, read_saved, segment_count, status,
 }
-import ./rules/atlas { puzzle_at }
-import ./rules/helpers { at, zigzag }
-import ./rules/spelling { design_from }
-import ./samples { numbered_link, starting_frame, with_linked_frame }
+import ../rules/atlas { puzzle_at }
+import ../rules/helpers { at, zigzag }
+import ../rules/spelling { design_from }
+import ../samples { numbered_link, starting_frame, with_linked_frame }
 
 with test_tabs
 

@@ -1,7 +1,7 @@
 import test_tabs { css, open_tab }
-import ./page_helpers { corners, open_street, segment_count }
-import ./rules/helpers { at }
-import ./samples { six_corner_frame, starting_corners }
+import ../page_helpers { corners, open_street, segment_count }
+import ../rules/helpers { at }
+import ../samples { six_corner_frame, starting_corners }
 
 with test_tabs
 
