@@ -20,16 +20,16 @@ live saved = storage.slot("umbrellas", Progress {})
 
 // Each is a plan and its design, spelled out. `copied` is what was last copied in, so that any
 // difference is the maker's own work.
-data Bench { draft: Text = "", copied: Text = "" }
-Bench is Json
+data SavedWorkshop { draft: Text = "", copied: Text = "" }
+SavedWorkshop is Json
 
 // A friend's street as it first arrived, and the player's designs for it. All are spelled out.
-data Gift { challenge: Text, draft: Text = "", win: Text? = none }
-Gift is Json
+data FriendsStreet { challenge: Text, draft: Text = "", win: Text? = none }
+FriendsStreet is Json
 
-// They're kept by their layouts' keys, oldest first.
-data Friends { gifts: Map<Text, Gift> = Map() }
-Friends is Json
+// They're kept by their layouts' keys, oldest first. The list is stored under its first name.
+data Friends { streets: Map<Text, FriendsStreet> = Map() }
+Friends is Json { streets as "gifts" }
 
 // Which street the player is in. The number of a numbered one is in `Progress`.
 pub type Bookmark = numbered | workshop | friends(key: Text)
@@ -37,7 +37,7 @@ Bookmark is Json
 
 // These have their own slots, since a tab that's still on an older release would drop them from
 // `Progress`.
-live bench = storage.slot("umbrellas-workshop", Bench {})
+live saved_workshop = storage.slot("umbrellas-workshop", SavedWorkshop {})
 live friends = storage.slot("umbrellas-friends", Friends {})
 live last_bookmark = storage.slot("umbrellas-bookmark", Bookmark.numbered)
 live tab_bookmark = storage.slot<Bookmark?>("umbrellas-tab", none, area: :tab, shows_notice: false)
@@ -49,8 +49,8 @@ fn workshop_from(spelled: Str) -> Work {
   Work { place: :workshop(plan), design }
 }
 
-pub live workshop = workshop_from(@bench.value.draft)
-pub live has_own_work = @workshop != workshop_from(@bench.value.copied)
+pub live workshop = workshop_from(@saved_workshop.value.draft)
+pub live has_own_work = @workshop != workshop_from(@saved_workshop.value.copied)
 
 pub live solved: List<StreetNumber> = @saved.value.wins.keys().filter_map(it => StreetNumber.of(it))
 
@@ -59,27 +59,29 @@ pub fn last_visited() -> StreetNumber { StreetNumber.of(@saved.value.street) els
 fn key_for(shared: Challenge) -> Text { key_of(shared.plan.layout) }
 
 // The newest is first.
-pub live friends_keys = @friends.value.gifts.keys().reversed()
+pub live friends_keys = @friends.value.streets.keys().reversed()
 
-pub fn kept(key: Str) -> Challenge? { challenge_from(try @friends.value.gifts.get(key)?.challenge) }
+pub fn kept(key: Str) -> Challenge? {
+  challenge_from(try @friends.value.streets.get(key)?.challenge)
+}
 
 // Keeps a street that has arrived by a link, unless it's known. Returns it as it first arrived.
 pub fn receive(shared: Challenge) -> Challenge {
   key = key_for(shared)
   if kept(key) is some(first) { return first }
-  @friends.change(it => it.gifts[key] = Gift { challenge: spell_challenge(shared) })
+  @friends.change(it => it.streets[key] = FriendsStreet { challenge: spell_challenge(shared) })
   shared
 }
 
 pub fn forget(key: Str) {
-  @friends.change(it => it.gifts.retain((other, _) => other != key))
+  @friends.change(it => it.streets.retain((other, _) => other != key))
 }
 
 // This does nothing if the street has been forgotten.
-fn change_gift(shared: Challenge, make_change: pure fn(edit Gift)) {
+fn change_friends_street(shared: Challenge, make_change: pure fn(edit FriendsStreet)) {
   key = key_for(shared)
   @friends.change(it => {
-    if edit it.gifts.get(key) is some(gift) { make_change(edit gift) }
+    if edit it.streets.get(key) is some(found) { make_change(edit found) }
   })
 }
 
@@ -109,7 +111,7 @@ pub fn draft(at: Place) -> Text {
   match at {
     :numbered(number) => @saved.value.drafts.get(number) else ""
     :workshop(_) => spell(@workshop.design)
-    :friends(shared) => @friends.value.gifts.get(key_for(shared))?.draft else ""
+    :friends(shared) => @friends.value.streets.get(key_for(shared))?.draft else ""
   }
 }
 
@@ -118,7 +120,7 @@ pub fn winner(number: StreetNumber, street: Street) -> Design? {
 }
 
 pub fn friends_winner(key: Str, street: Street) -> Design? {
-  design_from(try @friends.value.gifts.get(key)?.win, street)
+  design_from(try @friends.value.streets.get(key)?.win, street)
 }
 
 // The street that's left counts too, since another tab may have gone elsewhere in the meantime.
@@ -133,14 +135,14 @@ pub fn save_visit(from: Place, to: Place) {
 pub fn save_draft(work: Work) {
   match work.place {
     :numbered(number) => @saved.change(it => it.drafts[number] = spell(work.design))
-    :workshop(plan) => @bench.change(it => it.draft = spell_plan(plan, work.design))
-    :friends(shared) => change_gift(shared, it => it.draft = spell(work.design))
+    :workshop(plan) => @saved_workshop.change(it => it.draft = spell_plan(plan, work.design))
+    :friends(shared) => change_friends_street(shared, it => it.draft = spell(work.design))
   }
 }
 
 pub fn replace_workshop(work: Work) {
   save_draft(work)
-  @bench.change(it => it.copied = it.draft)
+  @saved_workshop.change(it => it.copied = it.draft)
 }
 
 // Someone else's design solves a street, but never takes the place of a win that's already saved.
@@ -150,7 +152,7 @@ pub fn save_win(win: Win, is_own: Bool) {
       if is_own or not it.wins.has(number) { it.wins[number] = spell(win.design) }
     })
     :workshop(_) => {}
-    :friends(shared) => change_gift(shared, it => {
+    :friends(shared) => change_friends_street(shared, it => {
       if is_own or it.win is none { it.win = spell(win.design) }
     })
   }
