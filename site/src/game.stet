@@ -4,8 +4,8 @@ import ./rules/frame
 import ./rules/geometry { Point }
 import ./rules/layout { Kind }
 import ./rules/place { Place, Work }
+import ./rules/reach { if_in_reach }
 import ./rules/round { Round }
-import ./rules/spelling { design_from }
 
 pub var round = resume(progress.last_place())
 
@@ -38,7 +38,7 @@ pub live is_refused = @forecast is none
 
 // Another tab may have changed this since `draft` was taken from it.
 pub live saved_draft: Work? = if @plan is none {
-  design_from(progress.draft(@place), @street).map(it => { Work { place: @place, design: it } })
+  if_in_reach(progress.draft(@place), @street).map(it => { Work { place: @place, design: it } })
 } else {
   progress.workshop
 }

@@ -9,7 +9,7 @@ import ./rules/links { challenge_from, key_of, plan_from, spell_challenge, spell
 import ./rules/place { Place, Work, copy_for_workshop, scene_at }
 import ./rules/puzzle { first_design }
 import ./rules/round { Win }
-import ./rules/spelling { design_from, spell }
+import ./rules/spelling { any_design_from, design_from, spell }
 import ./rules/street { Street }
 
 // The designs are spelled out, and are kept by street number.
@@ -107,20 +107,26 @@ pub fn last_place() -> Place {
 
 pub fn keep_in_tab(bookmark: Bookmark) { @tab_bookmark.set(bookmark) }
 
-pub fn draft(at: Place) -> Text {
+// The design that was left at a place. Only the place's street can say whether it's in reach, and
+// making up a street is too slow to do here as well.
+pub fn draft(at: Place) -> Design? {
   match at {
-    :numbered(number) => @saved.value.drafts.get(number) else ""
-    :workshop(_) => spell(@workshop.design)
-    :friends(shared) => @friends.value.streets.get(key_for(shared))?.draft else ""
+    :numbered(number) => any_design_from(try @saved.value.drafts.get(number))
+    :workshop(_) => @workshop.design
+    :friends(shared) => any_design_from(try @friends.value.streets.get(key_for(shared))?.draft)
   }
 }
 
-pub fn winner(number: StreetNumber, street: Street) -> Design? {
-  design_from(try @saved.value.wins.get(number), street)
-}
+// A street on the map, by what its win is saved under.
+pub type MapEntry = numbered(StreetNumber) | friends(key: Text)
 
-pub fn friends_winner(key: Str, street: Street) -> Design? {
-  design_from(try @friends.value.streets.get(key)?.win, street)
+pub fn winner(entry: MapEntry, street: Street) -> Design? {
+  spelled = match entry {
+    :numbered(number) => try @saved.value.wins.get(number)
+    :friends(key) => try @friends.value.streets.get(key)?.win
+  }
+
+  design_from(spelled, street)
 }
 
 // The street that's left counts too, since another tab may have gone elsewhere in the meantime.
@@ -145,15 +151,17 @@ pub fn replace_workshop(work: Work) {
   @saved_workshop.change(it => it.copied = it.draft)
 }
 
-// Someone else's design solves a street, but never takes the place of a win that's already saved.
 pub fn save_win(win: Win, is_own: Bool) {
   match win.place {
-    :numbered(number) => @saved.change(it => {
-      if is_own or not it.wins.has(number) { it.wins[number] = spell(win.design) }
-    })
+    :numbered(number) =>
+      @saved.change(it => it.wins[number] = win_to_keep(it.wins.get(number), win, is_own))
     :workshop(_) => {}
-    :friends(shared) => change_friends_street(shared, it => {
-      if is_own or it.win is none { it.win = spell(win.design) }
-    })
+    :friends(shared) =>
+      change_friends_street(shared, it => it.win = win_to_keep(it.win, win, is_own))
   }
+}
+
+// Someone else's design solves a street, but never takes the place of a win that's already saved.
+fn win_to_keep(earlier: Text?, win: Win, is_own: Bool) -> Text {
+  if not is_own and earlier is some(spelled) { spelled } else { spell(win.design) }
 }

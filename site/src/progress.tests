@@ -9,7 +9,7 @@ import ./rules/helpers { at }
 import ./rules/puzzle { solves }
 import ./rules/spelling { design_from }
 import ./rules/town { town }
-import ./samples { numbered_link, raised_umbrella_link, winning_frame }
+import ./samples { numbered_link, raised_umbrella_link, starting_corners, winning_frame }
 
 with test_tabs
 
@@ -78,6 +78,14 @@ test "saved text that makes no sense gives a fresh start" {
   tab.reload()
   expect tab.is_visible("0 solved") and tab.texts(css("h2")) == ["First Drops"]
   expect segment_count(tab) == "243 of 1,500 segments"
+}
+
+test "a saved draft that's out of reach is passed over, as it arrives and at a reload" {
+  tab = open_tab("/")
+  tab.store(:local, "umbrellas", `{"street":1,"drafts":[[1,"3_500.-600"]]}`)
+  expect corners(tab) == starting_corners
+  tab.reload()
+  expect corners(tab) == starting_corners
 }
 
 // This runs the page's own JavaScript, which has to make up the same street as the rules' tests do.

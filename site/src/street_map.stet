@@ -71,7 +71,7 @@ pub view StreetMap() {
 
 view Card(number: StreetNumber, on.choose) {
   live puzzle = atlas.puzzle_at(number)
-  live winner = progress.winner(number, @puzzle.street)
+  live winner = progress.winner(:numbered(number), @puzzle.street)
 
   <button
     class="plain street"
@@ -87,7 +87,7 @@ view Card(number: StreetNumber, on.choose) {
 view FriendsCard(layout_key: Str, shared: Challenge, on.choose) {
   live name = shared.plan.name
   live built = shared.plan.layout.street()
-  live winner = progress.friends_winner(layout_key, @built)
+  live winner = progress.winner(:friends(layout_key), @built)
 
   <div class="friends">
     <button

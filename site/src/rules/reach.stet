@@ -1,6 +1,8 @@
 // A corner is in reach when it's far enough inside the picture for the player to pick it up.
+import ./canopy { Design }
 import ./frame { Frame, locate, place }
 import ./geometry { Point, Segment, squared_distance, street_height, street_width }
+import ./street { Street }
 
 const margin = 150
 
@@ -20,6 +22,12 @@ pub fn is_in_reach(shape: Frame, span: Segment) -> Bool {
   claim result == (every corner in shape.corners() { is_well_inside(place(corner, span)) })
 
   shape.corners().all(corner => is_corner_in_reach(corner, span))
+}
+
+// Gives a design back only if its frame is in reach on the street's first umbrella.
+pub fn if_in_reach(design: Design?, street: Street) -> Design? {
+  given = try design
+  if is_in_reach(given.frame, street.spans[0]) { given } else { none }
 }
 
 // The corner that's nearest to a point, of those that are in reach.

@@ -3,7 +3,7 @@ import ./canopy { Design }
 import ./challenge { Plan }
 import ./place { Place, Scene, Work, are_one_street, scene_at }
 import ./puzzle { first_design, solves }
-import ./spelling { design_from }
+import ./reach { if_in_reach }
 import ./verdict { Verdict, forecast }
 
 pub type Phase = drafting | opening | raining | judged
@@ -30,12 +30,12 @@ spec fn was_opened(opened: Work?, place: Place, design: Design) -> Bool {
   opened is some(attempt) and are_one_street(attempt.place, place) and attempt.design == design
 }
 
-// `draft` is the design that was left in this street, spelled out, or else any other text.
-pub fn Round.new(place: Place, draft: Str) -> Round {
+// `draft` is the design that was left in this street. It's passed over if it's out of reach.
+pub fn Round.new(place: Place, draft: Design?) -> Round {
   claim result.place == place and result.phase == :drafting
 
   found = scene_at(place)
-  design = design_from(draft, found.street) else first_design
+  design = if_in_reach(draft, found.street) else first_design
   Round { place, forecast: forecast(design, found.street), scene: found, design }
 }
 

@@ -3,7 +3,7 @@
 import ./canopy { Design, Unfoldings }
 import ./frame { Frame }
 import ./geometry { Point }
-import ./reach { is_in_reach }
+import ./reach { if_in_reach }
 import ./street { Street }
 
 pub fn spell(design: Design) -> Text {
@@ -12,6 +12,11 @@ pub fn spell(design: Design) -> Text {
 
 // The text may have come from anywhere, so this is none unless the design could be drawn there.
 pub fn design_from(text: Str, street: Street) -> Design? {
+  if_in_reach(any_design_from(text), street)
+}
+
+// This takes any frame, so the caller has to ask whether it's in reach.
+pub fn any_design_from(text: Str) -> Design? {
   (times, rest) = text.cut('_')
   unfoldings = try Unfoldings.of(try times.to_int())
   var corners = List<Point>()
@@ -20,6 +25,5 @@ pub fn design_from(text: Str, street: Street) -> Design? {
     corners.push(Point { x: try x.to_int(), y: try (try y).to_int() })
   }
 
-  shape = try Frame.through(corners)
-  if is_in_reach(shape, street.spans[0]) { Design { frame: shape, unfoldings } } else { none }
+  Design { frame: try Frame.through(corners), unfoldings }
 }
