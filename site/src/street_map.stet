@@ -3,9 +3,8 @@ import icons { Icon }
 import widgets/dialog
 import ./game
 import ./layers { picture_of }
-import ./progress
+import ./progress { MapEntry }
 import ./rules/atlas { StreetNumber }
-import ./rules/canopy { Design }
 import ./rules/challenge { Challenge }
 import ./rules/street { Street }
 import ./rules/town { town }
@@ -56,7 +55,7 @@ pub view StreetMap() {
       <h3>"Numbered streets"</h3>
       <div class="cards">
         for number in listed_streets() {
-          <Card
+          <NumberedCard
             number={number}
             on.choose={
               @is_open = false
@@ -69,40 +68,70 @@ pub view StreetMap() {
   }
 }
 
-view Card(number: StreetNumber, on.choose) {
+view NumberedCard(number: StreetNumber, on.choose) {
   live puzzle = atlas.puzzle_at(number)
-  live winner = progress.winner(:numbered(number), @puzzle.street)
 
-  <button
-    class="plain street"
-    aria-label="{number}. {@puzzle.name}{if @winner is none { "" } else { ", solved" }}"
-    aria-current={if number == game.number { "true" } else { "false" }}
-    on.click={on.choose()}
+  <Card
+    entry={:numbered(number)}
+    street={@puzzle.street}
+    label="{number}. {@puzzle.name}"
+    word_for_a_win="solved"
+    is_current={number == game.number}
+    on.choose={on.choose()}
   >
-    <Picture winner={@winner} street={@puzzle.street}/>
-    <span><b>"{number} "</b>{@puzzle.name}</span>
-  </button>
+    <b>"{number} "</b>{@puzzle.name}
+  </Card>
 }
 
 view FriendsCard(layout_key: Str, shared: Challenge, on.choose) {
   live name = shared.plan.name
   live built = shared.plan.layout.street()
-  live winner = progress.winner(:friends(layout_key), @built)
 
   <div class="friends">
-    <button
-      class="plain street"
-      aria-label="{@name}{if @winner is none { "" } else { ", won" }}"
-      aria-current={if game.bookmark == :friends(layout_key) { "true" } else { "false" }}
-      on.click={on.choose()}
+    <Card
+      entry={:friends(layout_key)}
+      street={@built}
+      label={@name}
+      word_for_a_win="won"
+      is_current={game.bookmark == :friends(layout_key)}
+      on.choose={on.choose()}
     >
-      <Picture winner={@winner} street={@built}/>
-      <span>{@name}</span>
-    </button>
+      {@name}
+    </Card>
     <button class="ghost small" aria-label="Forget {@name}" on.click={forget(layout_key, @name)}>
       "Forget"
     </button>
   </div>
+}
+
+// The button for one street, with its winning umbrella if it has one. `children` is its caption.
+view Card(
+  entry: MapEntry,
+  street: Street,
+  label: Str,
+  word_for_a_win: Str,
+  is_current: Bool,
+  children: view(),
+  on.choose,
+) {
+  live winner = progress.winner(entry, street)
+
+  <button
+    class="plain street"
+    aria-label="{label}{if @winner is none { "" } else { ", {word_for_a_win}" }}"
+    aria-current={if is_current { "true" } else { "false" }}
+    on.click={on.choose()}
+  >
+    <span class="picture">
+      if @winner is some(design) {
+        layers = picture_of(design, street.spans)
+        <Miniature layers={layers} fitting={layers}/>
+      } else {
+        <Icon name={icons.cloud_rain}/>
+      }
+    </span>
+    <span>children()</span>
+  </button>
 }
 
 action forget(key: Text, name: Text) {
@@ -115,15 +144,4 @@ action forget(key: Text, name: Text) {
     is_destructive: true,
   )
   if is_sure { progress.forget(key) }
-}
-
-view Picture(winner: Design?, street: Street) {
-  <span class="picture">
-    if winner is some(design) {
-      layers = picture_of(design, street.spans)
-      <Miniature layers={layers} fitting={layers}/>
-    } else {
-      <Icon name={icons.cloud_rain}/>
-    }
-  </span>
 }
