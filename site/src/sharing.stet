@@ -6,10 +6,8 @@ import widgets/toasts
 import ./editing/history
 import ./game
 import ./progress
-import ./rules/atlas { StreetNumber }
 import ./rules/challenge { Challenge, Flaw }
-import ./rules/links { Link, link_from, spell_link }
-import ./rules/spelling { design_from, spell }
+import ./rules/links { BuiltLink, NumberedLink, built_link_from, numbered_link_from }
 import ./travel
 import ./trial
 
@@ -28,11 +26,11 @@ pub view ShareButton() {
 // the frame there is the answer.
 fn query() -> Text {
   match game.place {
-    :numbered(number) => "street={number}&frame={spell(game.design)}"
-    :friends(shared) => "b={spell_link(Link { challenge: shared, design: game.design })}"
+    :numbered(number) => NumberedLink { number, design: game.design }.query()
+    :friends(shared) => BuiltLink { challenge: shared, design: game.design }.query()
     :workshop(plan) => {
       if not trial.is_won { fail Flaw.not_won }
-      "b={spell_link(Link { challenge: Challenge(plan, game.design) })}"
+      BuiltLink { challenge: Challenge(plan, game.design) }.query()
     }
   }
 }
@@ -71,29 +69,25 @@ pub action copy_link() {
   toasts.show("The link is copied.", kind: :success)
 }
 
-task follow_link {
-  street = router.query("street") else return
-  spelled = router.query("frame") else ""
+task follow_numbered_link {
+  street = router.query(links.number_field) else return
+  spelled = router.query(links.frame_field) else ""
 
   // If the link stayed in the address, a reload would put it back over the player's own changes.
   router.replace("/")
-  if not show_shared(street, spelled) {
+  link = numbered_link_from(street, spelled) else {
     toasts.show("That link doesn't hold an umbrella. Part of it may be missing.", kind: :error)
+    return
   }
-}
 
-fn show_shared(street: Str, spelled: Str) -> Bool {
-  number = StreetNumber.of(street.to_int() else 0) else return false
-  design = design_from(spelled, atlas.puzzle_at(number).street) else return false
-  travel.visit(:numbered(number))
-  history.show_unsaved_as_step(design)
-  true
+  travel.visit(:numbered(link.number))
+  history.show_unsaved_as_step(link.design)
 }
 
 task follow_built_link {
-  spelled = router.query("b") else return
+  spelled = router.query(links.built_field) else return
   router.replace("/")
-  link = link_from(spelled)
+  link = built_link_from(spelled)
     else return toasts.show("That link doesn't hold a street that can be played.", kind: :error)
 
   travel.visit(:friends(progress.receive(link.challenge)))

@@ -1,8 +1,11 @@
-// A built street as text, for saving it or putting it in a link. Its layout, its name and a design
-// are joined by "~", as in "0_u.8000.4800.16000.4800_dog.7300.0~SGk~4_160.340_820.360".
+// How links are written and read. A numbered street's has a query such as
+// "street=1&frame=4_160.340_820.360". A built street is spelled out whole, in a link or in storage.
+// Its layout, its name and a design are joined by "~", as in
+// "0_u.8000.4800.16000.4800_dog.7300.0~SGk~4_160.340_820.360".
 //
 // Links that have been sent can't be changed, so neither can this spelling.
 import codec
+import ./atlas { StreetNumber, puzzle_at }
 import ./canopy { Design }
 import ./challenge { Challenge, Name, Plan }
 import ./layout { Layout, Piece }
@@ -10,6 +13,23 @@ import ./puzzle { span }
 import ./rain { Wind }
 import ./spelling { design_from, spell }
 import ./street { Figure }
+
+// The names of a query's fields.
+pub const number_field = "street"
+pub const frame_field = "frame"
+pub const built_field = "b"
+
+pub data NumberedLink { number: StreetNumber, design: Design }
+
+pub fn NumberedLink.query(self) -> Text {
+  "{number_field}={@number}&{frame_field}={spell(@design)}"
+}
+
+// This takes the text of the query's two fields.
+pub fn numbered_link_from(street: Str, frame: Str) -> NumberedLink? {
+  number = try StreetNumber.of(try street.to_int())
+  NumberedLink { number, design: try design_from(frame, puzzle_at(number).street) }
+}
 
 fn spell_piece(piece: Piece) -> Text {
   match piece {
@@ -69,18 +89,20 @@ pub fn challenge_from(text: Str) -> Challenge? {
 }
 
 // `design` is the linked frame, which a link from the workshop doesn't have.
-pub data Link { challenge: Challenge, design: Design? = none }
+pub data BuiltLink { challenge: Challenge, design: Design? = none }
+
+pub fn BuiltLink.query(self) -> Text { "{built_field}={spell_built_link(self)}" }
 
 // The last word shows that nothing was cut off, since a number that's cut short is still a number.
-pub fn spell_link(link: Link) -> Text {
+fn spell_built_link(link: BuiltLink) -> Text {
   "{spell_challenge(link.challenge)}~{link.design.map(spell) else ""}~end"
 }
 
-pub fn link_from(text: Str) -> Link? {
+pub fn built_link_from(text: Str) -> BuiltLink? {
   (shared, drawn) = (try text.strip_suffix("~end")).cut_last('~')
   found = try challenge_from(shared)
-  link = Link { challenge: found, design: design_from(try drawn, found.plan.layout.street()) }
+  link = BuiltLink { challenge: found, design: design_from(try drawn, found.plan.layout.street()) }
 
   // This turns away a frame that couldn't be read, and any spelling that the page doesn't write.
-  if spell_link(link) == text { link } else { none }
+  if spell_built_link(link) == text { link } else { none }
 }

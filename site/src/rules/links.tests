@@ -16,39 +16,55 @@ fn shared(street_index: Int, name: Name) -> Challenge {
 
 // If this fails, the links that players have sent no longer open. Don't copy in the new value.
 test "a link is spelled as it was released" {
-  link = Link { challenge: shared(0, "Dog & Duck <b> café?") }
-  expect spell_link(link) == sample and link_from(sample) == link
+  link = BuiltLink { challenge: shared(0, "Dog & Duck <b> café?") }
+  expect spell_built_link(link) == sample and built_link_from(sample) == link
+}
+
+test "a numbered street's link is spelled as it was released" {
+  link = NumberedLink { number: 1, design: town[0].hint }
+  expect link.query() == "street=1&frame=4_160.340_820.360"
+  expect numbered_link_from("1", "4_160.340_820.360") == link
+}
+
+test "a numbered street's link is turned away without a street, or a frame that's in reach there" {
+  for (street, frame) in [
+    ("", "3_500.300"), ("0", "3_500.300"), ("1000", "3_500.300"), ("1", ""), ("1", "3_500.-600"),
+  ] {
+    expect numbered_link_from(street, frame) is none
+  }
 }
 
 test "every street in town reads back from a link, with a frame or without" {
   for i, found in town {
-    link = Link { challenge: shared(i, "Mine"), design: each(none, some(first_design)) }
-    expect link_from(spell_link(link)) == link
+    link = BuiltLink { challenge: shared(i, "Mine"), design: each(none, some(first_design)) }
+    expect built_link_from(spell_built_link(link)) == link
     expect link.challenge.plan.layout.street() == found.street
   }
 }
 
 test "a name has 1 to 30 characters, on one line" {
   for name in ["x", " ~_%+#&=/\" ", "é".repeat(30), "🌂".repeat(30)] {
-    expect link_from(spell_link(Link { challenge: shared(0, Name(name)) }))?.challenge.plan.name
-      == name
+    expect built_link_from(spell_built_link(BuiltLink {
+      challenge: shared(0, Name(name)),
+    }))?.challenge.plan.name == name
   }
 
   for name in ["", "  ", "x".repeat(31), "a\nb"] {
-    expect link_from(sample.replace("RG9nICYgRHVjayA8Yj4gY2Fmw6k_", codec.base64_url(name))) is none
+    expect built_link_from(sample.replace("RG9nICYgRHVjayA8Yj4gY2Fmw6k_", codec.base64_url(name)))
+      is none
   }
 }
 
 test "a link that's cut short anywhere is turned away" {
   whole = each(sample, sample.replace("~~", "~3_500.300~"))
-  expect link_from(whole) is not none
-  for size in 0..whole.size { expect link_from(whole.first_bytes(size)) is none }
+  expect built_link_from(whole) is not none
+  for size in 0..whole.size { expect built_link_from(whole.first_bytes(size)) is none }
 }
 
 const four_dogs = "_dog.9000.0_dog.10000.0_dog.12000.0_dog.13000.0"
 
 test "a link is turned away if the workshop couldn't have shared it" {
-  expect link_from(sample.replace("_b.1800", "{four_dogs}_b.1800")) is not none
+  expect built_link_from(sample.replace("_b.1800", "{four_dogs}_b.1800")) is not none
   for (part, other) in [
     ("0_u", "3_u"),  // The hint loses.
     ("0_u", "6_u"),
@@ -64,7 +80,7 @@ test "a link is turned away if the workshop couldn't have shared it" {
     ("~~", "~3_500.-600~"),  // The linked frame is under the pavement.
     ("~~", "~~~"),
   ] {
-    expect sample.contains(part) and link_from(sample.replace(part, other)) is none
+    expect sample.contains(part) and built_link_from(sample.replace(part, other)) is none
   }
 }
 
