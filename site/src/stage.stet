@@ -95,11 +95,11 @@ view Findings(outcome: Verdict) {
   for i, person in @street.people key i {
     area = person.area
     if not outcome.is_dry[i] { <Leak area={area} shower={outcome.shower}/> }
-    <Mark x={(area.left + area.right) / 2} y={area.top} is_good={outcome.is_dry[i]}/>
+    <Mark x={area.middle()} y={area.top} is_good={outcome.is_dry[i]}/>
   }
   for i, bed in @street.beds key i {
     if not outcome.is_watered[i] { <Drought area={bed} shower={outcome.shower}/> }
-    <Mark x={(bed.left + bed.right) / 2} y={bed.top + 900} is_good={outcome.is_watered[i]}/>
+    <Mark x={bed.middle()} y={bed.top + 900} is_good={outcome.is_watered[i]}/>
   }
   for i, lamp in @street.lamps key i {
     if not outcome.is_clear[i] {

@@ -4,11 +4,9 @@ import ../rules/street { Person }
 pub type Mood = waiting | dry | wet
 
 pub view Pedestrian(person: Person, mood: Mood, holds_umbrella: Bool) {
-  live x = (person.area.left + person.area.right) / 2
-
   <g
     class="person {person.figure.name} {mood.name}"
-    transform="translate({@x} {person.area.bottom}) scale(10)"
+    transform="translate({person.area.middle()} {person.area.bottom}) scale(10)"
   >
     <g class="body">
       match person.figure {

@@ -105,25 +105,34 @@ fn splashes(shower: Shower, sheet: Int) -> Text {
 }
 
 // Every line that gets through to someone, so that even the thinnest leak can be seen.
-pub view Leak(area: Area, shower: Shower) {
-  <path class="leak" d={strokes(area, shower, are_blocked: false)}/>
+pub view Leak(area: Area, shower: Shower) { <path class="leak" d={leaking_lines(area, shower)}/> }
+
+fn leaking_lines(area: Area, shower: Shower) -> Text {
+  lines_aimed_at(area, shower.wind)
+    .filter(line => shower.reaches(line, area))
+    .map(line => stroke(line, street_height, max(area.bottom, shower.stop(line)), shower.wind))
+    .join("")
 }
 
 // Every line that's kept from a bed, from where it's stopped.
 pub view Drought(area: Area, shower: Shower) {
-  <path class="drought" d={strokes(area, shower, are_blocked: true)}/>
+  <path class="drought" d={withheld_lines(area, shower)}/>
 }
 
-fn strokes(area: Area, shower: Shower, are_blocked: Bool = false) -> Text {
-  (first, last) = lines_at(area, shower.wind)
-  var path = ""
-  for line in first..=last {
-    // A bed's area has no height, so a line reaches it unless it's stopped above.
-    if shower.reaches(line, area) == are_blocked { continue }
-    top = if are_blocked { shower.stop(line) } else { street_height }
-    bottom = if are_blocked { area.top } else { max(area.bottom, shower.stop(line)) }
-    path.add(polyline([point_on(line, top, shower.wind), point_on(line, bottom, shower.wind)]))
-  }
+// A bed's area has no height, so a line reaches it unless it's stopped above.
+fn withheld_lines(bed: Area, shower: Shower) -> Text {
+  lines_aimed_at(bed, shower.wind)
+    .filter(line => not shower.reaches(line, bed))
+    .map(line => stroke(line, shower.stop(line), bed.top, shower.wind))
+    .join("")
+}
 
-  path
+fn lines_aimed_at(area: Area, wind: Wind) -> List<Int> {
+  (first, last) = lines_at(area, wind)
+  List.filled_by(last - first + 1, i => first + i)
+}
+
+// The part of a rain line that's between two heights.
+fn stroke(line: Int, top: Int, bottom: Int, wind: Wind) -> Text {
+  polyline([point_on(line, top, wind), point_on(line, bottom, wind)])
 }

@@ -49,7 +49,7 @@ fn is_frame(points: [Point]) -> Bool {
     and every i in 0..points.size - 1 { can_join(points[i], points[i + 1]) }
 }
 
-pub fn can_join(a: Point, b: Point) -> Bool {
+fn can_join(a: Point, b: Point) -> Bool {
   is_near_tips(a)
     and is_near_tips(b)
     and shortest_segment * shortest_segment

@@ -15,7 +15,7 @@ import ./verdict { forecast, stops_all, stops_none }
 const first_names = ["Drizzle", "Puddle", "Mizzle", "Gutter", "Galosh", "Squall", "Brolly"]
 const last_names = ["Lane", "Row", "Mews", "Terrace", "Close", "Parade", "Yard", "Gardens", "Wharf"]
 
-pub fn name_of(number: Int) -> Text {
+fn name_of(number: Int) -> Text {
   "{first_names[number % first_names.size]} {last_names[number % last_names.size]}"
 }
 
