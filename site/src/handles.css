@@ -13,6 +13,7 @@
 
 .target { fill: transparent; }
 
+/* `clearance`, in rules/pluses.stet, depends on the stroke and the scale of .disc and of .knob. */
 .plus { cursor: copy; }
 .plus.gone { visibility: hidden; }
 .disc { fill: #3a1740; stroke: #fff; stroke-width: 35; transition: scale 0.12s; }
@@ -25,6 +26,7 @@
 /* Chromium gives a finger's near miss only to an element that has a style for `:hover`. */
 .margin:hover { cursor: grab; }
 
+/* If a knob's stroke or scale changes, so does `clearance`. */
 .corner { cursor: grab; outline: none; }
 .knob { fill: #5ff0dc; stroke: #10233a; stroke-width: 70; transition: scale 0.12s; }
 .halo { pointer-events: none; fill: #5ff0dc; fill-opacity: 0.22; }

@@ -77,6 +77,7 @@ view Plus(segment: Int, at: Point, is_shown: Bool) {
     on.pointerdown={drags.grab_plus(segment, event)}
   >
     <circle class="target" r="330"/>
+    // `clearance`, in rules/pluses.stet, depends on this radius.
     <circle class="disc" r="190"/>
     <path d="M-95 0 H95 M0 -95 V95"/>
   </g>
@@ -112,6 +113,7 @@ view Corner(index: Int, at: Point, is_hovered: Bool) {
     on.focus={choice.choose(:corner(index))}
   >
     <circle class="halo" r="450"/>
+    // `clearance`, in rules/pluses.stet, depends on this radius.
     <circle class="knob" r="260"/>
   </g>
 }

@@ -1,8 +1,12 @@
 // Which segments of the rib show a plus.
 import ./geometry { Point, Segment, squared_distance }
 
-// A knob and a plus that are this far apart don't touch, even if one swells under the pointer.
-fn are_apart(a: Point, b: Point) -> Bool { squared_distance(a, b) >= 570 * 570 }
+// A knob and a plus that are this far apart don't touch, even if one swells under the pointer. It
+// comes from their sizes in handles.stet and handles.css. With its stroke, a knob's radius is 295
+// and a plus's is 208, so the most that they need is 295 + 1.3 * 208, or 565.
+const clearance = 570
+
+fn are_apart(a: Point, b: Point) -> Bool { squared_distance(a, b) >= clearance * clearance }
 
 // The index of each segment that can be split, and whose middle is clear of the corners and of the
 // pluses before it.
