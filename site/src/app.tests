@@ -1,7 +1,24 @@
 import test_tabs { BoundingBox, css, open_tab }
+import ./page_helpers { open_and_wait, press_times, status }
 import ./rules/geometry { street_height, street_width }
 
 with test_tabs
+
+test "the example in README.md runs as it's shown" {
+  tab = open_tab("/")
+  tab.set_frame_rate(5)
+  open_and_wait(tab)
+  expect status(tab)
+    == "Not quite. The rain got to the duchess and the postman. Move a corner, and try again."
+  for (corner, outward) in [("Corner 1", "shift+left"), ("Corner 2", "shift+right")] {
+    tab.click(corner)
+    for key in ["shift+up", outward] { press_times(tab, key, 2) }
+  }
+
+  open_and_wait(tab)
+  expect status(tab)
+    == "Not a drop out of place! Everyone is dry, and the tulips have had their drink."
+}
 
 test "the page fits a phone, a tablet and a laptop, with the picture and its button in view" {
   tab = open_tab("/")
