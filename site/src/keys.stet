@@ -9,7 +9,7 @@ import ./help
 import ./hint
 import ./trial
 
-pub type Action = open | add_corner | even_up | undo | redo | hint | cancel_drag | help
+type Action = open | add_corner | even_up | undo | redo | hint | cancel_drag | help
 
 const commands: List<Command<Action>> = [
   Command { id: :open, label: "Open the umbrella", keys: "o" },

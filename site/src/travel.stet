@@ -1,5 +1,4 @@
-// Going from one street to another. Nothing that was chosen, dragged or could be undone comes
-// along.
+// Going from one street to another. The drag, the choice, the hint and Undo are all left behind.
 import ./editing/choice
 import ./editing/drags
 import ./editing/history

@@ -1,5 +1,4 @@
-// Starts and times the opening and the shower. Each task stops by itself if the shower is called
-// off.
+// Starts and times the opening and the shower. Each task stops if the shower is called off.
 import ./editing/drags
 import ./game
 import ./motion

@@ -1,5 +1,4 @@
-// How a button or a key changes the work. Each of these first ends any drag, and keeps what that
-// did.
+// How a button or a key changes the work. Each of these first lets go of any drag.
 import ../game
 import ../rules/place { Work }
 import ./drags
