@@ -89,13 +89,13 @@ your own.
 
 ### Drafts, wins and links
 
-- **The browser keeps your draft and your win for each street.** A saved win isn't judged again, so
-  one that's written into storage by hand counts.
+- **The browser keeps each street's win, and your frame as you left it,** which is your *draft*. A
+  saved win isn't judged again, so one that's written into storage by hand counts.
 - **Each change is one step for Undo,** Even up included. Tabs share a street's draft, and the
   workshop, so a change in one shows in the others as such a step.
-- **A linked frame is shown in front of your draft,** even as another tab changes that, and replaces
-  it only when you change the frame. Until then it can solve a street, but never replaces a saved
-  win.
+- **A frame from a link is shown in front of your draft,** even as another tab changes that. This
+  *linked frame* replaces the draft only when you change it. Until then it can solve a street, but
+  never replaces a saved win.
 - **A change that takes your draft says so,** and a drag says it when the corner is let go. Nothing
   is said if the draft was the starting frame or is just what the change makes, nor for a canceled
   drag, Undo or Redo. One Undo puts the draft back behind the linked frame, and a second shows it.
@@ -155,110 +155,71 @@ your own.
 
 ## What's proved
 
-`stet prove` shows that these hold for every input. The proofs cover site/src/rules, in whole
-millimeters, and the outline in site/src/layers.stet. They leave out drawing, handlers, timers,
-links' text and storage. They're about calls that return, and say nothing of numbers that overflow.
+`stet prove` shows that these hold for every input, in calls that return and don't overflow. The
+proofs cover site/src/rules and the outline in site/src/layers.stet. They leave out drawing,
+handlers, timers, links' text and storage.
 
-**Frames and unfolding** (frame.stet, canopy.stet, verdict.stet)
+- **Corners make a frame exactly when its segments are of an allowed number and length.** There's no
+  other way to make one, and that check can't panic.
+- **Each unfolding gives exactly one copy for each segment,** unbroken, truly turned and scaled, and
+  rounded to the nearest millimeter. Opening is refused exactly when it would pass 1,500 segments,
+  and then it unfolds nothing.
+- **A person is called dry, or a bed watered, exactly when the rules say so,** in any wind. A
+  segment blocks a line just where they meet, and strikes a lamppost just when it touches one of its
+  boxes. A street is won exactly when nobody is wet, no bed is thirsty and no lamppost is struck.
+- **Shelter has to be overhead.** A person's box is their figure's size, and whoever is dry has
+  every line that comes down on their head blocked above it. Blocking all their lines above their
+  head keeps them dry, and without a wind nothing else does.
+- **A verdict is for the street and the frame that were opened,** and comes only after the rain. So
+  is a win that's passed on to be saved, and that frame does win. The picture at rest is given the
+  very canopy and rain that are judged, and never a refused frame unfolded. In the workshop, a new
+  name is the only change that leaves a shower alone.
+- **Moving, adding or removing a corner leaves the others alone,** and keeps the frame in reach. A
+  removal or a split is refused only if it wouldn't leave a frame that's in reach, and Add corner
+  finds a segment to split whenever there is one.
+- **A corner goes where it's asked to,** to a thousandth of the distance between the tips, if that
+  leaves a frame and is in reach both before and after rounding. If a frame differs by one corner
+  from a hint that's in reach, asking for that corner's place gives exactly the hint, on any
+  umbrella that the workshop allows.
+- **An evened frame is exactly its own mirror image,** before it's rounded to millimeters, and keeps
+  its first half. Even up is refused exactly when that wouldn't be a frame that's in reach.
+- **The picture is given a +** for just those segments that can be split and have 570 mm of room.
+- **Pieces make a street exactly when they keep the workshop's limits.** The street that's judged
+  has that wind, those umbrellas and as many people, beds and lampposts. A move leaves the wind and
+  the other pieces alone, and keeps the frame in reach. No move, addition or removal is refused if
+  the limits allow it, and the first umbrella stays.
+- **A friend plays the street and the hint that were checked,** as below, and that check turns away
+  no street that passes.
 
-- Corners make a frame exactly when they keep its rule of 2 to 7 segments, each from 6% to 80%. The
-  frame has just those corners, the check can't panic, and there's no other way to make one.
-- An unfolding gives one copy for each segment, in order, and nothing else. Each runs unbroken
-  between its segment's ends, and is a true turned and scaled copy, rounded to the nearest
-  millimeter.
-- Opening is refused exactly when the canopy would have over 1,500 segments, and then it unfolds
-  nothing. Otherwise it gives the frame unfolded the chosen number of times.
-
-**The verdict** (rain.stet, geometry.stet, street.stet, verdict.stet)
-
-- A segment blocks a rain line just where the two meet. A person is called dry, or a bed watered,
-  exactly when the rules above say so, in any wind.
-- Whoever is dry has every line that comes down on their head blocked above it. Blocking all of
-  someone's lines above their head keeps them dry, and without a wind nothing else does.
-- A person's box is their figure's listed size, and no canopy that's all below their head keeps them
-  dry.
-- A lamppost is struck exactly when a segment touches one of its boxes. That those match its post,
-  arm and lantern is only tested, and so is where a bed's soil lies.
-- A street is won exactly when nobody is wet, no bed is thirsty and no lamppost is struck.
-
-**A shower** (round.stet, verdict.stet, layers.stet)
-
-- Once the umbrella has stopped moving, the picture is given the very canopy and rain that are
-  judged. A refused frame never opens, and the picture is never given one unfolded.
-- A verdict comes only after the opening and the rain, and is for the street and the frame that were
-  opened. So is a win that's passed on to be saved, and that frame does win the street.
-- In the workshop, any change but a new name calls the shower off, and a new name never does.
-
-**Changing a frame** (bending.stet, reach.stet, tracing.stet, pluses.stet)
-
-- Moving, adding or removing a corner leaves the others alone, and a frame that was in reach still
-  is.
-- A corner goes where it's asked to, to a thousandth of the distance between the tips, if that
-  leaves a frame and is in reach both before and after rounding. Where it ends up otherwise is only
-  tested, and so is which corner a key or a drag asks for.
-- If a frame differs from a hint by one corner, then asking for that corner's place in the hint
-  gives exactly the hint. That's for any umbrella within the workshop's limits, and any hint that's
-  in reach.
-- A corner is removed exactly when what's left is a frame. A segment is split in the middle exactly
-  when that gives a frame that's in reach, and Add corner finds such a segment whenever there is
-  one.
-- Each + that the picture is given is at least 570 mm from every corner and every other +. One is
-  left out only if it wouldn't be, or its segment can't be split.
-- An evened frame is exactly its own mirror image, before it's rounded to millimeters. It has as
-  many corners, its first half hasn't moved, and a middle corner keeps its distance from the line
-  between the tips. Evening it up again changes nothing. Even up is refused exactly when the even
-  corners wouldn't make a frame that's in reach.
-
-**Built streets** (layout.stet, arranging.stet, challenge.stet, place.stet)
-
-- Pieces make a street exactly when they keep the workshop's limits, with the starting frame in
-  reach, and there's no other way to build one. The street that's judged has that wind, those
-  umbrellas and as many people, beds and lampposts, and making it can't panic. Where each stands is
-  only tested.
-- Moving a piece leaves the wind and the other pieces alone, and never takes a corner out of reach.
-  No move, addition or removal is refused if the limits allow it, and the first umbrella is never
-  removed. That the right part moves the right way, and where it stops, are only tested.
-- Every street that's shared, or that opens from a link, is won by a hint that's in reach, and not
-  by the starting frame. That's checked on every call, and the check turns away no street that
-  passes.
-- A friend plays the street and is shown the hint that were checked. That a link brings them the
-  ones that the maker shared is only tested.
-
-## What's checked as it runs
+## What's checked on every call
 
 - A made-up street is solved by its hint, and not by the starting frame's shelter from above alone.
 - A design from a link or from storage is a frame, and is in reach.
-- A built street that's shared, or read from a link or from the friends' list, keeps the limits. Its
-  hint wins it, and the starting frame doesn't.
+- A built street that's shared, or read from a link or the friends' list, keeps the limits. Its hint
+  is in reach and wins it, and the starting frame doesn't win it.
 
 ## What's only tested
 
-`stet test` tries these on examples and generated inputs. All of it can take twenty minutes, so name
-a file as you work, as in `stet test site/src/keys.tests`.
+`stet test` tries these on examples and generated inputs. That can take twenty minutes, so name a
+file as you work, as in `stet test site/src/keys.tests`.
 
-- **The streets.** All 999 can be made, solved in reach and copied to the workshop as they are. The
-  starting frame solves just those five, and no street or hint has changed since the first release.
-- **The picture.** Rounding leaves a canopy of a three-segment frame within 5 mm of the true curve.
-  On four streets, Chromium finds a head's top within 10 mm of where it's judged, a figure's sides
-  within 70 mm, a lamppost within 50 mm and a bed's soil exactly. On the first 20, the page draws
-  the outline, shelter, rain, leaks and verdict that it's handed. A ripple comes to rest, a shower
-  runs to its end, and the small pictures don't unfold a refused frame.
-- **Generated play.** A verdict or a win is only for what was opened, the hint shows when it should,
-  and the keys change only the one marked corner. In two tabs, with links, Undo, copies, forgetting
-  and reloads, each street keeps its own draft and win, and a friend's street never changes.
-- **Editing.** A corner that's pulled past a limit stops where it should, and a push past an edge
-  never moves it back. A press goes to the + or the knob that's under it, or to a corner up to 20 px
-  away. Even up is one step for Undo, leaves all but the frame alone, and gives the right reason
-  when it's refused. Following a refusal's advice brings any frame within the limit.
-- **Links and storage.** Designs and built streets read back, and are spelled and stored as they
-  were released. A built street's link is refused wherever it's cut, and the same wind, handles and
-  pieces keep their first name and hint. Every kind of change says when it takes the draft, sharing
-  waits for a win, and a copy asks before it replaces your work.
-- **Screens.** No button lies over the street in 27 sizes of window. On four sizes of phone, held
-  either way and with simulated touch, the street fits and swipes reach every button. A drag doesn't
-  scroll, and an uncopied link of 685 characters is shown once and fits three of those phones.
-- **The rest.** Tests also cover the counts, the messages, interrupted drags and showers, Undo, and
-  the example above.
+- **All 999 streets can be made, solved and copied to the workshop.** The starting frame solves just
+  those five, and no street or hint has changed since the first release.
+- **Pieces stand where they're put, and are drawn where they're judged,** to within 70 mm on four
+  streets. That covers a lamppost's boxes and a bed's soil. The page draws the outline, rain and
+  verdict that it's handed, on the first 20 streets. Rounding leaves a three-segment frame's canopy
+  within 5 mm of the true curve.
+- **A press, a drag or a key changes the right thing in the right way,** and a corner or a piece
+  that's pulled past a limit stops where it should.
+- **The page keeps the rules about drafts, wins, Undo, the hint and friends' streets,** over
+  generated play, some of it in two tabs.
+- **Links and saved progress read back,** and are spelled as they were released. So a friend gets
+  the street and the hint that were shared. A built street's link is refused wherever it's cut.
+- **The page fits its window.** No button covers the street in 27 sizes of window. On four sizes of
+  phone, with simulated touch, swipes reach every button, and on three the longest uncopied link
+  fits.
+- **The counts, the messages and the animations are right,** and so is the example above. A
+  refusal's advice brings any frame within the limit.
 
 ## The code
 
